@@ -1,0 +1,2 @@
+# lots
+A package that divides polygons into lots.

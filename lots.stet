@@ -1,0 +1,3 @@
+// Divides a polygon into lots that face its roads.
+
+pub module
