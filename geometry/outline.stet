@@ -1,0 +1,148 @@
+// The outline of a piece of land, whose edges know what lies beyond them.
+import ./plane { Point, Segment, distance }
+
+pub type Border =
+  | road(Size)      // Part of the shape's edge with this number, which faces a road.
+  | outer(Size)     // Part of the shape's edge with this number, which doesn't.
+  | fence(Segment)  // Part of this straight length of a cut, which runs the same way as the edge.
+
+pub data Edge { segment: Segment, border: Border }
+
+// A polygon that doesn't touch itself. Its edges run counterclockwise, so the land is on their
+// left.
+pub data Outline {
+  edges: List<Edge>,
+
+  // Points that are closer than this count as one. It's far more than any rounding error.
+  tolerance: F64,
+}
+
+pub type ShapeError = bad_corner(Size) | no_such_edge(Int) | no_area | edges_touch(Size, Size)
+
+pub ShapeError is Shown {
+  fn text(self) -> Text {
+    match self {
+      :bad_corner(i) => "corner {i} isn't a finite point within 1e50 of the origin"
+      :no_such_edge(i) => "edge {i} is marked as a road, but the shape has no such edge"
+      :no_area => "the shape encloses no area"
+      :edges_touch(i, j) => "edges {i} and {j} cross or touch"
+    }
+  }
+}
+
+// Products of several coordinates have to stay within the range of a float.
+const max_coordinate = 1e50
+
+// The tolerance as a share of the largest coordinate. It's some thousands of rounding errors.
+const relative_tolerance = 1e-12
+
+// Edge i runs from corner i to the next. The corners may run either way around, and a corner that
+// repeats the one before it is ignored.
+pub fn Outline.new(corners: [Point], roads: [Int]) -> Outline fails ShapeError {
+  var extent = 1.0 / max_coordinate
+  for i, corner in corners {
+    if not (corner.is_finite() and corner.max_abs_component() <= max_coordinate) {
+      fail :bad_corner(i)
+    }
+
+    extent = max(extent, corner.max_abs_component())
+  }
+
+  if roads.first_where(i => not 0 <= i < corners.size) is some(i) { fail :no_such_edge(i) }
+
+  tolerance = extent * relative_tolerance
+  numbers = edges_with_length(corners, tolerance)
+  if numbers.size < 3 { fail :no_area }
+
+  road_numbers = Set.of(roads)
+  var edges = List<Edge>()
+  for i, number in numbers {
+    edges.push(Edge {
+      segment: Segment { from: corners[number], to: corners[numbers[(i + 1) % numbers.size]] },
+      border: if road_numbers.has(number) { :road(number) } else { :outer(number) },
+    })
+  }
+
+  outline = Outline { edges, tolerance }
+  if outline.find_clash() is some((i, j)) { fail :edges_touch(numbers[i], numbers[j]) }
+  if outline.area() > 0.0 { outline } else { Outline { edges: reversed_path(edges), tolerance } }
+}
+
+fn edges_with_length(corners: [Point], tolerance: F64) -> List<Size> {
+  var numbers = List<Size>()
+  for i, corner in corners {
+    if distance(corner, corners[(i + 1) % corners.size]) > tolerance { numbers.push(i) }
+  }
+
+  numbers
+}
+
+// Returns two edges that clash. Each is only compared with those that overlap it in x.
+fn Outline.find_clash(self) -> (Size, Size)? {
+  starts = @edges.map(edge => min(edge.segment.from.x, edge.segment.to.x))
+  order = List.filled_by(@edges.size, i => Size(i)).sorted_by(i => starts[i])
+  for rank, i in order {
+    end = max(@edges[i].segment.from.x, @edges[i].segment.to.x) + @tolerance
+    for j in order[rank + 1..] {
+      if starts[j] > end { break }
+      if @edges_clash(i, j) { return (min(i, j), max(i, j)) }
+    }
+  }
+
+  none
+}
+
+// Whether two different edges meet anywhere but at a corner between them.
+pub fn Outline.edges_clash(self, i: Size, j: Size) -> Bool {
+  (first, second) = (@edges[i].segment, @edges[j].segment)
+  if (i + 1) % @edges.size == j { return first.folds_with(second, @tolerance) }
+  if (j + 1) % @edges.size == i { return second.folds_with(first, @tolerance) }
+  first.touches(second, @tolerance)
+}
+
+pub fn Edge.is_road(self) -> Bool { @border is :road(_) }
+
+// Returns the edge as it's seen from its other side.
+pub fn Edge.reversed(self) -> Edge {
+  Edge {
+    segment: @segment.reversed(),
+    border: if @border is :fence(whole) { :fence(whole.reversed()) } else { @border },
+  }
+}
+
+pub fn reversed_path(edges: [Edge]) -> List<Edge> { edges.reversed().map(edge => edge.reversed()) }
+
+pub fn length_of(edges: [Edge]) -> F64 {
+  var length = 0.0
+  for edge in edges { length += edge.segment.length() }
+  length
+}
+
+pub fn Outline.corners(self) -> List<Point> { @edges.map(edge => edge.segment.from) }
+
+// Is negative if the edges run clockwise.
+pub fn Outline.area(self) -> F64 {
+  // Measuring from a corner keeps the precision of a small shape that's far from the origin.
+  origin = @edges[0].segment.from
+  var doubled = 0.0
+  for edge in @edges { doubled += edge.segment.side_of(origin) }
+  doubled / 2.0
+}
+
+// Returns each unbroken stretch of edges that face a road.
+pub fn Outline.road_stretches(self) -> List<List<Edge>> {
+  // Starting at an edge with no road keeps a stretch from being broken where the list ends.
+  start = @edges.find_where(edge => not edge.is_road()) else 0
+  around = @edges[start..] + @edges[..start]
+  around
+    .split_where(edge => not edge.is_road())
+    .filter(run => not run.is_empty())
+    .map(run => copy run)
+}
+
+// Returns the length of the longest unbroken stretch of road.
+pub fn Outline.frontage(self) -> F64 {
+  var longest = 0.0
+  for stretch in @road_stretches() { longest = max(longest, length_of(stretch)) }
+  longest
+}

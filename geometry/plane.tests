@@ -1,0 +1,27 @@
+import vectors { vec2 }
+
+fn segment(x1: F64, y1: F64, x2: F64, y2: F64) -> Segment {
+  Segment { from: vec2(x1, y1), to: vec2(x2, y2) }
+}
+
+test "the distance to a segment is to its nearest point" {
+  base = segment(0.0, 0.0, 10.0, 0.0)
+  expect base.distance_to(vec2(4.0, -2.0)) == 2.0
+  expect base.distance_to(vec2(-3.0, 4.0)) == 5.0
+  expect base.distance_to(vec2(13.0, 4.0)) == 5.0
+}
+
+test "segments touch if they cross, meet or nearly meet" {
+  base = segment(0.0, 0.0, 10.0, 0.0)
+  expect base.touches(segment(5.0, -1.0, 6.0, 1.0), 0.01)
+  expect base.touches(segment(5.0, 0.005, 5.0, 1.0), 0.01)
+  expect base.touches(segment(8.0, 0.0, 12.0, 0.0), 0.01)
+  expect not base.touches(segment(5.0, 0.02, 5.0, 1.0), 0.01)
+  expect not base.touches(segment(9.0, 2.0, 12.0, -1.0), 0.01)
+}
+
+test "a path folds if it turns right back" {
+  base = segment(0.0, 0.0, 10.0, 0.0)
+  expect base.folds_with(segment(10.0, 0.0, each(5.0, -5.0), 0.0), 0.01)
+  expect not base.folds_with(segment(10.0, 0.0, each(5.0, 15.0), 1.0), 0.01)
+}
