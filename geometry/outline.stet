@@ -129,6 +129,18 @@ pub fn Outline.area(self) -> F64 {
   doubled / 2.0
 }
 
+// Returns the distance from a point to the outline, which is negative if the point is outside.
+pub fn Outline.clearance(self, point: Point) -> F64 {
+  var nearest = F64.infinity(), is_inside = false
+  for edge in @edges {
+    nearest = min(nearest, edge.segment.distance_to(point))
+    crossing = edge.segment.crossing_with_line(point, Point { x: 1.0, y: 0.0 }) else continue
+    if crossing.x > point.x { is_inside = not is_inside }
+  }
+
+  if is_inside { nearest } else { -nearest }
+}
+
 // Returns each unbroken stretch of edges that face a road.
 pub fn Outline.road_stretches(self) -> List<List<Edge>> {
   // Starting at an edge with no road keeps a stretch from being broken where the list ends.

@@ -37,6 +37,15 @@ pub fn Segment.nearest_to(self, point: Point) -> Point {
 
 pub fn Segment.distance_to(self, point: Point) -> F64 { distance(point, @nearest_to(point)) }
 
+// Returns the point where the segment crosses an endless line.
+pub fn Segment.crossing_with_line(self, through: Point, direction: Point) -> Point? {
+  (first, second) = (direction.cross(@from - through), direction.cross(@to - through))
+  if (first > 0.0) == (second > 0.0) { return none }
+
+  // Multiplying before dividing keeps round numbers exact.
+  @from + (@to - @from) * first / (first - second)
+}
+
 // Whether the segments cross, or come within the tolerance of each other.
 pub fn Segment.touches(self, other: Segment, tolerance: F64) -> Bool {
   if @is_well_apart_from(other, tolerance) { return false }

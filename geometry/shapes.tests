@@ -8,3 +8,8 @@ pub fn points(pairs: [(Int, Int)]) -> List<Point> { pairs.map(((x, y)) => vec2(F
 pub fn rectangle(width: Int, height: Int) -> List<Point> {
   points([(0, 0), (width, 0), (width, height), (0, height)])
 }
+
+// A 90 by 60 rectangle with a notch, 30 wide and 40 deep, in its north side. Edge 0 is the south.
+pub fn u_shape() -> List<Point> {
+  points([(0, 0), (90, 0), (90, 60), (60, 60), (60, 20), (30, 20), (30, 60), (0, 60)])
+}

@@ -1,0 +1,112 @@
+// A fence is a path that runs through a piece of land, from one point of its outline to another.
+import ./outline { Edge, Outline, reversed_path }
+import ./plane { Point, Segment, distance, segments_along }
+
+pub type Fence = List<Point>
+
+// The land on each side of a fence. In both outlines, the fence's edges come first.
+pub data Sides { left: Outline, right: Outline }
+
+// A place where a path meets an outline, at some distance along one of the path's segments.
+data Meeting { segment: Size, along: F64, point: Point }
+
+// Returns the parts of a path that cross the land, in the path's order.
+pub fn along_path(land: Outline, path: [Point]) -> List<Fence> {
+  meetings = meetings_with(land, path)
+  var fences = List<Fence>()
+  for i in 1..meetings.size {
+    (start, end) = (meetings[i - 1], meetings[i])
+    bends = path[start.segment + 1..end.segment + 1].filter(
+      bend => min(distance(bend, start.point), distance(bend, end.point)) > land.tolerance
+    )
+
+    fence = [start.point] + bends + [end.point]
+    if land.clearance(fence[0].mix(fence[1], 0.5)) > land.tolerance { fences.push(fence) }
+  }
+
+  fences
+}
+
+// Returns the parts of an endless line that cross the land. The direction has a length of 1.
+pub fn along_line(land: Outline, through: Point, direction: Point) -> List<Fence> {
+  var reach = 0.0
+  for edge in land.edges {
+    reach = max(reach, 2.0 * distance(through, edge.segment.from))
+  }
+
+  along_path(land, [through - direction * reach, through + direction * reach])
+}
+
+fn meetings_with(land: Outline, path: [Point]) -> List<Meeting> {
+  var meetings = List<Meeting>()
+  for i, segment in segments_along(path) {
+    for edge in land.edges {
+      if segment.is_well_apart_from(edge.segment, land.tolerance) { continue }
+      point = meeting_point(segment, edge.segment, land.tolerance) else continue
+      meetings.push(Meeting { segment: i, along: distance(segment.from, point), point })
+    }
+  }
+
+  meetings.sort_by(meeting => (meeting.segment, meeting.along))
+  meetings
+}
+
+// A meeting at the edge's last point is left for the next edge to report.
+fn meeting_point(segment: Segment, edge: Segment, tolerance: F64) -> Point? {
+  if segment.distance_to(edge.from) <= tolerance { return edge.from }
+  if segment.distance_to(edge.to) <= tolerance { return none }
+
+  point = try edge.crossing_with_line(segment.from, segment.direction())
+  if segment.distance_to(point) <= tolerance { point } else { none }
+}
+
+// Splits the land in two. Returns none unless the fence starts and ends on the outline, and runs
+// inside it without touching it or itself.
+pub fn split(land: Outline, fence: [Point]) -> Sides? {
+  require fence.size >= 2
+
+  var edges = copy land.edges
+  first = try add_corner(edit edges, fence[0], land.tolerance)
+  last = try add_corner(edit edges, fence[fence.size - 1], land.tolerance)
+  start = edges.find_where(edge => edge.segment.from == first) else panic("it was just added")
+  around = edges[start..] + edges[..start]
+  end = around.find_where(edge => edge.segment.from == last) else panic("it was just added")
+  if end == 0 { return none }
+
+  path = [first] + fence[1..fence.size - 1] + [last]
+  new_edges = segments_along(path).map(segment => Edge { segment, border: :fence(segment) })
+  left = Outline { ..land, edges: new_edges + around[end..] }
+  right = Outline { ..land, edges: reversed_path(new_edges) + around[..end] }
+
+  if is_sound(left, new_edges.size) and is_sound(right, new_edges.size) {
+    Sides { left, right }
+  } else {
+    none
+  }
+}
+
+// Makes sure that there's a corner at the point, and returns it. Returns none if the point isn't on
+// any edge.
+fn add_corner(edit edges: List<Edge>, point: Point, tolerance: F64) -> Point? {
+  if edges.first_where(edge => distance(edge.segment.from, point) <= tolerance) is some(edge) {
+    return edge.segment.from
+  }
+
+  at = try edges.find_where(edge => edge.segment.distance_to(point) <= tolerance)
+  Edge { segment, border } = edges[at]
+  edges[at] = Edge { segment: Segment { from: segment.from, to: point }, border }
+  edges.insert(at + 1, Edge { segment: Segment { from: point, to: segment.to }, border })
+  point
+}
+
+// Whether an outline that starts with some new edges is still a polygon that doesn't touch itself.
+// A fence that runs outside the land leaves one of its sides clockwise.
+fn is_sound(side: Outline, new_count: Size) -> Bool {
+  for i in 0..new_count {
+    for j in i + 1..side.edges.size {
+      if side.edges_clash(i, j) { return false }
+    }
+  }
+
+  side.area() > 0.0
+}
