@@ -75,3 +75,25 @@ fn Segment.separates_ends_of(self, other: Segment, tolerance: F64) -> Bool {
   (first, second) = (@side_of(other.from), @side_of(other.to))
   min(first, second) < -margin and max(first, second) > margin
 }
+
+// Leaves out the points of a path that change its course by less than the tolerance
+// (Douglas-Peucker). The ends are always kept.
+pub fn simplified(path: [Point], tolerance: F64) -> List<Point> {
+  require path.size >= 2
+
+  var kept: List<Point> = [path[0]], start = 0, ends: List<Int> = [path.size - 1]
+  while ends.last() is some(end) {
+    shortcut = Segment { from: path[start], to: path[end] }
+    skipped = path[start + 1..end]
+    if skipped.find_max_by(point => shortcut.distance_to(point)) is some(farthest)
+        and shortcut.distance_to(skipped[farthest]) > tolerance {
+      ends.push(start + 1 + farthest)
+    } else {
+      kept.push(path[end])
+      start = end
+      _ = ends.pop()
+    }
+  }
+
+  kept
+}

@@ -25,3 +25,9 @@ test "a path folds if it turns right back" {
   expect base.folds_with(segment(10.0, 0.0, each(5.0, -5.0), 0.0), 0.01)
   expect not base.folds_with(segment(10.0, 0.0, each(5.0, 15.0), 1.0), 0.01)
 }
+
+test "simplifying a path keeps its corners and drops its wobbles" {
+  path = [vec2(0.0, 0.0), vec2(5.0, 0.2), vec2(10.0, 0.0), vec2(9.9, 4.0), vec2(10.0, 9.0)]
+  expect simplified(path, 0.5) == [path[0], path[2], path[4]]
+  expect simplified(path, 0.01) == path
+}

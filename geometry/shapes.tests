@@ -13,3 +13,15 @@ pub fn rectangle(width: Int, height: Int) -> List<Point> {
 pub fn u_shape() -> List<Point> {
   points([(0, 0), (90, 0), (90, 60), (60, 60), (60, 20), (30, 20), (30, 60), (0, 60)])
 }
+
+pub fn turned(corners: [Point], degrees: Int) -> List<Point> {
+  (sin, cos) = (F64(degrees).to_radians().sin(), F64(degrees).to_radians().cos())
+  corners.map(corner => vec2(corner.x * cos - corner.y * sin, corner.x * sin + corner.y * cos))
+}
+
+pub fn oval(width: Int, height: Int, corner_count: Size) -> List<Point> {
+  List.filled_by(corner_count, i => {
+    angle = (360.0 * F64(i) / F64(corner_count)).to_radians()
+    vec2(F64(width) * angle.cos(), F64(height) * angle.sin()) / 2.0
+  })
+}

@@ -1,0 +1,79 @@
+// Measures which way a piece of land lies, and how wide it is.
+import ./outline { Outline }
+import ./plane { Point, left_of, segments_along, simplified }
+
+// How far the land reaches along a direction, measured from one of its corners.
+pub data Span { origin: Point, direction: Point, low: F64, high: F64 }
+
+pub fn Span.length(self) -> F64 { @high - @low }
+
+// Returns the point that's this far from the span's low end.
+pub fn Span.point_at(self, offset: F64) -> Point { @origin + @direction * (@low + offset) }
+
+// Returns the long and the short side of a tight rectangle around the land.
+pub fn axes(land: Outline) -> (Span, Span) {
+  // A curve has no long edges of its own, but its simplified outline does.
+  corners = land.corners()
+  ring = corners + [corners[0]]
+  directions = main_directions(ring) + main_directions(simplified(ring, land.area().sqrt() / 20.0))
+
+  boxes = directions.map(direction => (span(corners, direction), span(corners, left_of(direction))))
+  (a, b) = boxes.min_by(((a, b)) => a.length() * b.length()) else panic("an outline has edges")
+  if a.length() >= b.length() { (a, b) } else { (b, a) }
+}
+
+fn main_directions(path: [Point]) -> List<Point> {
+  segments = segments_along(path).filter(segment => segment.length() > 0.0)
+  segments
+    .sorted_by(segment => -segment.length())
+    .first_items(4)
+    .map(segment => segment.direction())
+}
+
+fn span(corners: [Point], direction: Point) -> Span {
+  origin = corners[0]
+  var low = 0.0, high = 0.0
+  for corner in corners {
+    low = min(low, direction.dot(corner - origin))
+    high = max(high, direction.dot(corner - origin))
+  }
+
+  Span { origin, direction, low, high }
+}
+
+// A square in which to look for a circle's center, and the most clearance that any of it could
+// have.
+data Cell { center: Point, half_side: F64, best_clearance: F64 }
+
+// Returns the center of a circle with this diameter that fits inside the land. The search may miss
+// one that has less than 2% to spare.
+pub fn find_circle(land: Outline, diameter: F64) -> Point? {
+  claim if result is some(center) { land.clearance(center) >= diameter / 2.0 - land.tolerance }
+
+  needed = diameter / 2.0 - land.tolerance
+  (long, short) = axes(land)
+  if short.length() / 2.0 < needed { return none }
+
+  middle = long.point_at(long.length() / 2.0) + short.direction * ((short.low + short.high) / 2.0)
+  if land.clearance(middle) >= needed { return middle }
+
+  // The most promising cell is quartered, until none is left that could hold the center.
+  var cells = Heap<Cell>()
+  cells.push(Cell { center: middle, half_side: long.length(), best_clearance: needed }, is_better)
+  while cells.pop(is_better) is some(cell) {
+    half_side = cell.half_side / 2.0
+    reach = half_side * 2.0.sqrt()
+    for (x, y) in [(-1.0, -1.0), (1.0, -1.0), (-1.0, 1.0), (1.0, 1.0)] {
+      center = cell.center + Point { x, y } * half_side
+      clearance = land.clearance(center)
+      if clearance >= needed { return center }
+      if clearance + reach >= needed and reach > max(diameter / 100.0, land.tolerance) {
+        cells.push(Cell { center, half_side, best_clearance: clearance + reach }, is_better)
+      }
+    }
+  }
+
+  none
+}
+
+fn is_better(a: Cell, b: Cell) -> Bool { a.best_clearance > b.best_clearance }
