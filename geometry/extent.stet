@@ -1,6 +1,7 @@
 // Measures which way a piece of land lies, and how wide it is.
+import ./course { Course }
 import ./outline { Outline }
-import ./plane { Point, left_of, segments_along, simplified }
+import ./plane { Point, Segment, left_of, segments_along, simplified }
 
 // How far the land reaches along a direction, measured from one of its corners.
 pub data Span { origin: Point, direction: Point, low: F64, high: F64 }
@@ -77,3 +78,37 @@ pub fn find_circle(land: Outline, diameter: F64) -> Point? {
 }
 
 fn is_better(a: Cell, b: Cell) -> Bool { a.best_clearance > b.best_clearance }
+
+// Whether a fence, which is the outline's first few edges, leaves a neck or a spike that's narrower
+// than the width. That's a place where the outline comes close to a part of itself that's a long
+// way around, which an ordinary corner doesn't.
+pub fn is_pinched(land: Outline, fence_edges: Size, width: F64) -> Bool {
+  corners = land.corners()
+  ring = Course.new(corners + [corners[0]])
+
+  // A fence that meets the outline at less than 30 degrees is still too close two widths later.
+  fence_length = ring.starts[fence_edges]
+  near_ends = [2.0 * width, fence_length - 2.0 * width].filter(at => 0.0 < at < fence_length)
+  on_fence = ring.starts[..fence_edges + 1] + near_ends
+  gap = width - land.tolerance
+
+  on_fence.any(position => faces_far_edge(ring, position, ring.segments.size, gap))
+    or ring.starts.any(position => faces_far_edge(ring, position, fence_edges, gap))
+}
+
+// Whether the point at a position is less than the gap in front of one of the first few edges, but
+// more than three gaps from it around the ring.
+fn faces_far_edge(ring: Course, position: F64, edge_count: Size, gap: F64) -> Bool {
+  point = ring.point_at(position)
+  for i, edge in ring.segments[..edge_count] {
+    if edge.is_well_apart_from(Segment { from: point, to: point }, gap) { continue }
+
+    along = edge.direction().dot(point - edge.from)
+    ahead = edge.direction().cross(point - edge.from)
+    around = (ring.starts[i] + along - position).abs()
+    is_far = min(around, ring.length - around) > 3.0 * gap
+    if is_far and 0.0 <= along <= edge.length() and 0.0 < ahead < gap { return true }
+  }
+
+  false
+}

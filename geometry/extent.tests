@@ -24,3 +24,17 @@ test "a bent shape is narrower than the box around it" {
   land = Outline.new(u_shape(), [])
   expect find_circle(land, 30.0) is not none and find_circle(land, 32.0) is none
 }
+
+test "a fence that passes close to an inner corner leaves a neck" {
+  land = Outline.new(points([(40, 0), (40, 60), (0, 60), (0, 40), (37, 30), (0, 20), (0, 0)]), [])
+  expect is_pinched(land, 1, 4.0) and not is_pinched(land, 1, 3.0)
+}
+
+test "a fence that meets the outline at a sharp angle leaves a spike" {
+  expect is_pinched(Outline.new(points([(0, 0), (100, 0), (100, 50)]), []), 1, 5.0)
+  expect not is_pinched(Outline.new(points([(0, 0), (100, 0), (100, 70)]), []), 1, 5.0)
+}
+
+test "a rectangle of just the width isn't pinched" (degrees: u8) {
+  expect not is_pinched(Outline.new(turned(rectangle(70, 10), degrees), []), 1, 10.0)
+}

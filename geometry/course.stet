@@ -1,0 +1,29 @@
+// A path whose points are found by their distance along it, which is called a position.
+import ./plane { Point, Segment, segments_along }
+
+pub type Course {
+  pub readonly segments: List<Segment>,
+
+  // Where each segment starts.
+  pub readonly starts: List<F64>,
+  pub readonly length: F64,
+}
+
+pub fn Course.new(path: [Point]) -> Course {
+  require path.size >= 2
+
+  segments = segments_along(path)
+  var starts = List<F64>(), length = 0.0
+  for segment in segments {
+    starts.push(length)
+    length += segment.length()
+  }
+
+  Course { segments, starts, length }
+}
+
+// Beyond either end, the course carries straight on.
+pub fn Course.point_at(self, position: F64) -> Point {
+  i = @starts[1..].partition_point(start => start <= position)
+  @segments[i].from + @segments[i].direction() * (position - @starts[i])
+}
