@@ -1,0 +1,53 @@
+// Tries a proposed cut. The other modules here only propose, and this one decides what's allowed.
+import ../geometry/extent { is_pinched }
+import ../geometry/fences { Fence, split }
+import ../geometry/outline { Outline }
+import ../rules { Rules, Shortfall }
+
+// The fences that were built, and the parts that they make.
+pub data Division {
+  fences: List<Fence> = [],
+  parts: List<Outline>,
+  merged_slivers: Size = 0,
+
+  // Of the fences that were left out, what was wrong with the one that came nearest.
+  nearest_miss: Shortfall? = none,
+}
+
+// Builds the fences in order. One that would cut off land that's unfit to be a lot is left out,
+// which merges that sliver with the land on the fence's other side.
+pub fn divide(land: Outline, proposed: [Fence], rules: Rules) -> Division {
+  var division = Division { parts: [land] }
+  for fence in proposed { division.try_fence(fence, rules) }
+  division
+}
+
+fn Division.try_fence(edit self, fence: Fence, rules: Rules) {
+  for i in 0..@parts.size {
+    sides = split(@parts[i], fence) else continue
+    faults = [fault_of(sides.left, fence, rules), fault_of(sides.right, fence, rules)]
+    if faults.filter_map(fault => fault).min_by(fault => Int(fault)) is some(worst) {
+      @merged_slivers += 1
+      @nearest_miss = nearer_miss(@nearest_miss, worst)
+    } else {
+      @fences.push(fence)
+      @parts[i] = sides.left
+      @parts.insert(i + 1, sides.right)
+    }
+
+    return
+  }
+}
+
+fn fault_of(side: Outline, fence: Fence, rules: Rules) -> Shortfall? {
+  shortfall = rules.shortfall(side)
+  if shortfall != :too_small and is_pinched(side, fence.size - 1, rules.min_width) {
+    return :too_narrow
+  }
+
+  shortfall
+}
+
+pub fn nearer_miss(so_far: Shortfall?, miss: Shortfall) -> Shortfall {
+  if so_far is some(earlier) and Int(earlier) > Int(miss) { earlier } else { miss }
+}

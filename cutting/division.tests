@@ -1,0 +1,23 @@
+import ../geometry/shapes { points, rectangle, u_shape }
+import ../tests/samples { houses }
+
+fn fences_at(xs: [Int]) -> List<Fence> { xs.map(x => points([(x, 0), (x, 30)])) }
+
+test "slivers are merged with their neighbors" {
+  land = Outline.new(rectangle(50, 30), [0])
+  division = divide(land, fences_at([3, 15, 17, 30, 48]), houses)
+  expect division.fences == fences_at([15, 30]) and division.merged_slivers == 3
+  expect division.parts.map(part => part.area()) == [450.0, 450.0, 600.0]
+}
+
+test "a fence that would take away a part's road isn't built" {
+  land = Outline.new(rectangle(50, 30), [0])
+  division = divide(land, [points([(0, 15), (50, 15)])] + fences_at([2]), houses)
+  expect division.parts == [land] and division.nearest_miss == :no_access
+}
+
+test "a fence that would leave a lot with a thin neck isn't built" {
+  land = Outline.new(u_shape(), [0, 1, 2, 3, 4, 5, 6, 7])
+  expect divide(land, [points([(0, 18), (90, 18)])], houses).nearest_miss == :too_narrow
+  expect divide(land, [points([(0, 10), (90, 10)])], houses).parts.size == 2
+}

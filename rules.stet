@@ -1,0 +1,61 @@
+// What the caller asks of a lot.
+import ./geometry/extent { find_circle }
+import ./geometry/outline { Outline }
+
+// Lengths are in the unit of the shape's coordinates, and areas in its square.
+pub data Rules {
+  // The area to aim for.
+  target_area: F64,
+
+  // A piece that would be smaller is a sliver, and is merged with its neighbor.
+  min_area: F64,
+
+  // A lot that's larger is oversized, and says why it was left whole.
+  max_area: F64,
+
+  // Each lot has an unbroken stretch of road that's this long. With 0, lots need no road.
+  min_frontage: F64,
+
+  // A circle this wide fits inside each piece.
+  min_width: F64,
+
+  // How much the lots differ in size, from 0 for as little as possible to 1.
+  variation: F64 = 0.5,
+}
+
+pub type RulesError = bad_areas | bad_frontage | bad_width | bad_variation
+
+pub RulesError is Shown {
+  fn text(self) -> Text {
+    match self {
+      :bad_areas => "the areas must be finite, with 0 < min_area <= target_area <= max_area"
+      :bad_frontage => "min_frontage must be finite, and 0 or more"
+      :bad_width => "min_width must be finite, and 0 or more"
+      :bad_variation => "variation must be from 0 to 1"
+    }
+  }
+}
+
+pub fn Rules.validate(self) fails RulesError {
+  if not 0.0 < @min_area <= @target_area <= @max_area < F64.infinity() { fail :bad_areas }
+  if not 0.0 <= @min_frontage < F64.infinity() { fail :bad_frontage }
+  if not 0.0 <= @min_width < F64.infinity() { fail :bad_width }
+  if not 0.0 <= @variation <= 1.0 { fail :bad_variation }
+}
+
+// Why some land can't be a lot. They're in the order that they're tested, so a later one is a
+// nearer miss.
+pub type Shortfall = too_small | too_narrow | no_access
+
+// Returns none if the land is fit to be a lot.
+pub fn Rules.shortfall(self, land: Outline) -> Shortfall? {
+  if land.area() < @min_area { return :too_small }
+  if @min_width > 0.0 and find_circle(land, @min_width) is none { return :too_narrow }
+  if land.frontage() >= @min_frontage { none } else { :no_access }
+}
+
+// Returns the whole number of lots that comes nearest to the target, and leaves none of them too
+// large.
+pub fn Rules.lot_count(self, area: F64) -> F64 {
+  max((area / @target_area).round(), (area / @max_area).ceil())
+}

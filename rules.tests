@@ -1,0 +1,27 @@
+import ./geometry/shapes { rectangle }
+import ./tests/samples { houses }
+
+test "land is fit for a lot right at the limits, and not below them" {
+  expect houses.shortfall(Outline.new(rectangle(10, 20), [0])) is none
+  expect houses.shortfall(Outline.new(rectangle(25, 8), [0])) is none
+  expect houses.shortfall(Outline.new(rectangle(10, 19), [0])) == :too_small
+  expect houses.shortfall(Outline.new(rectangle(50, 7), [0])) == :too_narrow
+  expect houses.shortfall(Outline.new(rectangle(9, 50), [0, 2])) == :no_access
+}
+
+test "the number of lots is nearest to the target, unless they would be oversized" {
+  expect houses.lot_count(590.0) == 1.0 and houses.lot_count(610.0) == 2.0
+  expect Rules { ..houses, max_area: 500.0 }.lot_count(590.0) == 2.0
+}
+
+test "rules that make no sense are refused" {
+  bad = each(-1.0, F64.nan(), F64.infinity())
+  expect houses.validate() succeeds
+  expect Rules { ..houses, min_area: 0.0 }.validate() fails :bad_areas
+  expect Rules { ..houses, min_area: bad }.validate() fails :bad_areas
+  expect Rules { ..houses, target_area: bad }.validate() fails :bad_areas
+  expect Rules { ..houses, max_area: bad }.validate() fails :bad_areas
+  expect Rules { ..houses, min_frontage: bad }.validate() fails :bad_frontage
+  expect Rules { ..houses, min_width: bad }.validate() fails :bad_width
+  expect Rules { ..houses, variation: bad }.validate() fails :bad_variation
+}
