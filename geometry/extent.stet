@@ -11,8 +11,10 @@ pub fn Span.length(self) -> F64 { @high - @low }
 // Returns the point that's this far from the span's low end.
 pub fn Span.point_at(self, offset: F64) -> Point { @origin + @direction * (@low + offset) }
 
-// Returns the long and the short side of a tight rectangle around the land.
-pub fn axes(land: Outline) -> (Span, Span) {
+// The sides of a tight rectangle around the land.
+pub data Axes { long: Span, short: Span }
+
+pub fn axes(land: Outline) -> Axes {
   // A curve has no long edges of its own, but its simplified outline does.
   corners = land.corners()
   ring = corners + [corners[0]]
@@ -20,7 +22,7 @@ pub fn axes(land: Outline) -> (Span, Span) {
 
   boxes = directions.map(direction => (span(corners, direction), span(corners, left_of(direction))))
   (a, b) = boxes.min_by(((a, b)) => a.length() * b.length()) else panic("an outline has edges")
-  if a.length() >= b.length() { (a, b) } else { (b, a) }
+  if a.length() >= b.length() { Axes { long: a, short: b } } else { Axes { long: b, short: a } }
 }
 
 fn main_directions(path: [Point]) -> List<Point> {
@@ -52,7 +54,7 @@ pub fn find_circle(land: Outline, diameter: F64) -> Point? {
   claim if result is some(center) { land.clearance(center) >= diameter / 2.0 - land.tolerance }
 
   needed = diameter / 2.0 - land.tolerance
-  (long, short) = axes(land)
+  Axes { long, short } = axes(land)
   if short.length() / 2.0 < needed { return none }
 
   middle = long.point_at(long.length() / 2.0) + short.direction * ((short.low + short.high) / 2.0)

@@ -1,12 +1,12 @@
 import ./shapes { oval, points, rectangle, turned, u_shape }
 
 test "the axes follow a rectangle however it's turned" (degrees: u8) {
-  (long, short) = axes(Outline.new(turned(rectangle(20, 70), degrees), []))
+  Axes { long, short } = axes(Outline.new(turned(rectangle(20, 70), degrees), []))
   expect long.length().is_near(70.0, 1e-9) and short.length().is_near(20.0, 1e-9)
 }
 
 test "the long axis of an oval is close to its length" (degrees: u8) {
-  (long, _) = axes(Outline.new(turned(oval(200, 80, 120), degrees), []))
+  long = axes(Outline.new(turned(oval(200, 80, 120), degrees), [])).long
   expect long.length() > 190.0
 }
 

@@ -1,0 +1,58 @@
+// Proposes straight cuts at right angles to one of the land's axes.
+import random { Rng }
+import ../geometry/extent { Span }
+import ../geometry/fences { Fence, along_line }
+import ../geometry/outline { Outline }
+import ../geometry/plane { Point, Segment, left_of }
+import ../rules { Rules }
+import ./shares { Station, about_half, position_of, share_of }
+
+// Returns the cut near the middle that leaves room for a whole number of lots on each side.
+pub fn balanced(land: Outline, axis: Span, rules: Rules, edit rng: Rng) -> List<Fence> {
+  count = rules.lot_count(land.area())
+  share = share_of(about_half(count, rules, edit rng), count, rules, edit rng)
+
+  var stations: List<Station> = [Station { position: 0.0, area: 0.0 }]
+  for eighths in 1..8 {
+    position = axis.length() * F64(eighths) / 8.0
+    area = area_before(land, axis.point_at(position), axis.direction)
+    stations.push(Station { position, area })
+  }
+
+  stations.push(Station { position: axis.length(), area: land.area() })
+  cut_at(land, axis, position_of(land.area() * share, stations))
+}
+
+// Returns cuts all along the axis, from the middle outward.
+pub fn anywhere(land: Outline, axis: Span) -> List<List<Fence>> {
+  [10, 9, 11, 8, 12, 7, 13, 6, 14, 5, 15, 4, 16, 2, 18].map(
+    twentieths => cut_at(land, axis, axis.length() * F64(twentieths) / 20.0)
+  )
+}
+
+fn cut_at(land: Outline, axis: Span, position: F64) -> List<Fence> {
+  along_line(land, axis.point_at(position), left_of(axis.direction))
+}
+
+// Returns the area of the land that's behind a point, for someone who faces in this direction.
+fn area_before(land: Outline, point: Point, direction: Point) -> F64 {
+  // The edges that the cut would add run through the point, so they add nothing to this sum.
+  var doubled = 0.0
+  for edge in land.edges {
+    Segment { from, to } = edge.segment
+    is_from_behind = direction.dot(from - point) < 0.0
+    if edge.segment.crossing_with_line(point, left_of(direction)) is some(crossing) {
+      part = if is_from_behind {
+        Segment { from, to: crossing }
+      } else {
+        Segment { from: crossing, to }
+      }
+
+      doubled += part.side_of(point)
+    } else if direction.dot(edge.segment.middle() - point) < 0.0 {
+      doubled += edge.segment.side_of(point)
+    }
+  }
+
+  doubled / 2.0
+}
