@@ -1,3 +1,121 @@
-// Divides a polygon into lots that face its roads.
+// Divides a polygon into lots that face its roads, and keeps the tree of cuts that made them.
 
 pub module
+
+import random { Rng }
+import ./cutting/division { Division }
+import ./cutting/search
+import ./geometry/outline
+import ./geometry/plane
+import ./rules as rulebook
+
+pub type Outline = outline.Outline
+
+pub type Point = plane.Point
+pub type Segment = plane.Segment
+pub type Edge = outline.Edge
+pub type Border = outline.Border
+pub type ShapeError = outline.ShapeError
+pub type Rules = rulebook.Rules
+pub type RulesError = rulebook.RulesError
+pub type Shortfall = rulebook.Shortfall
+pub type CutKind = search.CutKind
+pub type Obstacle = search.Obstacle
+
+pub data Shape {
+  // They may run either way around.
+  corners: List<Point>,
+
+  // The edges that face a road. Edge i runs from corner i to the next, and the last closes the
+  // shape.
+  roads: List<Int>,
+}
+
+// Identifies a piece within its block. It's the piece's position in `Block.pieces`.
+pub type PieceId = distinct Int
+
+pub type Status =
+  | lot
+  | oversized_lot(Obstacle)  // A lot that's larger than max_area, and why it was left whole.
+  | courtyard(Shortfall)     // Land that isn't a lot, and why not.
+  | divided(Cut)
+
+pub data Cut {
+  kind: CutKind,
+
+  // Each is a path from one side of the piece to another.
+  fences: List<List<Point>>,
+  parts: List<PieceId>,
+
+  // How many more parts there would have been, if slivers hadn't been merged.
+  merged_slivers: Size,
+}
+
+// A node in the tree of cuts.
+pub type Piece {
+  pub readonly id: PieceId,
+  pub readonly parent: PieceId?,
+  pub readonly outline: Outline,
+  pub readonly status: Status,
+
+  // The rules that the piece was made under.
+  pub readonly rules: Rules,
+}
+
+// A shape and all that it has been divided into. The first piece is the whole shape.
+pub type Block { pub readonly pieces: List<Piece> }
+
+pub fn divide(shape: Shape, rules: Rules, edit rng: Rng) -> Block fails ShapeError | RulesError {
+  land = Outline.new(shape.corners, shape.roads)
+  rules.validate(land.area())
+
+  var pieces: List<Piece> = [new_piece(PieceId(0), none, land, rules)]
+  divide_from(edit pieces, 0, edit rng)
+  Block { pieces }
+}
+
+// Returns the lots, including the oversized ones, in the order of their ids.
+pub fn Block.lots(self) -> List<Piece> { @pieces.filter(piece => piece.is_lot()) }
+
+pub fn Block.courtyards(self) -> List<Piece> { @pieces.filter(piece => piece.is_courtyard()) }
+
+pub fn Block.get(self, id: PieceId) -> read Piece? { @pieces.get(Int(id)) }
+
+pub fn Piece.is_lot(self) -> Bool { @status is :lot | :oversized_lot(_) }
+
+pub fn Piece.is_courtyard(self) -> Bool { @status is :courtyard(_) }
+
+fn new_piece(id: PieceId, parent: PieceId?, land: Outline, rules: Rules) -> Piece {
+  status: Status = if rules.shortfall(land) is some(reason) { :courtyard(reason) } else { :lot }
+  Piece { id, parent, outline: land, status, rules }
+}
+
+// Divides the pieces from this position on, and then their parts, which are added at the end.
+fn divide_from(edit pieces: List<Piece>, first: Size, edit rng: Rng) {
+  var at = first
+  while at < pieces.size {
+    piece = pieces[at]
+    if piece.status is :lot and piece.rules.has_room_for_more(piece.outline.area()) {
+      match search.find_cut(piece.outline, piece.rules, edit rng) {
+        :cut(kind, division) => record_cut(edit pieces, at, kind, division, piece.rules)
+        :blocked(obstacle) => if piece.outline.area() > piece.rules.max_area {
+          pieces[at].status = :oversized_lot(obstacle)
+        }
+      }
+    }
+
+    at += 1
+  }
+}
+
+fn record_cut(edit pieces: List<Piece>, at: Size, kind: CutKind, division: Division, rules: Rules) {
+  var parts = List<PieceId>()
+  for land in division.parts {
+    id = PieceId(pieces.size)
+    parts.push(id)
+    pieces.push(new_piece(id, PieceId(at), land, rules))
+  }
+
+  cut = Cut { kind, fences: division.fences, parts, merged_slivers: division.merged_slivers }
+  pieces[at].status = :divided(cut)
+}

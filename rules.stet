@@ -23,7 +23,7 @@ pub data Rules {
   variation: F64 = 0.5,
 }
 
-pub type RulesError = bad_areas | bad_frontage | bad_width | bad_variation
+pub type RulesError = bad_areas | bad_frontage | bad_width | bad_variation | too_many_lots
 
 pub RulesError is Shown {
   fn text(self) -> Text {
@@ -32,15 +32,20 @@ pub RulesError is Shown {
       :bad_frontage => "min_frontage must be finite, and 0 or more"
       :bad_width => "min_width must be finite, and 0 or more"
       :bad_variation => "variation must be from 0 to 1"
+      :too_many_lots => "target_area asks for over 2^32 lots, which wouldn't fit in memory"
     }
   }
 }
 
-pub fn Rules.validate(self) fails RulesError {
+const max_lots = 4_294_967_296.0
+
+// Checks that the rules make sense for dividing this much land.
+pub fn Rules.validate(self, area: F64) fails RulesError {
   if not 0.0 < @min_area <= @target_area <= @max_area < F64.infinity() { fail :bad_areas }
   if not 0.0 <= @min_frontage < F64.infinity() { fail :bad_frontage }
   if not 0.0 <= @min_width < F64.infinity() { fail :bad_width }
   if not 0.0 <= @variation <= 1.0 { fail :bad_variation }
+  if area / @target_area > max_lots { fail :too_many_lots }
 }
 
 // Why some land can't be a lot. They're in the order that they're tested, so a later one is a
@@ -59,3 +64,5 @@ pub fn Rules.shortfall(self, land: Outline) -> Shortfall? {
 pub fn Rules.lot_count(self, area: F64) -> F64 {
   max((area / @target_area).round(), (area / @max_area).ceil())
 }
+
+pub fn Rules.has_room_for_more(self, area: F64) -> Bool { @lot_count(area) >= 2.0 }

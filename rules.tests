@@ -16,12 +16,13 @@ test "the number of lots is nearest to the target, unless they would be oversize
 
 test "rules that make no sense are refused" {
   bad = each(-1.0, F64.nan(), F64.infinity())
-  expect houses.validate() succeeds
-  expect Rules { ..houses, min_area: 0.0 }.validate() fails :bad_areas
-  expect Rules { ..houses, min_area: bad }.validate() fails :bad_areas
-  expect Rules { ..houses, target_area: bad }.validate() fails :bad_areas
-  expect Rules { ..houses, max_area: bad }.validate() fails :bad_areas
-  expect Rules { ..houses, min_frontage: bad }.validate() fails :bad_frontage
-  expect Rules { ..houses, min_width: bad }.validate() fails :bad_width
-  expect Rules { ..houses, variation: bad }.validate() fails :bad_variation
+  expect houses.validate(1000.0) succeeds
+  expect houses.validate(1e15) fails :too_many_lots
+  expect Rules { ..houses, min_area: 0.0 }.validate(1000.0) fails :bad_areas
+  expect Rules { ..houses, min_area: bad }.validate(1000.0) fails :bad_areas
+  expect Rules { ..houses, target_area: bad }.validate(1000.0) fails :bad_areas
+  expect Rules { ..houses, max_area: bad }.validate(1000.0) fails :bad_areas
+  expect Rules { ..houses, min_frontage: bad }.validate(1000.0) fails :bad_frontage
+  expect Rules { ..houses, min_width: bad }.validate(1000.0) fails :bad_width
+  expect Rules { ..houses, variation: bad }.validate(1000.0) fails :bad_variation
 }

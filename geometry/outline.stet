@@ -93,7 +93,7 @@ fn Outline.find_clash(self) -> (Size, Size)? {
 }
 
 // Whether two different edges meet anywhere but at a corner between them.
-pub fn Outline.edges_clash(self, i: Size, j: Size) -> Bool {
+internal fn Outline.edges_clash(self, i: Size, j: Size) -> Bool {
   (first, second) = (@edges[i].segment, @edges[j].segment)
   if (i + 1) % @edges.size == j { return first.folds_with(second, @tolerance) }
   if (j + 1) % @edges.size == i { return second.folds_with(first, @tolerance) }

@@ -1,0 +1,57 @@
+import random
+import ./geometry/shapes { points, rectangle }
+import ./tests/samples { houses }
+
+fn block_of(corners: List<Point>, roads: List<Int>, rules: Rules = houses, seed: Int = 1) -> Block {
+  var rng = random.new(seed)
+  divide(Shape { corners, roads }, rules, edit rng)
+}
+
+fn statuses(block: Block) -> List<Status> { block.pieces.map(piece => piece.status) }
+
+test "with no variation, a street is divided into equal lots" {
+  block = block_of(rectangle(140, 20), [0], Rules { ..houses, variation: 0.0 })
+  expect block.lots().size == 7 and block.courtyards().is_empty()
+  expect block.lots().all(lot => lot.outline.area().is_near(400.0, 1e-9))
+}
+
+test "the tree records each cut and its parts" {
+  block = block_of(rectangle(40, 20), [0], Rules { ..houses, variation: 0.0 })
+  parts = [PieceId(1), PieceId(2)]
+  cut = Cut { kind: :across, fences: [points([(20, 0), (20, 20)])], parts, merged_slivers: 0 }
+  expect statuses(block) == [:divided(cut), :lot, :lot]
+  expect block.get(PieceId(2))?.parent == PieceId(0) and block.get(PieceId(3)) is none
+}
+
+test "an oversized lot says why it was left whole" {
+  expect statuses(block_of(rectangle(19, 60), [0])) == [:oversized_lot(:would_lose_access)]
+}
+
+test "a lot that can't be cut isn't oversized at exactly the largest area" {
+  expect statuses(block_of(rectangle(14, 50), [0])) == [:lot]
+}
+
+test "a shape that can't be a lot is a courtyard" {
+  expect statuses(block_of(rectangle(90, 90), [])) == [:courtyard(:no_access)]
+  expect statuses(block_of(rectangle(90, 5), [0])) == [:courtyard(:too_narrow)]
+  expect statuses(block_of(rectangle(12, 12), [0])) == [:courtyard(:too_small)]
+}
+
+test "fields need no road if no frontage is asked for" {
+  block = block_of(rectangle(200, 200), [], Rules { ..houses, min_frontage: 0.0 })
+  expect 90 <= block.lots().size <= 110 and block.lots().all(lot => lot.status is :lot)
+}
+
+test "the same random numbers give the same lots, and others give others" {
+  first = block_of(rectangle(300, 50), [0, 2], houses, 7)
+  expect block_of(rectangle(300, 50), [0, 2], houses, 7) == first
+  expect block_of(rectangle(300, 50), [0, 2], houses, 8) != first
+}
+
+test "a bad shape or bad rules are refused" {
+  expect block_of(rectangle(90, 90), [4]) fails ShapeError.no_such_edge(4)
+  expect block_of(rectangle(90, 90), [0], Rules {
+    ..houses,
+    min_area: 500.0,
+  }) fails RulesError.bad_areas
+}
