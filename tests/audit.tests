@@ -1,0 +1,154 @@
+// Checks a block against the rules in NOTES.md. It's written from the spec's words, and measures
+// only the corners that a caller gets, with none of the package's own geometry.
+import lots { Block, Piece, Point, Shape }
+import random
+import vectors { vec2 }
+
+// Allows for rounding in this file's own arithmetic.
+const slack = 1e-6
+
+pub fn audit(shape: Shape, block: Block) {
+  check_tree(block)
+  check_cover(shape.corners, leaves(block).map(piece => piece.outline.corners()))
+  for piece in leaves(block) { check_piece(shape, piece) }
+}
+
+pub fn leaves(block: Block) -> List<Piece> { block.lots() + block.courtyards() }
+
+fn check_tree(block: Block) {
+  for i, piece in block.pieces {
+    expect Int(piece.id) == i and (piece.parent is none) == (i == 0)
+    if piece.parent is some(parent) {
+      expect block.pieces[Int(parent)].status is :divided(cut) and cut.parts.has(piece.id)
+    }
+
+    if piece.status is :divided(cut) {
+      parts = cut.parts.map(id => block.pieces[Int(id)])
+      expect parts.size == cut.fences.size + 1 and parts.all(part => part.parent == piece.id)
+      check_areas(piece.outline.corners(), parts.map(part => part.outline.corners()))
+    }
+  }
+}
+
+fn check_areas(whole: [Point], parts: [List<Point>]) {
+  var total = 0.0
+  for part in parts { total += area(part) }
+  expect total.is_near(area(whole).abs(), 1e-4)
+}
+
+// The areas add up, and random points are in one piece if they're in the shape, and otherwise none.
+fn check_cover(whole: [Point], parts: [List<Point>]) {
+  check_areas(whole, parts)
+
+  var rng = random.new(1)
+  for part in parts {
+    for _ in 0..4 {
+      nearby = part[rng.below(part.size)] + vec2(rng.normal(), rng.normal()) * 3.0
+      expect parts.count(other => contains(other, nearby)) == Int(contains(whole, nearby))
+    }
+  }
+}
+
+fn check_piece(shape: Shape, piece: Piece) {
+  corners = piece.outline.corners()
+  expect not crosses_itself(corners)
+  if piece.parent is not none or piece.is_lot() {
+    expect area(corners) >= piece.rules.min_area - slack
+    expect fits_circle(corners, piece.rules.min_width)
+  }
+
+  if piece.is_lot() {
+    expect frontage(shape, corners) >= piece.rules.min_frontage - slack
+    if piece.status is :lot { expect area(corners) <= piece.rules.max_area + slack }
+  }
+
+  if piece.status is :oversized_lot(_) { expect area(corners) > piece.rules.max_area - slack }
+}
+
+pub fn sides(corners: [Point]) -> List<(Point, Point)> {
+  List.filled_by(corners.size, i => (corners[i], corners[(i + 1) % corners.size]))
+}
+
+fn area(corners: [Point]) -> F64 {
+  var total = 0.0
+  for (a, b) in sides(corners) {
+    total += (a.x - b.x) * (a.y + b.y - 2.0 * corners[0].y) / 2.0
+  }
+
+  total
+}
+
+fn contains(corners: [Point], point: Point) -> Bool {
+  var is_inside = false, a = corners[corners.size - 1]
+  for b in corners {
+    is_across = (a.x < point.x) != (b.x < point.x)
+    if is_across and a.y + (b.y - a.y) * (point.x - a.x) / (b.x - a.x) > point.y {
+      is_inside = not is_inside
+    }
+
+    a = b
+  }
+
+  is_inside
+}
+
+fn crosses_itself(corners: [Point]) -> Bool {
+  all = sides(corners)
+  all.any(((a, b)) => all.any(((c, d)) => straddles(a, b, c, d) and straddles(c, d, a, b)))
+}
+
+fn straddles(a: Point, b: Point, c: Point, d: Point) -> Bool {
+  along = (b - a) / (b - a).length()
+  along.cross(c - a) > slack and along.cross(d - a) < -slack
+    or along.cross(d - a) > slack and along.cross(c - a) < -slack
+}
+
+fn gap(point: Point, a: Point, b: Point) -> F64 {
+  if a == b { return (point - a).length() }
+  (point - a.mix(b, ((point - a).dot(b - a) / (b - a).length_squared()).clamp(0.0, 1.0))).length()
+}
+
+pub fn lies_on(a: Point, b: Point, side: (Point, Point)) -> Bool {
+  gap(a, side.0, side.1) < slack and gap(b, side.0, side.1) < slack
+}
+
+// Returns the longest run of sides that lie on the shape's roads.
+fn frontage(shape: Shape, corners: [Point]) -> F64 {
+  shape_sides = sides(shape.corners)
+  all = sides(corners)
+  is_road = all.map(((a, b)) => shape.roads.any(road => lies_on(a, b, shape_sides[road])))
+
+  var longest = 0.0
+  for start in 0..all.size {
+    var length = 0.0
+    for step in 0..all.size {
+      i = (start + step) % all.size
+      if not is_road[i] { break }
+      length += (all[i].1 - all[i].0).length()
+    }
+
+    longest = max(longest, length)
+  }
+
+  longest
+}
+
+// Looks for the center by quartering a square, as long as it's near enough to a place with room.
+fn fits_circle(corners: [Point], diameter: F64) -> Bool {
+  all = sides(corners)
+  size = corners.map(corner => (corner - corners[0]).length()).max_by(length => length) else 0.0
+  var squares: List<(Point, F64)> = [(corners[0], size)]
+  while squares.pop() is some((center, half)) {
+    var room = F64.infinity()
+    for (a, b) in all { room = min(room, gap(center, a, b)) }
+    if not contains(corners, center) { room = -room }
+    if room >= 0.495 * diameter { return true }
+    if room + 1.5 * half < 0.5 * diameter { continue }
+
+    for quarter in [vec2(-0.5, -0.5), vec2(0.5, -0.5), vec2(-0.5, 0.5), vec2(0.5, 0.5)] {
+      squares.push((center + quarter * half, half / 2.0))
+    }
+  }
+
+  false
+}

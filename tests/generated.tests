@@ -1,0 +1,76 @@
+// Divides generated shapes under generated rules, and audits the results.
+import lots { Point, Rules, Shape }
+import random { Rng }
+import vectors { vec2 }
+import ../geometry/shapes { oval, turned }
+import ./audit { audit }
+
+type Family = star | skyline | oval | band
+
+fn between(low: F64, high: F64, edit rng: Rng) -> F64 { low + (high - low) * rng.float() }
+
+// Spiky, with no two edges in line.
+fn star(edit rng: Rng) -> List<Point> {
+  count = rng.between(3, 14)
+  oval(2, 2, count).map(corner => corner * between(15.0, 90.0, edit rng))
+}
+
+// Columns on a grid, so that cuts run through corners and along edges, and limits are met exactly.
+fn skyline(edit rng: Rng) -> List<Point> {
+  count = rng.between(1, 7)
+  var corners: List<Point> = [vec2(0.0, 0.0), vec2(20.0 * F64(count), 0.0)]
+  for column in reverse 0..count {
+    height = 10.0 * F64(rng.between(1, 12))
+    corners.extend([vec2(20.0 * F64(column + 1), height), vec2(20.0 * F64(column), height)])
+  }
+
+  corners
+}
+
+// Land between two winding roads.
+fn band(edit rng: Rng) -> List<Point> {
+  (swing, width) = (between(0.0, 30.0, edit rng), between(9.0, 100.0, edit rng))
+  south = List.filled_by(13, i => vec2(12.0 * F64(i), swing * (F64(i) / 2.0).sin()))
+  south + south.reversed().map(corner => corner + vec2(0.0, width))
+}
+
+fn random_shape(family: Family, edit rng: Rng) -> Shape {
+  var corners = match family {
+    :star => star(edit rng)
+    :skyline => skyline(edit rng)
+    :oval => oval(rng.between(30, 160), rng.between(30, 130), rng.between(3, 30))
+    :band => band(edit rng)
+  }
+
+  if rng.chance(0.5) { corners = turned(corners, rng.below(360)) }
+  if rng.chance(0.2) { corners = corners.map(corner => corner + 500_000.0) }
+  if rng.chance(0.5) { corners.reverse() }
+
+  road_chance = [0.2, 0.6, 0.9, 1.0][rng.below(4)]
+  Shape {
+    corners,
+    roads: List.filled_by(corners.size, i => i).filter(_ => rng.chance(road_chance)),
+  }
+}
+
+fn random_rules(edit rng: Rng) -> Rules {
+  target_area = 100.0 * F64(rng.between(2, 9))
+  Rules {
+    target_area,
+    min_area: target_area * [0.1, 0.5, 1.0][rng.below(3)],
+    max_area: target_area * [1.0, 1.5, 3.0][rng.below(3)],
+    min_frontage: 5.0 * F64(rng.below(5)),
+    min_width: 5.0 * F64(rng.below(4)),
+    variation: 0.5 * F64(rng.below(3)),
+  }
+}
+
+test "every block keeps the rules" (family: Family, seed: u32) {
+  set_time_limit(120s)
+  var rng = random.new(seed)
+  shape = random_shape(family, edit rng)
+  rules = random_rules(edit rng)
+  block = lots.divide(shape, rules, edit rng)
+  audit(shape, block)
+  expect block.pieces.all(piece => piece.rules == rules)
+}
