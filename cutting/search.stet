@@ -5,11 +5,14 @@ import ../geometry/fences { Fence }
 import ../geometry/outline { Outline }
 import ../rules { Rules, Shortfall }
 import ./division { Division, divide, nearer_miss }
+import ./fronts { main_fronts }
+import ./side_fences
 import ./straight
 
 pub type CutKind =
   | across      // Across the land's long direction.
   | lengthwise  // Along it.
+  | from_road   // At right angles to a road, between the lots that face it.
 
 // Why no cut was made. It's what stopped the cut that came nearest to being allowed.
 pub type Obstacle =
@@ -22,6 +25,7 @@ pub type Outcome = cut(CutKind, Division) | blocked(Obstacle)
 table Idea            | kind: CutKind {
   balanced_across     | :across
   balanced_lengthwise | :lengthwise
+  side_fences         | :from_road
   anywhere_across     | :across
   anywhere_lengthwise | :lengthwise
 }
@@ -43,6 +47,8 @@ pub fn find_cut(land: Outline, rules: Rules, edit rng: Rng) -> Outcome {
 fn proposals(idea: Idea, land: Outline, rules: Rules, edit rng: Rng) -> List<List<Fence>> {
   match idea {
     :balanced_across => [straight.balanced(land, axes(land).long, rules, edit rng)]
+    :side_fences =>
+      main_fronts(land, rules).map(front => side_fences.propose(land, front, rules, edit rng))
     :balanced_lengthwise => [straight.balanced(land, axes(land).short, rules, edit rng)]
     :anywhere_across => straight.anywhere(land, axes(land).long)
     :anywhere_lengthwise => straight.anywhere(land, axes(land).short)

@@ -23,6 +23,10 @@ test "land is cut the other way if its back would lose the road" {
   expect search(20, 60, [0]) is :cut(:lengthwise, division) and areas(division) == [600.0, 600.0]
 }
 
+test "a cut wastes no frontage when there's little of it" {
+  expect search(30, 70, [0]) is :cut(:lengthwise, division) and areas(division) == [700.0, 1400.0]
+}
+
 test "land that can't be cut says why" {
   expect search(19, 60, [0]) == :blocked(:would_lose_access)
   expect search(30, 30, [0], Rules { ..houses, min_width: 20.0 }) == :blocked(:would_be_too_narrow)

@@ -20,7 +20,13 @@ pub fn balanced(land: Outline, axis: Span, rules: Rules, edit rng: Rng) -> List<
   }
 
   stations.push(Station { position: axis.length(), area: land.area() })
-  cut_at(land, axis, position_of(land.area() * share, stations))
+  by_area = position_of(land.area() * share, stations)
+
+  // If the lots can't all stand side by side, the cut leaves a whole number of frontages instead.
+  frontages = (axis.length() / rules.min_frontage).floor()
+  if not 2.0 <= frontages <= count { return cut_at(land, axis, by_area) }
+  before = min(max((frontages * by_area / axis.length()).round(), 1.0), frontages - 1.0)
+  cut_at(land, axis, axis.length() * before / frontages)
 }
 
 // Returns cuts all along the axis, from the middle outward.

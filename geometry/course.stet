@@ -27,3 +27,15 @@ pub fn Course.point_at(self, position: F64) -> Point {
   i = @starts[1..].partition_point(start => start <= position)
   @segments[i].from + @segments[i].direction() * (position - @starts[i])
 }
+
+// Returns the way that the course runs over a stretch around a position, which evens out its bends.
+pub fn Course.heading_at(self, position: F64, reach: F64) -> Point? {
+  (@point_at(position + reach) - @point_at(position - reach)).normalize()
+}
+
+// Returns how far the course turns to the left over a stretch around a position, in degrees.
+pub fn Course.turn_at(self, position: F64, reach: F64) -> F64 {
+  before = @point_at(position) - @point_at(position - reach)
+  after = @point_at(position + reach) - @point_at(position)
+  before.cross(after).atan2(before.dot(after)).to_degrees()
+}

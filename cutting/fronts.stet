@@ -1,0 +1,61 @@
+// A front is a length of road between two street corners, which a row of lots can face. It's
+// smoothed, so it may stray a little from the outline. The land is on its left.
+import ../geometry/course { Course }
+import ../geometry/fences { Fence, along_line }
+import ../geometry/outline { Edge, Outline }
+import ../geometry/plane { Point, distance, left_of, simplified }
+import ../rules { Rules }
+
+// A row follows its road through any bend up to these, in degrees. It has room to fan out around an
+// inner corner, but its lots would run into each other at an outer one.
+const sharpest_outer_bend = 40.0
+const sharpest_inner_bend = 100.0
+
+// Returns the longest few fronts, longest first. Shorter ones get their turn in the land's parts.
+pub fn main_fronts(land: Outline, rules: Rules) -> List<Course> {
+  var fronts = List<Course>()
+  for stretch in land.road_stretches() {
+    path = simplified(path_of(stretch), lot_size(rules) / 50.0)
+    if path.size == 2 and path[0] == path[1] { continue }  // It's a tiny loop.
+    fronts.append(between_corners(path, rules))
+  }
+
+  fronts.sort_by(front => -front.length)
+  fronts.truncate(4)
+  fronts
+}
+
+fn path_of(stretch: [Edge]) -> List<Point> {
+  points = stretch.map(edge => edge.segment.from)
+  end = stretch[stretch.size - 1].segment.to
+  if end != points[0] { return points + [end] }
+
+  // A ring road is opened at a far point, which is likely to be a street corner anyway.
+  start = points.find_max_by(point => distance(point, end)) else panic("it has edges")
+  points[start..] + points[..start + 1]
+}
+
+fn between_corners(path: [Point], rules: Rules) -> List<Course> {
+  road = Course.new(path)
+  var fronts = List<Course>(), start = 0
+  for i in 1..path.size - 1 {
+    turn = road.turn_at(road.starts[i], smoothing(rules))
+    if -sharpest_inner_bend <= turn <= sharpest_outer_bend { continue }
+    fronts.push(Course.new(path[start..i + 1]))
+    start = i
+  }
+
+  fronts + [Course.new(path[start..])]
+}
+
+// Returns the fence that leaves the road at a right angle, and runs to the land's far side.
+pub fn fence_from(land: Outline, front: Course, position: F64, rules: Rules) -> Fence? {
+  gate = front.point_at(position)
+  inward = left_of(try front.heading_at(position, smoothing(rules)))
+  try along_line(land, gate, inward).min_by(fence => distance(fence[0], gate))
+}
+
+// The side of a square lot, which is the scale that a road's details are judged on.
+fn lot_size(rules: Rules) -> F64 { rules.target_area.sqrt() }
+
+fn smoothing(rules: Rules) -> F64 { lot_size(rules) / 3.0 }

@@ -1,0 +1,23 @@
+import ../geometry/shapes { oval, points, rectangle, u_shape }
+import ../tests/samples { houses }
+
+fn lengths(corners: [Point], roads: [Int]) -> List<F64> {
+  main_fronts(Outline.new(corners, roads), houses).map(front => front.length.round())
+}
+
+test "a street corner ends a front, and a point along a straight road doesn't" {
+  expect lengths(rectangle(90, 40), [0, 1, 2]) == [90.0, 90.0, 40.0]
+  expect lengths(points([(30, 0), (90, 0), (90, 40), (0, 40), (0, 0)]), [0, 1, 2, 3, 4])
+    == [90.0, 90.0, 40.0, 40.0]
+}
+
+test "a front follows a curve, and goes around inner corners" {
+  expect lengths(oval(200, 200, 36), List.filled_by(18, i => i)) == [314.0]
+  expect lengths(u_shape(), [3, 4, 5]) == [110.0]
+}
+
+test "a fence from the road stops at the first edge that it meets" {
+  land = Outline.new(u_shape(), [1])
+  expect fence_from(land, main_fronts(land, houses)[0], 40.0, houses)
+    == points([(90, 40), (60, 40)])
+}

@@ -1,0 +1,54 @@
+// Proposes the fences between the lots of a row, which leave the road at right angles.
+import random { Rng }
+import ../geometry/course { Course }
+import ../geometry/fences { Fence, split }
+import ../geometry/outline { Outline }
+import ../rules { Rules }
+import ./fronts { fence_from }
+import ./shares { Station, about_half, position_of, share_of }
+
+// Land for more lots than this is halved first, which keeps the work and the tree's depth small.
+const most_at_once = 6.0
+
+// Returns the fences for as many lots as the area and the front have room for.
+pub fn propose(land: Outline, front: Course, rules: Rules, edit rng: Rng) -> List<Fence> {
+  narrowest = max(rules.min_frontage, rules.min_width)
+  count = min(rules.lot_count(land.area()), (front.length / narrowest).floor())
+  if count < 2.0 { return [] }
+
+  // Each number says how many lots come before a fence.
+  marks: List<F64> = if count > most_at_once {
+    [about_half(count, rules, edit rng)]
+  } else {
+    [1.0, 2.0, 3.0, 4.0, 5.0].filter(mark => mark < count)
+  }
+
+  // Where there's room, a margin keeps a bend or rounding from leaving a lot just short.
+  spacing = min(narrowest * 1.02, front.length / count)
+  stations = survey(land, front, rules)
+  var fences = List<Fence>(), last_mark = 0.0, last_position = 0.0
+  for mark in marks {
+    // A fence goes where it shares out the area, unless that takes frontage that a lot needs.
+    by_area = position_of(land.area() * share_of(mark, count, rules, edit rng), stations)
+    earliest = last_position + (mark - last_mark) * spacing
+    latest = front.length - (count - mark) * spacing
+    position = min(max(by_area, earliest), latest)
+    if fence_from(land, front, position, rules) is some(fence) { fences.push(fence) }
+    (last_mark, last_position) = (mark, position)
+  }
+
+  fences
+}
+
+// Measures the area that a fence would cut off, at several places along the front.
+fn survey(land: Outline, front: Course, rules: Rules) -> List<Station> {
+  var stations: List<Station> = [Station { position: 0.0, area: 0.0 }]
+  for twelfths in 1..12 {
+    position = front.length * F64(twelfths) / 12.0
+    fence = fence_from(land, front, position, rules) else continue
+    sides = split(land, fence) else continue
+    stations.push(Station { position, area: sides.left.area() })
+  }
+
+  stations + [Station { position: front.length, area: land.area() }]
+}
