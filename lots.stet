@@ -17,6 +17,7 @@ pub type Edge = outline.Edge
 pub type Border = outline.Border
 pub type ShapeError = outline.ShapeError
 pub type Rules = rulebook.Rules
+pub type Layout = rulebook.Layout
 pub type RulesError = rulebook.RulesError
 pub type Shortfall = rulebook.Shortfall
 pub type CutKind = search.CutKind

@@ -1,6 +1,6 @@
 import random
-import ./geometry/shapes { points, rectangle }
-import ./tests/samples { houses }
+import ./geometry/shapes { oval, points, rectangle }
+import ./tests/samples { houses, rows }
 
 fn block_of(corners: List<Point>, roads: List<Int>, rules: Rules = houses, seed: Int = 1) -> Block {
   var rng = random.new(seed)
@@ -40,6 +40,26 @@ test "a shape that can't be a lot is a courtyard" {
 test "fields need no road if no frontage is asked for" {
   block = block_of(rectangle(200, 200), [], Rules { ..houses, min_frontage: 0.0 })
   expect 90 <= block.lots().size <= 110 and block.lots().all(lot => lot.status is :lot)
+}
+
+test "strips line the roads, and leave a courtyard in the middle" {
+  block = block_of(rectangle(200, 120), [0, 1, 2, 3], rows)
+  expect block.courtyards() is [yard] and yard.outline.area().is_near(140.0 * 60.0, 1e-6)
+  expect 37 <= block.lots().size <= 41 and block.lots().all(lot => lot.status is :lot)
+}
+
+test "strips follow a ring road" {
+  block = block_of(oval(200, 200, 60), List.filled_by(60, i => i), rows)
+  expect block.courtyards() is [yard]
+    and yard.outline.corners().all(corner => corner.length().is_near(70.0, 1.0))
+
+  expect block.lots().all(lot => lot.status is :lot)
+}
+
+test "land behind an inner corner becomes a courtyard, and not part of a huge lot" {
+  corners = points([(0, 0), (185, 0), (185, 190), (120, 190), (120, 62), (0, 62)])
+  block = block_of(corners, [0, 1, 2, 3, 4, 5], rows)
+  expect block.courtyards().size == 1 and block.lots().all(lot => lot.status is :lot)
 }
 
 test "the same random numbers give the same lots, and others give others" {

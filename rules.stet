@@ -2,6 +2,10 @@
 import ./geometry/extent { find_circle }
 import ./geometry/outline { Outline }
 
+pub type Layout =
+  | across       // Land is halved across its long direction, again and again.
+  | strips(F64)  // Rows of lots about this deep line the roads, with courtyards behind them.
+
 // Lengths are in the unit of the shape's coordinates, and areas in its square.
 pub data Rules {
   // The area to aim for.
@@ -19,11 +23,19 @@ pub data Rules {
   // A circle this wide fits inside each piece.
   min_width: F64,
 
+  layout: Layout = :across,
+
   // How much the lots differ in size, from 0 for as little as possible to 1.
   variation: F64 = 0.5,
 }
 
-pub type RulesError = bad_areas | bad_frontage | bad_width | bad_variation | too_many_lots
+pub type RulesError =
+  | bad_areas
+  | bad_frontage
+  | bad_width
+  | bad_depth
+  | bad_variation
+  | too_many_lots
 
 pub RulesError is Shown {
   fn text(self) -> Text {
@@ -31,6 +43,7 @@ pub RulesError is Shown {
       :bad_areas => "the areas must be finite, with 0 < min_area <= target_area <= max_area"
       :bad_frontage => "min_frontage must be finite, and 0 or more"
       :bad_width => "min_width must be finite, and 0 or more"
+      :bad_depth => "the depth of strips must be finite, and more than 0"
       :bad_variation => "variation must be from 0 to 1"
       :too_many_lots => "target_area asks for over 2^32 lots, which wouldn't fit in memory"
     }
@@ -44,6 +57,7 @@ pub fn Rules.validate(self, area: F64) fails RulesError {
   if not 0.0 < @min_area <= @target_area <= @max_area < F64.infinity() { fail :bad_areas }
   if not 0.0 <= @min_frontage < F64.infinity() { fail :bad_frontage }
   if not 0.0 <= @min_width < F64.infinity() { fail :bad_width }
+  if @layout is :strips(depth) and not 0.0 < depth < F64.infinity() { fail :bad_depth }
   if not 0.0 <= @variation <= 1.0 { fail :bad_variation }
   if area / @target_area > max_lots { fail :too_many_lots }
 }

@@ -24,5 +24,6 @@ test "rules that make no sense are refused" {
   expect Rules { ..houses, max_area: bad }.validate(1000.0) fails :bad_areas
   expect Rules { ..houses, min_frontage: bad }.validate(1000.0) fails :bad_frontage
   expect Rules { ..houses, min_width: bad }.validate(1000.0) fails :bad_width
+  expect Rules { ..houses, layout: :strips(bad) }.validate(1000.0) fails :bad_depth
   expect Rules { ..houses, variation: bad }.validate(1000.0) fails :bad_variation
 }

@@ -14,18 +14,21 @@ pub data Division {
   nearest_miss: Shortfall? = none,
 }
 
+pub type Purpose = lots | lots_or_courtyard
+
 // Builds the fences in order. One that would cut off land that's unfit to be a lot is left out,
-// which merges that sliver with the land on the fence's other side.
-pub fn divide(land: Outline, proposed: [Fence], rules: Rules) -> Division {
+// which merges that sliver with the land on the fence's other side. Only land on a fence's left can
+// become a courtyard.
+pub fn divide(land: Outline, proposed: [Fence], rules: Rules, left: Purpose = :lots) -> Division {
   var division = Division { parts: [land] }
-  for fence in proposed { division.try_fence(fence, rules) }
+  for fence in proposed { division.try_fence(fence, rules, left) }
   division
 }
 
-fn Division.try_fence(edit self, fence: Fence, rules: Rules) {
+fn Division.try_fence(edit self, fence: Fence, rules: Rules, left: Purpose) {
   for i in 0..@parts.size {
     sides = split(@parts[i], fence) else continue
-    faults = [fault_of(sides.left, fence, rules), fault_of(sides.right, fence, rules)]
+    faults = [fault_of(sides.left, left, fence, rules), fault_of(sides.right, :lots, fence, rules)]
     if faults.filter_map(fault => fault).min_by(fault => Int(fault)) is some(worst) {
       @merged_slivers += 1
       @nearest_miss = nearer_miss(@nearest_miss, worst)
@@ -39,8 +42,9 @@ fn Division.try_fence(edit self, fence: Fence, rules: Rules) {
   }
 }
 
-fn fault_of(side: Outline, fence: Fence, rules: Rules) -> Shortfall? {
+fn fault_of(side: Outline, purpose: Purpose, fence: Fence, rules: Rules) -> Shortfall? {
   shortfall = rules.shortfall(side)
+  if shortfall == :no_access and purpose == :lots_or_courtyard { return none }
   if shortfall != :too_small and is_pinched(side, fence.size - 1, rules.min_width) {
     return :too_narrow
   }

@@ -21,3 +21,10 @@ test "a fence that would leave a lot with a thin neck isn't built" {
   expect divide(land, [points([(0, 18), (90, 18)])], houses).nearest_miss == :too_narrow
   expect divide(land, [points([(0, 10), (90, 10)])], houses).parts.size == 2
 }
+
+test "land on the left of a back fence can be a courtyard, unless it's a sliver" {
+  land = Outline.new(rectangle(50, 30), [0])
+  expect divide(land, [points([(0, 15), (50, 15)])], houses, :lots_or_courtyard).parts.size == 2
+  expect divide(land, [points([(50, 15), (0, 15)])], houses, :lots_or_courtyard).parts.size == 1
+  expect divide(land, [points([(0, 25), (50, 25)])], houses, :lots_or_courtyard).parts.size == 1
+}

@@ -3,13 +3,14 @@
 import ../geometry/course { Course }
 import ../geometry/fences { Fence, along_line }
 import ../geometry/outline { Edge, Outline }
-import ../geometry/plane { Point, distance, left_of, simplified }
+import ../geometry/plane { Point, angle_between, distance, left_of, simplified }
 import ../rules { Rules }
 
-// A row follows its road through any bend up to these, in degrees. It has room to fan out around an
-// inner corner, but its lots would run into each other at an outer one.
-const sharpest_outer_bend = 40.0
-const sharpest_inner_bend = 100.0
+// A row follows its road through any bend up to this, in degrees.
+const sharpest_bend = 40.0
+
+// A row can't close on itself, so one ends when its road has curved this far around the land.
+const longest_curve = 180.0
 
 // Returns the longest few fronts, longest first. Shorter ones get their turn in the land's parts.
 pub fn main_fronts(land: Outline, rules: Rules) -> List<Course> {
@@ -37,12 +38,14 @@ fn path_of(stretch: [Edge]) -> List<Point> {
 
 fn between_corners(path: [Point], rules: Rules) -> List<Course> {
   road = Course.new(path)
-  var fronts = List<Course>(), start = 0
+  var fronts = List<Course>(), start = 0, curve = 0.0
   for i in 1..path.size - 1 {
-    turn = road.turn_at(road.starts[i], smoothing(rules))
-    if -sharpest_inner_bend <= turn <= sharpest_outer_bend { continue }
+    curve += angle_between(path[i] - path[i - 1], path[i + 1] - path[i])
+    is_corner = road.turn_at(road.starts[i], smoothing(rules)).abs() > sharpest_bend
+    if not is_corner and curve < longest_curve { continue }
+
     fronts.push(Course.new(path[start..i + 1]))
-    start = i
+    (start, curve) = (i, 0.0)
   }
 
   fronts + [Course.new(path[start..])]

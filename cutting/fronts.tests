@@ -7,13 +7,14 @@ fn lengths(corners: [Point], roads: [Int]) -> List<F64> {
 
 test "a street corner ends a front, and a point along a straight road doesn't" {
   expect lengths(rectangle(90, 40), [0, 1, 2]) == [90.0, 90.0, 40.0]
+  expect lengths(u_shape(), [3, 4, 5]) == [40.0, 40.0, 30.0]
   expect lengths(points([(30, 0), (90, 0), (90, 40), (0, 40), (0, 0)]), [0, 1, 2, 3, 4])
     == [90.0, 90.0, 40.0, 40.0]
 }
 
-test "a front follows a curve, and goes around inner corners" {
+test "a front follows a curve, but only about halfway around a ring" {
   expect lengths(oval(200, 200, 36), List.filled_by(18, i => i)) == [314.0]
-  expect lengths(u_shape(), [3, 4, 5]) == [110.0]
+  expect lengths(oval(200, 200, 35), List.filled_by(35, i => i)) == [323.0, 305.0]
 }
 
 test "a fence from the road stops at the first edge that it meets" {

@@ -1,10 +1,12 @@
 // Looks for a cut, by trying the proposals from the most natural to the least.
 import random { Rng }
+import ../geometry/course { Course }
 import ../geometry/extent { axes }
 import ../geometry/fences { Fence }
 import ../geometry/outline { Outline }
-import ../rules { Rules, Shortfall }
-import ./division { Division, divide, nearer_miss }
+import ../rules { Layout, Rules, Shortfall }
+import ./back_fence
+import ./division { Division, Purpose, divide, nearer_miss }
 import ./fronts { main_fronts }
 import ./side_fences
 import ./straight
@@ -13,6 +15,7 @@ pub type CutKind =
   | across      // Across the land's long direction.
   | lengthwise  // Along it.
   | from_road   // At right angles to a road, between the lots that face it.
+  | behind_row  // Behind the lots that face a road. Only this kind makes courtyards.
 
 // Why no cut was made. It's what stopped the cut that came nearest to being allowed.
 pub type Obstacle =
@@ -22,20 +25,50 @@ pub type Obstacle =
 
 pub type Outcome = cut(CutKind, Division) | blocked(Obstacle)
 
+// A way to cut the land. Its fences aren't worked out unless the ideas before it have failed.
 table Idea            | kind: CutKind {
   balanced_across     | :across
   balanced_lengthwise | :lengthwise
-  side_fences         | :from_road
   anywhere_across     | :across
   anywhere_lengthwise | :lengthwise
+  behind_main_front   | :behind_row
+  behind_other_fronts | :behind_row
+  trim                | :behind_row
+  from_main_front     | :from_road
+  from_other_fronts   | :from_road
+}
+
+fn ideas_for(layout: Layout) -> List<Idea> {
+  match layout {
+    :across => [
+      :balanced_across,
+      :balanced_lengthwise,
+      :from_main_front,
+      :from_other_fronts,
+      :anywhere_across,
+      :anywhere_lengthwise,
+    ]
+    :strips(_) => [
+      :behind_main_front,
+      :from_main_front,
+      :behind_other_fronts,
+      :from_other_fronts,
+      :balanced_across,
+      :balanced_lengthwise,
+      :trim,
+      :anywhere_across,
+      :anywhere_lengthwise,
+    ]
+  }
 }
 
 // The land has to be large enough for two lots or more.
 pub fn find_cut(land: Outline, rules: Rules, edit rng: Rng) -> Outcome {
   var nearest_miss: Shortfall? = none
-  for idea in Idea.all {
+  for idea in ideas_for(rules.layout) {
+    left: Purpose = if idea.kind == :behind_row { :lots_or_courtyard } else { :lots }
     for fences in proposals(idea, land, rules, edit rng) {
-      division = divide(land, fences, rules)
+      division = divide(land, fences, rules, left)
       if division.parts.size > 1 { return :cut(idea.kind, division) }
       if division.nearest_miss is some(miss) { nearest_miss = nearer_miss(nearest_miss, miss) }
     }
@@ -47,12 +80,23 @@ pub fn find_cut(land: Outline, rules: Rules, edit rng: Rng) -> Outcome {
 fn proposals(idea: Idea, land: Outline, rules: Rules, edit rng: Rng) -> List<List<Fence>> {
   match idea {
     :balanced_across => [straight.balanced(land, axes(land).long, rules, edit rng)]
-    :side_fences =>
-      main_fronts(land, rules).map(front => side_fences.propose(land, front, rules, edit rng))
     :balanced_lengthwise => [straight.balanced(land, axes(land).short, rules, edit rng)]
     :anywhere_across => straight.anywhere(land, axes(land).long)
     :anywhere_lengthwise => straight.anywhere(land, axes(land).short)
+    :behind_main_front | :behind_other_fronts => {
+      :strips(depth) = rules.layout else panic("only strips have back fences")
+      fronts_for(idea, land, rules).map(front => back_fence.propose(land, front, depth, rules))
+    }
+    :trim => if land.area() > rules.max_area { straight.trims(land, rules) } else { [] }
+    :from_main_front | :from_other_fronts =>
+      fronts_for(idea, land, rules).map(front => side_fences.propose(land, front, rules, edit rng))
   }
+}
+
+fn fronts_for(idea: Idea, land: Outline, rules: Rules) -> List<Course> {
+  var fronts = main_fronts(land, rules)
+  others = fronts.split_off(min(fronts.size, 1))
+  if idea is :behind_main_front | :from_main_front { fronts } else { others }
 }
 
 // If no fence could even be drawn, the land is no wider than rounding can tell.

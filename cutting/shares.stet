@@ -20,8 +20,8 @@ pub fn share_of(first: F64, count: F64, rules: Rules, edit rng: Rng) -> F64 {
 
 fn wobble(rules: Rules, edit rng: Rng) -> F64 { rules.variation * (2.0 * rng.float() - 1.0) }
 
-// Estimates the position that has this much land before it. The first station has no land before
-// it, and the last has all of it.
+// Estimates the position that has this much land before it. The first station has less, and the
+// last has at least that much.
 pub fn position_of(area: F64, stations: [Station]) -> F64 {
   require stations.size >= 2
 

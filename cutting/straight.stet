@@ -1,6 +1,6 @@
 // Proposes straight cuts at right angles to one of the land's axes.
 import random { Rng }
-import ../geometry/extent { Span }
+import ../geometry/extent { Axes, Span, axes }
 import ../geometry/fences { Fence, along_line }
 import ../geometry/outline { Outline }
 import ../geometry/plane { Point, Segment, left_of }
@@ -11,16 +11,7 @@ import ./shares { Station, about_half, position_of, share_of }
 pub fn balanced(land: Outline, axis: Span, rules: Rules, edit rng: Rng) -> List<Fence> {
   count = rules.lot_count(land.area())
   share = share_of(about_half(count, rules, edit rng), count, rules, edit rng)
-
-  var stations: List<Station> = [Station { position: 0.0, area: 0.0 }]
-  for eighths in 1..8 {
-    position = axis.length() * F64(eighths) / 8.0
-    area = area_before(land, axis.point_at(position), axis.direction)
-    stations.push(Station { position, area })
-  }
-
-  stations.push(Station { position: axis.length(), area: land.area() })
-  by_area = position_of(land.area() * share, stations)
+  by_area = position_with(land.area() * share, land, axis)
 
   // If the lots can't all stand side by side, the cut leaves a whole number of frontages instead.
   frontages = (axis.length() / rules.min_frontage).floor()
@@ -34,6 +25,34 @@ pub fn anywhere(land: Outline, axis: Span) -> List<List<Fence>> {
   [10, 9, 11, 8, 12, 7, 13, 6, 14, 5, 15, 4, 16, 2, 18].map(
     twentieths => cut_at(land, axis, axis.length() * F64(twentieths) / 20.0)
   )
+}
+
+// Returns cuts that take a little off one end of the land, and leave it on their right. The
+// smallest come first, which make a single lot.
+pub fn trims(land: Outline, rules: Rules) -> List<List<Fence>> {
+  Axes { long, short } = axes(land)
+  var cuts = List<List<Fence>>()
+  for area in [rules.target_area, 0.95 * rules.max_area, 2.0 * rules.max_area] {
+    if area >= land.area() { break }
+    for axis in [long, long.reversed(), short, short.reversed()] {
+      cuts.push(cut_at(land, axis, position_with(land.area() - area, land, axis)))
+    }
+  }
+
+  cuts
+}
+
+// Estimates the position along the axis that has this much land before it.
+fn position_with(area: F64, land: Outline, axis: Span) -> F64 {
+  var low = Station { position: 0.0, area: 0.0 }
+  var high = Station { position: axis.length(), area: land.area() }
+  for _ in 0..6 {
+    position = (low.position + high.position) / 2.0
+    middle = Station { position, area: area_before(land, axis.point_at(position), axis.direction) }
+    if middle.area < area { low = middle } else { high = middle }
+  }
+
+  position_of(area, [low, high])
 }
 
 fn cut_at(land: Outline, axis: Span, position: F64) -> List<Fence> {

@@ -12,6 +12,8 @@ const houses = Rules {
   min_width: 8.0,
 }
 
+const rows = Rules { ..houses, layout: :strips(28.0) }
+
 // Fields need no road.
 const fields = Rules {
   target_area: 1100.0,
@@ -48,13 +50,13 @@ fn town() -> List<(Shape, Rules)> {
   crescent = arc(center, 85.0, 180) + arc(center, 32.0, 180).reversed()
 
   [
-    (with_roads_all_around(downtown), houses),
-    (with_roads_all_around(wedge), houses),
-    (with_roads_all_around(corner), houses),
-    (Shape { corners: lane, roads: [0] }, houses),
+    (with_roads_all_around(downtown), rows),
+    (with_roads_all_around(wedge), rows),
+    (with_roads_all_around(corner), rows),
+    (Shape { corners: lane, roads: [0] }, rows),
     (Shape { corners: farm, roads: [] }, fields),
-    (with_roads_all_around(circus), houses),
-    (with_roads_all_around(crescent), houses),
+    (with_roads_all_around(circus), rows),
+    (with_roads_all_around(crescent), rows),
   ]
 }
 

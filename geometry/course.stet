@@ -1,5 +1,5 @@
 // A path whose points are found by their distance along it, which is called a position.
-import ./plane { Point, Segment, segments_along }
+import ./plane { Point, Segment, angle_between, segments_along }
 
 pub type Course {
   pub readonly segments: List<Segment>,
@@ -37,5 +37,5 @@ pub fn Course.heading_at(self, position: F64, reach: F64) -> Point? {
 pub fn Course.turn_at(self, position: F64, reach: F64) -> F64 {
   before = @point_at(position) - @point_at(position - reach)
   after = @point_at(position + reach) - @point_at(position)
-  before.cross(after).atan2(before.dot(after)).to_degrees()
+  angle_between(before, after)
 }

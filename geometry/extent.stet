@@ -8,6 +8,10 @@ pub data Span { origin: Point, direction: Point, low: F64, high: F64 }
 
 pub fn Span.length(self) -> F64 { @high - @low }
 
+pub fn Span.reversed(self) -> Span {
+  Span { origin: @origin, direction: -@direction, low: -@high, high: -@low }
+}
+
 // Returns the point that's this far from the span's low end.
 pub fn Span.point_at(self, offset: F64) -> Point { @origin + @direction * (@low + offset) }
 

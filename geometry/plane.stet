@@ -10,6 +10,9 @@ pub fn distance(a: Point, b: Point) -> F64 { (b - a).length() }
 // Turns a direction by a right angle, to the left.
 pub fn left_of(direction: Point) -> Point { Point { x: -direction.y, y: direction.x } }
 
+// Returns how far b is turned to the left of a, in degrees.
+pub fn angle_between(a: Point, b: Point) -> F64 { a.cross(b).atan2(a.dot(b)).to_degrees() }
+
 // Returns the segments that join each point to the next.
 pub fn segments_along(path: [Point]) -> List<Segment> {
   List.filled_by(max(path.size - 1, 0), i => Segment { from: path[i], to: path[i + 1] })

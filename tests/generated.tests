@@ -61,6 +61,7 @@ fn random_rules(edit rng: Rng) -> Rules {
     max_area: target_area * [1.0, 1.5, 3.0][rng.below(3)],
     min_frontage: 5.0 * F64(rng.below(5)),
     min_width: 5.0 * F64(rng.below(4)),
+    layout: if rng.chance(0.7) { :strips(5.0 * F64(rng.between(1, 9))) } else { :across },
     variation: 0.5 * F64(rng.below(3)),
   }
 }

@@ -8,3 +8,5 @@ pub const houses = Rules {
   min_frontage: 10.0,
   min_width: 8.0,
 }
+
+pub const rows = Rules { ..houses, layout: :strips(30.0) }

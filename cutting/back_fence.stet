@@ -1,0 +1,138 @@
+// Proposes the fence behind a row of lots, which follows their road.
+import ../geometry/course { Course }
+import ../geometry/fences { Fence, along_line, along_path }
+import ../geometry/outline { Outline }
+import ../geometry/plane { Point, Segment, distance, left_of }
+import ../rules { Rules }
+import ./fronts { fence_from }
+
+// How deep the row should be at a position along its front.
+data Sounding { position: F64, depth: F64 }
+
+// Returns fences that have the row on their right, or none of them if the land is one row deep.
+pub fn propose(land: Outline, front: Course, depth: F64, rules: Rules) -> List<Fence> {
+  soundings = take_soundings(land, front, depth, rules)
+  if soundings.is_empty() { return [] }
+
+  (at_start, at_end) = fit_depths(soundings, front.length, depth)
+  back = offset(front, at_start, at_end)
+  if back.size < 2 { return [] }
+
+  last = back.size - 1
+  opening = ending(land, Segment { from: back[1], to: back[0] }, front.point_at(0.0), at_start)
+  closing = ending(
+    land,
+    Segment { from: back[last - 1], to: back[last] },
+    front.point_at(front.length),
+    at_end,
+  )
+  along_path(land, opening.reversed() + back[1..last] + closing)
+}
+
+// Only has the places where there's land to spare behind the row.
+fn take_soundings(land: Outline, front: Course, depth: F64, rules: Rules) -> List<Sounding> {
+  [1, 3, 5, 7, 9, 11, 13].filter_map(fourteenths => {
+    position = front.length * F64(fourteenths) / 14.0
+    fence = try fence_from(land, front, position, rules)
+    across = Segment { from: fence[0], to: fence[1] }
+    spare = max(rules.min_width, depth / 3.0)
+    Sounding {
+      position,
+      depth: try row_depth(across.length(), ends_at_road(land, across), depth, spare),
+    }
+  })
+}
+
+// Returns how much of the room the row should take, or none for all of it. Land behind the rows
+// that's thinner than `spare` would be a sliver, so it's merged with them.
+fn row_depth(room: F64, has_road_behind: Bool, depth: F64, spare: F64) -> F64? {
+  if room < depth + spare { return none }
+  if has_road_behind and room < 2.0 * depth + spare { room / 2.0 } else { depth }
+}
+
+// Whether a line ends at a road that faces back along it, so that another row will come to meet it.
+fn ends_at_road(land: Outline, line: Segment) -> Bool {
+  edge = land.edges.min_by(edge => edge.segment.distance_to(line.to)) else panic("it has edges")
+  edge.is_road() and line.direction().cross(edge.segment.direction()) > 0.7
+}
+
+// Returns the depths at each end of a steady taper. Medians let it ignore a few odd soundings, as
+// where the land turns a corner (Theil-Sen).
+fn fit_depths(soundings: [Sounding], length: F64, depth: F64) -> (F64, F64) {
+  var slopes: List<F64> = [0.0]
+  for i, a in soundings {
+    for b in soundings[i + 1..] { slopes.push((b.depth - a.depth) / (b.position - a.position)) }
+  }
+
+  slope = median(slopes)
+  at_start = median(soundings.map(sounding => sounding.depth - slope * sounding.position))
+  (low, high) = (depth / 2.0, depth * 1.5)
+  (at_start.clamp(low, high), (at_start + slope * length).clamp(low, high))
+}
+
+// Of two middle values, it takes the one that's nearer to 0.
+fn median(values: [F64]) -> F64 {
+  sorted = values.sorted_by(value => value)
+  (low, high) = (sorted[(sorted.size - 1) / 2], sorted[sorted.size / 2])
+  if low.abs() < high.abs() { low } else { high }
+}
+
+// Returns a path that runs beside the front, without the points that would loop inside a tight
+// bend.
+fn offset(front: Course, at_start: F64, at_end: F64) -> List<Point> {
+  var path = List<Point>()
+  count = front.segments.size
+  for i in 0..=count {
+    (before, after) = (front.segments[max(i - 1, 0)], front.segments[min(i, count - 1)])
+    (corner, position) = if i < count {
+      (after.from, front.starts[i])
+    } else {
+      (after.to, front.length)
+    }
+
+    depth = at_start + (at_end - at_start) * position / front.length
+
+    // The point is the same distance from both segments, unless the road nearly doubles back.
+    alignment = 1.0 + before.direction().dot(after.direction())
+    if alignment < 0.5 { continue }
+    point = corner + left_of(before.direction() + after.direction()) * depth / alignment
+
+    is_backward = path.last() is some(last) and before.direction().dot(point - last) <= 0.0
+    is_shallow = front.segments.any(segment => segment.distance_to(point) < 0.9 * depth)
+    if not is_backward and not is_shallow { path.push(point) }
+  }
+
+  path
+}
+
+// Returns the points that take the place of the fence's tip, and bring it to the outline. The gate
+// is where the front ends.
+fn ending(land: Outline, tip: Segment, gate: Point, depth: F64) -> List<Point> {
+  // Joining the corner of an earlier row avoids passing just beside it.
+  if nearest_row_corner(land, tip.to) is some(corner) and distance(corner, tip.to) < depth / 3.0 {
+    return [corner]
+  }
+
+  if land.clearance(tip.to) <= land.tolerance { return [tip.to] }
+
+  // Otherwise the fence runs on to the next edge if that's near, or else turns back to the road.
+  onward = along_line(land, tip.to, tip.direction())
+    .first_where(fence => tip.direction().dot(fence[1] - tip.to) > 0.0)
+
+  if onward is some([_, hit]) and distance(tip.to, hit) <= 1.5 * depth { return [hit] }
+  [tip.to, gate + (gate - tip.to) / 10.0]
+}
+
+// Looks for a corner between two fences that juts into the land.
+fn nearest_row_corner(land: Outline, point: Point) -> Point? {
+  var corners = List<Point>()
+  for i, edge in land.edges {
+    next = land.edges[(i + 1) % land.edges.size]
+    is_jutting = edge.segment.direction().cross(next.segment.direction()) < -0.7
+    if is_jutting and edge.border is :fence(_) and next.border is :fence(_) {
+      corners.push(edge.segment.to)
+    }
+  }
+
+  try corners.min_by(corner => distance(corner, point))
+}
