@@ -103,7 +103,7 @@ pub fn is_pinched(land: Outline, fence_edges: Size, width: F64) -> Bool {
 }
 
 // Whether the point at a position is less than the gap in front of one of the first few edges, but
-// more than three gaps from it around the ring.
+// much farther from it around the ring.
 fn faces_far_edge(ring: Course, position: F64, edge_count: Size, gap: F64) -> Bool {
   point = ring.point_at(position)
   for i, edge in ring.segments[..edge_count] {
@@ -112,7 +112,7 @@ fn faces_far_edge(ring: Course, position: F64, edge_count: Size, gap: F64) -> Bo
     along = edge.direction().dot(point - edge.from)
     ahead = edge.direction().cross(point - edge.from)
     around = (ring.starts[i] + along - position).abs()
-    is_far = min(around, ring.length - around) > 3.0 * gap
+    is_far = min(around, ring.length - around) > max(3.0 * ahead, gap)
     if is_far and 0.0 <= along <= edge.length() and 0.0 < ahead < gap { return true }
   }
 

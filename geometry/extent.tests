@@ -38,3 +38,8 @@ test "a fence that meets the outline at a sharp angle leaves a spike" {
 test "a rectangle of just the width isn't pinched" (degrees: u8) {
   expect not is_pinched(Outline.new(turned(rectangle(70, 10), degrees), []), 1, 10.0)
 }
+
+test "a thin tail is a spike even if it's short" {
+  land = Outline.new(points([(12, 0), (12, 40), (10, 40), (10, 30), (0, 30), (0, 0)]), [])
+  expect is_pinched(land, 1, 8.0)
+}

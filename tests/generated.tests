@@ -4,6 +4,7 @@ import random { Rng }
 import vectors { vec2 }
 import ../geometry/shapes { oval, turned }
 import ./audit { audit }
+import ./samples { rows }
 
 type Family = star | skyline | oval | band
 
@@ -74,4 +75,21 @@ test "every block keeps the rules" (family: Family, seed: u32) {
   block = lots.divide(shape, rules, edit rng)
   audit(shape, block)
   expect block.pieces.all(piece => piece.rules == rules)
+}
+
+// Leaving every shape whole would pass the audit, so this checks that the lots are good ones.
+test "most lots in strips are near the target, and few are oversized" {
+  set_time_limit(120s)
+  var rng = random.new(1), areas = List<F64>(), oversized = 0, courtyards = 0
+  for i in 0..400 {
+    corners = random_shape(Family.all[i % 4], edit rng).corners
+    shape = Shape { corners, roads: List.filled_by(corners.size, road => road) }
+    block = lots.divide(shape, rows, edit rng)
+    areas.extend(block.lots().map(lot => lot.outline.area()))
+    oversized += block.lots().count(lot => lot.status is :oversized_lot(_))
+    courtyards += block.courtyards().size
+  }
+
+  expect oversized < areas.size / 200 and courtyards < 250
+  expect areas.count(area => 300.0 <= area <= 500.0) > areas.size * 8 / 10
 }
