@@ -75,6 +75,44 @@ pub fn divide(shape: Shape, rules: Rules, edit rng: Rng) -> Block fails ShapeErr
   Block { pieces }
 }
 
+pub type Redivision =
+  | divided(List<PieceId>)  // The new lots and courtyards.
+  | small_enough            // It's already nearer to one lot's area than to two.
+  | left_whole(Obstacle)
+
+pub type PieceError = no_such_piece | already_divided
+
+pub PieceError is Shown {
+  fn text(self) -> Text {
+    match self {
+      :no_such_piece => "the block has no piece with that id"
+      :already_divided => "the piece is already divided"
+    }
+  }
+}
+
+// Divides one lot or courtyard under new rules. Every other piece stays exactly as it was, and so
+// does this one unless it's divided.
+pub fn Block.divide_again(edit self, id: PieceId, rules: Rules, edit rng: Rng) -> Redivision
+    fails PieceError | RulesError {
+  piece = @get(id) else fail PieceError.no_such_piece
+  if piece.status is :divided(_) { fail PieceError.already_divided }
+
+  area = piece.outline.area()
+  rules.validate(area)
+  if not rules.has_room_for_more(area) { return :small_enough }
+
+  match search.find_cut(piece.outline, rules, edit rng) {
+    :blocked(obstacle) => :left_whole(obstacle)
+    :cut(kind, division) => {
+      first = @pieces.size
+      record_cut(edit @pieces, Int(id), kind, division, rules)
+      divide_from(edit @pieces, first, edit rng)
+      :divided(@pieces[first..].filter(new => new.status is not :divided(_)).map(new => new.id))
+    }
+  }
+}
+
 // Returns the lots, including the oversized ones, in the order of their ids.
 pub fn Block.lots(self) -> List<Piece> { @pieces.filter(piece => piece.is_lot()) }
 

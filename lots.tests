@@ -75,3 +75,49 @@ test "a bad shape or bad rules are refused" {
     min_area: 500.0,
   }) fails RulesError.bad_areas
 }
+
+const townhouses = Rules {
+  target_area: 140.0,
+  min_area: 100.0,
+  max_area: 200.0,
+  min_frontage: 5.0,
+  min_width: 5.0,
+}
+
+test "one lot is divided again, and its neighbor stays as it was" {
+  var block = block_of(rectangle(40, 20), [0]), rng = random.new(1)
+  neighbor = block.pieces[2]
+  expect block.divide_again(PieceId(1), townhouses, edit rng) is :divided(ids)
+    and ids.size == 3
+    and block.lots().map(lot => lot.id) == [PieceId(2)] + ids
+
+  expect block.pieces[2] == neighbor
+}
+
+test "a courtyard can be divided into gardens that need no road" {
+  var block = block_of(rectangle(20, 14), []), rng = random.new(1)
+  expect block.divide_again(PieceId(0), townhouses, edit rng) == :left_whole(:would_lose_access)
+  expect block.divide_again(PieceId(0), Rules { ..townhouses, min_frontage: 0.0 }, edit rng)
+    == :divided([PieceId(1), PieceId(2)])
+}
+
+test "a request that divides nothing changes nothing" {
+  before = block_of(rectangle(40, 20), [0])
+  var block = copy before, rng = random.new(1)
+  expect block.divide_again(PieceId(1), houses, edit rng) == :small_enough
+  expect block.divide_again(PieceId(1), Rules { ..townhouses, min_frontage: 15.0 }, edit rng)
+    == :left_whole(:would_lose_access)
+
+  expect block.divide_again(PieceId(0), townhouses, edit rng) fails PieceError.already_divided
+  expect block.divide_again(
+    PieceId(each(-1, 3)),
+    townhouses,
+    edit rng,
+  ) fails PieceError.no_such_piece
+  expect block.divide_again(
+    PieceId(1),
+    Rules { ..townhouses, min_width: -1.0 },
+    edit rng,
+  ) fails RulesError.bad_width
+  expect block == before
+}
