@@ -5,6 +5,7 @@ pub module
 import random { Rng }
 import ./cutting/division { Division }
 import ./cutting/search
+import ./geometry/neighbors
 import ./geometry/outline
 import ./geometry/plane
 import ./rules as rulebook
@@ -96,7 +97,7 @@ pub PieceError is Shown {
 pub fn Block.divide_again(edit self, id: PieceId, rules: Rules, edit rng: Rng) -> Redivision
     fails PieceError | RulesError {
   piece = @get(id) else fail PieceError.no_such_piece
-  if piece.status is :divided(_) { fail PieceError.already_divided }
+  if piece.is_divided() { fail PieceError.already_divided }
 
   area = piece.outline.area()
   rules.validate(area)
@@ -108,7 +109,7 @@ pub fn Block.divide_again(edit self, id: PieceId, rules: Rules, edit rng: Rng) -
       first = @pieces.size
       record_cut(edit @pieces, Int(id), kind, division, rules)
       divide_from(edit @pieces, first, edit rng)
-      :divided(@pieces[first..].filter(new => new.status is not :divided(_)).map(new => new.id))
+      :divided(@pieces[first..].filter(new => not new.is_divided()).map(new => new.id))
     }
   }
 }
@@ -118,11 +119,26 @@ pub fn Block.lots(self) -> List<Piece> { @pieces.filter(piece => piece.is_lot())
 
 pub fn Block.courtyards(self) -> List<Piece> { @pieces.filter(piece => piece.is_courtyard()) }
 
+// A straight length of fence, and the lot or courtyard on each side of it.
+pub data SharedBoundary { segment: Segment, left: PieceId, right: PieceId }
+
+// Returns each boundary once. Pieces that only touch at a corner don't share one.
+pub fn Block.shared_boundaries(self) -> List<SharedBoundary> {
+  leaves = @pieces.filter(piece => not piece.is_divided())
+  neighbors.contacts(leaves.map(piece => piece.outline)).map(contact => SharedBoundary {
+    segment: contact.segment,
+    left: leaves[contact.left].id,
+    right: leaves[contact.right].id,
+  })
+}
+
 pub fn Block.get(self, id: PieceId) -> read Piece? { @pieces.get(Int(id)) }
 
 pub fn Piece.is_lot(self) -> Bool { @status is :lot | :oversized_lot(_) }
 
 pub fn Piece.is_courtyard(self) -> Bool { @status is :courtyard(_) }
+
+pub fn Piece.is_divided(self) -> Bool { @status is :divided(_) }
 
 fn new_piece(id: PieceId, parent: PieceId?, land: Outline, rules: Rules) -> Piece {
   status: Status = if rules.shortfall(land) is some(reason) { :courtyard(reason) } else { :lot }

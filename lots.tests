@@ -121,3 +121,16 @@ test "a request that divides nothing changes nothing" {
   ) fails RulesError.bad_width
   expect block == before
 }
+
+test "a shared boundary names the pieces on its left and right" {
+  block = block_of(rectangle(40, 20), [0], Rules { ..houses, variation: 0.0 })
+  segment = Segment { from: Point { x: 20.0, y: 0.0 }, to: Point { x: 20.0, y: 20.0 } }
+  expect block.shared_boundaries()
+    == [SharedBoundary { segment, left: PieceId(1), right: PieceId(2) }]
+  expect block.pieces[1].outline.corners().all(corner => corner.x <= 20.0)
+}
+
+test "lots that only touch at a corner share no boundary" {
+  block = block_of(rectangle(40, 40), [0, 2], Rules { ..houses, variation: 0.0 })
+  expect block.lots().size == 4 and block.shared_boundaries().size == 4
+}

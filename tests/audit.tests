@@ -11,6 +11,7 @@ pub fn audit(shape: Shape, block: Block) {
   check_tree(block)
   check_cover(shape.corners, leaves(block).map(piece => piece.outline.corners()))
   for piece in leaves(block) { check_piece(shape, piece) }
+  check_boundaries(shape, block)
 }
 
 pub fn leaves(block: Block) -> List<Piece> { block.lots() + block.courtyards() }
@@ -65,7 +66,33 @@ fn check_piece(shape: Shape, piece: Piece) {
   if piece.status is :oversized_lot(_) { expect area(corners) > piece.rules.max_area - slack }
 }
 
-pub fn sides(corners: [Point]) -> List<(Point, Point)> {
+// Each boundary lies on both its pieces, and they account for all of each outline inside the shape.
+fn check_boundaries(shape: Shape, block: Block) {
+  var shared = List.filled(block.pieces.size, 0.0)
+  for boundary in block.shared_boundaries() {
+    (from, to) = (boundary.segment.from, boundary.segment.to)
+    expect boundary.left != boundary.right and from != to
+    for (id, a, b) in [(boundary.left, from, to), (boundary.right, to, from)] {
+      piece = block.pieces[Int(id)]
+      expect piece.is_lot() or piece.is_courtyard()
+      expect sides(piece.outline.corners())
+        .any(side => lies_on(a, b, side) and (b - a).dot(side.1 - side.0) > 0.0)
+      shared[Int(id)] += (b - a).length()
+    }
+  }
+
+  outside = sides(shape.corners)
+  for piece in leaves(block) {
+    var inner = 0.0
+    for (a, b) in sides(piece.outline.corners()) {
+      if not outside.any(side => lies_on(a, b, side)) { inner += (b - a).length() }
+    }
+
+    expect shared[Int(piece.id)].is_near(inner, 1e-4)
+  }
+}
+
+fn sides(corners: [Point]) -> List<(Point, Point)> {
   List.filled_by(corners.size, i => (corners[i], corners[(i + 1) % corners.size]))
 }
 
@@ -108,7 +135,7 @@ fn gap(point: Point, a: Point, b: Point) -> F64 {
   (point - a.mix(b, ((point - a).dot(b - a) / (b - a).length_squared()).clamp(0.0, 1.0))).length()
 }
 
-pub fn lies_on(a: Point, b: Point, side: (Point, Point)) -> Bool {
+fn lies_on(a: Point, b: Point, side: (Point, Point)) -> Bool {
   gap(a, side.0, side.1) < slack and gap(b, side.0, side.1) < slack
 }
 
