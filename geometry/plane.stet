@@ -79,7 +79,7 @@ fn Segment.separates_ends_of(self, other: Segment, tolerance: F64) -> Bool {
   min(first, second) < -margin and max(first, second) > margin
 }
 
-// Leaves out the points of a path that change its course by less than the tolerance
+// Leaves out points of a path that change its course by less than the tolerance
 // (Douglas-Peucker). The ends are always kept.
 pub fn simplified(path: [Point], tolerance: F64) -> List<Point> {
   require path.size >= 2
@@ -87,10 +87,12 @@ pub fn simplified(path: [Point], tolerance: F64) -> List<Point> {
   var kept: List<Point> = [path[0]], start = 0, ends: List<Int> = [path.size - 1]
   while ends.last() is some(end) {
     shortcut = Segment { from: path[start], to: path[end] }
-    skipped = path[start + 1..end]
-    if skipped.find_max_by(point => shortcut.distance_to(point)) is some(farthest)
-        and shortcut.distance_to(skipped[farthest]) > tolerance {
-      ends.push(start + 1 + farthest)
+    if path[start + 1..end].any(point => shortcut.distance_to(point) > tolerance) {
+      // A long stretch is split somewhere near its middle, or a zigzag would take quadratic time.
+      margin = if end - start > 64 { (end - start) / 4 } else { 0 }
+      first = start + 1 + margin
+      farthest = path[first..end - margin].find_max_by(point => shortcut.distance_to(point))
+      ends.push(first + (farthest else panic("a point was skipped")))
     } else {
       kept.push(path[end])
       start = end

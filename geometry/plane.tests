@@ -31,3 +31,8 @@ test "simplifying a path keeps its corners and drops its wobbles" {
   expect simplified(path, 0.5) == [path[0], path[2], path[4]]
   expect simplified(path, 0.01) == path
 }
+
+test "a long zigzag keeps every point, and doesn't take long" {
+  path = List.filled_by(50_000, i => vec2(F64(i), F64(i % 2)))
+  expect simplified(path, 0.1) == path
+}
