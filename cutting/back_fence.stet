@@ -1,6 +1,6 @@
 // Proposes the fence behind a row of lots, which follows their road.
 import ../geometry/course { Course }
-import ../geometry/fences { Fence, along_line, along_path }
+import ../geometry/fences { Fence, along_path, nearest_along_line }
 import ../geometry/outline { Outline }
 import ../geometry/plane { Point, Segment, distance, left_of }
 import ../rules { Rules }
@@ -9,12 +9,22 @@ import ./fronts { fence_from }
 // How deep the row should be at a position along its front.
 data Sounding { position: F64, depth: F64 }
 
-// Returns fences that have the row on their right, or none of them if the land is one row deep.
-pub fn propose(land: Outline, front: Course, depth: F64, rules: Rules) -> List<Fence> {
+const sounding_count = 7
+
+// Returns a cut that follows the road closely, and then one that follows it loosely. Their fences
+// have the row on their right. There are none if the land is only one row deep.
+pub fn propose(land: Outline, front: Course, depth: F64, rules: Rules) -> List<List<Fence>> {
   soundings = take_soundings(land, front, depth, rules)
   if soundings.is_empty() { return [] }
 
   (at_start, at_end) = fit_depths(soundings, front.length, depth)
+  [
+    following(land, front, at_start, at_end),
+    following(land, front.simplified(depth / 6.0), at_start, at_end),
+  ]
+}
+
+fn following(land: Outline, front: Course, at_start: F64, at_end: F64) -> List<Fence> {
   back = offset(front, at_start, at_end)
   if back.size < 2 { return [] }
 
@@ -29,10 +39,15 @@ pub fn propose(land: Outline, front: Course, depth: F64, rules: Rules) -> List<F
   along_path(land, opening.reversed() + back[1..last] + closing)
 }
 
+// Whether there's land to spare behind most of the front's row.
+pub fn is_deep(land: Outline, front: Course, depth: F64, rules: Rules) -> Bool {
+  2 * take_soundings(land, front, depth, rules).size > sounding_count
+}
+
 // Only has the places where there's land to spare behind the row.
 fn take_soundings(land: Outline, front: Course, depth: F64, rules: Rules) -> List<Sounding> {
-  [1, 3, 5, 7, 9, 11, 13].filter_map(fourteenths => {
-    position = front.length * F64(fourteenths) / 14.0
+  List.filled_by(sounding_count, i => F64(i) + 0.5).filter_map(step => {
+    position = front.length * step / F64(sounding_count)
     fence = try fence_from(land, front, position, rules)
     across = Segment { from: fence[0], to: fence[1] }
     spare = max(rules.min_width, depth / 3.0)
@@ -81,23 +96,15 @@ fn median(values: [F64]) -> F64 {
 // bend.
 fn offset(front: Course, at_start: F64, at_end: F64) -> List<Point> {
   var path = List<Point>()
-  count = front.segments.size
-  for i in 0..=count {
-    (before, after) = (front.segments[max(i - 1, 0)], front.segments[min(i, count - 1)])
-    (corner, position) = if i < count {
-      (after.from, front.starts[i])
-    } else {
-      (after.to, front.length)
-    }
-
+  for position in front.starts + [front.length] {
     depth = at_start + (at_end - at_start) * position / front.length
+    heading = front.heading_at(position, depth / 2.0) else continue
 
-    // The point is the same distance from both segments, unless the road nearly doubles back.
-    alignment = 1.0 + before.direction().dot(after.direction())
-    if alignment < 0.5 { continue }
-    point = corner + left_of(before.direction() + after.direction()) * depth / alignment
+    // At a bend, the point is farther in, so that it's the right depth from the road on both sides.
+    half_turn = min(front.turn_at(position, depth / 2.0).abs(), 60.0).to_radians() / 2.0
+    point = front.point_at(position) + left_of(heading) * depth / half_turn.cos()
 
-    is_backward = path.last() is some(last) and before.direction().dot(point - last) <= 0.0
+    is_backward = path.last() is some(last) and heading.dot(point - last) <= 0.0
     is_shallow = front.segments.any(segment => segment.distance_to(point) < 0.9 * depth)
     if not is_backward and not is_shallow { path.push(point) }
   }
@@ -116,9 +123,7 @@ fn ending(land: Outline, tip: Segment, gate: Point, depth: F64) -> List<Point> {
   if land.clearance(tip.to) <= land.tolerance { return [tip.to] }
 
   // Otherwise the fence runs on to the next edge if that's near, or else turns back to the road.
-  onward = along_line(land, tip.to, tip.direction())
-    .first_where(fence => tip.direction().dot(fence[1] - tip.to) > 0.0)
-
+  onward = nearest_along_line(land, tip.to, tip.direction())
   if onward is some([_, hit]) and distance(tip.to, hit) <= 1.5 * depth { return [hit] }
   [tip.to, gate + (gate - tip.to) / 10.0]
 }

@@ -2,11 +2,11 @@ import ../geometry/shapes { points, rectangle }
 import ../tests/samples { houses }
 import ./fronts { main_fronts }
 
-// Returns the fences behind the row that faces the shape's first edge.
+// Returns the best cut behind the row that faces the shape's first edge.
 fn fences_of(corners: [Point], roads: [Int]) -> List<Fence> {
   land = Outline.new(corners, roads)
   front = main_fronts(land, houses).first_where(front => front.point_at(0.0) == corners[0])
-  propose(land, front else panic("the first edge is a road"), 30.0, houses)
+  propose(land, front else panic("the first edge is a road"), 30.0, houses).first() else []
 }
 
 test "a row takes its depth from deep land" {

@@ -1,7 +1,7 @@
 // A front is a length of road between two street corners, which a row of lots can face. It's
 // smoothed, so it may stray a little from the outline. The land is on its left.
 import ../geometry/course { Course }
-import ../geometry/fences { Fence, along_line }
+import ../geometry/fences { Fence, nearest_along_line }
 import ../geometry/outline { Edge, Outline }
 import ../geometry/plane { Point, angle_between, distance, left_of, simplified }
 import ../rules { Rules }
@@ -55,7 +55,7 @@ fn between_corners(path: [Point], rules: Rules) -> List<Course> {
 pub fn fence_from(land: Outline, front: Course, position: F64, rules: Rules) -> Fence? {
   gate = front.point_at(position)
   inward = left_of(try front.heading_at(position, smoothing(rules)))
-  try along_line(land, gate, inward).min_by(fence => distance(fence[0], gate))
+  nearest_along_line(land, gate, inward)
 }
 
 // The side of a square lot, which is the scale that a road's details are judged on.

@@ -4,10 +4,11 @@ import ../geometry/course { Course }
 import ../geometry/extent { axes }
 import ../geometry/fences { Fence }
 import ../geometry/outline { Outline }
-import ../rules { Layout, Rules, Shortfall }
+import ../rules { Rules, Shortfall }
 import ./back_fence
 import ./division { Division, Purpose, divide, nearer_miss }
 import ./fronts { main_fronts }
+import ./gaps
 import ./side_fences
 import ./straight
 
@@ -33,39 +34,50 @@ table Idea            | kind: CutKind {
   anywhere_lengthwise | :lengthwise
   behind_main_front   | :behind_row
   behind_other_fronts | :behind_row
+  close_gap           | :behind_row
   trim                | :behind_row
   from_main_front     | :from_road
   from_other_fronts   | :from_road
 }
 
-fn ideas_for(layout: Layout) -> List<Idea> {
-  match layout {
-    :across => [
-      :balanced_across,
-      :balanced_lengthwise,
-      :from_main_front,
-      :from_other_fronts,
-      :anywhere_across,
-      :anywhere_lengthwise,
-    ]
-    :strips(_) => [
-      :behind_main_front,
-      :from_main_front,
-      :behind_other_fronts,
-      :from_other_fronts,
-      :balanced_across,
-      :balanced_lengthwise,
-      :trim,
-      :anywhere_across,
-      :anywhere_lengthwise,
-    ]
-  }
+const ideas_for_halving: List<Idea> = [
+  :balanced_across,
+  :balanced_lengthwise,
+  :from_main_front,
+  :from_other_fronts,
+  :anywhere_across,
+  :anywhere_lengthwise,
+]
+
+// Fences from the road come after all the rows, or they would slice up the courtyard.
+const ideas_for_strips: List<Idea> = [
+  :behind_main_front,
+  :behind_other_fronts,
+  :close_gap,
+  :from_main_front,
+  :from_other_fronts,
+  :balanced_across,
+  :balanced_lengthwise,
+  :trim,
+  :anywhere_across,
+  :anywhere_lengthwise,
+]
+
+fn ideas_for(land: Outline, rules: Rules) -> List<Idea> {
+  :strips(depth) = rules.layout else return ideas_for_halving
+  fronts = main_fronts(land, rules)
+  main = fronts.first() else return ideas_for_halving
+  if back_fence.is_deep(land, main, depth, rules) { return ideas_for_strips }
+
+  // The land is mostly one row deep, so it's sliced before its side roads get rows of their own.
+  first: List<Idea> = [:behind_main_front, :from_main_front]
+  first + ideas_for_strips.filter(idea => not first.has(idea))
 }
 
 // The land has to be large enough for two lots or more.
 pub fn find_cut(land: Outline, rules: Rules, edit rng: Rng) -> Outcome {
   var nearest_miss: Shortfall? = none
-  for idea in ideas_for(rules.layout) {
+  for idea in ideas_for(land, rules) {
     left: Purpose = if idea.kind == :behind_row { :lots_or_courtyard } else { :lots }
     for fences in proposals(idea, land, rules, edit rng) {
       division = divide(land, fences, rules, left)
@@ -85,8 +97,9 @@ fn proposals(idea: Idea, land: Outline, rules: Rules, edit rng: Rng) -> List<Lis
     :anywhere_lengthwise => straight.anywhere(land, axes(land).short)
     :behind_main_front | :behind_other_fronts => {
       :strips(depth) = rules.layout else panic("only strips have back fences")
-      fronts_for(idea, land, rules).map(front => back_fence.propose(land, front, depth, rules))
+      fronts_for(idea, land, rules).flat_map(front => back_fence.propose(land, front, depth, rules))
     }
+    :close_gap => gaps.propose(land, rules)
     :trim => if land.area() > rules.max_area { straight.trims(land, rules) } else { [] }
     :from_main_front | :from_other_fronts =>
       fronts_for(idea, land, rules).map(front => side_fences.propose(land, front, rules, edit rng))

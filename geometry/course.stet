@@ -1,5 +1,5 @@
 // A path whose points are found by their distance along it, which is called a position.
-import ./plane { Point, Segment, angle_between, segments_along }
+import ./plane { Point, Segment, angle_between, segments_along, simplified }
 
 pub type Course {
   pub readonly segments: List<Segment>,
@@ -30,7 +30,7 @@ pub fn Course.point_at(self, position: F64) -> Point {
 
 // Returns the way that the course runs over a stretch around a position, which evens out its bends.
 pub fn Course.heading_at(self, position: F64, reach: F64) -> Point? {
-  (@point_at(position + reach) - @point_at(position - reach)).normalize()
+  (@point_at(min(position + reach, @length)) - @point_at(max(position - reach, 0.0))).normalize()
 }
 
 // Returns how far the course turns to the left over a stretch around a position, in degrees.
@@ -38,4 +38,9 @@ pub fn Course.turn_at(self, position: F64, reach: F64) -> F64 {
   before = @point_at(position) - @point_at(position - reach)
   after = @point_at(position + reach) - @point_at(position)
   angle_between(before, after)
+}
+
+pub fn Course.simplified(self, tolerance: F64) -> Course {
+  path = [@segments[0].from] + @segments.map(segment => segment.to)
+  Course.new(simplified(path, tolerance))
 }

@@ -12,29 +12,45 @@ data Meeting { segment: Size, along: F64, point: Point }
 
 // Returns the parts of a path that cross the land, in the path's order.
 pub fn along_path(land: Outline, path: [Point]) -> List<Fence> {
-  meetings = meetings_with(land, path)
-  var fences = List<Fence>()
-  for i in 1..meetings.size {
-    (start, end) = (meetings[i - 1], meetings[i])
-    bends = path[start.segment + 1..end.segment + 1].filter(
-      bend => min(distance(bend, start.point), distance(bend, end.point)) > land.tolerance
-    )
-
-    fence = [start.point] + bends + [end.point]
-    if land.clearance(fence[0].mix(fence[1], 0.5)) > land.tolerance { fences.push(fence) }
-  }
-
-  fences
+  sections(land, path).filter(section => is_inside(section, land))
 }
 
 // Returns the parts of an endless line that cross the land. The direction has a length of 1.
 pub fn along_line(land: Outline, through: Point, direction: Point) -> List<Fence> {
+  along_path(land, line_past(land, through, direction))
+}
+
+// Returns just the part of that line that's nearest to the point that it runs through.
+pub fn nearest_along_line(land: Outline, through: Point, direction: Point) -> Fence? {
+  var parts = sections(land, line_past(land, through, direction))
+  parts.sort_by(part => Segment { from: part[0], to: part[1] }.distance_to(through))
+  try parts.first_where(part => is_inside(part, land))
+}
+
+fn line_past(land: Outline, through: Point, direction: Point) -> List<Point> {
   var reach = 0.0
   for edge in land.edges {
     reach = max(reach, 2.0 * distance(through, edge.segment.from))
   }
 
-  along_path(land, [through - direction * reach, through + direction * reach])
+  [through - direction * reach, through + direction * reach]
+}
+
+// Returns the parts of a path between the places where it meets the outline.
+fn sections(land: Outline, path: [Point]) -> List<List<Point>> {
+  meetings = meetings_with(land, path)
+  List.filled_by(max(meetings.size - 1, 0), i => {
+    (start, end) = (meetings[i], meetings[i + 1])
+    bends = path[start.segment + 1..end.segment + 1].filter(
+      bend => min(distance(bend, start.point), distance(bend, end.point)) > land.tolerance
+    )
+
+    [start.point] + bends + [end.point]
+  })
+}
+
+fn is_inside(section: [Point], land: Outline) -> Bool {
+  land.clearance(section[0].mix(section[1], 0.5)) > land.tolerance
 }
 
 fn meetings_with(land: Outline, path: [Point]) -> List<Meeting> {

@@ -6,7 +6,7 @@ import ../geometry/shapes { oval, turned }
 import ./audit { audit, leaves }
 import ./samples { rows }
 
-type Family = star | skyline | oval | band
+type Family = star | skyline | oval | band | rough
 
 fn between(low: F64, high: F64, edit rng: Rng) -> F64 { low + (high - low) * rng.float() }
 
@@ -35,12 +35,20 @@ fn band(edit rng: Rng) -> List<Point> {
   south + south.reversed().map(corner => corner + vec2(0.0, width))
 }
 
+// Round, with the jagged edge of a traced map.
+fn rough(radius: F64, edit rng: Rng) -> List<Point> {
+  roughness = between(0.5, 8.0, edit rng)
+  oval(2, 2, rng.between(40, 120))
+    .map(corner => corner * (radius + between(0.0, roughness, edit rng)))
+}
+
 fn random_shape(family: Family, edit rng: Rng) -> Shape {
   var corners = match family {
     :star => star(edit rng)
     :skyline => skyline(edit rng)
     :oval => oval(rng.between(30, 160), rng.between(30, 130), rng.between(3, 30))
     :band => band(edit rng)
+    :rough => rough(between(30.0, 80.0, edit rng), edit rng)
   }
 
   if rng.chance(0.5) { corners = turned(corners, rng.below(360)) }
@@ -117,4 +125,18 @@ test "most lots in strips are near the target, and few are oversized" {
 
   expect oversized < areas.size / 200 and courtyards < 250
   expect areas.count(area => 300.0 <= area <= 500.0) > areas.size * 8 / 10
+}
+
+test "a jagged ring road seldom leaves a huge lot, or slices up its courtyard" {
+  set_time_limit(120s)
+  var rng = random.new(1), huge = 0, courtyards = 0
+  for _ in 0..100 {
+    corners = rough(120.0, edit rng)
+    block =
+      lots.divide(Shape { corners, roads: List.filled_by(corners.size, i => i) }, rows, edit rng)
+    huge += block.lots().count(lot => lot.outline.area() > 2.0 * rows.max_area)
+    courtyards += block.courtyards().size
+  }
+
+  expect huge <= 2 and courtyards < 250
 }
