@@ -58,7 +58,11 @@ pub fn fence_from(land: Outline, front: Course, position: F64, rules: Rules) -> 
   nearest_along_line(land, gate, inward)
 }
 
-// The side of a square lot, which is the scale that a road's details are judged on.
-fn lot_size(rules: Rules) -> F64 { rules.target_area.sqrt() }
+// The scale that a road's details are judged on. If a front strayed by more than a row's depth, its
+// back fence would weave across the road.
+fn lot_size(rules: Rules) -> F64 {
+  side = rules.target_area.sqrt()
+  if rules.layout is :strips(depth) { min(side, depth) } else { side }
+}
 
 fn smoothing(rules: Rules) -> F64 { lot_size(rules) / 3.0 }

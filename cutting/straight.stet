@@ -33,7 +33,9 @@ pub fn trims(land: Outline, rules: Rules) -> List<List<Fence>> {
   Axes { long, short } = axes(land)
   var cuts = List<List<Fence>>()
   for area in [rules.target_area, 0.95 * rules.max_area, 2.0 * rules.max_area] {
-    if area >= land.area() { break }
+    // Positions are only estimates, so a cut that barely trims the land could be needed endlessly.
+    if area > 0.96 * land.area() { continue }
+
     for axis in [long, long.reversed(), short, short.reversed()] {
       cuts.push(cut_at(land, axis, position_with(land.area() - area, land, axis)))
     }

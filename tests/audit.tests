@@ -38,7 +38,7 @@ fn check_areas(whole: [Point], parts: [List<Point>]) {
 }
 
 // The areas add up, and random points are in one piece if they're in the shape, and otherwise none.
-fn check_cover(whole: [Point], parts: [List<Point>]) {
+pub fn check_cover(whole: [Point], parts: [List<Point>]) {
   check_areas(whole, parts)
 
   var rng = random.new(1)
