@@ -63,16 +63,31 @@ pub type Piece {
   // The rules that the piece was made under.
   pub readonly rules: Rules,
 }
+  // Whatever is labeled a lot has the frontage and the area that its rules ask for.
+  claim if @is_lot() {
+    @outline.frontage() >= @rules.min_frontage and @outline.area() >= @rules.min_area
+  }
+  claim if @status is :oversized_lot(_) { @outline.area() > @rules.max_area }
 
 // A shape and all that it has been divided into. The first piece is the whole shape.
 pub type Block { pub readonly pieces: List<Piece> }
+  claim every at, piece in @pieces { piece.id == PieceId(at) and not is_unexplained(piece) }
+
+// Whether a lot is too large, and doesn't say why.
+spec fn is_unexplained(piece: Piece) -> Bool {
+  piece.status is :lot and piece.outline.area() > piece.rules.max_area
+}
 
 pub fn divide(shape: Shape, rules: Rules, edit rng: Rng) -> Block fails ShapeError | RulesError {
+  claim if succeeds {
+    every piece in result.pieces { identical(piece.rules, rules) }
+  }
+
   land = Outline.new(shape.corners, shape.roads)
   rules.validate(land.area())
 
   var pieces: List<Piece> = [new_piece(PieceId(0), none, land, rules)]
-  divide_from(edit pieces, 0, edit rng)
+  divide_from(edit pieces, 0, rules, edit rng)
   Block { pieces }
 }
 
@@ -96,6 +111,16 @@ pub PieceError is Shown {
 // does this one unless it's divided.
 pub fn Block.divide_again(edit self, id: PieceId, rules: Rules, edit rng: Rng) -> Redivision
     fails PieceError | RulesError {
+  // Every piece keeps its id and its outline, and only the chosen one can change at all.
+  claim every at, before in old @pieces {
+    at < @pieces.size
+      and is_same_land(@pieces[at], before)
+      and (PieceId(at) == id or identical(@pieces[at], before))
+  }
+
+  claim every at in old @pieces.size..@pieces.size { identical(@pieces[at].rules, rules) }
+  claim if fails or result is not :divided(_) { identical(self, old self) }
+
   piece = @get(id) else fail PieceError.no_such_piece
   if piece.is_divided() { fail PieceError.already_divided }
 
@@ -108,7 +133,7 @@ pub fn Block.divide_again(edit self, id: PieceId, rules: Rules, edit rng: Rng) -
     :cut(kind, division) => {
       first = @pieces.size
       record_cut(edit @pieces, Int(id), kind, division, rules)
-      divide_from(edit @pieces, first, edit rng)
+      divide_from(edit @pieces, first, rules, edit rng)
       :divided(@pieces[first..].filter(new => not new.is_divided()).map(new => new.id))
     }
   }
@@ -146,14 +171,24 @@ fn new_piece(id: PieceId, parent: PieceId?, land: Outline, rules: Rules) -> Piec
 }
 
 // Divides the pieces from this position on, and then their parts, which are added at the end.
-fn divide_from(edit pieces: List<Piece>, first: Size, edit rng: Rng) {
+fn divide_from(edit pieces: List<Piece>, first: Size, rules: Rules, edit rng: Rng) {
+  proved require first <= pieces.size, are_made_under(pieces, first, rules)
+  claim pieces.size >= old pieces.size and are_made_under(pieces, first, rules)
+  claim every at in 0..first { identical(pieces[at], (old pieces)[at]) }
+  claim every at in first..pieces.size { not is_unexplained(pieces[at]) }
+
   var at = first
   while at < pieces.size {
+    invariant first <= at <= pieces.size and pieces.size >= old pieces.size
+    invariant are_made_under(pieces, first, rules)
+    invariant every i in 0..first { identical(pieces[i], (old pieces)[i]) }
+    invariant every i in first..at { not is_unexplained(pieces[i]) }
+
     piece = pieces[at]
-    if piece.status is :lot and piece.rules.has_room_for_more(piece.outline.area()) {
-      match search.find_cut(piece.outline, piece.rules, edit rng) {
-        :cut(kind, division) => record_cut(edit pieces, at, kind, division, piece.rules)
-        :blocked(obstacle) => if piece.outline.area() > piece.rules.max_area {
+    if piece.status is :lot and rules.has_room_for_more(piece.outline.area()) {
+      match search.find_cut(piece.outline, rules, edit rng) {
+        :cut(kind, division) => record_cut(edit pieces, at, kind, division, rules)
+        :blocked(obstacle) => if piece.outline.area() > rules.max_area {
           pieces[at].status = :oversized_lot(obstacle)
         }
       }
@@ -164,6 +199,11 @@ fn divide_from(edit pieces: List<Piece>, first: Size, edit rng: Rng) {
 }
 
 fn record_cut(edit pieces: List<Piece>, at: Size, kind: CutKind, division: Division, rules: Rules) {
+  proved require at < pieces.size
+  claim pieces.size >= old pieces.size and are_made_under(pieces, old pieces.size, rules)
+  claim every i in 0..old pieces.size { i == at or identical(pieces[i], (old pieces)[i]) }
+  claim is_same_land(pieces[at], (old pieces)[at]) and pieces[at].is_divided()
+
   var parts = List<PieceId>()
   for land in division.parts {
     id = PieceId(pieces.size)
@@ -173,4 +213,19 @@ fn record_cut(edit pieces: List<Piece>, at: Size, kind: CutKind, division: Divis
 
   cut = Cut { kind, fences: division.fences, parts, merged_slivers: division.merged_slivers }
   pieces[at].status = :divided(cut)
+}
+
+// Whether two pieces differ in nothing but their status.
+spec fn is_same_land(a: Piece, b: Piece) -> Bool {
+  a.id == b.id
+    and a.parent == b.parent
+    and identical(a.outline, b.outline)
+    and identical(a.rules, b.rules)
+}
+
+// Whether the pieces from this position on are numbered in order, and have these rules.
+spec fn are_made_under(pieces: [Piece], first: Int, rules: Rules) -> Bool {
+  every at, piece in pieces {
+    at < first or (Int(piece.id) == at and identical(piece.rules, rules))
+  }
 }

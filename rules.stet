@@ -68,7 +68,7 @@ pub type Shortfall = too_small | too_narrow | no_access
 
 // Returns none if the land is fit to be a lot.
 pub fn Rules.shortfall(self, land: Outline) -> Shortfall? {
-  if land.area() < @min_area { return :too_small }
+  if not land.area() >= @min_area { return :too_small }
   if @min_width > 0.0 and find_circle(land, @min_width) is none { return :too_narrow }
   if land.frontage() >= @min_frontage { none } else { :no_access }
 }
@@ -79,4 +79,6 @@ pub fn Rules.lot_count(self, area: F64) -> F64 {
   max((area / @target_area).round(), (area / @max_area).ceil())
 }
 
-pub fn Rules.has_room_for_more(self, area: F64) -> Bool { @lot_count(area) >= 2.0 }
+pub fn Rules.has_room_for_more(self, area: F64) -> Bool {
+  area > @max_area or @lot_count(area) >= 2.0
+}
