@@ -91,13 +91,33 @@ pub fn split(land: Outline, fence: [Point]) -> Sides? {
 
   path = [first] + fence[1..fence.size - 1] + [last]
   new_edges = segments_along(path).map(segment => Edge { segment, border: :fence(segment) })
-  left = Outline { ..land, edges: new_edges + around[end..] }
-  right = Outline { ..land, edges: reversed_path(new_edges) + around[..end] }
-
-  if is_sound(left, new_edges.size) and is_sound(right, new_edges.size) {
-    Sides { left, right }
+  sides = sides_of(Outline { ..land, edges: around }, end, new_edges)
+  if is_sound(sides.left, new_edges.size) and is_sound(sides.right, new_edges.size) {
+    sides
   } else {
     none
+  }
+}
+
+// The fence runs from the land's first corner to the one at `end`.
+fn sides_of(land: Outline, end: Size, fence: [Edge]) -> Sides {
+  require end <= land.edges.size
+
+  // A point that's in the land once is in one side and not the other, and any other is in neither.
+  claim every point: Point {
+    winding(result.left.edges, point) + winding(result.right.edges, point)
+      == winding(land.edges, point)
+  }
+
+  prove every point: Point {
+    winding(reversed_path(fence), point) == -winding(fence, point)
+  } by {
+    going_back_cancels(fence, point)
+  }
+
+  Sides {
+    left: Outline { ..land, edges: fence + land.edges[end..] },
+    right: Outline { ..land, edges: reversed_path(fence) + land.edges[..end] },
   }
 }
 
@@ -125,4 +145,22 @@ fn is_sound(side: Outline, new_count: Size) -> Bool {
   }
 
   side.area() > 0.0
+}
+
+// How many times some edges go counterclockwise around a point. For an outline, that's 1 inside it
+// and 0 outside.
+spec fn winding(edges: [Edge], point: Point) -> Int {
+  edges.sum(
+    edge => rises_past(edge.segment.from, edge.segment.to, point)
+      - rises_past(edge.segment.to, edge.segment.from, point)
+  )
+}
+
+// Is 1 if the way from a to b passes upward on the point's right, and otherwise 0.
+spec fn rises_past(a: Point, b: Point, point: Point) -> Int {
+  Int(a.y <= point.y < b.y and (b.x - a.x) * (point.y - a.y) > (b.y - a.y) * (point.x - a.x))
+}
+
+proof fn going_back_cancels(edges: [Edge], point: Point) {
+  claim winding(edges.reversed().map(edge => edge.reversed()), point) == -winding(edges, point)
 }

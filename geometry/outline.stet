@@ -143,6 +143,10 @@ pub fn Outline.clearance(self, point: Point) -> F64 {
 
 // Returns each unbroken stretch of edges that face a road.
 pub fn Outline.road_stretches(self) -> List<List<Edge>> {
+  claim every stretch in result {
+    every edge in stretch { edge.border is :road(_) }
+  }
+
   // Starting at an edge with no road keeps a stretch from being broken where the list ends.
   start = @edges.find_where(edge => not edge.is_road()) else 0
   around = @edges[start..] + @edges[..start]
@@ -154,7 +158,13 @@ pub fn Outline.road_stretches(self) -> List<List<Edge>> {
 
 // Returns the length of the longest unbroken stretch of road.
 pub fn Outline.frontage(self) -> F64 {
+  claim result == 0.0 or any stretch in @road_stretches() { identical(result, length_of(stretch)) }
+
   var longest = 0.0
-  for stretch in @road_stretches() { longest = max(longest, length_of(stretch)) }
+  for stretch in @road_stretches() {
+    length = length_of(stretch)
+    if length > longest { longest = length }
+  }
+
   longest
 }
