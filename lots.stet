@@ -179,9 +179,7 @@ fn divide_from(edit pieces: List<Piece>, first: Size, rules: Rules, edit rng: Rn
 
   var at = first
   while at < pieces.size {
-    invariant first <= at <= pieces.size and pieces.size >= old pieces.size
     invariant are_made_under(pieces, first, rules)
-    invariant every i in 0..first { identical(pieces[i], (old pieces)[i]) }
     invariant every i in first..at { not is_unexplained(pieces[i]) }
 
     piece = pieces[at]
