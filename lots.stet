@@ -11,7 +11,6 @@ import ./geometry/plane
 import ./rules as rulebook
 
 pub type Outline = outline.Outline
-
 pub type Point = plane.Point
 pub type Segment = plane.Segment
 pub type Edge = outline.Edge
@@ -64,12 +63,13 @@ pub type Piece {
   pub readonly rules: Rules,
 }
   // Whatever is labeled a lot has the frontage and the area that its rules ask for.
-  claim if @is_lot() {
+  claim if @status is :lot | :oversized_lot(_) {
     @outline.frontage() >= @rules.min_frontage and @outline.area() >= @rules.min_area
   }
   claim if @status is :oversized_lot(_) { @outline.area() > @rules.max_area }
 
-// A shape and all that it has been divided into. The first piece is the whole shape.
+// A shape and all that it has been divided into. The first piece is the whole shape, and a piece
+// comes before its parts.
 pub type Block { pub readonly pieces: List<Piece> }
   claim every at, piece in @pieces { piece.id == PieceId(at) and not is_unexplained(piece) }
 
@@ -78,6 +78,8 @@ spec fn is_unexplained(piece: Piece) -> Bool {
   piece.status is :lot and piece.outline.area() > piece.rules.max_area
 }
 
+// Divides a shape until its lots are near the target area, or can't be cut within the rules. The
+// result depends only on the arguments.
 pub fn divide(shape: Shape, rules: Rules, edit rng: Rng) -> Block fails ShapeError | RulesError {
   claim if succeeds {
     every piece in result.pieces { identical(piece.rules, rules) }

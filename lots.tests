@@ -23,6 +23,13 @@ test "the tree records each cut and its parts" {
   expect block.get(PieceId(2))?.parent == PieceId(0) and block.get(PieceId(3)) is none
 }
 
+test "a cut that would clip the tip of a hook merges it instead" {
+  hook = points([(0, 0), (100, 0), (100, 50), (48, 50), (48, 40), (90, 40), (90, 30), (0, 30)])
+  block = block_of(hook, [0], Rules { ..houses, target_area: 1800.0, max_area: 2500.0 })
+  expect block.pieces[0].status is :divided(cut) and cut.merged_slivers == 1
+  expect block.lots().size == 2 and block.courtyards().is_empty()
+}
+
 test "an oversized lot says why it was left whole" {
   expect statuses(block_of(rectangle(19, 60), [0])) == [:oversized_lot(:would_lose_access)]
 }
