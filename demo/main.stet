@@ -14,6 +14,14 @@ const houses = Rules {
 
 const rows = Rules { ..houses, layout: :strips(28.0) }
 
+const townhouses = Rules {
+  target_area: 160.0,
+  min_area: 100.0,
+  max_area: 300.0,
+  min_frontage: 4.0,
+  min_width: 4.0,
+}
+
 // Fields need no road.
 const fields = Rules {
   target_area: 1100.0,
@@ -46,6 +54,7 @@ fn town() -> List<(Shape, Rules)> {
   lane = polygon([(0, 125), (190, 125), (200, 175), (120, 200), (0, 180)])
   farm = polygon([(0, 195), (118, 215), (205, 188), (235, 280), (190, 350), (0, 350)])
   circus = arc(Point { x: 478.0, y: 152.0 }, 76.0, 354)
+  village = polygon([(415, 245), (640, 245), (625, 350), (250, 350), (250, 308), (400, 308)])
   center = Point { x: 315.0, y: 205.0 }
   crescent = arc(center, 85.0, 180) + arc(center, 32.0, 180).reversed()
 
@@ -53,10 +62,11 @@ fn town() -> List<(Shape, Rules)> {
     (with_roads_all_around(downtown), rows),
     (with_roads_all_around(wedge), rows),
     (with_roads_all_around(corner), rows),
-    (Shape { corners: lane, roads: [0] }, rows),
+    (Shape { corners: lane, roads: [0] }, houses),
     (Shape { corners: farm, roads: [] }, fields),
     (with_roads_all_around(circus), rows),
     (with_roads_all_around(crescent), rows),
+    (with_roads_all_around(village), houses),
   ]
 }
 
@@ -76,6 +86,11 @@ fn main() -> u8 {
 
   var rng = random.new(seed), blocks = List<Block>()
   for (shape, rules) in town() { blocks.push(lots.divide(shape, rules, edit rng)) }
+
+  // Later, a builder buys the largest lot downtown. Its neighbors aren't disturbed.
+  if blocks[0].lots().max_by(lot => lot.outline.area()) is some(largest) {
+    _ = blocks[0].divide_again(largest.id, townhouses, edit rng)
+  }
 
   Console.print(map.draw(blocks).text())
   0

@@ -1,4 +1,4 @@
-// Draws blocks as SVG.
+// Draws blocks as SVG, with lots in tan, oversized lots in red and courtyards in green.
 import lots { Block, Piece, Point }
 import markup
 
