@@ -91,8 +91,8 @@ pub fn find_cut(land: Outline, rules: Rules, edit rng: Rng) -> Outcome {
 
 fn proposals(idea: Idea, land: Outline, rules: Rules, edit rng: Rng) -> List<List<Fence>> {
   match idea {
-    :balanced_across => [straight.balanced(land, axes(land).long, rules, edit rng)]
-    :balanced_lengthwise => [straight.balanced(land, axes(land).short, rules, edit rng)]
+    :balanced_across => straight.balanced(land, axes(land).long, rules, edit rng)
+    :balanced_lengthwise => straight.balanced(land, axes(land).short, rules, edit rng)
     :anywhere_across => straight.anywhere(land, axes(land).long)
     :anywhere_lengthwise => straight.anywhere(land, axes(land).short)
     :behind_main_front | :behind_other_fronts => {

@@ -1,5 +1,5 @@
 import random
-import ../geometry/shapes { rectangle }
+import ../geometry/shapes { points, rectangle }
 import ../tests/samples { houses }
 
 fn search(width: Int, height: Int, roads: [Int], rules: Rules = houses) -> Outcome {
@@ -31,4 +31,12 @@ test "land that can't be cut says why" {
   expect search(19, 60, [0]) == :blocked(:would_lose_access)
   expect search(30, 30, [0], Rules { ..houses, min_width: 20.0 }) == :blocked(:would_be_too_narrow)
   expect search(25, 30, [0], Rules { ..houses, min_area: 390.0 }) == :blocked(:would_be_too_small)
+}
+
+test "a cut that would graze a corner moves along, and doesn't turn" {
+  corners = points([(0, 0), (200, 0), (200, 80), (122, 80), (122, 50), (0, 50)])
+  var rng = random.new(1)
+  land = Outline.new(corners, [0, 1, 2, 3, 4, 5])
+  expect find_cut(land, Rules { ..houses, variation: 0.0, min_frontage: 4.0 }, edit rng)
+    is :cut(:across, _)
 }

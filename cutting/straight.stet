@@ -7,17 +7,24 @@ import ../geometry/plane { Point, Segment, left_of }
 import ../rules { Rules }
 import ./shares { Station, about_half, position_of, share_of }
 
-// Returns the cut near the middle that leaves room for a whole number of lots on each side.
-pub fn balanced(land: Outline, axis: Span, rules: Rules, edit rng: Rng) -> List<Fence> {
+// Returns the cut near the middle that leaves room for a whole number of lots on each side. Large
+// land also gets a cut to each side of that, in case the first one only grazes a corner.
+pub fn balanced(land: Outline, axis: Span, rules: Rules, edit rng: Rng) -> List<List<Fence>> {
   count = rules.lot_count(land.area())
-  share = share_of(about_half(count, rules, edit rng), count, rules, edit rng)
-  by_area = position_with(land.area() * share, land, axis)
+  half = about_half(count, rules, edit rng)
+  step = (count / 8.0).floor()
+  marks: List<F64> = if step > 0.0 { [half, half - step, half + step] } else { [half] }
+  marks.map(mark => {
+    by_area = position_with(land.area() * share_of(mark, count, rules, edit rng), land, axis)
+    cut_at(land, axis, sparing_frontage(by_area, axis.length(), count, rules))
+  })
+}
 
-  // If the lots can't all stand side by side, the cut leaves a whole number of frontages instead.
-  frontages = (axis.length() / rules.min_frontage).floor()
-  if not 2.0 <= frontages <= count { return cut_at(land, axis, by_area) }
-  before = min(max((frontages * by_area / axis.length()).round(), 1.0), frontages - 1.0)
-  cut_at(land, axis, axis.length() * before / frontages)
+// If the lots can't all stand side by side, a cut is moved to leave a whole number of frontages.
+fn sparing_frontage(position: F64, length: F64, count: F64, rules: Rules) -> F64 {
+  frontages = (length / rules.min_frontage).floor()
+  if not 2.0 <= frontages <= count { return position }
+  length * (frontages * position / length).round().clamp(1.0, frontages - 1.0) / frontages
 }
 
 // Returns cuts all along the axis, from the middle outward.
