@@ -13,3 +13,27 @@
 4. No cut leaves a sliver: every piece has my minimum area and width.
 5. A lot that's larger than my maximum says why it was left whole.
 6. The same shape, rules and random numbers give the same lots.
+
+## Other rules
+- Rule 4 is about cuts. A whole shape that's too small, too narrow or too far from a road comes back
+  as one courtyard, and doesn't fail.
+- Land is divided if it's over `max_area`, or has room for one and a half target lots.
+- A lot is left whole when none of some dozens of cuts is allowed, so a cleverer cut may exist. Its
+  reason comes from the nearest miss: access if that was all that a cut lacked, then width, then area.
+- A cut is also refused if it would leave a lot with a neck or a tail that's narrower than
+  `min_width`, which includes meeting an edge at under about 30 degrees. Courtyards may have those.
+- The test of width may refuse land that has less than 2% to spare, unless it's a rectangle.
+- Frontage and area are compared with no allowance for rounding. So a slanted street that's exactly
+  ten frontages long may get fewer than ten lots.
+- Only strips make courtyards. `:across` gives all the land to lots, however deep they get. With a
+  `min_frontage` of 0, the land behind strips is divided into lots too.
+- A row takes in the land behind it if that's thinner than a third of its depth, or than
+  `min_width`. Two rows with too little between them meet in the middle.
+- Courtyards that different cuts made stay separate pieces, even if they touch.
+- Where a fence ends on a neighbor's side, the neighbor gets no new corner.
+- A piece that's divided again keeps its id and stays in the tree, and its parts get new ids. A
+  courtyard can be divided again too. An id only means something in its own block.
+- Points count as one if they're closer than 1e-12 of the largest coordinate. A repeated corner is
+  ignored, and edges that come that close are refused as touching.
+- Coordinates beyond 1e50 are refused, since products of them would overflow, and so is a target
+  that asks for over 2^32 lots.
