@@ -1,6 +1,6 @@
 // Checks a block against the rules in NOTES.md. It's written from the spec's words, and measures
 // only the corners that a caller gets, with none of the package's own geometry.
-import lots { Block, Piece, Point, Shape }
+import lots { Block, Cut, Piece, Point, Shape }
 import random
 import vectors { vec2 }
 
@@ -11,6 +11,7 @@ pub fn audit(shape: Shape, block: Block) {
   check_tree(block)
   check_cover(shape.corners, leaves(block).map(piece => piece.outline.corners()))
   for piece in leaves(block) { check_piece(shape, piece) }
+  for piece in block.pieces { check_edges(shape, piece, fences_above(piece, block)) }
   check_boundaries(shape, block)
 }
 
@@ -27,6 +28,59 @@ fn check_tree(block: Block) {
       parts = cut.parts.map(id => block.pieces[Int(id)])
       expect parts.size == cut.fences.size + 1 and parts.all(part => part.parent == piece.id)
       check_areas(piece.outline.corners(), parts.map(part => part.outline.corners()))
+      check_fences(piece.outline.corners(), cut, parts)
+    }
+  }
+}
+
+// Each fence runs through the land from side to side, with parts all along its left and its right.
+fn check_fences(land: [Point], cut: Cut, parts: [Piece]) {
+  part_sides = parts.flat_map(part => sides(part.outline.corners()))
+  for fence in cut.fences {
+    expect fence.size >= 2
+    for end in [fence[0], fence[fence.size - 1]] {
+      expect sides(land).any(((a, b)) => gap(end, a, b) < slack)
+    }
+
+    for length in lengths(fence) + lengths(fence.reversed()) {
+      expect contains(land, length.0.mix(length.1, 0.5))
+
+      var lined = 0.0
+      for (a, b) in part_sides {
+        if runs_along(a, b, length) { lined += (b - a).length() }
+      }
+
+      expect lined.is_near((length.1 - length.0).length(), 1e-4)
+    }
+  }
+}
+
+// Returns the fences of all the cuts that led to a piece.
+fn fences_above(piece: Piece, block: Block) -> List<List<Point>> {
+  id = piece.parent else return []
+  parent = block.pieces[Int(id)]
+  :divided(cut) = parent.status else panic("the tree has been checked")
+  cut.fences + fences_above(parent, block)
+}
+
+// The edges join up, and each lies on the road, outer edge or fence that its border names.
+fn check_edges(shape: Shape, piece: Piece, fences: [List<Point>]) {
+  expect piece.outline.edges.map(edge => (edge.segment.from, edge.segment.to))
+    == sides(piece.outline.corners())
+
+  outside = sides(shape.corners)
+  built = fences.flat_map(fence => lengths(fence) + lengths(fence.reversed()))
+  for edge in piece.outline.edges {
+    (a, b) = (edge.segment.from, edge.segment.to)
+    match edge.border {
+      :road(number) => expect shape.roads.has(number) and lies_on(a, b, outside[number])
+      :outer(number) => expect not shape.roads.has(number) and lies_on(a, b, outside[number])
+      :fence(whole) => {
+        expect runs_along(a, b, (whole.from, whole.to))
+        expect built.any(
+          ((from, to)) => (from - whole.from).length() + (to - whole.to).length() < slack
+        )
+      }
     }
   }
 }
@@ -75,8 +129,7 @@ fn check_boundaries(shape: Shape, block: Block) {
     for (id, a, b) in [(boundary.left, from, to), (boundary.right, to, from)] {
       piece = block.pieces[Int(id)]
       expect piece.is_lot() or piece.is_courtyard()
-      expect sides(piece.outline.corners())
-        .any(side => lies_on(a, b, side) and (b - a).dot(side.1 - side.0) > 0.0)
+      expect sides(piece.outline.corners()).any(side => runs_along(a, b, side))
       shared[Int(id)] += (b - a).length()
     }
   }
@@ -95,6 +148,8 @@ fn check_boundaries(shape: Shape, block: Block) {
 fn sides(corners: [Point]) -> List<(Point, Point)> {
   List.filled_by(corners.size, i => (corners[i], corners[(i + 1) % corners.size]))
 }
+
+fn lengths(path: [Point]) -> List<(Point, Point)> { sides(path).first_items(path.size - 1) }
 
 fn area(corners: [Point]) -> F64 {
   var total = 0.0
@@ -137,6 +192,10 @@ fn gap(point: Point, a: Point, b: Point) -> F64 {
 
 fn lies_on(a: Point, b: Point, side: (Point, Point)) -> Bool {
   gap(a, side.0, side.1) < slack and gap(b, side.0, side.1) < slack
+}
+
+fn runs_along(a: Point, b: Point, side: (Point, Point)) -> Bool {
+  lies_on(a, b, side) and (b - a).dot(side.1 - side.0) > 0.0
 }
 
 // Returns the longest run of sides that lie on the shape's roads.
