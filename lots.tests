@@ -34,6 +34,21 @@ test "an oversized lot says why it was left whole" {
   expect statuses(block_of(rectangle(19, 60), [0])) == [:oversized_lot(:would_lose_access)]
 }
 
+// No cut of a rectangle leaves more area or width on both sides than one of its halvings does.
+test "an oversized rectangle names the first rule that both ways of halving it break" {
+  rules = Rules { ..houses, min_area: 350.0, max_area: 400.0, min_frontage: 17.0, min_width: 16.0 }
+  (width, height) = (each(17, 25, 31, 32, 33), each(24, 27, 28, 31, 32, 41, 42, 90))
+  reason: Obstacle = if width * height < 2 * 350 {
+    :would_be_too_small
+  } else if max(width, height) < 2 * 16 {
+    :would_be_too_narrow
+  } else {
+    :would_lose_access
+  }
+
+  expect statuses(block_of(rectangle(width, height), [0], rules)) == [:oversized_lot(reason)]
+}
+
 test "a lot that can't be cut isn't oversized at exactly the largest area" {
   expect statuses(block_of(rectangle(14, 50), [0])) == [:lot]
 }

@@ -1,6 +1,6 @@
 // Checks a block against the rules in NOTES.md. It's written from the spec's words, and measures
 // only the corners that a caller gets, with none of the package's own geometry.
-import lots { Block, Cut, Piece, Point, Shape }
+import lots { Block, Cut, Obstacle, Piece, Point, Rules, Shape, Shortfall }
 import random
 import vectors { vec2 }
 
@@ -29,6 +29,8 @@ fn check_tree(block: Block) {
       expect parts.size == cut.fences.size + 1 and parts.all(part => part.parent == piece.id)
       check_areas(piece.outline.corners(), parts.map(part => part.outline.corners()))
       check_fences(piece.outline.corners(), cut, parts)
+      if parts.any(part => part.is_courtyard()) { expect cut.kind == :behind_row }
+      if cut.kind == :behind_row { expect parts.all(part => part.rules.layout is :strips(_)) }
     }
   }
 }
@@ -117,7 +119,39 @@ fn check_piece(shape: Shape, piece: Piece) {
     if piece.status is :lot { expect area(corners) <= piece.rules.max_area + slack }
   }
 
-  if piece.status is :oversized_lot(_) { expect area(corners) > piece.rules.max_area - slack }
+  if piece.status is :oversized_lot(reason) { check_oversized(corners, piece.rules, reason) }
+  if piece.status is :courtyard(reason) { check_courtyard(shape, corners, piece.rules, reason) }
+}
+
+// Which cuts were tried can't be seen from here, so this only checks that the reason is possible.
+fn check_oversized(corners: [Point], rules: Rules, reason: Obstacle) {
+  expect area(corners) > rules.max_area - slack
+
+  has_area_for_two = area(corners) >= 2.0 * rules.min_area - slack
+  match reason {
+    :would_lose_access => expect has_area_for_two and rules.min_frontage > 0.0
+    :would_be_too_narrow => expect has_area_for_two and rules.min_width > 0.0
+
+    // Some fence leaves a third of any polygon on each side, so a search should find a quarter.
+    :would_be_too_small => expect area(corners) < 4.0 * rules.min_area
+  }
+}
+
+// The reason is the first of area, width and frontage that the land lacks.
+fn check_courtyard(shape: Shape, corners: [Point], rules: Rules, reason: Shortfall) {
+  match reason {
+    :too_small => expect area(corners) < rules.min_area + slack
+    :too_narrow => {
+      expect area(corners) >= rules.min_area - slack
+
+      // The package may be 2% too strict, and fits_circle 1% too lenient.
+      expect not fits_circle(corners, 1.031 * rules.min_width)
+    }
+    :no_access => {
+      expect area(corners) >= rules.min_area - slack and fits_circle(corners, rules.min_width)
+      expect rules.min_frontage > 0.0 and frontage(shape, corners) < rules.min_frontage + slack
+    }
+  }
 }
 
 // Each boundary lies on both its pieces, and they account for all of each outline inside the shape.
