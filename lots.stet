@@ -67,6 +67,13 @@ pub type Piece {
     @outline.frontage() >= @rules.min_frontage and @outline.area() >= @rules.min_area
   }
   claim if @status is :oversized_lot(_) { @outline.area() > @rules.max_area }
+  // No lot is a sliver, and nor is any other piece that a cut made.
+  claim if @status is :lot | :oversized_lot(_) or @parent is not none {
+    @rules.has_area_and_width(@outline)
+  }
+  // Land is only a courtyard if it falls short, in the way that it says.
+  claim if @status is :courtyard(:too_small) { not @outline.area() >= @rules.min_area }
+  claim if @status is :courtyard(:no_access) { not @outline.frontage() >= @rules.min_frontage }
 
 // A shape and all that it has been divided into. The first piece is the whole shape, and a piece
 // comes before its parts.
@@ -168,6 +175,8 @@ pub fn Piece.is_courtyard(self) -> Bool { @status is :courtyard(_) }
 pub fn Piece.is_divided(self) -> Bool { @status is :divided(_) }
 
 fn new_piece(id: PieceId, parent: PieceId?, land: Outline, rules: Rules) -> Piece {
+  proved require parent is none or rules.has_area_and_width(land)
+
   status: Status = if rules.shortfall(land) is some(reason) { :courtyard(reason) } else { :lot }
   Piece { id, parent, outline: land, status, rules }
 }
@@ -199,7 +208,7 @@ fn divide_from(edit pieces: List<Piece>, first: Size, rules: Rules, edit rng: Rn
 }
 
 fn record_cut(edit pieces: List<Piece>, at: Size, kind: CutKind, division: Division, rules: Rules) {
-  proved require at < pieces.size
+  proved require at < pieces.size, division.parts.size > 1, division.leaves_no_sliver(rules)
   claim pieces.size >= old pieces.size and are_made_under(pieces, old pieces.size, rules)
   claim every i in 0..old pieces.size { i == at or identical(pieces[i], (old pieces)[i]) }
   claim is_same_land(pieces[at], (old pieces)[at]) and pieces[at].is_divided()

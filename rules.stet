@@ -1,6 +1,7 @@
 // What the caller asks of a lot.
 import ./geometry/extent { find_circle }
 import ./geometry/outline { Outline }
+import ./geometry/plane { Point }
 
 pub type Layout =
   | across       // Land is halved across its long direction, again and again.
@@ -68,9 +69,19 @@ pub type Shortfall = too_small | too_narrow | no_access
 
 // Returns none if the land is fit to be a lot.
 pub fn Rules.shortfall(self, land: Outline) -> Shortfall? {
+  claim if result is none | some(:no_access) { @has_area_and_width(land) }
+
   if not land.area() >= @min_area { return :too_small }
   if @min_width > 0.0 and find_circle(land, @min_width) is none { return :too_narrow }
   if land.frontage() >= @min_frontage { none } else { :no_access }
+}
+
+// Whether the land is no sliver.
+internal spec fn Rules.has_area_and_width(self, land: Outline) -> Bool {
+  land.area() >= @min_area
+    and if @min_width > 0.0 {
+      any center: Point { land.clearance(center) >= @min_width / 2.0 - land.tolerance }
+    }
 }
 
 // Returns the whole number of lots that comes nearest to the target, and leaves none of them too

@@ -20,12 +20,17 @@ pub type Purpose = lots | lots_or_courtyard
 // which merges that sliver with the land on the fence's other side. Only land on a fence's left can
 // become a courtyard.
 pub fn divide(land: Outline, proposed: [Fence], rules: Rules, left: Purpose = :lots) -> Division {
+  claim result.leaves_no_sliver(rules)
+
   var division = Division { parts: [land] }
   for fence in proposed { division.try_fence(fence, rules, left) }
   division
 }
 
 fn Division.try_fence(edit self, fence: Fence, rules: Rules, left: Purpose) {
+  proved require @leaves_no_sliver(rules)
+  claim @leaves_no_sliver(rules)
+
   for i in 0..@parts.size {
     sides = split(@parts[i], fence) else continue
     faults = [fault_of(sides.left, left, fence, rules), fault_of(sides.right, :lots, fence, rules)]
@@ -54,4 +59,9 @@ fn fault_of(side: Outline, purpose: Purpose, fence: Fence, rules: Rules) -> Shor
 
 pub fn nearer_miss(so_far: Shortfall?, miss: Shortfall) -> Shortfall {
   if so_far is some(earlier) and Int(earlier) > Int(miss) { earlier } else { miss }
+}
+
+// Land that wasn't cut may have been a sliver already.
+pub spec fn Division.leaves_no_sliver(self, rules: Rules) -> Bool {
+  @parts.size == 1 or every part in @parts { rules.has_area_and_width(part) }
 }
