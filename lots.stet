@@ -79,6 +79,35 @@ pub type Piece {
 // comes before its parts.
 pub type Block { pub readonly pieces: List<Piece> }
   claim every at, piece in @pieces { piece.id == PieceId(at) and not is_unexplained(piece) }
+  claim is_tree(@pieces)
+
+// Every piece but the first is a part of its parent, and a cut lists each of its parts once.
+spec fn is_tree(pieces: [Piece]) -> Bool {
+  pieces.size > 0 and every at in 0..pieces.size {
+    is_listed_by_parent(pieces, at) and is_parent_of_parts(pieces, at)
+  }
+}
+
+spec fn is_listed_by_parent(pieces: [Piece], at: Int) -> Bool {
+  require 0 <= at < pieces.size
+
+  parent = pieces[at].parent else return at == 0
+  0 <= Int(parent) < at
+    and pieces[Int(parent)].status is :divided(cut)
+    and cut.parts.has(pieces[at].id)
+}
+
+spec fn is_parent_of_parts(pieces: [Piece], at: Int) -> Bool {
+  require 0 <= at < pieces.size
+
+  :divided(cut) = pieces[at].status else return true
+  cut.fences.size > 0 and cut.parts.size == cut.fences.size + 1 and every i, part in cut.parts {
+    Int(part) == Int(cut.parts[0]) + i
+      and at < Int(part) < pieces.size
+      and pieces[Int(part)].parent is some(parent)
+      and Int(parent) == at
+  }
+}
 
 // Whether a lot is too large, and doesn't say why.
 spec fn is_unexplained(piece: Piece) -> Bool {
@@ -130,6 +159,14 @@ pub fn Block.divide_again(edit self, id: PieceId, rules: Rules, edit rng: Rng) -
   claim every at in old @pieces.size..@pieces.size { identical(@pieces[at].rules, rules) }
   claim if fails or result is not :divided(_) { identical(self, old self) }
 
+  // The ids are those of all the new lots and courtyards, which take the chosen piece's place.
+  claim if succeeds and result is :divided(ids) {
+    ids == @pieces[old @pieces.size..]
+        .filter(new => new.is_lot() or new.is_courtyard())
+        .map(new => new.id)
+      and @pieces[Int(id)].is_divided()
+  }
+
   piece = @get(id) else fail PieceError.no_such_piece
   if piece.is_divided() { fail PieceError.already_divided }
 
@@ -149,9 +186,17 @@ pub fn Block.divide_again(edit self, id: PieceId, rules: Rules, edit rng: Rng) -
 }
 
 // Returns the lots, including the oversized ones, in the order of their ids.
-pub fn Block.lots(self) -> List<Piece> { @pieces.filter(piece => piece.is_lot()) }
+pub fn Block.lots(self) -> List<Piece> {
+  claim identical(result, @pieces.filter(piece => piece.status is :lot | :oversized_lot(_)))
 
-pub fn Block.courtyards(self) -> List<Piece> { @pieces.filter(piece => piece.is_courtyard()) }
+  @pieces.filter(piece => piece.is_lot())
+}
+
+pub fn Block.courtyards(self) -> List<Piece> {
+  claim identical(result, @pieces.filter(piece => piece.status is :courtyard(_)))
+
+  @pieces.filter(piece => piece.is_courtyard())
+}
 
 // A straight length of fence, and the lot or courtyard on each side of it.
 pub data SharedBoundary { segment: Segment, left: PieceId, right: PieceId }
@@ -183,13 +228,15 @@ fn new_piece(id: PieceId, parent: PieceId?, land: Outline, rules: Rules) -> Piec
 
 // Divides the pieces from this position on, and then their parts, which are added at the end.
 fn divide_from(edit pieces: List<Piece>, first: Size, rules: Rules, edit rng: Rng) {
-  proved require first <= pieces.size, are_made_under(pieces, first, rules)
+  proved require first <= pieces.size, are_made_under(pieces, first, rules), is_tree(pieces)
+  claim is_tree(pieces)
   claim pieces.size >= old pieces.size and are_made_under(pieces, first, rules)
   claim every at in 0..first { identical(pieces[at], (old pieces)[at]) }
   claim every at in first..pieces.size { not is_unexplained(pieces[at]) }
 
   var at = first
   while at < pieces.size {
+    invariant is_tree(pieces)
     invariant are_made_under(pieces, first, rules)
     invariant every i in first..at { not is_unexplained(pieces[i]) }
 
@@ -208,13 +255,21 @@ fn divide_from(edit pieces: List<Piece>, first: Size, rules: Rules, edit rng: Rn
 }
 
 fn record_cut(edit pieces: List<Piece>, at: Size, kind: CutKind, division: Division, rules: Rules) {
-  proved require at < pieces.size, division.parts.size > 1, division.leaves_no_sliver(rules)
+  proved require at < pieces.size, division.parts.size > 1, division.is_allowed(rules)
+  proved require is_tree(pieces), not pieces[at].is_divided()
+  claim is_tree(pieces)
   claim pieces.size >= old pieces.size and are_made_under(pieces, old pieces.size, rules)
   claim every i in 0..old pieces.size { i == at or identical(pieces[i], (old pieces)[i]) }
   claim is_same_land(pieces[at], (old pieces)[at]) and pieces[at].is_divided()
 
   var parts = List<PieceId>()
-  for land in division.parts {
+  for done, land in division.parts {
+    invariant pieces.size == old pieces.size + done and parts.size == done
+    invariant every i, part in parts { Int(part) == old pieces.size + i }
+    invariant every i in old pieces.size..pieces.size {
+      pieces[i].parent == PieceId(at) and parts.has(pieces[i].id)
+    }
+
     id = PieceId(pieces.size)
     parts.push(id)
     pieces.push(new_piece(id, PieceId(at), land, rules))

@@ -20,7 +20,7 @@ pub type Purpose = lots | lots_or_courtyard
 // which merges that sliver with the land on the fence's other side. Only land on a fence's left can
 // become a courtyard.
 pub fn divide(land: Outline, proposed: [Fence], rules: Rules, left: Purpose = :lots) -> Division {
-  claim result.leaves_no_sliver(rules)
+  claim result.is_allowed(rules)
 
   var division = Division { parts: [land] }
   for fence in proposed { division.try_fence(fence, rules, left) }
@@ -28,8 +28,8 @@ pub fn divide(land: Outline, proposed: [Fence], rules: Rules, left: Purpose = :l
 }
 
 fn Division.try_fence(edit self, fence: Fence, rules: Rules, left: Purpose) {
-  proved require @leaves_no_sliver(rules)
-  claim @leaves_no_sliver(rules)
+  proved require @is_allowed(rules)
+  claim @is_allowed(rules)
 
   for i in 0..@parts.size {
     sides = split(@parts[i], fence) else continue
@@ -61,7 +61,8 @@ pub fn nearer_miss(so_far: Shortfall?, miss: Shortfall) -> Shortfall {
   if so_far is some(earlier) and Int(earlier) > Int(miss) { earlier } else { miss }
 }
 
-// Land that wasn't cut may have been a sliver already.
-pub spec fn Division.leaves_no_sliver(self, rules: Rules) -> Bool {
-  @parts.size == 1 or every part in @parts { rules.has_area_and_width(part) }
+// Each fence adds a part, and leaves no sliver. Land that wasn't cut may have been one already.
+pub spec fn Division.is_allowed(self, rules: Rules) -> Bool {
+  @parts.size == @fences.size + 1
+    and (@parts.size == 1 or every part in @parts { rules.has_area_and_width(part) })
 }

@@ -76,9 +76,7 @@ fn ideas_for(land: Outline, rules: Rules) -> List<Idea> {
 
 // The land has to be large enough for two lots or more.
 pub fn find_cut(land: Outline, rules: Rules, edit rng: Rng) -> Outcome {
-  claim if result is :cut(_, division) {
-    division.parts.size > 1 and division.leaves_no_sliver(rules)
-  }
+  claim if result is :cut(_, division) { division.parts.size > 1 and division.is_allowed(rules) }
 
   var nearest_miss: Shortfall? = none
   for idea in ideas_for(land, rules) {
