@@ -81,22 +81,28 @@ fn meeting_point(segment: Segment, edge: Segment, tolerance: F64) -> Point? {
 pub fn split(land: Outline, fence: [Point]) -> Sides? {
   require fence.size >= 2
 
-  var edges = copy land.edges
-  first = try add_corner(edit edges, fence[0], land.tolerance)
-  last = try add_corner(edit edges, fence[fence.size - 1], land.tolerance)
-  start = edges.find_where(edge => edge.segment.from == first) else panic("it was just added")
-  around = edges[start..] + edges[..start]
-  end = around.find_where(edge => edge.segment.from == last) else panic("it was just added")
+  var around = copy land
+  start = try add_corner(edit around, fence[0])
+  around = starting_at(around, start)
+  end = try add_corner(edit around, fence[fence.size - 1])
   if end == 0 { return none }
 
-  path = [first] + fence[1..fence.size - 1] + [last]
-  new_edges = segments_along(path).map(segment => Edge { segment, border: :fence(segment) })
-  sides = sides_of(Outline { ..land, edges: around }, end, new_edges)
+  (first, last) = (around.edges[0].segment.from, around.edges[end].segment.from)
+  new_edges = edges_along([first] + fence[1..fence.size - 1] + [last])
+  sides = sides_of(around, end, new_edges)
   if is_sound(sides.left, new_edges.size) and is_sound(sides.right, new_edges.size) {
     sides
   } else {
     none
   }
+}
+
+fn starting_at(land: Outline, corner: Size) -> Outline {
+  Outline { edges: land.edges[corner..] + land.edges[..corner], tolerance: land.tolerance }
+}
+
+fn edges_along(fence: [Point]) -> List<Edge> {
+  segments_along(fence).map(segment => Edge { segment, border: :fence(segment) })
 }
 
 // The fence runs from the land's first corner to the one at `end`.
@@ -121,18 +127,17 @@ fn sides_of(land: Outline, end: Size, fence: [Edge]) -> Sides {
   }
 }
 
-// Makes sure that there's a corner at the point, and returns it. Returns none if the point isn't on
-// any edge.
-fn add_corner(edit edges: List<Edge>, point: Point, tolerance: F64) -> Point? {
-  if edges.first_where(edge => distance(edge.segment.from, point) <= tolerance) is some(edge) {
-    return edge.segment.from
-  }
+// Makes sure that there's a corner at the point, and returns its position. Returns none if the
+// point isn't on any edge.
+fn add_corner(edit land: Outline, point: Point) -> Size? {
+  nearby = land.edges.find_where(edge => distance(edge.segment.from, point) <= land.tolerance)
+  if nearby is some(at) { return at }
 
-  at = try edges.find_where(edge => edge.segment.distance_to(point) <= tolerance)
-  Edge { segment, border } = edges[at]
-  edges[at] = Edge { segment: Segment { from: segment.from, to: point }, border }
-  edges.insert(at + 1, Edge { segment: Segment { from: point, to: segment.to }, border })
-  point
+  at = try land.edges.find_where(edge => edge.segment.distance_to(point) <= land.tolerance)
+  Edge { segment, border } = land.edges[at]
+  land.edges[at] = Edge { segment: Segment { from: segment.from, to: point }, border }
+  land.edges.insert(at + 1, Edge { segment: Segment { from: point, to: segment.to }, border })
+  at + 1
 }
 
 // Whether an outline that starts with some new edges is still a polygon that doesn't touch itself.

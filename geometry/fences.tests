@@ -31,6 +31,19 @@ test "a fence can start and end on one edge" {
   expect sides.left.area() == 520.0 and sides.right.area() == 80.0
 }
 
+test "a fence can end on its edge before the place where it started" {
+  land = Outline.new(rectangle(30, 20), [0])
+  sides = split(land, points([(15, 0), (15, 8), (5, 8), (5, 0)])) else panic("it's a good fence")
+  expect sides.left.area() == 80.0 and sides.right.area() == 520.0
+}
+
+test "a fence that ends within rounding of a corner ends at that corner" {
+  land = Outline.new(rectangle(30, 20), [0])
+  sides = split(land, [vec2(1e-12, 0.0), vec2(30.0, 20.0 - 1e-12)]) else panic("it's a good fence")
+  expect sides.left.corners() == points([(0, 0), (30, 20), (0, 20)])
+  expect sides.right.corners() == points([(30, 20), (0, 0), (30, 0)])
+}
+
 test "a fence that doesn't run cleanly through the land is refused" {
   land = Outline.new(u_shape(), [])
   expect split(land, points([(30, 40), (60, 40)])) is none  // It's outside.
