@@ -1,4 +1,7 @@
 // A fence is a path that runs through a piece of land, from one point of its outline to another.
+import ./cover {
+  Hairline, cover_passes_on, covers, has_corner, is_corner, is_in_hairline, passes, winding,
+}
 import ./outline { Edge, Outline, reversed_path }
 import ./plane { Point, Segment, distance, segments_along }
 
@@ -80,16 +83,25 @@ fn meeting_point(segment: Segment, edge: Segment, tolerance: F64) -> Point? {
 // inside it without touching it or itself.
 pub fn split(land: Outline, fence: [Point]) -> Sides? {
   require fence.size >= 2
+  claim if result is some(sides) { covers([sides.left, sides.right], land) }
 
   var around = copy land
   start = try add_corner(edit around, fence[0])
+  spec with_start = around
   around = starting_at(around, start)
+  spec turned = around
   end = try add_corner(edit around, fence[fence.size - 1])
   if end == 0 { return none }
 
   (first, last) = (around.edges[0].segment.from, around.edges[end].segment.from)
   new_edges = edges_along([first] + fence[1..fence.size - 1] + [last])
   sides = sides_of(around, end, new_edges)
+  prove covers([sides.left, sides.right], land) by {
+    cover_passes_on([turned], with_start, land)
+    cover_passes_on([around], turned, land)
+    cover_passes_on([sides.left, sides.right], around, land)
+  }
+
   if is_sound(sides.left, new_edges.size) and is_sound(sides.right, new_edges.size) {
     sides
   } else {
@@ -98,6 +110,8 @@ pub fn split(land: Outline, fence: [Point]) -> Sides? {
 }
 
 fn starting_at(land: Outline, corner: Size) -> Outline {
+  claim covers([result], land)
+
   Outline { edges: land.edges[corner..] + land.edges[..corner], tolerance: land.tolerance }
 }
 
@@ -115,6 +129,8 @@ fn sides_of(land: Outline, end: Size, fence: [Edge]) -> Sides {
       == winding(land.edges, point)
   }
 
+  claim covers([result.left, result.right], land)
+
   prove every point: Point {
     winding(reversed_path(fence), point) == -winding(fence, point)
   } by {
@@ -130,6 +146,8 @@ fn sides_of(land: Outline, end: Size, fence: [Edge]) -> Sides {
 // Makes sure that there's a corner at the point, and returns its position. Returns none if the
 // point isn't on any edge.
 fn add_corner(edit land: Outline, point: Point) -> Size? {
+  claim covers([land], old land)
+
   nearby = land.edges.find_where(edge => distance(edge.segment.from, point) <= land.tolerance)
   if nearby is some(at) { return at }
 
@@ -137,6 +155,20 @@ fn add_corner(edit land: Outline, point: Point) -> Size? {
   Edge { segment, border } = land.edges[at]
   land.edges[at] = Edge { segment: Segment { from: segment.from, to: point }, border }
   land.edges.insert(at + 1, Edge { segment: Segment { from: point, to: segment.to }, border })
+
+  spec hairline = Hairline { base: segment, tip: point }
+  prove every corner: Point {
+    if has_corner(old land, corner) { has_corner(land, corner) }
+  }
+
+  prove is_corner(segment.from, [land])
+    and is_corner(point, [land])
+    and is_corner(segment.to, [land])
+  prove every other: Point {
+    winding(land.edges, other) == winding((old land).edges, other)
+      or hairline.has(other, land.tolerance)
+  }
+
   at + 1
 }
 
@@ -150,20 +182,6 @@ fn is_sound(side: Outline, new_count: Size) -> Bool {
   }
 
   side.area() > 0.0
-}
-
-// How many times some edges go counterclockwise around a point. For an outline, that's 1 inside it
-// and 0 outside.
-spec fn winding(edges: [Edge], point: Point) -> Int {
-  edges.sum(
-    edge => rises_past(edge.segment.from, edge.segment.to, point)
-      - rises_past(edge.segment.to, edge.segment.from, point)
-  )
-}
-
-// Is 1 if the way from a to b passes upward on the point's right, and otherwise 0.
-spec fn rises_past(a: Point, b: Point, point: Point) -> Int {
-  Int(a.y <= point.y < b.y and (b.x - a.x) * (point.y - a.y) > (b.y - a.y) * (point.x - a.x))
 }
 
 proof fn going_back_cancels(edges: [Edge], point: Point) {
