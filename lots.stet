@@ -2,9 +2,12 @@
 
 pub module
 
+part proofs/lots
+
 import random { Rng }
 import ./cutting/division { Division }
 import ./cutting/search
+import ./geometry/cover { covers, cutting_keeps_cover }
 import ./geometry/neighbors
 import ./geometry/outline
 import ./geometry/plane
@@ -80,6 +83,16 @@ pub type Piece {
 pub type Block { pub readonly pieces: List<Piece> }
   claim every at, piece in @pieces { piece.id == PieceId(at) and not is_unexplained(piece) }
   claim is_tree(@pieces)
+  claim is_covered(@pieces)
+
+// The lots and courtyards cover the whole shape.
+spec fn is_covered(pieces: [Piece]) -> Bool {
+  pieces.size > 0 and covers(undivided_land(pieces), pieces[0].outline)
+}
+
+spec fn undivided_land(pieces: [Piece]) -> [Outline] {
+  pieces.filter(piece => piece.status is not :divided(_)).map(piece => piece.outline)
+}
 
 // Every piece but the first is a part of its parent, and a cut lists each of its parts once.
 spec fn is_tree(pieces: [Piece]) -> Bool {
@@ -228,15 +241,18 @@ fn new_piece(id: PieceId, parent: PieceId?, land: Outline, rules: Rules) -> Piec
 
 // Divides the pieces from this position on, and then their parts, which are added at the end.
 fn divide_from(edit pieces: List<Piece>, first: Size, rules: Rules, edit rng: Rng) {
-  proved require first <= pieces.size, are_made_under(pieces, first, rules), is_tree(pieces)
-  claim is_tree(pieces)
+  proved require first <= pieces.size,
+    are_made_under(pieces, first, rules),
+    is_tree(pieces),
+    is_covered(pieces)
+  claim is_tree(pieces) and is_covered(pieces)
   claim pieces.size >= old pieces.size and are_made_under(pieces, first, rules)
   claim every at in 0..first { identical(pieces[at], (old pieces)[at]) }
   claim every at in first..pieces.size { not is_unexplained(pieces[at]) }
 
   var at = first
   while at < pieces.size {
-    invariant is_tree(pieces)
+    invariant is_tree(pieces) and is_covered(pieces)
     invariant are_made_under(pieces, first, rules)
     invariant every i in first..at { not is_unexplained(pieces[i]) }
 
@@ -245,7 +261,9 @@ fn divide_from(edit pieces: List<Piece>, first: Size, rules: Rules, edit rng: Rn
       match search.find_cut(piece.outline, rules, edit rng) {
         :cut(kind, division) => record_cut(edit pieces, at, kind, division, rules)
         :blocked(obstacle) => if piece.outline.area() > rules.max_area {
+          spec before = pieces
           pieces[at].status = :oversized_lot(obstacle)
+          proof relabeling_keeps_cover(before, at, pieces[at])
         }
       }
     }
@@ -257,7 +275,9 @@ fn divide_from(edit pieces: List<Piece>, first: Size, rules: Rules, edit rng: Rn
 fn record_cut(edit pieces: List<Piece>, at: Size, kind: CutKind, division: Division, rules: Rules) {
   proved require at < pieces.size, division.parts.size > 1, division.is_allowed(rules)
   proved require is_tree(pieces), not pieces[at].is_divided()
+  proved require is_covered(pieces), covers(division.parts, pieces[at].outline)
   claim is_tree(pieces)
+  claim is_covered(pieces)
   claim pieces.size >= old pieces.size and are_made_under(pieces, old pieces.size, rules)
   claim every i in 0..old pieces.size { i == at or identical(pieces[i], (old pieces)[i]) }
   claim is_same_land(pieces[at], (old pieces)[at]) and pieces[at].is_divided()
@@ -265,6 +285,11 @@ fn record_cut(edit pieces: List<Piece>, at: Size, kind: CutKind, division: Divis
   var parts = List<PieceId>()
   for done, land in division.parts {
     invariant pieces.size == old pieces.size + done and parts.size == done
+    invariant every i in 0..done {
+      identical(pieces[old pieces.size + i].outline, division.parts[i])
+        and not pieces[old pieces.size + i].is_divided()
+    }
+
     invariant every i, part in parts { Int(part) == old pieces.size + i }
     invariant every i in old pieces.size..pieces.size {
       pieces[i].parent == PieceId(at) and parts.has(pieces[i].id)
@@ -277,6 +302,9 @@ fn record_cut(edit pieces: List<Piece>, at: Size, kind: CutKind, division: Divis
 
   cut = Cut { kind, fences: division.fences, parts, merged_slivers: division.merged_slivers }
   pieces[at].status = :divided(cut)
+  spec added = pieces[old pieces.size..]
+  prove identical(pieces, (old pieces).with_item_at(at, pieces[at]) + added)
+  proof dividing_keeps_cover(old pieces, at, pieces[at], added, division.parts)
 }
 
 // Whether two pieces differ in nothing but their status.

@@ -1,4 +1,5 @@
 // Tries a proposed cut. The other modules here only propose, and this one decides what's allowed.
+import ../geometry/cover { covers, cutting_keeps_cover }
 import ../geometry/extent { is_pinched }
 import ../geometry/fences { Fence, split }
 import ../geometry/outline { Outline }
@@ -20,16 +21,24 @@ pub type Purpose = lots | lots_or_courtyard
 // which merges that sliver with the land on the fence's other side. Only land on a fence's left can
 // become a courtyard.
 pub fn divide(land: Outline, proposed: [Fence], rules: Rules, left: Purpose = :lots) -> Division {
-  claim result.is_allowed(rules)
+  claim result.is_allowed(rules) and covers(result.parts, land)
 
   var division = Division { parts: [land] }
-  for fence in proposed { division.try_fence(fence, rules, left) }
+  for fence in proposed {
+    invariant division.is_allowed(rules) and covers(division.parts, land)
+
+    division.try_fence(fence, rules, left)
+  }
+
   division
 }
 
 fn Division.try_fence(edit self, fence: Fence, rules: Rules, left: Purpose) {
   proved require @is_allowed(rules)
   claim @is_allowed(rules)
+  claim every land: Outline {
+    if covers(old @parts, land) { covers(@parts, land) }
+  }
 
   for i in 0..@parts.size {
     sides = split(@parts[i], fence) else continue
@@ -38,9 +47,15 @@ fn Division.try_fence(edit self, fence: Fence, rules: Rules, left: Purpose) {
       @merged_slivers += 1
       @nearest_miss = nearer_miss(@nearest_miss, worst)
     } else {
+      spec both = [sides.left, sides.right]
       @fences.push(fence)
       @parts[i] = sides.left
       @parts.insert(i + 1, sides.right)
+      prove every land: Outline {
+        if covers(old @parts, land) { covers(@parts, land) }
+      } by {
+        cutting_keeps_cover(land, old @parts, @parts, (old @parts)[i], both)
+      }
     }
 
     return
