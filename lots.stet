@@ -87,7 +87,9 @@ pub type Block { pub readonly pieces: List<Piece> }
 
 // The lots and courtyards cover the whole shape.
 spec fn is_covered(pieces: [Piece]) -> Bool {
-  pieces.size > 0 and covers(undivided_land(pieces), pieces[0].outline)
+  pieces.size > 0
+    and pieces[0].outline.is_closed()
+    and covers(undivided_land(pieces), pieces[0].outline)
 }
 
 spec fn undivided_land(pieces: [Piece]) -> [Outline] {
@@ -130,6 +132,10 @@ spec fn is_unexplained(piece: Piece) -> Bool {
 // Divides a shape until its lots are near the target area, or can't be cut within the rules. The
 // result depends only on the arguments.
 pub fn divide(shape: Shape, rules: Rules, edit rng: Rng) -> Block fails ShapeError | RulesError {
+  claim if succeeds {
+    result.pieces[0].outline.is_drawn_from(shape.corners, shape.roads)
+  }
+
   claim if succeeds {
     every piece in result.pieces { identical(piece.rules, rules) }
   }

@@ -6,6 +6,9 @@ import ./plane { Point, Segment }
 // they're simple polygons, a point of the land is in one of them, and any other point is in none.
 pub spec fn covers(parts: [Outline], whole: Outline) -> Bool {
   every part in parts { identical(part.tolerance, whole.tolerance) }
+    and if whole.is_closed() {
+      every part in parts { part.is_closed() }
+    }
     and every corner: Point {
       if has_corner(whole, corner) { is_corner(corner, parts) }
     }
@@ -77,7 +80,10 @@ pub proof fn cutting_keeps_cover(
   smaller: [Outline],
 ) {
   require covers(before, whole), covers(smaller, cut), any part in before { identical(part, cut) }
-  require every part in after { identical(part.tolerance, whole.tolerance) }
+  require every part in after {
+    any source in before + smaller { identical(part, source) }
+  }
+
   require every corner: Point {
     if is_corner(corner, smaller) or (is_corner(corner, before) and not has_corner(cut, corner)) {
       is_corner(corner, after)

@@ -2,7 +2,7 @@
 import ./cover {
   Hairline, cover_passes_on, covers, has_corner, is_corner, is_in_hairline, passes, winding,
 }
-import ./outline { Edge, Outline, reversed_path }
+import ./outline { Edge, Outline, leads, reversed_path }
 import ./plane { Point, Segment, distance, segments_along }
 
 pub type Fence = List<Point>
@@ -116,12 +116,15 @@ fn starting_at(land: Outline, corner: Size) -> Outline {
 }
 
 fn edges_along(fence: [Point]) -> List<Edge> {
+  claim if fence.size >= 2 { leads(result, fence[0], fence[fence.size - 1]) }
+
   segments_along(fence).map(segment => Edge { segment, border: :fence(segment) })
 }
 
 // The fence runs from the land's first corner to the one at `end`.
 fn sides_of(land: Outline, end: Size, fence: [Edge]) -> Sides {
-  require end <= land.edges.size
+  proved require 0 < end < land.edges.size
+  proved require leads(fence, land.edges[0].segment.from, land.edges[end].segment.from)
 
   // A point that's in the land once is in one side and not the other, and any other is in neither.
   claim every point: Point {

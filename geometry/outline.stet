@@ -39,8 +39,13 @@ const relative_tolerance = 1e-12
 // Edge i runs from corner i to the next. The corners may run either way around, and a corner that
 // repeats the one before it is ignored.
 pub fn Outline.new(corners: [Point], roads: [Int]) -> Outline fails ShapeError {
+  claim if succeeds { result.is_drawn_from(corners, roads) }
+
   var extent = 1.0 / max_coordinate
   for i, corner in corners {
+    invariant identical(extent, 1.0 / max_coordinate)
+      or any far in corners { identical(extent, far.max_abs_component()) }
+
     if not (corner.is_finite() and corner.max_abs_component() <= max_coordinate) {
       fail :bad_corner(i)
     }
@@ -51,24 +56,81 @@ pub fn Outline.new(corners: [Point], roads: [Int]) -> Outline fails ShapeError {
   if roads.first_where(i => not 0 <= i < corners.size) is some(i) { fail :no_such_edge(i) }
 
   tolerance = extent * relative_tolerance
+  prove tolerance <= 1e-61
+    or any corner in corners { tolerance <= corner.max_abs_component() * 1e-12 }
   numbers = edges_with_length(corners, tolerance)
   if numbers.size < 3 { fail :no_area }
 
   road_numbers = Set.of(roads)
   var edges = List<Edge>()
   for i, number in numbers {
+    invariant edges.size == i
+    invariant every j, edge in edges { is_edge_number(edge, numbers[j], corners, roads) }
+    invariant every j, edge in edges {
+      identical(edge.segment.to, corners[numbers[if j + 1 < numbers.size { j + 1 } else { 0 }]])
+    }
+
     edges.push(Edge {
       segment: Segment { from: corners[number], to: corners[numbers[(i + 1) % numbers.size]] },
       border: if road_numbers.has(number) { :road(number) } else { :outer(number) },
     })
   }
 
+  prove joins(edges, corners, distinct_corners(corners, tolerance), roads)
+  prove identical(reversed_path(edges).reversed().map(edge => edge.reversed()), edges)
   outline = Outline { edges, tolerance }
+  prove outline.is_closed()
   if outline.find_clash() is some((i, j)) { fail :edges_touch(numbers[i], numbers[j]) }
   if outline.area() > 0.0 { outline } else { Outline { edges: reversed_path(edges), tolerance } }
 }
 
+// Whether this is the shape that the caller gave, with a road on just the edges that they marked.
+pub spec fn Outline.is_drawn_from(self, corners: [Point], roads: [Int]) -> Bool {
+  kept = distinct_corners(corners, @tolerance)
+  @is_closed()
+    and (@tolerance <= 1e-61
+      or any corner in corners { @tolerance <= corner.max_abs_component() * 1e-12 })
+    and (joins(@edges, corners, kept, roads)
+      or joins(@edges.reversed().map(edge => edge.reversed()), corners, kept, roads))
+}
+
+spec fn distinct_corners(corners: [Point], tolerance: F64) -> [Int] {
+  range_list(0, corners.size)
+    .filter(i => distance(corners[i], corners[(i + 1) % corners.size]) > tolerance)
+}
+
+// Whether an edge starts at each of the kept corners, in order.
+spec fn joins(edges: [Edge], corners: [Point], kept: [Int], roads: [Int]) -> Bool {
+  edges.size == kept.size
+    and every i, edge in edges { is_edge_number(edge, kept[i], corners, roads) }
+}
+
+spec fn is_edge_number(edge: Edge, number: Int, corners: [Point], roads: [Int]) -> Bool {
+  corners.get(number) is some(corner)
+    and identical(edge.segment.from, corner)
+    and match edge.border {
+      :road(named) => named == number and roads.has(number)
+      :outer(named) => named == number and not roads.has(number)
+      :fence(_) => false
+    }
+}
+
+// Whether each edge starts exactly where the one before it ends, all the way around.
+pub spec fn Outline.is_closed(self) -> Bool {
+  @edges.size > 0 and leads(@edges, @edges[0].segment.from, @edges[0].segment.from)
+}
+
+// Whether the edges are an unbroken path from one point to another.
+pub spec fn leads(edges: [Edge], from: Point, to: Point) -> Bool {
+  edges.size > 0
+    and identical(edges[0].segment.from, from)
+    and identical(edges[edges.size - 1].segment.to, to)
+    and every i in 1..edges.size { identical(edges[i - 1].segment.to, edges[i].segment.from) }
+}
+
 fn edges_with_length(corners: [Point], tolerance: F64) -> List<Size> {
+  claim result.map(number => Int(number)) == distinct_corners(corners, tolerance)
+
   var numbers = List<Size>()
   for i, corner in corners {
     if distance(corner, corners[(i + 1) % corners.size]) > tolerance { numbers.push(i) }
