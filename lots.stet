@@ -7,6 +7,9 @@ part proofs/lots
 import random { Rng }
 import ./cutting/division { Division }
 import ./cutting/search
+import ./geometry/borders {
+  borders_allow_more_trims, borders_pass_on, keeps_borders, no_road_is_made_up,
+}
 import ./geometry/cover { covers, cutting_keeps_cover }
 import ./geometry/neighbors
 import ./geometry/outline
@@ -84,6 +87,14 @@ pub type Block { pub readonly pieces: List<Piece> }
   claim every at, piece in @pieces { piece.id == PieceId(at) and not is_unexplained(piece) }
   claim is_tree(@pieces)
   claim is_covered(@pieces)
+  claim has_true_borders(@pieces)
+
+// An edge that's marked as a road, or as an outer edge, is part of that edge of the whole shape.
+spec fn has_true_borders(pieces: [Piece]) -> Bool {
+  every piece in pieces {
+    keeps_borders(piece.outline, pieces[0].outline, 2 * pieces.size)
+  }
+}
 
 // The lots and courtyards cover the whole shape.
 spec fn is_covered(pieces: [Piece]) -> Bool {
@@ -140,11 +151,20 @@ pub fn divide(shape: Shape, rules: Rules, edit rng: Rng) -> Block fails ShapeErr
     every piece in result.pieces { identical(piece.rules, rules) }
   }
 
+  // No lot gets its frontage from an edge that the caller didn't mark.
+  claim if succeeds {
+    every piece in result.pieces { piece.outline.has_no_roads_but(shape.roads) }
+  }
+
   land = Outline.new(shape.corners, shape.roads)
   rules.validate(land.area())
 
   var pieces: List<Piece> = [new_piece(PieceId(0), none, land, rules)]
   divide_from(edit pieces, 0, rules, edit rng)
+  prove every piece in pieces { piece.outline.has_no_roads_but(shape.roads) } by {
+    no_road_is_made_up(piece.outline, pieces[0].outline, 2 * pieces.size, shape.roads)
+  }
+
   Block { pieces }
 }
 
@@ -247,18 +267,15 @@ fn new_piece(id: PieceId, parent: PieceId?, land: Outline, rules: Rules) -> Piec
 
 // Divides the pieces from this position on, and then their parts, which are added at the end.
 fn divide_from(edit pieces: List<Piece>, first: Size, rules: Rules, edit rng: Rng) {
-  proved require first <= pieces.size,
-    are_made_under(pieces, first, rules),
-    is_tree(pieces),
-    is_covered(pieces)
-  claim is_tree(pieces) and is_covered(pieces)
+  proved require first <= pieces.size, are_made_under(pieces, first, rules), is_sound(pieces)
+  claim is_sound(pieces)
   claim pieces.size >= old pieces.size and are_made_under(pieces, first, rules)
   claim every at in 0..first { identical(pieces[at], (old pieces)[at]) }
   claim every at in first..pieces.size { not is_unexplained(pieces[at]) }
 
   var at = first
   while at < pieces.size {
-    invariant is_tree(pieces) and is_covered(pieces)
+    invariant is_sound(pieces)
     invariant are_made_under(pieces, first, rules)
     invariant every i in first..at { not is_unexplained(pieces[i]) }
 
@@ -280,10 +297,10 @@ fn divide_from(edit pieces: List<Piece>, first: Size, rules: Rules, edit rng: Rn
 
 fn record_cut(edit pieces: List<Piece>, at: Size, kind: CutKind, division: Division, rules: Rules) {
   proved require at < pieces.size, division.parts.size > 1, division.is_allowed(rules)
-  proved require is_tree(pieces), not pieces[at].is_divided()
-  proved require is_covered(pieces), covers(division.parts, pieces[at].outline)
+  proved require is_sound(pieces), not pieces[at].is_divided(), division.divides(pieces[at].outline)
   claim is_tree(pieces)
   claim is_covered(pieces)
+  claim has_true_borders(pieces)
   claim pieces.size >= old pieces.size and are_made_under(pieces, old pieces.size, rules)
   claim every i in 0..old pieces.size { i == at or identical(pieces[i], (old pieces)[i]) }
   claim is_same_land(pieces[at], (old pieces)[at]) and pieces[at].is_divided()
@@ -311,6 +328,11 @@ fn record_cut(edit pieces: List<Piece>, at: Size, kind: CutKind, division: Divis
   spec added = pieces[old pieces.size..]
   prove identical(pieces, (old pieces).with_item_at(at, pieces[at]) + added)
   proof dividing_keeps_cover(old pieces, at, pieces[at], added, division.parts)
+  proof dividing_keeps_borders(old pieces, pieces, at, division)
+}
+
+spec fn is_sound(pieces: [Piece]) -> Bool {
+  is_tree(pieces) and is_covered(pieces) and has_true_borders(pieces)
 }
 
 // Whether two pieces differ in nothing but their status.

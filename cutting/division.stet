@@ -1,4 +1,5 @@
 // Tries a proposed cut. The other modules here only propose, and this one decides what's allowed.
+import ../geometry/borders { borders_allow_more_trims, borders_pass_on, keeps_borders }
 import ../geometry/cover { covers, cutting_keeps_cover }
 import ../geometry/extent { is_pinched }
 import ../geometry/fences { Fence, split }
@@ -21,11 +22,11 @@ pub type Purpose = lots | lots_or_courtyard
 // which merges that sliver with the land on the fence's other side. Only land on a fence's left can
 // become a courtyard.
 pub fn divide(land: Outline, proposed: [Fence], rules: Rules, left: Purpose = :lots) -> Division {
-  claim result.is_allowed(rules) and covers(result.parts, land)
+  claim result.is_allowed(rules) and result.divides(land)
 
   var division = Division { parts: [land] }
   for fence in proposed {
-    invariant division.is_allowed(rules) and covers(division.parts, land)
+    invariant division.is_allowed(rules) and division.divides(land)
 
     division.try_fence(fence, rules, left)
   }
@@ -37,7 +38,7 @@ fn Division.try_fence(edit self, fence: Fence, rules: Rules, left: Purpose) {
   proved require @is_allowed(rules)
   claim @is_allowed(rules)
   claim every land: Outline {
-    if covers(old @parts, land) { covers(@parts, land) }
+    if (old self).divides(land) { @divides(land) }
   }
 
   for i in 0..@parts.size {
@@ -52,9 +53,15 @@ fn Division.try_fence(edit self, fence: Fence, rules: Rules, left: Purpose) {
       @parts[i] = sides.left
       @parts.insert(i + 1, sides.right)
       prove every land: Outline {
-        if covers(old @parts, land) { covers(@parts, land) }
+        if (old self).divides(land) { @divides(land) }
       } by {
         cutting_keeps_cover(land, old @parts, @parts, (old @parts)[i], both)
+        trims = 2 * old @fences.size
+        borders_pass_on(both[0], (old @parts)[i], land, 2, trims)
+        borders_pass_on(both[1], (old @parts)[i], land, 2, trims)
+        prove every part in old @parts { keeps_borders(part, land, trims + 2) } by {
+          borders_allow_more_trims(part, land, trims, trims + 2)
+        }
       }
     }
 
@@ -80,4 +87,9 @@ pub fn nearer_miss(so_far: Shortfall?, miss: Shortfall) -> Shortfall {
 pub spec fn Division.is_allowed(self, rules: Rules) -> Bool {
   @parts.size == @fences.size + 1
     and (@parts.size == 1 or every part in @parts { rules.has_area_and_width(part) })
+}
+
+// The parts cover the land, and their roads are its roads.
+pub spec fn Division.divides(self, land: Outline) -> Bool {
+  covers(@parts, land) and every part in @parts { keeps_borders(part, land, 2 * @fences.size) }
 }

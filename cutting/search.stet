@@ -1,7 +1,6 @@
 // Looks for a cut, by trying the proposals from the most natural to the least.
 import random { Rng }
 import ../geometry/course { Course }
-import ../geometry/cover { covers }
 import ../geometry/extent { axes }
 import ../geometry/fences { Fence }
 import ../geometry/outline { Outline }
@@ -78,7 +77,7 @@ fn ideas_for(land: Outline, rules: Rules) -> List<Idea> {
 // The land has to be large enough for two lots or more.
 pub fn find_cut(land: Outline, rules: Rules, edit rng: Rng) -> Outcome {
   claim if result is :cut(_, division) {
-    division.parts.size > 1 and division.is_allowed(rules) and covers(division.parts, land)
+    division.parts.size > 1 and division.is_allowed(rules) and division.divides(land)
   }
 
   var nearest_miss: Shortfall? = none

@@ -1,4 +1,5 @@
 // A fence is a path that runs through a piece of land, from one point of its outline to another.
+import ./borders { borders_pass_on, is_part_of, keeps_borders }
 import ./cover {
   Hairline, cover_passes_on, covers, has_corner, is_corner, is_in_hairline, passes, winding,
 }
@@ -84,6 +85,9 @@ fn meeting_point(segment: Segment, edge: Segment, tolerance: F64) -> Point? {
 pub fn split(land: Outline, fence: [Point]) -> Sides? {
   require fence.size >= 2
   claim if result is some(sides) { covers([sides.left, sides.right], land) }
+  claim if result is some(sides) {
+    keeps_borders(sides.left, land, 2) and keeps_borders(sides.right, land, 2)
+  }
 
   var around = copy land
   start = try add_corner(edit around, fence[0])
@@ -102,6 +106,13 @@ pub fn split(land: Outline, fence: [Point]) -> Sides? {
     cover_passes_on([sides.left, sides.right], around, land)
   }
 
+  prove keeps_borders(sides.left, land, 2) and keeps_borders(sides.right, land, 2) by {
+    borders_pass_on(turned, with_start, land, 0, 1)
+    borders_pass_on(around, turned, land, 1, 1)
+    borders_pass_on(sides.left, around, land, 0, 2)
+    borders_pass_on(sides.right, around, land, 0, 2)
+  }
+
   if is_sound(sides.left, new_edges.size) and is_sound(sides.right, new_edges.size) {
     sides
   } else {
@@ -110,20 +121,21 @@ pub fn split(land: Outline, fence: [Point]) -> Sides? {
 }
 
 fn starting_at(land: Outline, corner: Size) -> Outline {
-  claim covers([result], land)
+  claim covers([result], land) and keeps_borders(result, land, 0)
 
   Outline { edges: land.edges[corner..] + land.edges[..corner], tolerance: land.tolerance }
 }
 
 fn edges_along(fence: [Point]) -> List<Edge> {
   claim if fence.size >= 2 { leads(result, fence[0], fence[fence.size - 1]) }
+  claim is_new_fence(result)
 
   segments_along(fence).map(segment => Edge { segment, border: :fence(segment) })
 }
 
 // The fence runs from the land's first corner to the one at `end`.
 fn sides_of(land: Outline, end: Size, fence: [Edge]) -> Sides {
-  proved require 0 < end < land.edges.size
+  proved require 0 < end < land.edges.size, is_new_fence(fence)
   proved require leads(fence, land.edges[0].segment.from, land.edges[end].segment.from)
 
   // A point that's in the land once is in one side and not the other, and any other is in neither.
@@ -133,7 +145,10 @@ fn sides_of(land: Outline, end: Size, fence: [Edge]) -> Sides {
   }
 
   claim covers([result.left, result.right], land)
+  claim keeps_borders(result.left, land, 0) and keeps_borders(result.right, land, 0)
 
+  prove is_new_fence(reversed_path(fence))
+  prove leads(reversed_path(fence), land.edges[end].segment.from, land.edges[0].segment.from)
   prove every point: Point {
     winding(reversed_path(fence), point) == -winding(fence, point)
   } by {
@@ -149,7 +164,7 @@ fn sides_of(land: Outline, end: Size, fence: [Edge]) -> Sides {
 // Makes sure that there's a corner at the point, and returns its position. Returns none if the
 // point isn't on any edge.
 fn add_corner(edit land: Outline, point: Point) -> Size? {
-  claim covers([land], old land)
+  claim covers([land], old land) and keeps_borders(land, old land, 1)
 
   nearby = land.edges.find_where(edge => distance(edge.segment.from, point) <= land.tolerance)
   if nearby is some(at) { return at }
@@ -159,6 +174,9 @@ fn add_corner(edit land: Outline, point: Point) -> Size? {
   land.edges[at] = Edge { segment: Segment { from: segment.from, to: point }, border }
   land.edges.insert(at + 1, Edge { segment: Segment { from: point, to: segment.to }, border })
 
+  prove is_part_of(segment, segment, land.tolerance, 0)
+  prove is_part_of(land.edges[at].segment, segment, land.tolerance, 1)
+  prove is_part_of(land.edges[at + 1].segment, segment, land.tolerance, 1)
   spec hairline = Hairline { base: segment, tip: point }
   prove every corner: Point {
     if has_corner(old land, corner) { has_corner(land, corner) }
@@ -185,6 +203,13 @@ fn is_sound(side: Outline, new_count: Size) -> Bool {
   }
 
   side.area() > 0.0
+}
+
+// Whether each edge is marked as a whole length of fence.
+spec fn is_new_fence(edges: [Edge]) -> Bool {
+  every edge in edges {
+    edge.border is :fence(whole) and identical(whole, edge.segment)
+  }
 }
 
 proof fn going_back_cancels(edges: [Edge], point: Point) {

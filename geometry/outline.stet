@@ -40,6 +40,7 @@ const relative_tolerance = 1e-12
 // repeats the one before it is ignored.
 pub fn Outline.new(corners: [Point], roads: [Int]) -> Outline fails ShapeError {
   claim if succeeds { result.is_drawn_from(corners, roads) }
+  claim if succeeds { result.has_no_roads_but(roads) }
 
   var extent = 1.0 / max_coordinate
   for i, corner in corners {
@@ -113,6 +114,12 @@ spec fn is_edge_number(edge: Edge, number: Int, corners: [Point], roads: [Int]) 
       :outer(named) => named == number and not roads.has(number)
       :fence(_) => false
     }
+}
+
+pub spec fn Outline.has_no_roads_but(self, roads: [Int]) -> Bool {
+  every edge in @edges {
+    if edge.border is :road(number) { roads.has(number) }
+  }
 }
 
 // Whether each edge starts exactly where the one before it ends, all the way around.

@@ -1,4 +1,4 @@
-// The lemmas that carry the cover through each change to the tree.
+// The lemmas that carry the cover and the borders through each change to the tree.
 part of lots
 
 proof fn relabeling_keeps_cover(pieces: [Piece], at: Int, relabeled: Piece) {
@@ -52,4 +52,28 @@ proof fn land_around(pieces: [Piece], at: Int, piece: Piece) {
   )
 
   prove identical(pieces.with_item_at(at, piece), pieces[..at] + [piece] + pieces[at + 1..])
+}
+
+proof fn dividing_keeps_borders(before: [Piece], after: [Piece], at: Int, division: Division) {
+  require 0 <= at < before.size, has_true_borders(before), division.divides(before[at].outline)
+  require after.size == before.size + division.parts.size,
+    division.fences.size < division.parts.size
+  require every i, piece in after {
+    identical(
+      piece.outline,
+      if i < before.size { before[i].outline } else { division.parts[i - before.size] },
+    )
+  }
+
+  claim has_true_borders(after)
+
+  (shape, earlier, later) = (before[0].outline, 2 * before.size, 2 * division.fences.size)
+  prove every piece in before { keeps_borders(piece.outline, shape, 2 * after.size) } by {
+    borders_allow_more_trims(piece.outline, shape, earlier, 2 * after.size)
+  }
+
+  prove every part in division.parts { keeps_borders(part, shape, 2 * after.size) } by {
+    borders_pass_on(part, before[at].outline, shape, later, earlier)
+    borders_allow_more_trims(part, shape, earlier + later, 2 * after.size)
+  }
 }
