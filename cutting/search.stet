@@ -80,10 +80,28 @@ pub fn find_cut(land: Outline, rules: Rules, edit rng: Rng) -> Outcome {
     division.parts.size > 1 and division.is_allowed(rules) and division.divides(land)
   }
 
+  // Land is only left whole if every cut that was tried was refused.
+  claim if result is :blocked(_) {
+    every divide(_, _, _, _) returned tried { tried.fences.is_empty() }
+  }
+
+  // The reason is access if that was all that a cut lacked, then width, and then area.
+  claim if result is :blocked(obstacle) {
+    match obstacle {
+      :would_lose_access => has_missed_by(:no_access)
+      :would_be_too_narrow => is_nearest_miss(:too_narrow) or is_nearest_miss(none)
+      :would_be_too_small => is_nearest_miss(:too_small)
+    }
+  }
+
   var nearest_miss: Shortfall? = none
   for idea in ideas_for(land, rules) {
+    invariant is_nearest_miss(nearest_miss)
+
     left: Purpose = if idea.kind == :behind_row { :lots_or_courtyard } else { :lots }
     for fences in proposals(idea, land, rules, edit rng) {
+      invariant is_nearest_miss(nearest_miss)
+
       division = divide(land, fences, rules, left)
       if division.parts.size > 1 { return :cut(idea.kind, division) }
       if division.nearest_miss is some(miss) { nearest_miss = nearer_miss(nearest_miss, miss) }
@@ -91,6 +109,23 @@ pub fn find_cut(land: Outline, rules: Rules, edit rng: Rng) -> Outcome {
   }
 
   :blocked(obstacle_of(nearest_miss))
+}
+
+// These are about the cuts that have been tried so far.
+spec fn is_nearest_miss(miss: Shortfall?) -> Bool {
+  if has_missed_by(:no_access) {
+    miss == :no_access
+  } else if has_missed_by(:too_narrow) {
+    miss == :too_narrow
+  } else if has_missed_by(:too_small) {
+    miss == :too_small
+  } else {
+    miss is none
+  }
+}
+
+spec fn has_missed_by(miss: Shortfall) -> Bool {
+  any divide(_, _, _, _) returned tried { tried.nearest_miss == miss }
 }
 
 fn proposals(idea: Idea, land: Outline, rules: Rules, edit rng: Rng) -> List<List<Fence>> {

@@ -216,18 +216,30 @@ pub fn Outline.road_stretches(self) -> List<List<Edge>> {
     every edge in stretch { edge.border is :road(_) }
   }
 
+  // A stretch skips no edge and counts none twice, though it may run past the end of the list.
+  claim every stretch in result {
+    is_run_of(stretch, @edges + @edges) and stretch.size <= @edges.size
+  }
+
   // Starting at an edge with no road keeps a stretch from being broken where the list ends.
   start = @edges.find_where(edge => not edge.is_road()) else 0
   around = @edges[start..] + @edges[..start]
+  proof splitting_makes_runs(around, @edges + @edges, start, edge => not edge.is_road())
   around
     .split_where(edge => not edge.is_road())
     .filter(run => not run.is_empty())
     .map(run => copy run)
 }
 
+// Whether some edges come one after another in a list.
+spec fn is_run_of(run: [Edge], edges: [Edge]) -> Bool {
+  any start in 0..=edges.size - run.size { identical(run, edges[start..start + run.size]) }
+}
+
 // Returns the length of the longest unbroken stretch of road.
 pub fn Outline.frontage(self) -> F64 {
   claim result == 0.0 or any stretch in @road_stretches() { identical(result, length_of(stretch)) }
+  claim every stretch in @road_stretches() { not length_of(stretch) > result }
 
   var longest = 0.0
   for stretch in @road_stretches() {
@@ -236,4 +248,16 @@ pub fn Outline.frontage(self) -> F64 {
   }
 
   longest
+}
+
+proof fn splitting_makes_runs(run: [Edge], edges: [Edge], start: Int, is_break: fn(Edge) -> Bool) {
+  require 0 <= start <= edges.size - run.size, identical(run, edges[start..start + run.size])
+  claim every part in run.split_where(is_break) { is_run_of(part, edges) }
+  decreases run.size
+
+  if run.find_where(is_break) is some(end) {
+    prove identical(run[..end], edges[start..start + end])
+    prove is_run_of(run[..end], edges)
+    splitting_makes_runs(run[end + 1..], edges, start + end + 1, is_break)
+  }
 }
