@@ -89,6 +89,11 @@ pub fn split(land: Outline, fence: [Point]) -> Sides? {
     keeps_borders(sides.left, land, 2) and keeps_borders(sides.right, land, 2)
   }
 
+  // Covering the land only rules out an overlap if neither side crosses itself or is inside out.
+  claim if result is some(sides) {
+    is_clear_of_fence(sides.left, fence.size - 1) and is_clear_of_fence(sides.right, fence.size - 1)
+  }
+
   var around = copy land
   start = try add_corner(edit around, fence[0])
   spec with_start = around
@@ -196,6 +201,8 @@ fn add_corner(edit land: Outline, point: Point) -> Size? {
 // Whether an outline that starts with some new edges is still a polygon that doesn't touch itself.
 // A fence that runs outside the land leaves one of its sides clockwise.
 fn is_sound(side: Outline, new_count: Size) -> Bool {
+  claim if result { is_clear_of_fence(side, new_count) }
+
   for i in 0..new_count {
     for j in i + 1..side.edges.size {
       if side.edges_clash(i, j) { return false }
@@ -203,6 +210,13 @@ fn is_sound(side: Outline, new_count: Size) -> Bool {
   }
 
   side.area() > 0.0
+}
+
+// Whether an outline runs counterclockwise, and no edge of its fence crosses or touches another.
+spec fn is_clear_of_fence(side: Outline, fence_edges: Int) -> Bool {
+  side.area() > 0.0 and every later in 0..side.edges.size {
+    every earlier in 0..min(later, fence_edges) { not side.edges_clash(earlier, later) }
+  }
 }
 
 // Whether each edge is marked as a whole length of fence.

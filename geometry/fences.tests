@@ -54,3 +54,9 @@ test "a fence that doesn't run cleanly through the land is refused" {
   expect split(land, points([(10, 0), (10, 9), (20, 9), (10, 0)])) is none  // It's a loop.
   expect split(land, points([(10, 0), (20, 9), (10, 9), (20, 0)])) is none  // It crosses itself.
 }
+
+test "a fence is refused if only its middle leaves the land" {
+  land = Outline.new(u_shape(), [])
+  expect split(land, points([(10, 0), (10, 15), (80, 15), (80, 0)])) is not none
+  expect split(land, points([(10, 0), (10, 25), (80, 25), (80, 0)])) is none
+}
