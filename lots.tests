@@ -1,5 +1,5 @@
 import random
-import ./geometry/shapes { oval, points, rectangle }
+import ./geometry/shapes { oval, points, rectangle, turned }
 import ./tests/samples { houses, rows }
 
 fn block_of(corners: List<Point>, roads: List<Int>, rules: Rules = houses, seed: Int = 1) -> Block {
@@ -144,6 +144,15 @@ test "a request that divides nothing changes nothing" {
   expect block == before
 }
 
+test "a piece that can't be divided again says which of the new rules stopped it" {
+  var block = block_of(rectangle(20, 14), [0]), rng = random.new(1)
+  expect block.divide_again(PieceId(0), Rules { ..townhouses, min_width: 11.0 }, edit rng)
+    == :left_whole(:would_be_too_narrow)
+
+  larger = Rules { ..townhouses, min_area: 150.0, target_area: 150.0 }
+  expect block.divide_again(PieceId(0), larger, edit rng) == :left_whole(:would_be_too_small)
+}
+
 test "a shared boundary names the pieces on its left and right" {
   block = block_of(rectangle(40, 20), [0], Rules { ..houses, variation: 0.0 })
   segment = Segment { from: Point { x: 20.0, y: 0.0 }, to: Point { x: 20.0, y: 20.0 } }
@@ -154,5 +163,11 @@ test "a shared boundary names the pieces on its left and right" {
 
 test "lots that only touch at a corner share no boundary" {
   block = block_of(rectangle(40, 40), [0, 2], Rules { ..houses, variation: 0.0 })
+  expect block.lots().size == 4 and block.shared_boundaries().size == 4
+}
+
+test "rounding doesn't turn the corner between slanted fields into a boundary" {
+  fields = Rules { ..houses, min_frontage: 0.0, variation: 0.0 }
+  block = block_of(turned(rectangle(40, 40), each(0..90)), [], fields)
   expect block.lots().size == 4 and block.shared_boundaries().size == 4
 }

@@ -28,3 +28,15 @@ test "land on the left of a back fence can be a courtyard, unless it's a sliver"
   expect divide(land, [points([(50, 15), (0, 15)])], houses, :lots_or_courtyard).parts.size == 1
   expect divide(land, [points([(0, 25), (50, 25)])], houses, :lots_or_courtyard).parts.size == 1
 }
+
+test "a neck counts along any length of a bent fence" {
+  land = Outline.new(u_shape(), [0, 1, 2, 3, 4, 5, 6, 7])
+  expect divide(land, [points([(15, 0), (15, 18), (75, 18), (75, 0)])], houses).nearest_miss
+    == :too_narrow
+  expect divide(land, [points([(15, 0), (15, 10), (75, 10), (75, 0)])], houses).parts.size == 2
+}
+
+test "a part with a neck and no road lacks more than access" {
+  land = Outline.new(u_shape(), [0])
+  expect divide(land, [points([(0, 18), (90, 18)])], houses).nearest_miss == :too_narrow
+}

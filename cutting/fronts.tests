@@ -22,3 +22,8 @@ test "a fence from the road stops at the first edge that it meets" {
   expect fence_from(land, main_fronts(land, houses)[0], 40.0, houses)
     == points([(90, 40), (60, 40)])
 }
+
+test "a ring road that's tiny beside a lot has no front" {
+  land = Outline.new(rectangle(1, 1), [0, 1, 2, 3])
+  expect main_fronts(land, Rules { ..houses, target_area: 1e6, max_area: 1e6 }).is_empty()
+}

@@ -32,6 +32,16 @@ test "a shape that isn't a simple polygon is refused" {
   expect Outline.new(points([(0, 0), (8, 0), (8, 8), (4, 0), (0, 8)]), []) fails :edges_touch(0, 3)
 }
 
+test "edges count as touching if they're within the tolerance, and not beyond it" {
+  (gap, is_refused) = each((5e-11, true), (2e-10, false))
+  corners = points([(0, 0), (100, 0)]) + [vec2(gap, 50.0)] + points([(100, 100), (0, 100)])
+  if is_refused {
+    expect Outline.new(corners, []) fails :edges_touch(1, 4)
+  } else {
+    expect Outline.new(corners, []) succeeds
+  }
+}
+
 test "bad numbers are refused" {
   bad = vec2(0.0, each(F64.nan(), F64.infinity(), -1e51))
   expect Outline.new(rectangle(3, 2) + [bad], []) fails :bad_corner(4)
