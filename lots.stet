@@ -142,7 +142,8 @@ spec fn is_unexplained(piece: Piece) -> Bool {
 
 // Divides a shape until its lots are near the target area, or can't be cut within the rules. The
 // result depends only on the arguments.
-pub fn divide(shape: Shape, rules: Rules, edit rng: Rng) -> Block fails ShapeError | RulesError {
+pub fn divide(shape: Shape, rules: Rules, edit rng: Rng) -> Block fails ShapeError | RulesError
+    uses nothing {
   claim if succeeds {
     result.pieces[0].outline.is_drawn_from(shape.corners, shape.roads)
   }
@@ -187,7 +188,7 @@ pub PieceError is Shown {
 // Divides one lot or courtyard under new rules. Every other piece stays exactly as it was, and so
 // does this one unless it's divided.
 pub fn Block.divide_again(edit self, id: PieceId, rules: Rules, edit rng: Rng) -> Redivision
-    fails PieceError | RulesError {
+    fails PieceError | RulesError uses nothing {
   // Every piece keeps its id and its outline, and only the chosen one can change at all.
   claim every at, before in old @pieces {
     at < @pieces.size
