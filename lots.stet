@@ -278,7 +278,6 @@ fn divide_from(edit pieces: List<Piece>, first: Size, rules: Rules, edit rng: Rn
   while at < pieces.size {
     invariant is_sound(pieces)
     invariant are_made_under(pieces, first, rules)
-    invariant every i in first..at { not is_unexplained(pieces[i]) }
 
     piece = pieces[at]
     if piece.status is :lot and rules.has_room_for_more(piece.outline.area()) {

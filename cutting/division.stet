@@ -25,11 +25,7 @@ pub fn divide(land: Outline, proposed: [Fence], rules: Rules, left: Purpose = :l
   claim result.is_allowed(rules) and result.divides(land)
 
   var division = Division { parts: [land] }
-  for fence in proposed {
-    invariant division.is_allowed(rules) and division.divides(land)
-
-    division.try_fence(fence, rules, left)
-  }
+  for fence in proposed { division.try_fence(fence, rules, left) }
 
   division
 }

@@ -100,8 +100,6 @@ pub fn find_cut(land: Outline, rules: Rules, edit rng: Rng) -> Outcome {
 
     left: Purpose = if idea.kind == :behind_row { :lots_or_courtyard } else { :lots }
     for fences in proposals(idea, land, rules, edit rng) {
-      invariant is_nearest_miss(nearest_miss)
-
       division = divide(land, fences, rules, left)
       if division.parts.size > 1 { return :cut(idea.kind, division) }
       if division.nearest_miss is some(miss) { nearest_miss = nearer_miss(nearest_miss, miss) }

@@ -67,7 +67,6 @@ proof fn edge_passes_on(edge: Edge, middle: Outline, whole: Outline, later: Int,
   claim comes_from(edge, whole, earlier + later)
 
   tolerance = whole.tolerance
-  parts_allow_more_trims(tolerance, later, earlier + later)
   prove every longer: Segment {
     every longest: Segment {
       if is_part_of(edge.segment, longer, tolerance, later)

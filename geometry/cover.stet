@@ -101,6 +101,4 @@ pub proof fn cutting_keeps_cover(
 pub proof fn cover_passes_on(parts: [Outline], middle: Outline, whole: Outline) {
   require covers(parts, middle), covers([middle], whole)
   claim covers(parts, whole)
-
-  cutting_keeps_cover(whole, [middle], parts, middle, parts)
 }

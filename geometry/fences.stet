@@ -1,8 +1,6 @@
 // A fence is a path that runs through a piece of land, from one point of its outline to another.
 import ./borders { borders_pass_on, is_part_of, keeps_borders }
-import ./cover {
-  Hairline, cover_passes_on, covers, has_corner, is_corner, is_in_hairline, passes, winding,
-}
+import ./cover { Hairline, cover_passes_on, covers, has_corner, is_corner, winding }
 import ./outline { Edge, Outline, leads, reversed_path }
 import ./plane { Point, Segment, distance, segments_along }
 
@@ -105,12 +103,15 @@ pub fn split(land: Outline, fence: [Point]) -> Sides? {
   (first, last) = (around.edges[0].segment.from, around.edges[end].segment.from)
   new_edges = edges_along([first] + fence[1..fence.size - 1] + [last])
   sides = sides_of(around, end, new_edges)
+
+  // Each of the four steps covers what the one before it made.
   prove covers([sides.left, sides.right], land) by {
     cover_passes_on([turned], with_start, land)
     cover_passes_on([around], turned, land)
     cover_passes_on([sides.left, sides.right], around, land)
   }
 
+  // Only the two steps that add a corner trim an edge.
   prove keeps_borders(sides.left, land, 2) and keeps_borders(sides.right, land, 2) by {
     borders_pass_on(turned, with_start, land, 0, 1)
     borders_pass_on(around, turned, land, 1, 1)
@@ -179,10 +180,8 @@ fn add_corner(edit land: Outline, point: Point) -> Size? {
   land.edges[at] = Edge { segment: Segment { from: segment.from, to: point }, border }
   land.edges.insert(at + 1, Edge { segment: Segment { from: point, to: segment.to }, border })
 
-  prove is_part_of(segment, segment, land.tolerance, 0)
   prove is_part_of(land.edges[at].segment, segment, land.tolerance, 1)
   prove is_part_of(land.edges[at + 1].segment, segment, land.tolerance, 1)
-  spec hairline = Hairline { base: segment, tip: point }
   prove every corner: Point {
     if has_corner(old land, corner) { has_corner(land, corner) }
   }
@@ -190,6 +189,9 @@ fn add_corner(edit land: Outline, point: Point) -> Size? {
   prove is_corner(segment.from, [land])
     and is_corner(point, [land])
     and is_corner(segment.to, [land])
+
+  // This is the only place where land is gained or lost.
+  spec hairline = Hairline { base: segment, tip: point }
   prove every other: Point {
     winding(land.edges, other) == winding((old land).edges, other)
       or hairline.has(other, land.tolerance)

@@ -256,8 +256,6 @@ proof fn splitting_makes_runs(run: [Edge], edges: [Edge], start: Int, is_break: 
   decreases run.size
 
   if run.find_where(is_break) is some(end) {
-    prove identical(run[..end], edges[start..start + end])
-    prove is_run_of(run[..end], edges)
     splitting_makes_runs(run[end + 1..], edges, start + end + 1, is_break)
   }
 }

@@ -8,8 +8,6 @@ proof fn relabeling_keeps_cover(pieces: [Piece], at: Int, relabeled: Piece) {
 
   land_around(pieces, at, pieces[at])
   land_around(pieces, at, relabeled)
-  prove identical(pieces.with_item_at(at, pieces[at]), pieces)
-  prove identical(undivided_land(pieces.with_item_at(at, relabeled)), undivided_land(pieces))
 }
 
 proof fn dividing_keeps_cover(
@@ -50,8 +48,6 @@ proof fn land_around(pieces: [Piece], at: Int, piece: Piece) {
     undivided_land(pieces.with_item_at(at, piece)),
     undivided_land(pieces[..at]) + undivided_land([piece]) + undivided_land(pieces[at + 1..]),
   )
-
-  prove identical(pieces.with_item_at(at, piece), pieces[..at] + [piece] + pieces[at + 1..])
 }
 
 proof fn dividing_keeps_borders(before: [Piece], after: [Piece], at: Int, division: Division) {
@@ -74,6 +70,5 @@ proof fn dividing_keeps_borders(before: [Piece], after: [Piece], at: Int, divisi
 
   prove every part in division.parts { keeps_borders(part, shape, 2 * after.size) } by {
     borders_pass_on(part, before[at].outline, shape, later, earlier)
-    borders_allow_more_trims(part, shape, earlier + later, 2 * after.size)
   }
 }
