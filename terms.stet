@@ -1,0 +1,72 @@
+// The terms that the claims about a block use. None of this runs.
+part of lots
+
+spec fn is_sound(pieces: [Piece]) -> Bool {
+  is_tree(pieces) and is_covered(pieces) and has_true_borders(pieces)
+}
+
+// An edge that's marked as a road, or as an outer edge, is part of that edge of the whole shape.
+spec fn has_true_borders(pieces: [Piece]) -> Bool {
+  every piece in pieces {
+    keeps_borders(piece.outline, pieces[0].outline, 2 * pieces.size)
+  }
+}
+
+// The lots and courtyards cover the whole shape.
+spec fn is_covered(pieces: [Piece]) -> Bool {
+  pieces.size > 0
+    and pieces[0].outline.is_closed()
+    and covers(undivided_land(pieces), pieces[0].outline)
+}
+
+spec fn undivided_land(pieces: [Piece]) -> [Outline] {
+  pieces.filter(piece => piece.status is not :divided(_)).map(piece => piece.outline)
+}
+
+// Every piece but the first is a part of its parent, and a cut lists each of its parts once.
+spec fn is_tree(pieces: [Piece]) -> Bool {
+  pieces.size > 0 and every at in 0..pieces.size {
+    is_listed_by_parent(pieces, at) and is_parent_of_parts(pieces, at)
+  }
+}
+
+spec fn is_listed_by_parent(pieces: [Piece], at: Int) -> Bool {
+  require 0 <= at < pieces.size
+
+  parent = pieces[at].parent else return at == 0
+  0 <= Int(parent) < at
+    and pieces[Int(parent)].status is :divided(cut)
+    and cut.parts.has(pieces[at].id)
+}
+
+spec fn is_parent_of_parts(pieces: [Piece], at: Int) -> Bool {
+  require 0 <= at < pieces.size
+
+  :divided(cut) = pieces[at].status else return true
+  cut.fences.size > 0 and cut.parts.size == cut.fences.size + 1 and every i, part in cut.parts {
+    Int(part) == Int(cut.parts[0]) + i
+      and at < Int(part) < pieces.size
+      and pieces[Int(part)].parent is some(parent)
+      and Int(parent) == at
+  }
+}
+
+// Whether a lot is too large, and doesn't say why.
+spec fn is_unexplained(piece: Piece) -> Bool {
+  piece.status is :lot and piece.outline.area() > piece.rules.max_area
+}
+
+// Whether two pieces differ in nothing but their status.
+spec fn is_same_land(a: Piece, b: Piece) -> Bool {
+  a.id == b.id
+    and a.parent == b.parent
+    and identical(a.outline, b.outline)
+    and identical(a.rules, b.rules)
+}
+
+// Whether the pieces from this position on are numbered in order, and have these rules.
+spec fn are_made_under(pieces: [Piece], first: Int, rules: Rules) -> Bool {
+  every at, piece in pieces {
+    at < first or (Int(piece.id) == at and identical(piece.rules, rules))
+  }
+}
