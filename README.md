@@ -84,22 +84,42 @@ It makes 100,000 fields in about a second. Strips around a jagged outline of 10,
 several seconds.
 
 ## What's proved, and what's tested
-These are proved, for every call that returns:
-- Dividing a piece again changes no other piece, and keeps that piece's own id and outline. A call
-  that fails or divides nothing leaves the block as it was.
-- Every piece labeled a lot has the frontage and the minimum area of the rules that it was made
-  under, as `frontage()` and `area()` measure them. Frontage only counts edges that are marked as
-  road. That the marks follow your roads through the cuts, that the stretch is unbroken, and that
-  lengths and areas are measured correctly are only tested.
-- A lot is labeled oversized, with a reason, exactly when it's over `max_area`. That it's the right
-  reason is only tested.
-- When an outline is split between two of its corners, the two sides together wind around each point
-  as often as the outline did. That's one step toward covering the shape.
+These are proved, for every call that returns, however often a block's pieces are divided again.
+"Rounding" is a distance of 1e-12 of the shape's largest coordinate.
 
-These are checked on every cut: the fence runs inside the piece without touching its outline or
-itself, and both sides have the minimum area and width.
+- **The first piece is your shape,** without its repeated corners, and with a road on just the edges
+  that you marked.
+- **Lots and courtyards cover it.** Their outlines are closed, and together they wind around each
+  point exactly as often as the shape does. The exception is a point in a hairline: a triangle of
+  three of their corners that are in line up to rounding. That rules out gaps and overlaps as long
+  as no outline crosses itself or is inside out, which is checked at run time (below).
+- **Every lot has its frontage,** along one unbroken stretch of its own road edges. Each road edge
+  is part of the edge of your shape that it names, give or take two roundings for each piece in the
+  block, so a fence is never a road. That no road is lost by being marked as a fence is only tested.
+- **No cut leaves a sliver.** Every lot, and every other piece that a cut made, has the minimum area
+  and room for a circle of the minimum width, less rounding, under the rules that it was made with.
+- **Dividing a piece again changes no other piece,** and keeps that piece's own id and outline. It
+  returns the ids of exactly the new lots and courtyards. A call that fails or divides nothing
+  leaves the block as it was.
+- **The tree is consistent.** Every piece but the first has an earlier piece as its parent. A cut's
+  `parts` are exactly the pieces with that parent, each once, and there's one more than its fences.
+- **A lot is labeled oversized exactly when it's over `max_area`.** The search for a cut only gives
+  up if every cut that it tried was refused, and then reports the nearest miss among them. That each
+  miss is judged rightly, and that the lot gets the search's reason, are only tested.
+- **A courtyard that's `:too_small` or has `:no_access` does lack that area or frontage.** That a
+  `:too_narrow` one lacks the width, and that no stretch of road is overlooked, are only tested.
+
+The proofs take lengths, areas, distances and crossings as the package measures them, and those
+measures are only tested. The compiler checks that dividing uses no clock, file or random numbers
+but yours.
+
+These are checked at run time: your shape doesn't touch itself, and each fence runs inside its piece
+without touching the outline or itself. It's proved that no split skips that check of its fence.
 
 These are only tested, on generated shapes and rules, by geometry that's written separately
-(tests/audit.tests): lots and courtyards cover the whole shape without overlap, the tree is
-consistent, and the shared boundaries are right and complete. So are that the same random numbers
-give the same lots, that most lots come out near the target, and that calls end without a panic.
+(tests/audit.tests): a cut's `fences` lie between its parts, an edge on a fence names the right one,
+only strips make courtyards, and the shared boundaries are right and complete. That audit also
+measures the cover, frontage, slivers and borders again, and checks each reason against its land.
+
+Other tests cover that good shapes and rules are accepted and divided, that most lots come out near
+the target, that thin necks and tails are refused, and that calls end without a panic.
