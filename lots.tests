@@ -59,6 +59,17 @@ test "a shape that can't be a lot is a courtyard" {
   expect statuses(block_of(rectangle(12, 12), [0])) == [:courtyard(:too_small)]
 }
 
+test "a long, bent sliver is found to be too narrow without searching all along it" {
+  far = 10_000_000_000
+  sliver = points([(0, 0), (far, 0), (far, 5), (5, 5), (5, far), (0, far)])
+  expect statuses(block_of(sliver, [0])) == [:courtyard(:too_narrow)]
+}
+
+test "a curved row that's thinner than a tiny width is given up" {
+  rules = Rules { ..houses, min_area: 1e-9, min_width: 2e-7, layout: :strips(1e-7) }
+  expect block_of(oval(80, 80, 30), List.filled_by(30, i => i), rules).lots().size > 8
+}
+
 test "fields need no road if no frontage is asked for" {
   block = block_of(rectangle(200, 200), [], Rules { ..houses, min_frontage: 0.0 })
   expect 90 <= block.lots().size <= 110 and block.lots().all(lot => lot.status is :lot)
