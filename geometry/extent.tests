@@ -1,3 +1,5 @@
+import random
+import vectors { vec2 }
 import ./shapes { oval, points, rectangle, turned, u_shape }
 
 test "the axes follow a rectangle however it's turned" (degrees: u8) {
@@ -23,6 +25,32 @@ test "a triangle is as wide as its inscribed circle" {
 test "a bent shape is narrower than the box around it" {
   land = Outline.new(u_shape(), [])
   expect find_circle(land, 30.0) is not none and find_circle(land, 32.0) is none
+}
+
+// Land is this many powers of ten longer than it's wide.
+type Slenderness = Int where 1 <= it <= 9
+
+fn check_width(corners: [Point], width: F64) {
+  land = Outline.new(corners, [])
+  expect find_circle(land, width / 1.021) is not none and find_circle(land, width * 1.01) is none
+}
+
+test "a bent strip of any length is as wide as its bend" (slenderness: Slenderness, degrees: u8) {
+  far = 10.pow(slenderness)
+  corners = points([(0, 0), (far, 0), (far, 1), (1, 1), (1, far), (0, far)])
+  check_width(turned(corners, degrees), 4.0 - 2.0 * 2.0.sqrt())
+}
+
+test "a triangle of any proportions is as wide as its inscribed circle" (
+  slenderness: Slenderness,
+  seed: u32,
+) {
+  var rng = random.new(seed)
+  base = 10.0.pow(F64(slenderness) * rng.float())
+  tip = vec2(base * (2.0 * rng.float() - 0.5), 1.0)
+  perimeter = base + tip.length() + (tip - vec2(base, 0.0)).length()
+  corners = turned([vec2(0.0, 0.0), vec2(base, 0.0), tip], rng.below(360))
+  check_width(corners, 2.0 * base / perimeter)
 }
 
 test "a fence that passes close to an inner corner leaves a neck" {
