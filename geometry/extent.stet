@@ -1,7 +1,7 @@
 // Measures which way a piece of land lies, and how wide it is.
 import ./course { Course }
 import ./outline { Outline }
-import ./plane { Point, Segment, left_of, segments_along, simplified }
+import ./plane { Point, Segment, distance, left_of, segments_along, simplified }
 
 // How far the land reaches along a direction, measured from one of its corners.
 pub data Span { origin: Point, direction: Point, low: F64, high: F64 }
@@ -74,7 +74,12 @@ pub fn find_circle(land: Outline, diameter: F64) -> Point? {
       center = cell.center + Point { x, y } * half_side
       clearance = land.clearance(center)
       if clearance >= needed { return center }
-      if clearance + reach >= needed and reach > max(diameter / 100.0, land.tolerance) {
+      if clearance + reach < needed or reach <= max(diameter / 100.0, land.tolerance) { continue }
+
+      // A circle that fits can slide until it touches a corner, or two edges that meet at 60
+      // degrees or more. Its center is then within a diameter of a corner, so the long stretches
+      // between corners needn't be searched.
+      if land.edges.any(edge => distance(edge.segment.from, center) <= reach + 2.0 * diameter) {
         cells.push(Cell { center, half_side, best_clearance: clearance + reach }, is_better)
       }
     }
