@@ -40,3 +40,10 @@ test "a part with a neck and no road lacks more than access" {
   land = Outline.new(u_shape(), [0])
   expect divide(land, [points([(0, 18), (90, 18)])], houses).nearest_miss == :too_narrow
 }
+
+test "a neck counts between a bend of the fence and a corner of the land" {
+  notched = points([(0, 0), (100, 0), (100, 80), (70, 80), (50, 40), (30, 80), (0, 80)])
+  land = Outline.new(notched, [0])
+  expect divide(land, [points([(30, 0), (50, 39), (70, 0)])], houses).nearest_miss == :too_narrow
+  expect divide(land, [points([(30, 0), (50, 32), (70, 0)])], houses).parts.size == 2
+}
