@@ -1,4 +1,7 @@
-import ../geometry/shapes { points, rectangle, u_shape }
+import random
+import vectors { vec2 }
+import ../geometry/shapes { points, rectangle, turned, u_shape }
+import ../tests/audit { has_neck }
 import ../tests/samples { houses }
 
 fn fences_at(xs: [Int]) -> List<Fence> { xs.map(x => points([(x, 0), (x, 30)])) }
@@ -46,4 +49,20 @@ test "a neck counts between a bend of the fence and a corner of the land" {
   land = Outline.new(notched, [0])
   expect divide(land, [points([(30, 0), (50, 39), (70, 0)])], houses).nearest_miss == :too_narrow
   expect divide(land, [points([(30, 0), (50, 32), (70, 0)])], houses).parts.size == 2
+}
+
+// Whole blocks seldom bring a fence near a corner, so this draws the two close together.
+test "a fence near a notch is refused exactly when it would leave a neck" (seed: u32) {
+  var rng = random.new(seed)
+  tip = vec2(42.0 + 16.0 * rng.float(), 40.0)
+  bend = vec2(50.0, 29.0 + 10.0 * rng.float())
+  foot = 20.0 + 8.0 * rng.float()
+  degrees = rng.below(360)
+
+  notched = points([(0, 0), (100, 0), (100, 80), (70, 80)]) + [tip] + points([(30, 80), (0, 80)])
+  land = Outline.new(turned(notched, degrees), [0])
+  fence = turned([vec2(foot, 0.0), bend, vec2(100.0 - foot, 0.0)], degrees)
+  sides = split(land, fence) else panic("the fence stays below the notch")
+  expect divide(land, [fence], houses).fences.is_empty()
+    == has_neck(sides.left.corners(), [fence], houses.min_width)
 }

@@ -29,6 +29,10 @@ fn check_tree(block: Block) {
       expect parts.size == cut.fences.size + 1 and parts.all(part => part.parent == piece.id)
       check_areas(piece.outline.corners(), parts.map(part => part.outline.corners()))
       check_fences(piece.outline.corners(), cut, parts)
+      for lot in parts.filter(part => part.is_lot()) {
+        expect not has_neck(lot.outline.corners(), cut.fences, lot.rules.min_width)
+      }
+
       if parts.any(part => part.is_courtyard()) { expect cut.kind == :behind_row }
       if cut.kind == :behind_row { expect parts.all(part => part.rules.layout is :strips(_)) }
     }
@@ -210,7 +214,11 @@ fn contains(corners: [Point], point: Point) -> Bool {
 
 fn crosses_itself(corners: [Point]) -> Bool {
   all = sides(corners)
-  all.any(((a, b)) => all.any(((c, d)) => straddles(a, b, c, d) and straddles(c, d, a, b)))
+  all.any(((a, b)) => all.any(((c, d)) => cross(a, b, c, d)))
+}
+
+fn cross(a: Point, b: Point, c: Point, d: Point) -> Bool {
+  straddles(a, b, c, d) and straddles(c, d, a, b)
 }
 
 fn straddles(a: Point, b: Point, c: Point, d: Point) -> Bool {
@@ -219,10 +227,12 @@ fn straddles(a: Point, b: Point, c: Point, d: Point) -> Bool {
     or along.cross(d - a) > slack and along.cross(c - a) < -slack
 }
 
-fn gap(point: Point, a: Point, b: Point) -> F64 {
-  if a == b { return (point - a).length() }
-  (point - a.mix(b, ((point - a).dot(b - a) / (b - a).length_squared()).clamp(0.0, 1.0))).length()
+fn nearest(point: Point, a: Point, b: Point) -> Point {
+  if a == b { return a }
+  a.mix(b, ((point - a).dot(b - a) / (b - a).length_squared()).clamp(0.0, 1.0))
 }
+
+fn gap(point: Point, a: Point, b: Point) -> F64 { (point - nearest(point, a, b)).length() }
 
 fn lies_on(a: Point, b: Point, side: (Point, Point)) -> Bool {
   gap(a, side.0, side.1) < slack and gap(b, side.0, side.1) < slack
@@ -251,6 +261,34 @@ fn frontage(shape: Shape, corners: [Point]) -> F64 {
   }
 
   longest
+}
+
+// Whether there's a way across the land, from a fence to a place that's much farther around the
+// outline, that's shorter than the width. The shortest way always has a corner at one end.
+pub fn has_neck(corners: [Point], fences: [List<Point>], width: F64) -> Bool {
+  all = sides(corners)
+  built = fences.flat_map(fence => lengths(fence))
+  var starts = List<F64>(), perimeter = 0.0
+  for (a, b) in all {
+    starts.push(perimeter)
+    perimeter += (b - a).length()
+  }
+
+  for i, corner in corners {
+    for j, (a, b) in all {
+      opposite = nearest(corner, a, b)
+      around = (starts[j] + (opposite - a).length() - starts[i]).abs()
+      if (opposite - corner).length() < width - slack
+          and min(around, perimeter - around) > 4.0 * width
+          and built.any(((from, to)) => min(gap(corner, from, to), gap(opposite, from, to)) < slack)
+          and contains(corners, corner.mix(opposite, 0.5))
+          and not all.any(((c, d)) => cross(corner, opposite, c, d)) {
+        return true
+      }
+    }
+  }
+
+  false
 }
 
 // Looks for the center by quartering a square, as long as it's near enough to a place with room.
