@@ -21,7 +21,8 @@
 - A lot is left whole when none of some dozens of cuts is allowed, so a cleverer cut may exist. Its
   reason comes from the nearest miss: access if that was all that a cut lacked, then width, then area.
 - A cut is also refused if it would leave a lot with a neck or a tail that's narrower than
-  `min_width`, which includes meeting an edge at under about 30 degrees. Courtyards may have those.
+  `min_width`, which includes meeting an edge at under about 30 degrees. Courtyards may have those,
+  and a lot may keep one that its land had before the cut.
 - The test of width may refuse land that has less than 2% to spare, unless it's a rectangle.
 - Frontage and area are compared with no allowance for rounding. So a slanted street that's exactly
   ten frontages long may get fewer than ten lots.

@@ -101,10 +101,12 @@ pub fn is_pinched(land: Outline, fence_edges: Size, width: F64) -> Bool {
   fence_length = ring.starts[fence_edges]
   near_ends = [2.0 * width, fence_length - 2.0 * width].filter(at => 0.0 < at < fence_length)
   on_fence = ring.starts[..fence_edges + 1] + near_ends
+  bends = ring.starts[1..fence_edges]
   gap = width - land.tolerance
 
   on_fence.any(position => faces_far_edge(ring, position, ring.segments.size, gap))
     or ring.starts.any(position => faces_far_edge(ring, position, fence_edges, gap))
+    or bends.any(position => faces_far_corner(ring, position, gap))
 }
 
 // Whether the point at a position is less than the gap in front of one of the first few edges, but
@@ -116,10 +118,32 @@ fn faces_far_edge(ring: Course, position: F64, edge_count: Size, gap: F64) -> Bo
 
     along = edge.direction().dot(point - edge.from)
     ahead = edge.direction().cross(point - edge.from)
-    around = (ring.starts[i] + along - position).abs()
-    is_far = min(around, ring.length - around) > max(3.0 * ahead, gap)
-    if is_far and 0.0 <= along <= edge.length() and 0.0 < ahead < gap { return true }
+    is_facing = 0.0 <= along <= edge.length() and ahead > 0.0
+    if is_facing and is_neck(ring, position, ring.starts[i] + along, ahead, gap) { return true }
   }
 
   false
+}
+
+// The same for a corner that juts into the land. A point that's past the ends of both its edges is
+// in front of neither, however close it is.
+fn faces_far_corner(ring: Course, position: F64, gap: F64) -> Bool {
+  point = ring.point_at(position)
+  for i, edge in ring.segments {
+    away = point - edge.from
+    if not is_neck(ring, position, ring.starts[i], away.length(), gap) { continue }
+
+    arriving = ring.segments[(i - 1).floor_mod(ring.segments.size)].direction()
+    is_past_both = arriving.dot(away) >= 0.0 and edge.direction().dot(away) <= 0.0
+    is_inland = (arriving + edge.direction()).cross(away) > 0.0
+    if is_past_both and is_inland { return true }
+  }
+
+  false
+}
+
+// Whether two positions are less than the gap apart across the land, but much farther around it.
+fn is_neck(ring: Course, first: F64, second: F64, across: F64, gap: F64) -> Bool {
+  around = (second - first).abs()
+  across < gap and min(around, ring.length - around) > max(3.0 * across, gap)
 }

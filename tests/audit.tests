@@ -267,7 +267,6 @@ fn frontage(shape: Shape, corners: [Point]) -> F64 {
 // outline, that's shorter than the width. The shortest way always has a corner at one end.
 pub fn has_neck(corners: [Point], fences: [List<Point>], width: F64) -> Bool {
   all = sides(corners)
-  built = fences.flat_map(fence => lengths(fence))
   var starts = List<F64>(), perimeter = 0.0
   for (a, b) in all {
     starts.push(perimeter)
@@ -280,7 +279,9 @@ pub fn has_neck(corners: [Point], fences: [List<Point>], width: F64) -> Bool {
       around = (starts[j] + (opposite - a).length() - starts[i]).abs()
       if (opposite - corner).length() < width - slack
           and min(around, perimeter - around) > 4.0 * width
-          and built.any(((from, to)) => min(gap(corner, from, to), gap(opposite, from, to)) < slack)
+          and fences.any(
+            fence => is_partway_along(corner, fence) or is_partway_along(opposite, fence)
+          )
           and contains(corners, corner.mix(opposite, 0.5))
           and not all.any(((c, d)) => cross(corner, opposite, c, d)) {
         return true
@@ -289,6 +290,12 @@ pub fn has_neck(corners: [Point], fences: [List<Point>], width: F64) -> Bool {
   }
 
   false
+}
+
+// A fence's ends were on the outline already, so it didn't make any neck that's measured from one.
+fn is_partway_along(point: Point, fence: [Point]) -> Bool {
+  lengths(fence).any(((a, b)) => gap(point, a, b) < slack)
+    and [fence[0], fence[fence.size - 1]].all(end => (point - end).length() > slack)
 }
 
 // Looks for the center by quartering a square, as long as it's near enough to a place with room.
