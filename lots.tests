@@ -95,6 +95,17 @@ test "land behind an inner corner becomes a courtyard, and not part of a huge lo
   expect block.courtyards().size == 1 and block.lots().all(lot => lot.status is :lot)
 }
 
+test "hundreds of alleys each become a lot, and it doesn't take long" {
+  var corners = points([(18_000, 30), (18_000, 200), (0, 200), (0, 30)]), roads = List<Int>()
+  for x in 0..18_000 by 60 {
+    roads.push(corners.size + 1)
+    corners.append(points([(x + 24, 30), (x + 24, 0), (x + 36, 0), (x + 36, 30)]))
+  }
+
+  block = block_of(corners, roads, Rules { ..houses, layout: :strips(15.0) })
+  expect block.lots().size == 300 and block.courtyards().size == 1
+}
+
 test "the same random numbers give the same lots, and others give others" {
   first = block_of(rectangle(300, 50), [0, 2], houses, 7)
   expect block_of(rectangle(300, 50), [0, 2], houses, 7) == first
