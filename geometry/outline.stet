@@ -187,16 +187,19 @@ pub fn length_of(edges: [Edge]) -> F64 {
   length
 }
 
+// Returns the area on the left of a path, once a straight line has closed it.
+pub fn area_of(edges: [Edge]) -> F64 {
+  // Measuring from a corner keeps the precision of a small shape that's far from the origin.
+  origin = edges[0].segment.from
+  var doubled = 0.0
+  for edge in edges { doubled += edge.segment.side_of(origin) }
+  doubled / 2.0
+}
+
 pub fn Outline.corners(self) -> List<Point> { @edges.map(edge => edge.segment.from) }
 
 // Is negative if the edges run clockwise.
-pub fn Outline.area(self) -> F64 {
-  // Measuring from a corner keeps the precision of a small shape that's far from the origin.
-  origin = @edges[0].segment.from
-  var doubled = 0.0
-  for edge in @edges { doubled += edge.segment.side_of(origin) }
-  doubled / 2.0
-}
+pub fn Outline.area(self) -> F64 { area_of(@edges) }
 
 // Returns the distance from a point to the outline, which is negative if the point is outside.
 pub fn Outline.clearance(self, point: Point) -> F64 {
