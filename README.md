@@ -100,9 +100,11 @@ These are proved, for every call that returns, however often a block's pieces ar
   and room for a circle of the minimum width, less rounding, under the rules that it was made with.
 - **Dividing a piece again changes no other piece,** and keeps that piece's own id and outline. It
   returns the ids of exactly the new lots and courtyards. A call that fails or divides nothing
-  leaves the block as it was.
+  leaves the block as it was. An id is refused exactly when it isn't a lot's or a courtyard's, and
+  land that's over `max_area` is never called `:small_enough`.
 - **The tree is consistent.** Every piece but the first has an earlier piece as its parent. A cut's
   `parts` are exactly the pieces with that parent, each once, and there's one more than its fences.
+  `get` returns the piece with the id that you ask for, if there is one.
 - **A lot is labeled oversized exactly when it's over `max_area`.** The search for a cut only gives
   up if every cut that it tried was refused, and then reports the nearest miss among them. That each
   miss is judged rightly, and that the lot gets the search's reason, are only tested.

@@ -148,6 +148,14 @@ pub fn Block.divide_again(edit self, id: PieceId, rules: Rules, edit rng: Rng) -
   claim every at in old @pieces.size..@pieces.size { identical(@pieces[at].rules, rules) }
   claim if fails or result is not :divided(_) { identical(self, old self) }
 
+  // Any lot or courtyard may be chosen, and one that's over the maximum is never small enough.
+  claim if (old self).get(id) is some(chosen) and not chosen.is_divided() {
+    (succeeds or fails RulesError)
+      and if succeeds and result is :small_enough { not chosen.outline.area() > rules.max_area }
+  } else {
+    fails PieceError
+  }
+
   // The ids are those of all the new lots and courtyards, which take the chosen piece's place.
   claim if succeeds and result is :divided(ids) {
     ids == @pieces[old @pieces.size..]
@@ -200,7 +208,15 @@ pub fn Block.shared_boundaries(self) -> List<SharedBoundary> {
   })
 }
 
-pub fn Block.get(self, id: PieceId) -> read Piece? { @pieces.get(Int(id)) }
+pub fn Block.get(self, id: PieceId) -> read Piece? {
+  claim if result is some(piece) {
+    piece.id == id
+  } else {
+    every piece in @pieces { piece.id != id }
+  }
+
+  @pieces.get(Int(id))
+}
 
 pub fn Piece.is_lot(self) -> Bool { @status is :lot | :oversized_lot(_) }
 
