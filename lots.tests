@@ -120,6 +120,18 @@ test "a bad shape or bad rules are refused" {
   }) fails RulesError.bad_areas
 }
 
+test "an error's text names what to mend" {
+  expect "{ShapeError.edges_touch(0, 2)}" == "edges 0 and 2 cross or touch"
+  expect "{ShapeError.bad_corner(3)}".starts_with("corner 3 ")
+  expect "{ShapeError.no_such_edge(-1)}".starts_with("edge -1 ")
+  expect "{ShapeError.no_area}".contains("no area")
+  expect "{PieceError.no_such_piece}".contains("no piece")
+  expect "{PieceError.already_divided}".contains("already divided")
+
+  fields = ["min_area", "min_frontage", "min_width", "depth", "variation", "target_area"]
+  for i, error in RulesError.all { expect "{error}".contains(fields[i]) }
+}
+
 const townhouses = Rules {
   target_area: 140.0,
   min_area: 100.0,

@@ -32,6 +32,45 @@ test "a shape that isn't a simple polygon is refused" {
   expect Outline.new(points([(0, 0), (8, 0), (8, 8), (4, 0), (0, 8)]), []) fails :edges_touch(0, 3)
 }
 
+type Coordinate = Int where 0 <= it <= 5
+type Scribble = List<(Coordinate, Coordinate)> where it.size <= 7
+
+// These are exact for small whole numbers.
+fn is_between(point: Point, a: Point, b: Point) -> Bool {
+  (a - point).cross(b - point) == 0.0 and (a - point).dot(b - point) <= 0.0
+}
+
+fn separates(a: Point, b: Point, c: Point, d: Point) -> Bool {
+  (b - a).cross(c - a) * (b - a).cross(d - a) < 0.0
+}
+
+fn is_simple(corners: [Point]) -> Bool {
+  for i, a in corners {
+    next = (i + 1) % corners.size
+    for j, c in corners {
+      (b, d) = (corners[next], corners[(j + 1) % corners.size])
+      if j != i and j != next and is_between(c, a, b) { return false }
+      if separates(a, b, c, d) and separates(c, d, a, b) { return false }
+    }
+  }
+
+  corners.size >= 3
+}
+
+// The proof that pieces don't overlap takes this for granted.
+test "a shape is accepted exactly when it's a simple polygon" (scribble: Scribble) {
+  corners = scribble.map(((x, y)) => vec2(F64(x), F64(y)))
+  var kept = copy corners
+  kept.dedup()
+  if kept.first() == kept.last() { _ = kept.pop() }
+
+  if is_simple(kept) {
+    expect Outline.new(corners, []).area() > 0.0
+  } else {
+    expect Outline.new(corners, []) fails :no_area | :edges_touch(_, _)
+  }
+}
+
 test "edges count as touching if they're within the tolerance, and not beyond it" {
   (gap, is_refused) = each((5e-11, true), (2e-10, false))
   corners = points([(0, 0), (100, 0)]) + [vec2(gap, 50.0)] + points([(100, 100), (0, 100)])
