@@ -1,6 +1,19 @@
 # Notes
 
 ## Open questions
+- **May frontage fall short by a rounding error?** It's taken not to, since the spec only allows for
+  rounding in the cover. That hurts round numbers on a slant. With a frontage of 10, a street of 100
+  that's 60 deep gets ten lots at only 4 of 360 angles, and as few as six. A shape with just 10 of
+  road is a courtyard at 16 of them. An allowance, such as width has, should mend that, but
+  `frontage()` could then be a hair under `min_frontage`.
+- **Is a few dozen cuts enough of a search?** It misses some that a person would see. `:across`
+  leaves a square of 200 whole if its road runs 15 each way from a corner, with a frontage of 10,
+  though the diagonal would do. A very spiky shape can be left whole too, and strips can leave the
+  land behind them as one huge lot if it keeps a stub of road. Each is labeled oversized. A wider
+  search would be slower, and make odder lots.
+- **Will one shape have thousands of separate roads?** It's taken not to. Strips cut off one row at
+  a time, and the tree keeps each remainder, so time and memory grow as the square of their number.
+  Cutting many rows at once would change the tree.
 - **What is "the required road frontage"?** It's taken to be one unbroken stretch of road, which may
   turn a corner. Two short stretches on different sides of a lot don't add up.
 - **Do polygons know about each other?** No. Each one becomes a block of its own, so a boundary that
@@ -24,8 +37,9 @@
   `min_width`, which includes meeting an edge at under about 30 degrees. Courtyards may have those,
   and a lot may keep one that its land had before the cut.
 - The test of width may refuse land that has less than 2% to spare, unless it's a rectangle.
-- Frontage and area are compared with no allowance for rounding. So a slanted street that's exactly
-  ten frontages long may get fewer than ten lots.
+- Frontage and area are compared with no allowance for rounding.
+- A cut's `merged_slivers` also counts land that was merged for lack of frontage, however large.
+- Strips that are shallower than `min_width` aren't refused. Other cuts divide the land instead.
 - Only strips make courtyards. `:across` gives all the land to lots, however deep they get. With a
   `min_frontage` of 0, the land behind strips is divided into lots too.
 - A row takes in the land behind it if that's thinner than a third of its depth, or than

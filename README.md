@@ -66,6 +66,9 @@ Use any unit of length.
 
 In either layout, other cuts are tried when a piece would lose its road.
 
+Frontage gets no allowance for rounding. So if a street is an exact number of frontages long, ask
+for a little less, such as 9.999 for 10, or it may get far fewer lots when it's on a slant.
+
 ## The result
 `block.pieces` is the tree. Its first piece is the whole shape, and `block.get(id)` finds any other.
 A piece has an `id`, a `parent`, the `rules` that it was made under, an `outline` and a `status`.
@@ -81,7 +84,8 @@ An outline has `corners()`, `area()`, `frontage()` and `edges`, each of which sa
 road, on another edge of your shape or on a fence. Outlines run counterclockwise, with y pointing up.
 
 It makes 100,000 fields in about a second. Strips around a jagged outline of 10,000 corners take
-several seconds.
+several seconds. With strips, time and memory can grow as the square of a shape's separate roads: 400
+alleys take under a second, and 2,000 take 20 seconds and 800 MB.
 
 ## What's proved, and what's tested
 These are proved, for every call that returns, however often a block's pieces are divided again.
@@ -120,8 +124,9 @@ without touching the outline or itself. It's proved that no split skips that che
 
 These are only tested, on generated shapes and rules, by geometry that's written separately
 (tests/audit.tests): a cut's `fences` lie between its parts, an edge on a fence names the right one,
-only strips make courtyards, and the shared boundaries are right and complete. That audit also
-measures the cover, frontage, slivers and borders again, and checks each reason against its land.
+only strips make courtyards, no fence leaves a lot with a thin neck, and the shared boundaries are
+right and complete. That audit also measures the cover, frontage, slivers and borders again, and
+checks each reason against its land.
 
 Other tests cover that good shapes and rules are accepted and divided, that most lots come out near
-the target, that thin necks and tails are refused, and that calls end without a panic.
+the target, that thin tails are refused, that calls end without a panic, and how their time grows.

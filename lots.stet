@@ -54,7 +54,8 @@ pub data Cut {
   fences: List<List<Point>>,
   parts: List<PieceId>,
 
-  // How many more parts there would have been, if slivers hadn't been merged.
+  // How many more parts there would have been, if slivers hadn't been merged. Land that would
+  // have lacked frontage counts too, however large.
   merged_slivers: Size,
 }
 

@@ -49,6 +49,12 @@ test "an oversized rectangle names the first rule that both ways of halving it b
   expect statuses(block_of(rectangle(width, height), [0], rules)) == [:oversized_lot(reason)]
 }
 
+test "a little spare frontage gives a slanted street all its lots" {
+  (count, layout) = (each(1, 2, 4, 10), each(Layout.across, :strips(40.0)))
+  street = turned(rectangle(10 * count, 60), 7 * each(0..13))
+  expect block_of(street, [0], Rules { ..houses, min_frontage: 9.999, layout }).lots().size == count
+}
+
 test "a lot that can't be cut isn't oversized at exactly the largest area" {
   expect statuses(block_of(rectangle(14, 50), [0])) == [:lot]
 }
