@@ -1,0 +1,84 @@
+// Checks that land which meets a limit exactly still does once its corners have been rounded.
+import lots { Block, Layout, PieceId, Point, Rules, Shape, Status }
+import random
+import vectors { vec2 }
+import ../geometry/shapes { turned }
+import ./samples
+
+const houses = Rules { ..samples.houses, variation: 0.0 }
+
+// Where a town might be on a map's grid.
+const far_away = vec2(500_000.0, 4_000_000.0)
+
+data Place { degrees: Int, is_far: Bool }
+
+fn anywhere() -> Place { Place { degrees: each(0..360), is_far: each(false, true) } }
+
+fn placed(corners: [Point], place: Place) -> List<Point> {
+  turned(corners, place.degrees)
+    .map(corner => if place.is_far { corner + far_away } else { corner })
+}
+
+fn street(width: F64, depth: F64, place: Place) -> Shape {
+  corners = [vec2(0.0, 0.0), vec2(width, 0.0), vec2(width, depth), vec2(0.0, depth)]
+  Shape { corners: placed(corners, place), roads: [0] }
+}
+
+fn block_of(shape: Shape, rules: Rules) -> Block {
+  var rng = random.new(1)
+  lots.divide(shape, rules, edit rng)
+}
+
+// Returns the status of each lot and courtyard.
+fn labels(shape: Shape, rules: Rules) -> List<Status> {
+  block_of(shape, rules).pieces.filter(piece => not piece.is_divided()).map(piece => piece.status)
+}
+
+const ten_lots = List.filled(10, Status.lot)
+
+test "a street of ten frontages has ten lots, anywhere" {
+  rules = Rules { ..houses, layout: each(Layout.across, :strips(40.0)), variation: each(0.0, 0.5) }
+  expect labels(street(100.0, 40.0, anywhere()), rules) == ten_lots
+}
+
+test "a frontage that a float can't hold still fits ten times, anywhere" {
+  rules = Rules {
+    ..houses,
+    target_area: 183.0,
+    min_area: 100.0,
+    max_area: 300.0,
+    min_frontage: 6.1,
+    min_width: 5.0,
+  }
+
+  expect labels(street(61.0, 30.0, anywhere()), rules) == ten_lots
+}
+
+test "lots can have exactly the smallest or the largest area, anywhere" {
+  (min_area, max_area) = each((400.0, 700.0), (200.0, 400.0), (400.0, 400.0))
+  rules = Rules { ..houses, min_area, max_area, min_frontage: 8.0 }
+  expect labels(street(100.0, 40.0, anywhere()), rules) == ten_lots
+}
+
+test "a shape that meets every limit exactly is one lot, and stays one, anywhere" {
+  rules = Rules { ..houses, min_area: 400.0, max_area: 400.0 }
+  var block = block_of(street(10.0, 40.0, anywhere()), rules), rng = random.new(1)
+  expect block.pieces is [only] and only.status == :lot
+  expect block.divide_again(PieceId(0), rules, edit rng) == :small_enough
+}
+
+test "a real miss still counts, anywhere" {
+  place = anywhere()
+  expect labels(street(9.999, 40.0, place), houses) == [:courtyard(:no_access)]
+  expect block_of(street(99.99, 40.0, place), houses).lots().size == 9
+  expect labels(street(10.0, 39.99, place), Rules { ..houses, min_area: 400.0 })
+    == [:courtyard(:too_small)]
+
+  expect labels(street(10.0, 40.01, place), Rules { ..houses, max_area: 400.0 })
+    is [:oversized_lot(_)]
+}
+
+test "land with no road is no lot, however little frontage is asked for, anywhere" {
+  field = Shape { ..street(10.0, 40.0, anywhere()), roads: [] }
+  expect labels(field, Rules { ..houses, min_frontage: 1e-15 }) == [:courtyard(:no_access)]
+}
