@@ -1,6 +1,6 @@
 // Checks that land which meets a limit exactly still does once its corners have been rounded.
 import lots { Block, Layout, PieceId, Point, Rules, Shape, Status }
-import random
+import random { Rng }
 import vectors { vec2 }
 import ../geometry/shapes { turned }
 import ./samples
@@ -81,4 +81,52 @@ test "a real miss still counts, anywhere" {
 test "land with no road is no lot, however little frontage is asked for, anywhere" {
   field = Shape { ..street(10.0, 40.0, anywhere()), roads: [] }
   expect labels(field, Rules { ..houses, min_frontage: 1e-15 }) == [:courtyard(:no_access)]
+}
+
+// A street that's a whole number of equal lots, and rules whose target is one of them.
+data ExactStreet { shape: Shape, rules: Rules, count: Size }
+
+// Each limit is either met exactly, or with plenty to spare.
+fn exact_street(edit rng: Rng) -> ExactStreet {
+  count = rng.between(1, 25)
+  (width, depth) = (F64(rng.between(30, 300)) / 10.0, F64(rng.between(30, 600)) / 10.0)
+  area = width * depth
+  rules = Rules {
+    target_area: area,
+    min_area: area * [1.0, 0.5][rng.below(2)],
+    max_area: area * [1.0, 1.75][rng.below(2)],
+    min_frontage: width * [1.0, 0.6][rng.below(2)],
+    min_width: min(width, depth) * [1.0, 0.6][rng.below(2)],
+    layout: if rng.chance(0.5) { :strips(depth) } else { :across },
+    variation: 0.0,
+  }
+
+  place = Place { degrees: rng.below(360), is_far: rng.chance(0.5) }
+  ExactStreet { shape: street(F64(count) * width, depth, place), rules, count }
+}
+
+test "land that meets any of its limits exactly gets all its lots" (seed: u32) {
+  var rng = random.new(seed)
+  ExactStreet { shape, rules, count } = exact_street(edit rng)
+  expect labels(shape, rules) == List.filled(count, Status.lot)
+}
+
+test "dividing again finds the same exact lots, and then leaves them alone" (seed: u32) {
+  var rng = random.new(seed)
+  ExactStreet { shape, rules, count } = exact_street(edit rng)
+  var block = block_of(shape, Rules { ..rules, target_area: 1e6, max_area: 1e6 })
+  _ = block.divide_again(PieceId(0), rules, edit rng)
+  expect block.lots().map(lot => lot.status) == List.filled(count, Status.lot)
+  for lot in block.lots() {
+    expect block.divide_again(lot.id, rules, edit rng) == :small_enough
+  }
+}
+
+test "room for exactly one and a half lots makes two, anywhere" {
+  expect labels(street(30.0, 20.0, anywhere()), houses) == [:lot, :lot]
+}
+
+test "land behind a row that has exactly the smallest width is a courtyard, anywhere" {
+  block = block_of(street(100.0, 28.0, anywhere()), Rules { ..houses, layout: :strips(20.0) })
+  expect block.lots().size == 5 and block.courtyards().size == 1
 }
