@@ -1,11 +1,6 @@
 # Notes
 
 ## Open questions
-- **May frontage fall short by a rounding error?** It's taken not to, since the spec only allows for
-  rounding in the cover. That hurts round numbers on a slant. With a frontage of 10, a street of 100
-  that's 60 deep gets ten lots at only 4 of 360 angles, and as few as six. A shape with just 10 of
-  road is a courtyard at 16 of them. An allowance, such as width has, should mend that, but
-  `frontage()` could then be a hair under `min_frontage`.
 - **Is a few dozen cuts enough of a search?** It misses some that a person would see. `:across`
   leaves a square of 200 whole if its road runs 15 each way from a corner, with a frontage of 10,
   though the diagonal would do. A very spiky shape can be left whole too, and strips can leave the
@@ -21,11 +16,14 @@
 
 ## Rules that must always hold
 1. Lots and courtyards cover my shape, with no gap and no overlap, up to rounding.
-2. Every piece that's labeled a lot has the road frontage that I asked for.
+2. Every piece that's labeled a lot has the road frontage that I asked for, up to README.md's
+   allowance. If I asked for any, land with no road is never a lot.
 3. Dividing one lot again leaves every other piece's id and outline exactly as they were.
-4. No cut leaves a sliver: every piece has my minimum area and width.
+4. No cut leaves a sliver: every piece has my minimum area, up to the allowance, and my width.
 5. A lot that's larger than my maximum says why it was left whole.
 6. The same shape, rules and random numbers give the same lots.
+7. Land that meets my frontage and areas exactly is never refused, or called oversized, because of
+   rounding.
 
 ## Other rules
 - Rule 4 is about cuts. A whole shape that's too small, too narrow or too far from a road comes back
@@ -37,7 +35,6 @@
   `min_width`, which includes meeting an edge at under about 30 degrees. Courtyards may have those,
   and a lot may keep one that its land had before the cut.
 - The test of width may refuse land that has less than 2% to spare, unless it's a rectangle.
-- Frontage and area are compared with no allowance for rounding.
 - A cut's `merged_slivers` also counts land that was merged for lack of frontage, however large.
 - Strips that are shallower than `min_width` aren't refused. Other cuts divide the land instead.
 - Only strips make courtyards. `:across` gives all the land to lots, however deep they get. With a

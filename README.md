@@ -66,8 +66,14 @@ Use any unit of length.
 
 In either layout, other cuts are tried when a piece would lose its road.
 
-Frontage gets no allowance for rounding. So if a street is an exact number of frontages long, ask
-for a little less, such as 9.999 for 10, or it may get far fewer lots when it's on a slant.
+Land that meets a limit exactly still meets it when it's turned or moved, because there's an
+allowance for rounding. A "rounding" is a distance of 1e-12 of the shape's largest coordinate.
+
+- Frontage may be short by four roundings. But if you ask for any, a lot always has some road.
+- An area may be under `min_area` or over `max_area` by four roundings times the piece's perimeter.
+
+Cuts, labels, reasons, the number of lots and dividing again all use that allowance. `area()` and
+`frontage()` report what they measure, so they can be a hair outside your limits.
 
 ## The result
 `block.pieces` is the tree. Its first piece is the whole shape, and `block.get(id)` finds any other.
@@ -89,7 +95,7 @@ alleys take under a second, and 2,000 take 20 seconds and 800 MB.
 
 ## What's proved, and what's tested
 These are proved, for every call that returns, however often a block's pieces are divided again.
-"Rounding" is a distance of 1e-12 of the shape's largest coordinate.
+Frontage and areas are judged with the allowance above, and no more.
 
 - **The first piece is your shape,** without its repeated corners, and with a road on just the edges
   that you marked.

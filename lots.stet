@@ -14,7 +14,7 @@ import ./geometry/cover { covers, cutting_keeps_cover }
 import ./geometry/neighbors
 import ./geometry/outline
 import ./geometry/plane
-import ./rules as rulebook
+import ./rules as rulebook { area_allowance }
 
 pub type Outline = outline.Outline
 pub type Point = plane.Point
@@ -69,18 +69,19 @@ pub type Piece {
   // The rules that the piece was made under.
   pub readonly rules: Rules,
 }
-  // Whatever is labeled a lot has the frontage and the area that its rules ask for.
+  // Whatever is labeled a lot has the frontage and the area that its rules ask for. Here and
+  // below, each limit has its allowance for rounding.
   claim if @status is :lot | :oversized_lot(_) {
-    @outline.frontage() >= @rules.min_frontage and @outline.area() >= @rules.min_area
+    @rules.has_frontage(@outline) and @rules.has_area(@outline)
   }
-  claim if @status is :oversized_lot(_) { @outline.area() > @rules.max_area }
+  claim if @status is :oversized_lot(_) { @rules.is_over_max_area(@outline) }
   // No lot is a sliver, and nor is any other piece that a cut made.
   claim if @status is :lot | :oversized_lot(_) or @parent is not none {
     @rules.has_area_and_width(@outline)
   }
   // A courtyard that says that it lacks area or access does lack it.
-  claim if @status is :courtyard(:too_small) { not @outline.area() >= @rules.min_area }
-  claim if @status is :courtyard(:no_access) { not @outline.frontage() >= @rules.min_frontage }
+  claim if @status is :courtyard(:too_small) { not @rules.has_area(@outline) }
+  claim if @status is :courtyard(:no_access) { not @rules.has_frontage(@outline) }
 
 // A shape and all that it has been divided into. The first piece is the whole shape, and a piece
 // comes before its parts.
@@ -152,7 +153,7 @@ pub fn Block.divide_again(edit self, id: PieceId, rules: Rules, edit rng: Rng) -
   // Any lot or courtyard may be chosen, and one that's over the maximum is never small enough.
   claim if (old self).get(id) is some(chosen) and not chosen.is_divided() {
     (succeeds or fails RulesError)
-      and if succeeds and result is :small_enough { not chosen.outline.area() > rules.max_area }
+      and if succeeds and result is :small_enough { not rules.is_over_max_area(chosen.outline) }
   } else {
     fails PieceError
   }
@@ -170,7 +171,7 @@ pub fn Block.divide_again(edit self, id: PieceId, rules: Rules, edit rng: Rng) -
 
   area = piece.outline.area()
   rules.validate(area)
-  if not rules.has_room_for_more(area) { return :small_enough }
+  if not rules.has_room_for_more(area, area_allowance(piece.outline)) { return :small_enough }
 
   match search.find_cut(piece.outline, rules, edit rng) {
     :blocked(obstacle) => :left_whole(obstacle)
@@ -245,11 +246,11 @@ fn divide_from(edit pieces: List<Piece>, first: Size, rules: Rules, edit rng: Rn
     invariant is_sound(pieces)
     invariant are_made_under(pieces, first, rules)
 
-    piece = pieces[at]
-    if piece.status is :lot and rules.has_room_for_more(piece.outline.area()) {
-      match search.find_cut(piece.outline, rules, edit rng) {
+    land = pieces[at].outline
+    if pieces[at].status is :lot and rules.has_room_for_more(land.area(), area_allowance(land)) {
+      match search.find_cut(land, rules, edit rng) {
         :cut(kind, division) => record_cut(edit pieces, at, kind, division, rules)
-        :blocked(obstacle) => if piece.outline.area() > rules.max_area {
+        :blocked(obstacle) => if rules.is_oversized(land) {
           spec before = pieces
           pieces[at].status = :oversized_lot(obstacle)
           proof relabeling_keeps_cover(before, at, pieces[at])

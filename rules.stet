@@ -1,6 +1,6 @@
 // What the caller asks of a lot.
 import ./geometry/extent { find_circle }
-import ./geometry/outline { Outline }
+import ./geometry/outline { Outline, length_of }
 import ./geometry/plane { Point }
 
 pub type Layout =
@@ -63,6 +63,13 @@ pub fn Rules.validate(self, area: F64) fails RulesError {
   if area / @target_area > max_lots { fail :too_many_lots }
 }
 
+// How far a frontage may fall short. Each of its ends can be moved by the tolerance, onto a corner,
+// and this is twice what that can take.
+fn length_allowance(land: Outline) -> F64 { 4.0 * land.tolerance }
+
+// How far an area may be under the minimum, or over the maximum.
+pub fn area_allowance(land: Outline) -> F64 { length_allowance(land) * length_of(land.edges) }
+
 // Why some land can't be a lot. They're in the order that they're tested, so a later one is a
 // nearer miss.
 pub type Shortfall = too_small | too_narrow | no_access
@@ -71,25 +78,61 @@ pub type Shortfall = too_small | too_narrow | no_access
 pub fn Rules.shortfall(self, land: Outline) -> Shortfall? {
   claim if result is none | some(:no_access) { @has_area_and_width(land) }
 
-  if not land.area() >= @min_area { return :too_small }
+  if not land.area() >= @min_area - area_allowance(land) { return :too_small }
   if @min_width > 0.0 and find_circle(land, @min_width) is none { return :too_narrow }
-  if land.frontage() >= @min_frontage { none } else { :no_access }
+
+  // The allowance may be more than all the frontage that's asked for.
+  frontage = land.frontage()
+  if @min_frontage > 0.0 and not frontage > 0.0 { return :no_access }
+  if frontage >= @min_frontage - length_allowance(land) { none } else { :no_access }
+}
+
+internal fn Rules.is_oversized(self, land: Outline) -> Bool {
+  land.area() > @max_area + area_allowance(land)
+}
+
+// Returns the whole number of lots that comes nearest to the target, and leaves none of them too
+// large. An area that was measured needs its land's allowance.
+pub fn Rules.lot_count(self, area: F64, allowance: F64 = 0.0) -> F64 {
+  max(((area + allowance) / @target_area).round(), (area / (@max_area + allowance)).ceil())
+}
+
+pub fn Rules.has_room_for_more(self, area: F64, allowance: F64 = 0.0) -> Bool {
+  area > @max_area + allowance or @lot_count(area, allowance) >= 2.0
+}
+
+// Returns how many lots could get their frontage from a length of the land. That's infinite if any
+// frontage will do.
+internal fn Rules.frontage_count(self, length: F64, land: Outline) -> F64 {
+  (length / max(@min_frontage - length_allowance(land), 0.0)).floor()
+}
+
+// The same for their width, which a neck may fall short of by the tolerance.
+internal fn Rules.width_count(self, length: F64, land: Outline) -> F64 {
+  (length / max(@min_width - land.tolerance, 0.0)).floor()
+}
+
+// The rest are terms for claims. They spell out README.md's allowance, so that the code can't widen
+// it unnoticed.
+spec fn stated_area_allowance(land: Outline) -> F64 { 4.0 * land.tolerance * length_of(land.edges) }
+
+internal spec fn Rules.has_frontage(self, land: Outline) -> Bool {
+  land.frontage() >= @min_frontage - 4.0 * land.tolerance
+    and if @min_frontage > 0.0 { land.frontage() > 0.0 }
+}
+
+internal spec fn Rules.has_area(self, land: Outline) -> Bool {
+  land.area() >= @min_area - stated_area_allowance(land)
+}
+
+internal spec fn Rules.is_over_max_area(self, land: Outline) -> Bool {
+  land.area() > @max_area + stated_area_allowance(land)
 }
 
 // Whether the land is no sliver.
 internal spec fn Rules.has_area_and_width(self, land: Outline) -> Bool {
-  land.area() >= @min_area
+  @has_area(land)
     and if @min_width > 0.0 {
       any center: Point { land.clearance(center) >= @min_width / 2.0 - land.tolerance }
     }
-}
-
-// Returns the whole number of lots that comes nearest to the target, and leaves none of them too
-// large.
-pub fn Rules.lot_count(self, area: F64) -> F64 {
-  max((area / @target_area).round(), (area / @max_area).ceil())
-}
-
-pub fn Rules.has_room_for_more(self, area: F64) -> Bool {
-  area > @max_area or @lot_count(area) >= 2.0
 }

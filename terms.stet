@@ -53,7 +53,7 @@ spec fn is_parent_of_parts(pieces: [Piece], at: Int) -> Bool {
 
 // Whether a lot is too large, and doesn't say why.
 spec fn is_unexplained(piece: Piece) -> Bool {
-  piece.status is :lot and piece.outline.area() > piece.rules.max_area
+  piece.status is :lot and piece.rules.is_over_max_area(piece.outline)
 }
 
 // Whether two pieces differ in nothing but their status.

@@ -50,7 +50,7 @@ fn take_soundings(land: Outline, front: Course, depth: F64, rules: Rules) -> Lis
     position = front.length * step / F64(sounding_count)
     fence = try fence_from(land, front, position, rules)
     across = Segment { from: fence[0], to: fence[1] }
-    spare = max(rules.min_width, depth / 3.0)
+    spare = max(rules.min_width, depth / 3.0) - land.tolerance
     Sounding {
       position,
       depth: try row_depth(across.length(), ends_at_road(land, across), depth, spare),

@@ -137,7 +137,7 @@ fn proposals(idea: Idea, land: Outline, rules: Rules, edit rng: Rng) -> List<Lis
       fronts_for(idea, land, rules).flat_map(front => back_fence.propose(land, front, depth, rules))
     }
     :close_gap => gaps.propose(land, rules)
-    :trim => if land.area() > rules.max_area { straight.trims(land, rules) } else { [] }
+    :trim => if rules.is_oversized(land) { straight.trims(land, rules) } else { [] }
     :from_main_front | :from_other_fronts =>
       fronts_for(idea, land, rules).map(front => side_fences.propose(land, front, rules, edit rng))
   }

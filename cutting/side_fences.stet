@@ -3,7 +3,7 @@ import random { Rng }
 import ../geometry/course { Course }
 import ../geometry/fences { Fence, split }
 import ../geometry/outline { Outline }
-import ../rules { Rules }
+import ../rules { Rules, area_allowance }
 import ./fronts { fence_from }
 import ./shares { Station, about_half, position_of, share_of }
 
@@ -12,8 +12,9 @@ const most_at_once = 6.0
 
 // Returns the fences for as many lots as the area and the front have room for.
 pub fn propose(land: Outline, front: Course, rules: Rules, edit rng: Rng) -> List<Fence> {
-  narrowest = max(rules.min_frontage, rules.min_width)
-  count = min(rules.lot_count(land.area()), (front.length / narrowest).floor())
+  side_by_side =
+    min(rules.frontage_count(front.length, land), rules.width_count(front.length, land))
+  count = min(rules.lot_count(land.area(), area_allowance(land)), side_by_side)
   if count < 2.0 { return [] }
 
   // Each number says how many lots come before a fence.
@@ -24,6 +25,7 @@ pub fn propose(land: Outline, front: Course, rules: Rules, edit rng: Rng) -> Lis
   }
 
   // Where there's room, a margin keeps a bend or rounding from leaving a lot just short.
+  narrowest = max(rules.min_frontage, rules.min_width)
   spacing = min(narrowest * 1.02, front.length / count)
   stations = survey(land, front, rules)
   var fences = List<Fence>(), last_mark = 0.0, last_position = 0.0

@@ -4,25 +4,25 @@ import ../geometry/extent { Axes, Span, axes }
 import ../geometry/fences { Fence, along_line }
 import ../geometry/outline { Outline }
 import ../geometry/plane { Point, Segment, left_of }
-import ../rules { Rules }
+import ../rules { Rules, area_allowance }
 import ./shares { Station, about_half, position_of, share_of }
 
 // Returns the cut near the middle that leaves room for a whole number of lots on each side. Large
 // land also gets a cut to each side of that, in case the first one only grazes a corner.
 pub fn balanced(land: Outline, axis: Span, rules: Rules, edit rng: Rng) -> List<List<Fence>> {
-  count = rules.lot_count(land.area())
+  count = rules.lot_count(land.area(), area_allowance(land))
   half = about_half(count, rules, edit rng)
   step = (count / 8.0).floor()
   marks: List<F64> = if step > 0.0 { [half, half - step, half + step] } else { [half] }
+  frontages = rules.frontage_count(axis.length(), land)
   marks.map(mark => {
     by_area = position_with(land.area() * share_of(mark, count, rules, edit rng), land, axis)
-    cut_at(land, axis, sparing_frontage(by_area, axis.length(), count, rules))
+    cut_at(land, axis, sparing_frontage(by_area, axis.length(), count, frontages))
   })
 }
 
 // If the lots can't all stand side by side, a cut is moved to leave a whole number of frontages.
-fn sparing_frontage(position: F64, length: F64, count: F64, rules: Rules) -> F64 {
-  frontages = (length / rules.min_frontage).floor()
+fn sparing_frontage(position: F64, length: F64, count: F64, frontages: F64) -> F64 {
   if not 2.0 <= frontages <= count { return position }
   length * (frontages * position / length).round().clamp(1.0, frontages - 1.0) / frontages
 }

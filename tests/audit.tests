@@ -110,21 +110,37 @@ pub fn check_cover(whole: [Point], parts: [List<Point>]) {
   }
 }
 
+// Returns the rules with README.md's allowance for rounding.
+fn with_allowance(rules: Rules, shape: Shape, corners: [Point]) -> Rules {
+  var largest = 0.0, perimeter = 0.0
+  for corner in shape.corners { largest = max(largest, corner.max_abs_component()) }
+  for (a, b) in sides(corners) { perimeter += (b - a).length() }
+
+  allowance = 4e-12 * largest
+  Rules {
+    ..rules,
+    min_area: rules.min_area - allowance * perimeter,
+    max_area: rules.max_area + allowance * perimeter,
+    min_frontage: rules.min_frontage - allowance,
+  }
+}
+
 fn check_piece(shape: Shape, piece: Piece) {
   corners = piece.outline.corners()
+  rules = with_allowance(piece.rules, shape, corners)
   expect not crosses_itself(corners)
   if piece.parent is not none or piece.is_lot() {
-    expect area(corners) >= piece.rules.min_area - slack
-    expect fits_circle(corners, piece.rules.min_width)
+    expect area(corners) >= rules.min_area - slack
+    expect fits_circle(corners, rules.min_width)
   }
 
   if piece.is_lot() {
-    expect frontage(shape, corners) >= piece.rules.min_frontage - slack
-    if piece.status is :lot { expect area(corners) <= piece.rules.max_area + slack }
+    expect frontage(shape, corners) >= rules.min_frontage - slack
+    if piece.status is :lot { expect area(corners) <= rules.max_area + slack }
   }
 
-  if piece.status is :oversized_lot(reason) { check_oversized(corners, piece.rules, reason) }
-  if piece.status is :courtyard(reason) { check_courtyard(shape, corners, piece.rules, reason) }
+  if piece.status is :oversized_lot(reason) { check_oversized(corners, rules, reason) }
+  if piece.status is :courtyard(reason) { check_courtyard(shape, corners, rules, reason) }
 }
 
 // Which cuts were tried can't be seen from here, so this only checks that the reason is possible.

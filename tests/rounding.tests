@@ -78,6 +78,24 @@ test "a real miss still counts, anywhere" {
     is [:oversized_lot(_)]
 }
 
+test "the allowance is four roundings, and the measures don't include it" {
+  place = Place { degrees: 15 * each(0..24), is_far: true }
+  (roundings, is_allowed) = each((3.9, true), (4.1, false))
+  miss = roundings * 1e-12 * far_away.y
+
+  short = street(10.0 - miss, 40.0, place)
+  expect (labels(short, houses) == [:lot]) == is_allowed
+  expect (labels(street(10.0 * (10.0 - miss), 40.0, place), houses) == ten_lots) == is_allowed
+  expect block_of(short, houses).pieces[0].outline.frontage().is_near(10.0 - miss, 1e-8)
+
+  exact = Rules { ..houses, min_area: 400.0, max_area: 400.0 }
+  perimeter = 100.0
+  area = 400.0 + each(-miss, miss) * perimeter
+  plot = street(10.0, area / 10.0, place)
+  expect (labels(plot, exact) == [:lot]) == is_allowed
+  expect block_of(plot, exact).pieces[0].outline.area().is_near(area, 1e-6)
+}
+
 test "land with no road is no lot, however little frontage is asked for, anywhere" {
   field = Shape { ..street(10.0, 40.0, anywhere()), roads: [] }
   expect labels(field, Rules { ..houses, min_frontage: 1e-15 }) == [:courtyard(:no_access)]
