@@ -1,6 +1,7 @@
 // Checks that a stub of road doesn't turn the land behind the rows into a lot.
-import lots { Block, Rules, Shape }
-import random
+import lots { Block, Point, Rules, Shape }
+import random { Rng }
+import vectors { vec2 }
 import ../geometry/shapes { points, turned }
 import ./audit { audit }
 import ./samples { houses }
@@ -31,4 +32,49 @@ test "a dead end of any length leaves no lot oversized" {
   var rng = random.new(1)
   shape = field(each(4, 6, 8, 12), each(1..=90), each(0, 30))
   expect oversized_areas(lots.divide(shape, rows, edit rng)) == []
+}
+
+fn hundredths(low: Int, high: Int, edit rng: Rng) -> F64 {
+  F64(rng.between(100 * low, 100 * high)) / 100.0
+}
+
+// It ends near the back of the row or past it, may lean, and has a square, pointed or blunt tip.
+fn random_dead_end(x: F64, row_depth: F64, edit rng: Rng) -> List<Point> {
+  half = hundredths(1, 7, edit rng)
+  end = vec2(x + hundredths(-8, 8, edit rng), row_depth + hundredths(-2, 14, edit rng))
+  tips: List<List<Point>> = [[], [vec2(0.0, 1.0)], [vec2(-0.5, 0.9), vec2(0.5, 0.9)]]
+  tip = [vec2(-1.0, 0.0)] + tips[rng.below(3)] + [vec2(1.0, 0.0)]
+  [vec2(x - half, 0.0)] + tip.map(corner => end + corner * half) + [vec2(x + half, 0.0)]
+}
+
+test "whatever pokes through a row, the land behind it is courtyard" (seed: u32) {
+  set_time_limit(120s)
+  var rng = random.new(seed), road = points([(0, 0)])
+  (width, depth) = (90 * rng.between(1, 4), hundredths(18, 45, edit rng))
+  for x in 0..width by 90 {
+    road.append(random_dead_end(hundredths(x + 25, x + 65, edit rng), depth, edit rng))
+  }
+
+  shape = Shape {
+    corners: turned(road + points([(width, 0), (width, 160), (0, 160)]), rng.below(360)),
+    roads: List.filled_by(road.size, i => i),
+  }
+
+  rules = Rules {
+    ..houses,
+    min_frontage: hundredths(5, 12, edit rng),
+    layout: :strips(depth),
+    variation: rng.float(),
+  }
+
+  block = lots.divide(shape, rules, edit rng)
+  audit(shape, block)
+
+  // A lot that wraps around a dead end can be a little oversized, and too narrow to cut.
+  expect oversized_areas(block).filter(area => area > 2.0 * rules.max_area) == []
+
+  // No road reaches past 66, and this leaves room for a row beyond that.
+  var courtyard = 0.0
+  for yard in block.courtyards() { courtyard += yard.outline.area() }
+  expect courtyard > F64(width) * (160.0 - 66.0 - depth)
 }
