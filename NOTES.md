@@ -3,8 +3,8 @@
 ## Open questions
 - **Is a few dozen cuts enough of a search?** It misses some that a person would see. `:across`
   leaves a square of 200 whole if its road runs 15 each way from a corner, with a frontage of 10,
-  though the diagonal would do. A very spiky shape can be left whole too, and strips can leave the
-  land behind them as one huge lot if it keeps a stub of road. Each is labeled oversized. A wider
+  though the diagonal would do. A very spiky shape can be left whole too.
+  Each is labeled oversized. A wider
   search would be slower, and make odder lots.
 - **Will one shape have thousands of separate roads?** It's taken not to. Strips cut off one row at
   a time, and the tree keeps each remainder, so time and memory grow as the square of their number.
@@ -41,6 +41,9 @@
   `min_frontage` of 0, the land behind strips is divided into lots too.
 - A row takes in the land behind it if that's thinner than a third of its depth, or than
   `min_width`. Two rows with too little between them meet in the middle.
+- With strips, an oversized lot's longest road is a stub if a row between its ends would be under
+  half of the lot. If no other cut is allowed, a lot is fenced around the stub by a `:behind_row`
+  cut, and may be deeper than a row. The courtyard may keep a bit of road that's too short for a lot.
 - Courtyards that different cuts made stay separate pieces, even if they touch.
 - Where a fence ends on a neighbor's side, the neighbor gets no new corner.
 - A piece that's divided again keeps its id and stays in the tree, and its parts get new ids. A

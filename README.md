@@ -64,7 +64,9 @@ Use any unit of length.
 | `layout` | `:across`, the default, halves land across its long direction. `:strips(depth)` lines the roads with rows about that deep, and leaves courtyards behind them. |
 | `variation` | How much the lots differ in size, from 0 to 1. The default is 0.5. |
 
-In either layout, other cuts are tried when a piece would lose its road.
+In either layout, other cuts are tried when a piece would lose its road. With strips, a stub of road
+that pokes through a row, such as the tip of a dead end, gets a lot around it, and the rest of the
+land behind is courtyard. That lot can itself be oversized if the rules leave little room for one.
 
 Land that meets a limit exactly still meets it when it's turned or moved, because there's an
 allowance for rounding. A "rounding" is a distance of 1e-12 of the shape's largest coordinate.

@@ -11,6 +11,7 @@ import ./fronts { main_fronts }
 import ./gaps
 import ./side_fences
 import ./straight
+import ./stubs
 
 pub type CutKind =
   | across      // Across the land's long direction.
@@ -36,6 +37,7 @@ table Idea            | kind: CutKind {
   behind_other_fronts | :behind_row
   close_gap           | :behind_row
   trim                | :behind_row
+  around_stub         | :behind_row
   from_main_front     | :from_road
   from_other_fronts   | :from_road
 }
@@ -49,7 +51,8 @@ const ideas_for_halving: List<Idea> = [
   :anywhere_lengthwise,
 ]
 
-// Fences from the road come after all the rows, or they would slice up the courtyard.
+// Fences from the road come after all the rows, or they would slice up the courtyard. A lot
+// around a stub has the oddest shape, so it comes last.
 const ideas_for_strips: List<Idea> = [
   :behind_main_front,
   :behind_other_fronts,
@@ -61,6 +64,7 @@ const ideas_for_strips: List<Idea> = [
   :trim,
   :anywhere_across,
   :anywhere_lengthwise,
+  :around_stub,
 ]
 
 fn ideas_for(land: Outline, rules: Rules) -> List<Idea> {
@@ -138,6 +142,10 @@ fn proposals(idea: Idea, land: Outline, rules: Rules, edit rng: Rng) -> List<Lis
     }
     :close_gap => gaps.propose(land, rules)
     :trim => if rules.is_oversized(land) { straight.trims(land, rules) } else { [] }
+    :around_stub => {
+      :strips(depth) = rules.layout else panic("only strips have back fences")
+      stubs.propose(land, depth, rules)
+    }
     :from_main_front | :from_other_fronts =>
       fronts_for(idea, land, rules).map(front => side_fences.propose(land, front, rules, edit rng))
   }

@@ -14,7 +14,7 @@ const houses = Rules {
 // For eight times the corners, the square would be 64 times as slow, and the cube 512 times.
 const most_slowdown = 200
 
-type Motif = alley | gate | dead_end | tooth
+type Motif = alley | gate | dead_end | stub | tooth
 
 data GrowsTooFast { motif: Motif }
 
@@ -24,6 +24,7 @@ fn corners_of(motif: Motif) -> List<(Int, Int, Bool)> {
     :alley => [(24, 30, false), (24, 0, true), (36, 0, false), (36, 30, false)]
     :gate => [(24, 30, true), (36, 30, false)]
     :dead_end => [(24, 30, true), (24, 45, true), (36, 45, true), (36, 30, false)]
+    :stub => [(24, 30, true), (24, 32, true), (32, 32, true), (32, 30, false)]
     :tooth => [(24, 30, true), (30, 20, false), (36, 30, false)]
   }
 }
