@@ -49,6 +49,12 @@ test "an oversized rectangle names the first rule that both ways of halving it b
   expect statuses(block_of(rectangle(width, height), [0], rules)) == [:oversized_lot(reason)]
 }
 
+test "an oversized part gives its own reason" {
+  rules = Rules { ..houses, min_area: 100.0, min_frontage: 5.0, min_width: 22.0, variation: 0.0 }
+  expect block_of(rectangle(60, 30), [0], rules).lots().map(lot => lot.status)
+    == [:oversized_lot(:would_be_too_narrow), :oversized_lot(:would_be_too_narrow)]
+}
+
 test "a little spare frontage gives a slanted street all its lots" {
   (count, layout) = (each(1, 2, 4, 10), each(Layout.across, :strips(40.0)))
   street = turned(rectangle(10 * count, 60), 7 * each(0..13))
