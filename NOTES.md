@@ -20,7 +20,8 @@
    allowance. If I asked for any, land with no road is never a lot.
 3. Dividing one lot again leaves every other piece's id and outline exactly as they were.
 4. No cut leaves a sliver: every piece has my minimum area, up to the allowance, and my width.
-5. A lot that's larger than my maximum says why it was left whole.
+5. A lot that's over my maximum by more than the allowance gives its own reason for being left whole,
+   wherever it is in the tree.
 6. The same shape, rules and random numbers give the same lots.
 7. Land that meets my frontage and areas exactly is never refused, or called oversized, because of
    rounding.

@@ -118,8 +118,9 @@ Frontage and areas are judged with the allowance above, and no more.
   `parts` are exactly the pieces with that parent, each once, and there's one more than its fences.
   `get` returns the piece with the id that you ask for, if there is one.
 - **A lot is labeled oversized exactly when it's over `max_area`.** The search for a cut only gives
-  up if every cut that it tried was refused, and then reports the nearest miss among them. That each
-  miss is judged rightly, and that the lot gets the search's reason, are only tested.
+  up if every cut that it tried was refused, and then reports the nearest miss among them. An oversized
+  lot, wherever it is in the tree, gives the reason from the search of its own land under its own
+  rules, and so does `:left_whole`. That each miss is judged rightly is only tested.
 - **A courtyard that's `:too_small` or has `:no_access` does lack that area or frontage.** That a
   `:too_narrow` one lacks the width, and that no stretch of road is overlooked, are only tested.
 

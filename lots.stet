@@ -108,6 +108,10 @@ pub fn divide(shape: Shape, rules: Rules, edit rng: Rng) -> Block fails ShapeErr
     every piece in result.pieces { piece.outline.has_no_roads_but(shape.roads) }
   }
 
+  claim if succeeds {
+    every piece in result.pieces { has_own_reason(piece) }
+  }
+
   land = Outline.new(shape.corners, shape.roads)
   rules.validate(land.area())
 
@@ -165,6 +169,13 @@ pub fn Block.divide_again(edit self, id: PieceId, rules: Rules, edit rng: Rng) -
         .map(new => new.id)
       and @pieces[Int(id)].is_divided()
   }
+
+  // Land that's left whole gives its own reason, whether it's the chosen piece or a new one.
+  claim if succeeds and result is :left_whole(reason) {
+    was_blocked(@pieces[Int(id)].outline, rules, reason)
+  }
+
+  claim every at in old @pieces.size..@pieces.size { has_own_reason(@pieces[at]) }
 
   piece = @get(id) else fail PieceError.no_such_piece
   if piece.is_divided() { fail PieceError.already_divided }
@@ -236,15 +247,18 @@ fn new_piece(id: PieceId, parent: PieceId?, land: Outline, rules: Rules) -> Piec
 // Divides the pieces from this position on, and then their parts, which are added at the end.
 fn divide_from(edit pieces: List<Piece>, first: Size, rules: Rules, edit rng: Rng) {
   proved require first <= pieces.size, are_made_under(pieces, first, rules), is_sound(pieces)
+  proved require every at in first..pieces.size { pieces[at].status is not :oversized_lot(_) }
   claim is_sound(pieces)
   claim pieces.size >= old pieces.size and are_made_under(pieces, first, rules)
   claim every at in 0..first { identical(pieces[at], (old pieces)[at]) }
   claim every at in first..pieces.size { not is_unexplained(pieces[at]) }
+  claim every at in first..pieces.size { has_own_reason(pieces[at]) }
 
   var at = first
   while at < pieces.size {
     invariant is_sound(pieces)
     invariant are_made_under(pieces, first, rules)
+    invariant every i in first..pieces.size { has_own_reason(pieces[i]) }
 
     land = pieces[at].outline
     if pieces[at].status is :lot and rules.has_room_for_more(land.area(), area_allowance(land)) {
@@ -271,6 +285,7 @@ fn record_cut(edit pieces: List<Piece>, at: Size, kind: CutKind, division: Divis
   claim pieces.size >= old pieces.size and are_made_under(pieces, old pieces.size, rules)
   claim every i in 0..old pieces.size { i == at or identical(pieces[i], (old pieces)[i]) }
   claim is_same_land(pieces[at], (old pieces)[at]) and pieces[at].is_divided()
+  claim every i in old pieces.size..pieces.size { pieces[i].status is not :oversized_lot(_) }
 
   var parts = List<PieceId>()
   for done, land in division.parts {

@@ -56,6 +56,17 @@ spec fn is_unexplained(piece: Piece) -> Bool {
   piece.status is :lot and piece.rules.is_over_max_area(piece.outline)
 }
 
+// If the piece is an oversized lot, its reason is what stopped a search of its own land.
+spec fn has_own_reason(piece: Piece) -> Bool {
+  if piece.status is :oversized_lot(reason) { was_blocked(piece.outline, piece.rules, reason) }
+}
+
+spec fn was_blocked(land: Outline, rules: Rules, reason: Obstacle) -> Bool {
+  any search.find_cut(searched, under, _) returned :blocked(obstacle) {
+    identical(searched, land) and identical(under, rules) and obstacle == reason
+  }
+}
+
 // Whether two pieces differ in nothing but their status.
 spec fn is_same_land(a: Piece, b: Piece) -> Bool {
   a.id == b.id
