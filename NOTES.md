@@ -1,18 +1,7 @@
 # Notes
 
 ## Open questions
-- **Is a few dozen cuts enough of a search?** It misses some that a person would see. `:across`
-  leaves a square of 200 whole if its road runs 15 each way from a corner, with a frontage of 10,
-  though the diagonal would do. A very spiky shape can be left whole too.
-  Each is labeled oversized. A wider
-  search would be slower, and make odder lots.
-- **Will one shape have thousands of separate roads?** It's taken not to. Strips cut off one row at
-  a time, and the tree keeps each remainder, so time and memory grow as the square of their number.
-  Cutting many rows at once would change the tree.
-- **What is "the required road frontage"?** It's taken to be one unbroken stretch of road, which may
-  turn a corner. Two short stretches on different sides of a lot don't add up.
-- **Do polygons know about each other?** No. Each one becomes a block of its own, so a boundary that
-  two of them share isn't reported, and a polygon has no holes.
+None.
 
 ## Rules that must always hold
 1. Lots and courtyards cover my shape, with no gap and no overlap, up to rounding.
@@ -30,6 +19,8 @@
 - Rule 4 is about cuts. A whole shape that's too small, too narrow or too far from a road comes back
   as one courtyard, and doesn't fail.
 - Land is divided if it's over `max_area`, or has room for one and a half target lots.
+- `variation` doesn't look at the limits on area. So with little or no room between them, it can
+  leave lots oversized where equal ones would have fit.
 - A lot is left whole when none of some dozens of cuts is allowed, so a cleverer cut may exist. Its
   reason comes from the nearest miss: access if that was all that a cut lacked, then width, then area.
 - A cut is also refused if it would leave a lot with a neck or a tail that's narrower than

@@ -47,7 +47,8 @@ fn main() {
 ```
 
 Call `divide` once for each polygon. A polygon may be concave, and run either way around, but it
-can't touch itself. The demo draws a small town, and takes a number to draw another:
+can't touch itself or have holes. Each is a block of its own, so a boundary that two of them share
+isn't reported. The demo draws a small town, and takes a number to draw another:
 
     stet build demo/main.stet -o tmp/demo && tmp/demo > tmp/town.svg
 
@@ -59,7 +60,7 @@ Use any unit of length.
 | `target_area` | The area to aim for. |
 | `min_area` | A piece that would be smaller is a sliver, and is merged with its neighbor. |
 | `max_area` | A lot that's larger is oversized, and says why it was left whole. |
-| `min_frontage` | Each lot has an unbroken stretch of road this long. Use 0 for fields that need no road. |
+| `min_frontage` | Each lot has one unbroken stretch of road this long, which may turn a corner. Use 0 for fields that need no road. |
 | `min_width` | A circle this wide fits in each piece. A narrower one is a sliver too. |
 | `layout` | `:across`, the default, halves land across its long direction. `:strips(depth)` lines the roads with rows about that deep, and leaves courtyards behind them. |
 | `variation` | How much the lots differ in size, from 0 to 1. The default is 0.5. |
@@ -67,6 +68,10 @@ Use any unit of length.
 In either layout, other cuts are tried when a piece would lose its road. With strips, a stub of road
 that pokes through a row, such as the tip of a dead end, gets a lot around it, and the rest of the
 land behind is courtyard. That lot can itself be oversized if the rules leave little room for one.
+
+The search tries a limited number of cuts, and misses some that a person would see. `:across` leaves
+a square of 200 whole if its road runs 15 each way from a corner, with a frontage of 10, though the
+diagonal would do. A very spiky shape can be left whole too. Each is labeled oversized.
 
 Land that meets a limit exactly still meets it when it's turned or moved, because there's an
 allowance for rounding. A "rounding" is a distance of 1e-12 of the shape's largest coordinate.
@@ -139,3 +144,5 @@ checks each reason against its land.
 
 Other tests cover that good shapes and rules are accepted and divided, that most lots come out near
 the target, that thin tails are refused, that calls end without a panic, and how their time grows.
+It's also only tested that land which meets a limit exactly gets all its lots wherever it lies, and
+that the land behind a dead end is courtyard.
