@@ -260,6 +260,9 @@ fn divide_from(edit pieces: List<Piece>, first: Size, rules: Rules, edit rng: Rn
     invariant are_made_under(pieces, first, rules)
     invariant every i in first..pieces.size { has_own_reason(pieces[i]) }
 
+    // A lot only gets its label in its turn. The prover doesn't always guess this.
+    invariant every i in first..at { not is_unexplained(pieces[i]) }
+
     land = pieces[at].outline
     if pieces[at].status is :lot and rules.has_room_for_more(land.area(), area_allowance(land)) {
       match search.find_cut(land, rules, edit rng) {
