@@ -258,10 +258,10 @@ fn divide_from(edit pieces: List<Piece>, first: Size, rules: Rules, edit rng: Rn
   while at < pieces.size {
     invariant is_sound(pieces)
     invariant are_made_under(pieces, first, rules)
-    invariant every i in first..pieces.size { has_own_reason(pieces[i]) }
 
-    // A lot only gets its label in its turn. The prover doesn't always guess this.
+    // A lot only gets its label in its turn, from the search that has just been made.
     invariant every i in first..at { not is_unexplained(pieces[i]) }
+    invariant every i in first..pieces.size { has_own_reason(pieces[i]) }
 
     land = pieces[at].outline
     if pieces[at].status is :lot and rules.has_room_for_more(land.area(), area_allowance(land)) {
