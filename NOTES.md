@@ -4,16 +4,24 @@
 None.
 
 ## Rules that must always hold
-1. Lots and courtyards cover my shape, with no gap and no overlap, up to rounding.
+1. Lots, courtyards and lanes cover my shape, with no gap and no overlap, up to rounding.
 2. Every piece that's labeled a lot has the road frontage that I asked for, up to README.md's
-   allowance. If I asked for any, land with no road is never a lot.
+   allowance, along marked roads or lanes that really lie beside it. If I asked for any, land with
+   neither is never a lot.
 3. Dividing one lot again leaves every other piece's id and outline exactly as they were.
-4. No cut leaves a sliver: every piece has my minimum area, up to the allowance, and my width.
+4. No cut leaves a sliver: every piece but a lane has my minimum area, up to the allowance, and my
+   width.
 5. A lot that's over my maximum by more than the allowance gives its own reason for being left whole,
    wherever it is in the tree.
 6. The same shape, rules and random numbers give the same lots.
 7. Land that meets my frontage and areas exactly is never refused, or called oversized, because of
    rounding.
+8. Every lane can be reached from a road that I marked, through lanes alone. Each is entered by one
+   unbroken mouth that's as long as the lane is wide, up to frontage's allowance.
+9. A lane is straight, and its sides are the lane width apart, up to the same allowance.
+10. A call that lays lanes gives more lots than it would without them. When it ends, each of them
+    has a lot along it, or another lane that opens onto it.
+11. No lane is laid with a lane width of 0, or a frontage of 0. A lane is never divided.
 
 ## Other rules
 - Rule 4 is about cuts. A whole shape that's too small, too narrow or too far from a road comes back
@@ -40,6 +48,10 @@ None.
 - Where a fence ends on a neighbor's side, the neighbor gets no new corner.
 - A piece that's divided again keeps its id and stays in the tree, and its parts get new ids. A
   courtyard can be divided again too. An id only means something in its own block.
+- A lane width that's negative or not finite is refused, and so is a positive one with `:across`.
+- An edge along a lane's side names the lane and counts as road, even under later rules that ask for
+  no lanes. But a neighbor of a piece that's divided again gains nothing from a new lane.
+- A lane has no shared boundaries.
 - Points count as one if they're closer than 1e-12 of the largest coordinate. A repeated corner is
   ignored, and edges that come that close are refused as touching.
 - Coordinates beyond 1e50 are refused, since products of them would overflow, and so is a target
