@@ -140,7 +140,10 @@ test "an error's text names what to mend" {
   expect "{PieceError.no_such_piece}".contains("no piece")
   expect "{PieceError.already_divided}".contains("already divided")
 
-  fields = ["min_area", "min_frontage", "min_width", "depth", "variation", "target_area"]
+  fields = [
+    "min_area", "min_frontage", "min_width", "depth", "variation", "target_area", "lane_width",
+    "across",
+  ]
   for i, error in RulesError.all { expect "{error}".contains(fields[i]) }
 }
 

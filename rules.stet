@@ -28,6 +28,9 @@ pub data Rules {
 
   // How much the lots differ in size, from 0 for as little as possible to 1.
   variation: F64 = 0.5,
+
+  // With strips, lanes this wide are laid into land that the rows can't reach. With 0, none are.
+  lane_width: F64 = 0.0,
 }
 
 pub type RulesError =
@@ -37,6 +40,8 @@ pub type RulesError =
   | bad_depth
   | bad_variation
   | too_many_lots
+  | bad_lane_width
+  | lanes_need_strips
 
 pub RulesError is Shown {
   fn text(self) -> Text {
@@ -47,6 +52,8 @@ pub RulesError is Shown {
       :bad_depth => "the depth of strips must be finite, and more than 0"
       :bad_variation => "variation must be from 0 to 1"
       :too_many_lots => "target_area asks for over 2^32 lots, which wouldn't fit in memory"
+      :bad_lane_width => "lane_width must be finite, and 0 or more"
+      :lanes_need_strips => "lanes need strips, so lane_width must be 0 with the across layout"
     }
   }
 }
@@ -61,6 +68,8 @@ pub fn Rules.validate(self, area: F64) fails RulesError {
   if @layout is :strips(depth) and not 0.0 < depth < F64.infinity() { fail :bad_depth }
   if not 0.0 <= @variation <= 1.0 { fail :bad_variation }
   if area / @target_area > max_lots { fail :too_many_lots }
+  if not 0.0 <= @lane_width < F64.infinity() { fail :bad_lane_width }
+  if @lane_width > 0.0 and @layout is :across { fail :lanes_need_strips }
 }
 
 // How far a frontage may fall short. Each of its ends can be moved by the tolerance, onto a corner,

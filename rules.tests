@@ -1,5 +1,5 @@
 import ./geometry/shapes { rectangle }
-import ./tests/samples { houses }
+import ./tests/samples { houses, rows }
 
 test "land is fit for a lot right at the limits, and not below them" {
   expect houses.shortfall(Outline.new(rectangle(10, 20), [0])) is none
@@ -26,4 +26,11 @@ test "rules that make no sense are refused" {
   expect Rules { ..houses, min_width: bad }.validate(1000.0) fails :bad_width
   expect Rules { ..houses, layout: :strips(bad) }.validate(1000.0) fails :bad_depth
   expect Rules { ..houses, variation: bad }.validate(1000.0) fails :bad_variation
+}
+
+test "a lane width has to be a length, and needs strips unless it's 0" {
+  bad = each(-1.0, F64.nan(), F64.infinity())
+  expect Rules { ..rows, lane_width: 4.0 }.validate(1000.0) succeeds
+  expect Rules { ..rows, lane_width: bad }.validate(1000.0) fails :bad_lane_width
+  expect Rules { ..houses, lane_width: 4.0 }.validate(1000.0) fails :lanes_need_strips
 }
