@@ -21,6 +21,7 @@ pub type Point = plane.Point
 pub type Segment = plane.Segment
 pub type Edge = outline.Edge
 pub type Border = outline.Border
+pub type PieceId = outline.PieceId
 pub type ShapeError = outline.ShapeError
 pub type Rules = rulebook.Rules
 pub type Layout = rulebook.Layout
@@ -37,9 +38,6 @@ pub data Shape {
   // shape.
   roads: List<Int>,
 }
-
-// Identifies a piece within its block. It's the piece's position in `Block.pieces`.
-pub type PieceId = distinct Int
 
 pub type Status =
   | lot

@@ -74,7 +74,7 @@ pub fn Rules.validate(self, area: F64) fails RulesError {
 
 // How far a frontage may fall short. Each of its ends can be moved by the tolerance, onto a corner,
 // and this is twice what that can take.
-fn length_allowance(land: Outline) -> F64 { 4.0 * land.tolerance }
+pub fn length_allowance(land: Outline) -> F64 { 4.0 * land.tolerance }
 
 // How far an area may be under the minimum, or over the maximum.
 pub fn area_allowance(land: Outline) -> F64 { length_allowance(land) * length_of(land.edges) }

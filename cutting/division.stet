@@ -65,7 +65,8 @@ fn Division.try_fence(edit self, fence: Fence, rules: Rules, left: Purpose) {
   }
 }
 
-fn fault_of(side: Outline, purpose: Purpose, fence: Fence, rules: Rules) -> Shortfall? {
+// The side's first edges are the fence's.
+pub fn fault_of(side: Outline, purpose: Purpose, fence: Fence, rules: Rules) -> Shortfall? {
   shortfall = rules.shortfall(side)
   if shortfall == :no_access and purpose == :lots_or_courtyard { return none }
   if shortfall != :too_small and is_pinched(side, fence.size - 1, rules.min_width) {

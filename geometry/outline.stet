@@ -1,10 +1,14 @@
 // The outline of a piece of land, whose edges know what lies beyond them.
 import ./plane { Point, Segment, distance }
 
+// Identifies a piece within its block. It's the piece's position in `Block.pieces`.
+pub type PieceId = distinct Int
+
 pub type Border =
   | road(Size)      // Part of the shape's edge with this number, which faces a road.
   | outer(Size)     // Part of the shape's edge with this number, which doesn't.
   | fence(Segment)  // Part of this straight length of a cut, which runs the same way as the edge.
+  | lane(PieceId)   // Part of a side of this lane. It counts as road.
 
 pub data Edge { segment: Segment, border: Border }
 
@@ -112,7 +116,7 @@ spec fn is_edge_number(edge: Edge, number: Int, corners: [Point], roads: [Int]) 
     and match edge.border {
       :road(named) => named == number and roads.has(number)
       :outer(named) => named == number and not roads.has(number)
-      :fence(_) => false
+      :fence(_) | :lane(_) => false
     }
 }
 
@@ -169,7 +173,7 @@ internal fn Outline.edges_clash(self, i: Size, j: Size) -> Bool {
   first.touches(second, @tolerance)
 }
 
-pub fn Edge.is_road(self) -> Bool { @border is :road(_) }
+pub fn Edge.is_road(self) -> Bool { @border is :road(_) | :lane(_) }
 
 // Returns the edge as it's seen from its other side.
 pub fn Edge.reversed(self) -> Edge {
@@ -213,10 +217,10 @@ pub fn Outline.clearance(self, point: Point) -> F64 {
   if is_inside { nearest } else { -nearest }
 }
 
-// Returns each unbroken stretch of edges that face a road.
+// Returns each unbroken stretch of edges that face a road or a lane.
 pub fn Outline.road_stretches(self) -> List<List<Edge>> {
   claim every stretch in result {
-    every edge in stretch { edge.border is :road(_) }
+    every edge in stretch { edge.border is :road(_) | :lane(_) }
   }
 
   // A stretch skips no edge and counts none twice, though it may run past the end of the list.

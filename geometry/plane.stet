@@ -30,6 +30,12 @@ pub fn Segment.direction(self) -> Point { (@to - @from) / @length() }
 // Is positive for a point to the left of the segment's line, and negative for one to its right.
 pub fn Segment.side_of(self, point: Point) -> F64 { (@to - @from).cross(point - @from) }
 
+// Returns how far a point is along the segment from its start, as x, and to its left, as y.
+pub fn Segment.coordinates_of(self, point: Point) -> Point {
+  direction = @direction()
+  Point { x: direction.dot(point - @from), y: direction.cross(point - @from) }
+}
+
 pub fn Segment.nearest_to(self, point: Point) -> Point {
   span = @to - @from
   along = span.dot(point - @from)

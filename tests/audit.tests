@@ -81,6 +81,7 @@ fn check_edges(shape: Shape, piece: Piece, fences: [List<Point>]) {
     match edge.border {
       :road(number) => expect shape.roads.has(number) and lies_on(a, b, outside[number])
       :outer(number) => expect not shape.roads.has(number) and lies_on(a, b, outside[number])
+      :lane(_) => panic("no block has lanes yet")
       :fence(whole) => {
         expect runs_along(a, b, (whole.from, whole.to))
         expect built.any(

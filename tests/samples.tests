@@ -10,3 +10,13 @@ pub const houses = Rules {
 }
 
 pub const rows = Rules { ..houses, layout: :strips(30.0) }
+
+pub const pitches = Rules {
+  target_area: 100.0,
+  min_area: 60.0,
+  max_area: 160.0,
+  min_frontage: 6.0,
+  min_width: 6.0,
+  layout: :strips(12.0),
+  lane_width: 4.0,
+}
