@@ -44,13 +44,16 @@ pub fn is_deep(land: Outline, front: Course, depth: F64, rules: Rules) -> Bool {
   2 * take_soundings(land, front, depth, rules).size > sounding_count
 }
 
+// A row takes in the land behind it if that's thinner than this.
+pub fn least_to_spare(depth: F64, rules: Rules) -> F64 { max(rules.min_width, depth / 3.0) }
+
 // Only has the places where there's land to spare behind the row.
 fn take_soundings(land: Outline, front: Course, depth: F64, rules: Rules) -> List<Sounding> {
   List.filled_by(sounding_count, i => F64(i) + 0.5).filter_map(step => {
     position = front.length * step / F64(sounding_count)
     fence = try fence_from(land, front, position, rules)
     across = Segment { from: fence[0], to: fence[1] }
-    spare = max(rules.min_width, depth / 3.0) - land.tolerance
+    spare = least_to_spare(depth, rules) - land.tolerance
     Sounding {
       position,
       depth: try row_depth(across.length(), ends_at_road(land, across), depth, spare),

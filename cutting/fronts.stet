@@ -13,7 +13,7 @@ const sharpest_bend = 40.0
 const longest_curve = 180.0
 
 // Returns the longest few fronts, longest first. Shorter ones get their turn in the land's parts.
-pub fn main_fronts(land: Outline, rules: Rules) -> List<Course> {
+pub fn main_fronts(land: Outline, rules: Rules, most: Size = 4) -> List<Course> {
   var fronts = List<Course>()
   for stretch in land.road_stretches() {
     path = simplified(path_of(stretch), lot_size(rules) / 50.0)
@@ -22,7 +22,7 @@ pub fn main_fronts(land: Outline, rules: Rules) -> List<Course> {
   }
 
   fronts.sort_by(front => -front.length)
-  fronts.truncate(4)
+  fronts.truncate(most)
   fronts
 }
 
