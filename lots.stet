@@ -2,10 +2,11 @@
 
 pub module
 
-part terms, proofs/lots
+part laying, terms, proofs/lots
 
 import random { Rng }
 import ./cutting/division { Division }
+import ./cutting/lanes
 import ./cutting/search
 import ./geometry/borders {
   borders_allow_more_trims, borders_pass_on, keeps_borders, no_road_is_made_up,
@@ -29,6 +30,8 @@ pub type RulesError = rulebook.RulesError
 pub type Shortfall = rulebook.Shortfall
 pub type CutKind = search.CutKind
 pub type Obstacle = search.Obstacle
+pub type Lane = lanes.Lane
+pub type Opening = lanes.Opening
 
 pub data Shape {
   // They may run either way around.
@@ -44,6 +47,7 @@ pub type Status =
   | oversized_lot(Obstacle)  // A lot that's larger than max_area, and why it was left whole.
   | courtyard(Shortfall)     // Land that isn't a lot, and why not.
   | divided(Cut)
+  | lane(Lane)
 
 pub data Cut {
   kind: CutKind,
@@ -114,7 +118,10 @@ pub fn divide(shape: Shape, rules: Rules, edit rng: Rng) -> Block fails ShapeErr
   rules.validate(land.area())
 
   var pieces: List<Piece> = [new_piece(PieceId(0), none, land, rules)]
-  divide_from(edit pieces, 0, rules, edit rng)
+  if not divide_with_lanes(edit pieces, 0, rules, edit rng) {
+    divide_from(edit pieces, 0, rules, edit rng)
+  }
+
   prove every piece in pieces { piece.outline.has_no_roads_but(shape.roads) } by {
     no_road_is_made_up(piece.outline, pieces[0].outline, 2 * pieces.size, shape.roads)
   }
@@ -182,15 +189,12 @@ pub fn Block.divide_again(edit self, id: PieceId, rules: Rules, edit rng: Rng) -
   rules.validate(area)
   if not rules.has_room_for_more(area, area_allowance(piece.outline)) { return :small_enough }
 
-  match search.find_cut(piece.outline, rules, edit rng) {
-    :blocked(obstacle) => :left_whole(obstacle)
-    :cut(kind, division) => {
-      first = @pieces.size
-      record_cut(edit @pieces, Int(id), kind, division, rules)
-      divide_from(edit @pieces, first, rules, edit rng)
-      :divided(@pieces[first..].filter(new => not new.is_divided()).map(new => new.id))
-    }
+  first = @pieces.size
+  if divide_without_lanes(edit @pieces, Int(id), rules, edit rng) is some(obstacle) {
+    return :left_whole(obstacle)
   }
+
+  :divided(@pieces[first..].filter(new => not new.is_divided()).map(new => new.id))
 }
 
 // Returns the lots, including the oversized ones, in the order of their ids.
@@ -206,12 +210,19 @@ pub fn Block.courtyards(self) -> List<Piece> {
   @pieces.filter(piece => piece.is_courtyard())
 }
 
+// Returns the lanes, in the order of their ids.
+pub fn Block.lanes(self) -> List<Piece> {
+  claim identical(result, @pieces.filter(piece => piece.status is :lane(_)))
+
+  @pieces.filter(piece => piece.is_lane())
+}
+
 // A straight length of fence, and the lot or courtyard on each side of it.
 pub data SharedBoundary { segment: Segment, left: PieceId, right: PieceId }
 
 // Returns each boundary once. Pieces that only touch at a corner don't share one.
 pub fn Block.shared_boundaries(self) -> List<SharedBoundary> {
-  leaves = @pieces.filter(piece => not piece.is_divided())
+  leaves = @pieces.filter(piece => piece.is_lot() or piece.is_courtyard())
   neighbors.contacts(leaves.map(piece => piece.outline)).map(contact => SharedBoundary {
     segment: contact.segment,
     left: leaves[contact.left].id,
@@ -233,6 +244,8 @@ pub fn Piece.is_lot(self) -> Bool { @status is :lot | :oversized_lot(_) }
 
 pub fn Piece.is_courtyard(self) -> Bool { @status is :courtyard(_) }
 
+pub fn Piece.is_lane(self) -> Bool { @status is :lane(_) }
+
 pub fn Piece.is_divided(self) -> Bool { @status is :divided(_) }
 
 fn new_piece(id: PieceId, parent: PieceId?, land: Outline, rules: Rules) -> Piece {
@@ -240,6 +253,24 @@ fn new_piece(id: PieceId, parent: PieceId?, land: Outline, rules: Rules) -> Piec
 
   status: Status = if rules.shortfall(land) is some(reason) { :courtyard(reason) } else { :lot }
   Piece { id, parent, outline: land, status, rules }
+}
+
+// Divides one piece, whatever its label, and then its parts. If it can't be cut, returns why.
+fn divide_without_lanes(
+  edit pieces: List<Piece>,
+  at: Size,
+  rules: Rules,
+  edit rng: Rng,
+) -> Obstacle? {
+  match search.find_cut(pieces[at].outline, rules, edit rng) {
+    :blocked(obstacle) => obstacle
+    :cut(kind, division) => {
+      first = pieces.size
+      record_cut(edit pieces, at, kind, division, rules)
+      divide_from(edit pieces, first, rules, edit rng)
+      none
+    }
+  }
 }
 
 // Divides the pieces from this position on, and then their parts, which are added at the end.
@@ -277,7 +308,15 @@ fn divide_from(edit pieces: List<Piece>, first: Size, rules: Rules, edit rng: Rn
   }
 }
 
-fn record_cut(edit pieces: List<Piece>, at: Size, kind: CutKind, division: Division, rules: Rules) {
+// If there's a lane, it's the division's first part.
+fn record_cut(
+  edit pieces: List<Piece>,
+  at: Size,
+  kind: CutKind,
+  division: Division,
+  rules: Rules,
+  lane: Lane? = none,
+) {
   proved require at < pieces.size, division.parts.size > 1, division.is_allowed(rules)
   proved require is_sound(pieces), not pieces[at].is_divided(), division.divides(pieces[at].outline)
   claim is_tree(pieces)
@@ -303,7 +342,11 @@ fn record_cut(edit pieces: List<Piece>, at: Size, kind: CutKind, division: Divis
 
     id = PieceId(pieces.size)
     parts.push(id)
-    pieces.push(new_piece(id, PieceId(at), land, rules))
+    if done == 0 and lane is some(laid) {
+      pieces.push(Piece { id, parent: PieceId(at), outline: land, status: :lane(laid), rules })
+    } else {
+      pieces.push(new_piece(id, PieceId(at), land, rules))
+    }
   }
 
   cut = Cut { kind, fences: division.fences, parts, merged_slivers: division.merged_slivers }

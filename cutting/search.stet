@@ -3,21 +3,24 @@ import random { Rng }
 import ../geometry/course { Course }
 import ../geometry/extent { axes }
 import ../geometry/fences { Fence }
-import ../geometry/outline { Outline }
-import ../rules { Rules, Shortfall }
+import ../geometry/outline { Outline, PieceId }
+import ../rules { Rules, Shortfall, area_allowance }
 import ./back_fence
 import ./division { Division, Purpose, divide, nearer_miss }
 import ./fronts { main_fronts }
 import ./gaps
+import ./lanes { Laying }
+import ./routes
 import ./side_fences
 import ./straight
 import ./stubs
 
 pub type CutKind =
-  | across      // Across the land's long direction.
-  | lengthwise  // Along it.
-  | from_road   // At right angles to a road, between the lots that face it.
-  | behind_row  // Behind the lots that face a road. Only this kind makes courtyards.
+  | across       // Across the land's long direction.
+  | lengthwise   // Along it.
+  | from_road    // At right angles to a road, between the lots that face it.
+  | behind_row   // Behind the lots that face a road. Only this kind makes courtyards.
+  | beside_lane  // Along the sides of a new lane, which is the first of the parts.
 
 // Why no cut was made. It's what stopped the cut that came nearest to being allowed.
 pub type Obstacle =
@@ -111,6 +114,22 @@ pub fn find_cut(land: Outline, rules: Rules, edit rng: Rng) -> Outcome {
   }
 
   :blocked(obstacle_of(nearest_miss))
+}
+
+// Looks for a lane into land that the rows won't reach. The id is the one that it will have.
+pub fn find_lane(land: Outline, id: PieceId, rules: Rules) -> Laying? {
+  :strips(depth) = rules.layout else return none
+  if rules.lane_width == 0.0 or rules.min_frontage == 0.0 { return none }
+  if not rules.has_room_for_more(land.area(), area_allowance(land)) { return none }
+
+  // Land with too little road for a lot may still have enough for a lane.
+  if rules.shortfall(land) is some(:too_small | :too_narrow) { return none }
+
+  for route in routes.propose(land, depth, rules) {
+    if lanes.lay(land, route, id, rules) is some(laying) { return laying }
+  }
+
+  none
 }
 
 // These are about the cuts that have been tried so far.

@@ -1,6 +1,6 @@
 // Checks a block against the rules in NOTES.md. It's written from the spec's words, and measures
 // only the corners that a caller gets, with none of the package's own geometry.
-import lots { Block, Cut, Obstacle, Piece, Point, Rules, Shape, Shortfall }
+import lots { Block, Cut, Lane, Obstacle, Piece, Point, Rules, Shape, Shortfall }
 import random
 import vectors { vec2 }
 
@@ -10,12 +10,19 @@ const slack = 1e-6
 pub fn audit(shape: Shape, block: Block) {
   check_tree(block)
   check_cover(shape.corners, leaves(block).map(piece => piece.outline.corners()))
-  for piece in leaves(block) { check_piece(shape, piece) }
-  for piece in block.pieces { check_edges(shape, piece, fences_above(piece, block)) }
+  for piece in leaves(block) {
+    if piece.status is :lane(lane) {
+      check_lane(shape, block, piece, lane)
+    } else {
+      check_piece(shape, piece)
+    }
+  }
+
+  for piece in block.pieces { check_edges(shape, block, piece) }
   check_boundaries(shape, block)
 }
 
-pub fn leaves(block: Block) -> List<Piece> { block.lots() + block.courtyards() }
+pub fn leaves(block: Block) -> List<Piece> { block.lots() + block.courtyards() + block.lanes() }
 
 fn check_tree(block: Block) {
   for i, piece in block.pieces {
@@ -34,6 +41,10 @@ fn check_tree(block: Block) {
       }
 
       if parts.any(part => part.is_courtyard()) { expect cut.kind == :behind_row }
+      for at, part in parts {
+        expect part.is_lane() == (at == 0 and cut.kind == :beside_lane)
+      }
+
       if cut.kind == :behind_row { expect parts.all(part => part.rules.layout is :strips(_)) }
     }
   }
@@ -69,19 +80,19 @@ fn fences_above(piece: Piece, block: Block) -> List<List<Point>> {
   cut.fences + fences_above(parent, block)
 }
 
-// The edges join up, and each lies on the road, outer edge or fence that its border names.
-fn check_edges(shape: Shape, piece: Piece, fences: [List<Point>]) {
+// The edges join up, and each lies on the road, outer edge, fence or lane that its border names.
+fn check_edges(shape: Shape, block: Block, piece: Piece) {
   expect piece.outline.edges.map(edge => (edge.segment.from, edge.segment.to))
     == sides(piece.outline.corners())
 
   outside = sides(shape.corners)
-  built = fences.flat_map(fence => lengths(fence) + lengths(fence.reversed()))
+  built = fences_above(piece, block).flat_map(fence => lengths(fence) + lengths(fence.reversed()))
   for edge in piece.outline.edges {
     (a, b) = (edge.segment.from, edge.segment.to)
     match edge.border {
       :road(number) => expect shape.roads.has(number) and lies_on(a, b, outside[number])
       :outer(number) => expect not shape.roads.has(number) and lies_on(a, b, outside[number])
-      :lane(_) => panic("no block has lanes yet")
+      :lane(id) => expect long_sides(block.pieces[Int(id)]).any(side => runs_along(b, a, side))
       :fence(whole) => {
         expect runs_along(a, b, (whole.from, whole.to))
         expect built.any(
@@ -89,6 +100,83 @@ fn check_edges(shape: Shape, piece: Piece, fences: [List<Point>]) {
         )
       }
     }
+  }
+}
+
+// Returns the edges of a lane that are half its width from its center line.
+fn long_sides(piece: Piece) -> List<(Point, Point)> {
+  :lane(lane) = piece.status else return []
+  half = piece.rules.lane_width / 2.0
+  sides(piece.outline.corners()).filter(
+    ((a, b)) => [-half, half].any(
+      offset => leftward(a, lane).is_near(offset, slack)
+        and leftward(b, lane).is_near(offset, slack)
+    )
+  )
+}
+
+// Returns how far a point is to the left of a lane's center line.
+fn leftward(point: Point, lane: Lane) -> F64 {
+  along = lane.center_line.to - lane.center_line.from
+  along.cross(point - lane.center_line.from) / along.length()
+}
+
+fn check_lane(shape: Shape, block: Block, piece: Piece, lane: Lane) {
+  (corners, width) = (piece.outline.corners(), piece.rules.lane_width)
+  expect width > 0.0 and piece.rules.min_frontage > 0.0 and not crosses_itself(corners)
+
+  // It has one unbroken side on each hand, and lies between them.
+  expect corners.all(corner => leftward(corner, lane).abs() < width / 2.0 + slack)
+  long = long_sides(piece)
+  starts = long.map(side => side.0).filter(start => long.all(side => side.1 != start))
+  expect starts is [one, other] and leftward(one, lane) * leftward(other, lane) < 0.0
+
+  (start, end) = (lane.center_line.from, lane.center_line.to)
+  expect contains(corners, start.mix(end, 0.5))
+  expect sides(corners).any(((a, b)) => gap(end, a, b) < slack)
+
+  // A lane only opens onto an earlier one, so following the openings leads to a road.
+  outside = sides(shape.corners)
+  way_in = match lane.opens_onto {
+    :road(number) => {
+      expect shape.roads.has(number) and lies_on(start, start, outside[number])
+      shape.roads.map(road => outside[road])
+    }
+    :lane(id) => {
+      expect Int(id) < Int(piece.id)
+      long_sides(block.pieces[Int(id)])
+    }
+  }
+
+  // The mouth runs from the left side to the right, through the start of the center line.
+  all = sides(corners)
+  first = all.find_where(((a, b)) => {
+    long.any(side => side.1 == a) and leftward(a, lane) > 0.0 and not long.has((a, b))
+  }) else panic("the left side ends somewhere")
+
+  onward = all[first..] + all[..first]
+  mouth = onward.split_where(side => long.has(side))[0]
+  expect mouth.all(((a, b)) => way_in.any(side => lies_on(a, b, side)))
+  expect mouth.any(side => lies_on(start, start, side))
+}
+
+// Checks what only holds among the pieces that one call made, when it ends.
+pub fn audit_new_lanes(pieces: [Piece]) {
+  for lane in pieces.filter(piece => piece.is_lane()) {
+    long = long_sides(lane)
+    var is_used = false
+    for piece in pieces {
+      if piece.status is :lane(other) and other.opens_onto == :lane(lane.id) { is_used = true }
+      if not (piece.is_lot() or piece.is_courtyard()) { continue }
+
+      for edge in piece.outline.edges {
+        is_beside = long.any(side => runs_along(edge.segment.to, edge.segment.from, side))
+        expect is_beside == (edge.border == :lane(lane.id))
+        if is_beside and piece.is_lot() { is_used = true }
+      }
+    }
+
+    expect is_used
   }
 }
 
@@ -136,12 +224,12 @@ fn check_piece(shape: Shape, piece: Piece) {
   }
 
   if piece.is_lot() {
-    expect frontage(shape, corners) >= rules.min_frontage - slack
+    expect frontage(shape, piece) >= rules.min_frontage - slack
     if piece.status is :lot { expect area(corners) <= rules.max_area + slack }
   }
 
   if piece.status is :oversized_lot(reason) { check_oversized(corners, rules, reason) }
-  if piece.status is :courtyard(reason) { check_courtyard(shape, corners, rules, reason) }
+  if piece.status is :courtyard(reason) { check_courtyard(shape, piece, rules, reason) }
 }
 
 // Which cuts were tried can't be seen from here, so this only checks that the reason is possible.
@@ -159,7 +247,8 @@ fn check_oversized(corners: [Point], rules: Rules, reason: Obstacle) {
 }
 
 // The reason is the first of area, width and frontage that the land lacks.
-fn check_courtyard(shape: Shape, corners: [Point], rules: Rules, reason: Shortfall) {
+fn check_courtyard(shape: Shape, piece: Piece, rules: Rules, reason: Shortfall) {
+  corners = piece.outline.corners()
   match reason {
     :too_small => expect area(corners) < rules.min_area + slack
     :too_narrow => {
@@ -170,12 +259,13 @@ fn check_courtyard(shape: Shape, corners: [Point], rules: Rules, reason: Shortfa
     }
     :no_access => {
       expect area(corners) >= rules.min_area - slack and fits_circle(corners, rules.min_width)
-      expect rules.min_frontage > 0.0 and frontage(shape, corners) < rules.min_frontage + slack
+      expect rules.min_frontage > 0.0 and frontage(shape, piece) < rules.min_frontage + slack
     }
   }
 }
 
-// Each boundary lies on both its pieces, and they account for all of each outline inside the shape.
+// Each boundary lies on both its pieces, and they account for all of each outline that's inside
+// the shape and not along a lane.
 fn check_boundaries(shape: Shape, block: Block) {
   var shared = List.filled(block.pieces.size, 0.0)
   for boundary in block.shared_boundaries() {
@@ -190,10 +280,12 @@ fn check_boundaries(shape: Shape, block: Block) {
   }
 
   outside = sides(shape.corners)
-  for piece in leaves(block) {
+  paved = block.lanes().flat_map(lane => sides(lane.outline.corners()))
+  for piece in block.lots() + block.courtyards() {
     var inner = 0.0
     for (a, b) in sides(piece.outline.corners()) {
       if not outside.any(side => lies_on(a, b, side)) { inner += (b - a).length() }
+      for side in paved { inner -= overlap((a, b), side) }
     }
 
     expect shared[Int(piece.id)].is_near(inner, 1e-4)
@@ -259,11 +351,22 @@ fn runs_along(a: Point, b: Point, side: (Point, Point)) -> Bool {
   lies_on(a, b, side) and (b - a).dot(side.1 - side.0) > 0.0
 }
 
-// Returns the longest run of sides that lie on the shape's roads.
-fn frontage(shape: Shape, corners: [Point]) -> F64 {
+// Returns the length that two sides have in common.
+fn overlap(one: (Point, Point), other: (Point, Point)) -> F64 {
+  common = [one.0, one.1].filter(end => gap(end, other.0, other.1) < slack)
+    + [other.0, other.1].filter(end => gap(end, one.0, one.1) < slack)
+  common.flat_map(a => common.map(b => (b - a).length())).max_by(length => length) else 0.0
+}
+
+// Returns the longest run of sides that lie on the shape's roads, or name a lane. check_edges sees
+// that those lanes are really there.
+fn frontage(shape: Shape, piece: Piece) -> F64 {
   shape_sides = sides(shape.corners)
-  all = sides(corners)
-  is_road = all.map(((a, b)) => shape.roads.any(road => lies_on(a, b, shape_sides[road])))
+  all = sides(piece.outline.corners())
+  is_road = piece.outline.edges.map(edge => {
+    edge.border is :lane(_)
+      or shape.roads.any(road => lies_on(edge.segment.from, edge.segment.to, shape_sides[road]))
+  })
 
   var longest = 0.0
   for start in 0..all.size {

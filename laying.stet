@@ -1,0 +1,58 @@
+// Lays all of a piece's lanes before any of its rows, and keeps them only if they pay.
+part of lots
+
+// Returns false if no lanes were laid, and then the pieces and the random numbers are as they were.
+fn divide_with_lanes(edit pieces: List<Piece>, at: Size, rules: Rules, edit rng: Rng) -> Bool {
+  first = pieces.size
+  laying = search.find_lane(pieces[at].outline, PieceId(first), rules) else return false
+
+  // Both ways are tried in place, since the block may be far larger than this piece.
+  chosen = copy pieces[at]
+  var trial = copy rng
+  _ = divide_without_lanes(edit pieces, at, rules, edit trial)
+  lots_without = Int(pieces[at].is_lot()) + pieces[first..].count(piece => piece.is_lot())
+  pieces.truncate(first)
+  pieces[at] = chosen
+
+  record_cut(edit pieces, at, :beside_lane, laying.division, rules, laying.lane)
+  lay_lanes_from(edit pieces, first, rules)
+  trial = copy rng
+  divide_from(edit pieces, first, rules, edit trial)
+  if pieces[first..].count(piece => piece.is_lot()) > lots_without
+      and are_lanes_used(pieces[first..]) {
+    rng = trial
+    return true
+  }
+
+  pieces.truncate(first)
+  pieces[at] = chosen
+  false
+}
+
+// Lays a lane in each piece from this position on that needs one, and then in their parts.
+fn lay_lanes_from(edit pieces: List<Piece>, first: Size, rules: Rules) {
+  var at = first
+  while at < pieces.size {
+    if pieces[at].status is :lot
+        and search.find_lane(pieces[at].outline, PieceId(pieces.size), rules) is some(laying) {
+      record_cut(edit pieces, at, :beside_lane, laying.division, rules, laying.lane)
+    }
+
+    at += 1
+  }
+}
+
+// Whether each lane has a lot along it, or another lane that opens onto it.
+fn are_lanes_used(pieces: [Piece]) -> Bool {
+  var used = Set<PieceId>()
+  for piece in pieces {
+    if piece.status is :lane(lane) and lane.opens_onto is :lane(id) { used.add(id) }
+    if not piece.is_lot() { continue }
+
+    for edge in piece.outline.edges {
+      if edge.border is :lane(id) { used.add(id) }
+    }
+  }
+
+  pieces.all(piece => not piece.is_lane() or used.has(piece.id))
+}
