@@ -130,17 +130,18 @@ pub fn divide(shape: Shape, rules: Rules, edit rng: Rng) -> Block fails ShapeErr
 }
 
 pub type Redivision =
-  | divided(List<PieceId>)  // The new lots and courtyards.
+  | divided(List<PieceId>)  // The new lots, courtyards and lanes.
   | small_enough            // It's already nearer to one lot's area than to two.
   | left_whole(Obstacle)
 
-pub type PieceError = no_such_piece | already_divided
+pub type PieceError = no_such_piece | already_divided | is_a_lane
 
 pub PieceError is Shown {
   fn text(self) -> Text {
     match self {
       :no_such_piece => "the block has no piece with that id"
       :already_divided => "the piece is already divided"
+      :is_a_lane => "the piece is a lane, which can't be divided"
     }
   }
 }
@@ -160,18 +161,22 @@ pub fn Block.divide_again(edit self, id: PieceId, rules: Rules, edit rng: Rng) -
   claim if fails or result is not :divided(_) { identical(self, old self) }
 
   // Any lot or courtyard may be chosen, and one that's over the maximum is never small enough.
-  claim if (old self).get(id) is some(chosen) and not chosen.is_divided() {
+  claim if (old self).get(id) is some(chosen) and (chosen.is_lot() or chosen.is_courtyard()) {
     (succeeds or fails RulesError)
       and if succeeds and result is :small_enough { not rules.is_over_max_area(chosen.outline) }
   } else {
     fails PieceError
   }
 
-  // The ids are those of all the new lots and courtyards, which take the chosen piece's place.
+  claim (fails PieceError.is_a_lane) == ((old self).get(id) is some(chosen) and chosen.is_lane())
+
+  // The ids are those of all the new lots, courtyards and lanes, which take the chosen piece's
+  // place.
   claim if succeeds and result is :divided(ids) {
-    ids == @pieces[old @pieces.size..]
-        .filter(new => new.is_lot() or new.is_courtyard())
-        .map(new => new.id)
+    ids
+        == @pieces[old @pieces.size..]
+          .filter(new => new.is_lot() or new.is_courtyard() or new.is_lane())
+          .map(new => new.id)
       and @pieces[Int(id)].is_divided()
   }
 
@@ -184,13 +189,15 @@ pub fn Block.divide_again(edit self, id: PieceId, rules: Rules, edit rng: Rng) -
 
   piece = @get(id) else fail PieceError.no_such_piece
   if piece.is_divided() { fail PieceError.already_divided }
+  if piece.is_lane() { fail PieceError.is_a_lane }
 
   area = piece.outline.area()
   rules.validate(area)
   if not rules.has_room_for_more(area, area_allowance(piece.outline)) { return :small_enough }
 
   first = @pieces.size
-  if divide_without_lanes(edit @pieces, Int(id), rules, edit rng) is some(obstacle) {
+  if not divide_with_lanes(edit @pieces, Int(id), rules, edit rng)
+      and divide_without_lanes(edit @pieces, Int(id), rules, edit rng) is some(obstacle) {
     return :left_whole(obstacle)
   }
 

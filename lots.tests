@@ -139,6 +139,7 @@ test "an error's text names what to mend" {
   expect "{ShapeError.no_area}".contains("no area")
   expect "{PieceError.no_such_piece}".contains("no piece")
   expect "{PieceError.already_divided}".contains("already divided")
+  expect "{PieceError.is_a_lane}".contains("lane")
 
   fields = [
     "min_area", "min_frontage", "min_width", "depth", "variation", "target_area", "lane_width",

@@ -1,9 +1,9 @@
 // Checks that lanes open up deep land.
-import lots { Block, Lane, Piece, Point, Rules, RulesError, Shape }
+import lots { Block, Lane, Piece, PieceError, Point, Rules, RulesError, Shape }
 import random
 import vectors { vec2 }
 import ../geometry/shapes { oval, points, rectangle, turned }
-import ./audit { audit, audit_new_lanes }
+import ./audit { audit, audit_new_lanes, leaves }
 import ./samples { pitches }
 
 const houses = Rules { ..samples.houses, layout: :strips(28.0), lane_width: 8.0 }
@@ -126,4 +126,81 @@ test "a bad lane width is refused" {
   across = Rules { ..pitches, layout: :across }
   expect block_of(campsite, [0], Rules { ..pitches, lane_width }) fails RulesError.bad_lane_width
   expect block_of(campsite, [0], across) fails RulesError.lanes_need_strips
+}
+
+const field = Shape { corners: rectangle(150, 100), roads: [0] }
+
+fn halved_field() -> Block {
+  rules = Rules {
+    target_area: 7500.0,
+    min_area: 5000.0,
+    max_area: 10_000.0,
+    min_frontage: 6.0,
+    min_width: 6.0,
+    variation: 0.0,
+  }
+
+  block_of(field.corners, field.roads, rules)
+}
+
+test "a lot that's divided again gets lanes, and its neighbor stays as it was" {
+  before = halved_field()
+  expect before.lots().size == 2
+
+  which = each(0, 1)
+  (chosen, other) = (before.lots()[which], before.lots()[1 - which])
+  var block = copy before, rng = random.new(1)
+  :divided(ids) = block.divide_again(chosen.id, pitches, edit rng) else panic("it's large")
+  expect Set.of(ids + [other.id]) == Set.of(leaves(block).map(piece => piece.id))
+  expect ids.size == leaves(block).size - 1 and block.lots().size >= 1 + 45
+  expect block.get(other.id) == other and other.outline.frontage() == 75.0
+  audit(field, block)
+  audit_new_lanes(block.pieces[before.pieces.size..])
+}
+
+test "a lane can't be divided" {
+  var block = halved_field(), rng = random.new(1)
+  _ = block.divide_again(block.lots()[0].id, pitches, edit rng)
+  before = block
+  expect block.divide_again(block.lanes()[0].id, pitches, edit rng) fails PieceError.is_a_lane
+  expect block == before
+}
+
+test "the parts of a pitch front its lane, under rules that ask for no lanes" {
+  var block = halved_field(), rng = random.new(1)
+  _ = block.divide_again(block.lots()[0].id, pitches, edit rng)
+  lane = block.lanes()[0].id
+  all = block.lots()
+  pitch = all.first_where(lot => {
+    roads = lot.outline.edges.filter(edge => edge.is_road())
+    lot.outline.edges.size == 4 and roads.map(edge => edge.border) == [:lane(lane)]
+  }) else panic("pitches line the lane")
+
+  tents = Rules {
+    target_area: 40.0,
+    min_area: 15.0,
+    max_area: 80.0,
+    min_frontage: 2.0,
+    min_width: 2.0,
+  }
+
+  :divided(ids) = block.divide_again(pitch.id, tents, edit rng) else panic("it's large")
+  for part in ids.map(id => block.pieces[Int(id)]) {
+    expect part.is_lot() and part.outline.edges.any(edge => edge.border == :lane(lane))
+  }
+
+  audit(field, block)
+}
+
+test "a courtyard with no road can't be given lanes" {
+  var block = block_of(campsite, [0], Rules { ..pitches, lane_width: 0.0 }), rng = random.new(1)
+  expect block.divide_again(block.courtyards()[0].id, pitches, edit rng)
+    == :left_whole(:would_lose_access)
+}
+
+test "a courtyard with a gate can be given lanes" {
+  corners = field_with_gate(70.0, 74.0)
+  var block = block_of(corners, [1], Rules { ..pitches, lane_width: 0.0 }), rng = random.new(1)
+  expect block.divide_again(block.courtyards()[0].id, pitches, edit rng) is :divided(_)
+  expect block.lots() == block_of(corners, [1], pitches).lots()
 }
