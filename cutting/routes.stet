@@ -58,7 +58,18 @@ fn Site.bands(self) -> List<Band> {
   for front in fronts {
     chord = chord_of(front).direction()
     var tried = List<Point>()
-    lines = [(left_of(grain), 1.0), (grain, 0.9), (left_of(chord), 0.4), (lengthwise, 0.4)]
+    var lines: List<(Point, F64)> = [
+      (left_of(grain), 1.0),
+      (grain, 0.9),
+      (left_of(chord), 0.4),
+      (lengthwise, 0.4),
+    ]
+
+    // From a gate that's close to a side of the land, a lane may have to lean away from that side.
+    if lane_sides.is_empty() and front.length < @rules.lane_width + 2.0 * @rules.min_width {
+      for lean in [-0.6, 0.6] { lines.push((left_of(chord) * 0.8 + chord * lean, 0.1)) }
+    }
+
     for (line, weight) in lines {
       // A lane meets its road at 30 degrees or more.
       direction = if chord.cross(line) > 0.0 { line } else { -line }
@@ -123,9 +134,12 @@ fn Site.pays_at(self, approach: Approach, offset: F64) -> Bool {
   @gain_at(approach, offset) >= @rules.target_area
 }
 
-// Estimates the area that a lane's two rows would add, less what the lane takes from other rows.
 fn Site.gain_at(self, approach: Approach, offset: F64) -> F64 {
-  line = @line_at(approach, offset) else return 0.0
+  if @line_at(approach, offset) is some(line) { @gain_of(line) } else { 0.0 }
+}
+
+// Estimates the area that a lane's two rows would add, less what the lane takes from other rows.
+fn Site.gain_of(self, line: Segment) -> F64 {
   beyond = length_beyond_rows(line, @roads, @depth)
   if beyond < @spare() or line.length() < @rules.min_frontage { return 0.0 }
   beyond * 2.0 * @depth - (line.length() - beyond) * @rules.lane_width
@@ -144,23 +158,31 @@ fn Site.line_at(self, approach: Approach, offset: F64) -> Segment? {
   none
 }
 
-fn Site.spare(self) -> F64 { least_to_spare(@depth, @rules) }
+fn Site.spare(self) -> F64 { least_to_spare(@depth, @rules) - length_allowance(@land) }
 
-// A lane runs through if it can, and otherwise stops a row's depth short of the far side.
+// A lane runs through if it can, and otherwise stops short of the far side.
 fn Site.routes_in(self, band: Band) -> List<Route> {
   breadth = band.high - band.low
   is_snug = (breadth - @rules.lane_width).abs() <= length_allowance(@land)
   width = if is_snug { breadth } else { @rules.lane_width }
 
   lines = @offsets_in(band, width).filter_map(offset => @line_at(band.approach, offset))
-  shortened = lines
-    .filter(line => line.length() > @depth + max(@depth, @rules.min_frontage))
-    .map(line => Segment { ..line, to: line.to - line.direction() * @depth })
+  shortened = lines.flat_map(line => @shortenings(line)).sorted_by(line => -@gain_of(line))
   lines.map(center_line => Route { center_line, width })
     + shortened.map(center_line => Route { center_line, width, stops_short: true })
 }
 
-// Returns the middle few lanes of the plan, then places beside those, and then the band's ends.
+// The more sharply a lane would meet the far side, the sooner it has to stop.
+fn Site.shortenings(self, line: Segment) -> List<Segment> {
+  [1.0, 1.5, 2.0, 3.0, 4.0, 6.0, 9.0, 16.0]
+    .map(rows => line.length() - rows * @depth)
+    .filter(length => length > @depth)
+    .map(length => Segment { ..line, to: line.from + line.direction() * length })
+    .filter(shorter => @gain_of(shorter) >= @rules.target_area)
+}
+
+// Returns the middle few lanes of the plan, then places beside those, and then the band's middle
+// and ends.
 fn Site.offsets_in(self, band: Band, width: F64) -> List<F64> {
   // There are enough lanes for the rows to take in all the land between them.
   (breadth, period) = (band.high - band.low, 2.0 * @depth + width)
@@ -174,5 +196,5 @@ fn Site.offsets_in(self, band: Band, width: F64) -> List<F64> {
 
   (first, last) = (band.low + width / 2.0, band.high - width / 2.0)
   nudged = planned.flat_map(offset => [offset - @depth / 4.0, offset + @depth / 4.0])
-  planned + nudged.filter(offset => first < offset < last) + [first, last]
+  planned + nudged.filter(offset => first < offset < last) + [(first + last) / 2.0, first, last]
 }

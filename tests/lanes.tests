@@ -115,6 +115,29 @@ test "lanes open onto a curved road whose edges are shorter than they're wide" {
   check_filled(block_of(oval(180, 180, 200), List.filled_by(200, i => i), pitches), 200)
 }
 
+test "a lane leaves a gate that's at a corner, near one, or at the end of a drive" {
+  trial = Trial { is_far: each(false, true) }
+  drive = points([(70, 0), (70, -30), (74, -30), (74, 0), (150, 0), (150, 100), (0, 100), (0, 0)])
+  for corners in [field_with_gate(0.0, 4.0), field_with_gate(3.0, 9.0), drive] {
+    expect block_of(corners, [1], pitches, trial).lots().size >= 90
+  }
+}
+
+test "a drive that would leave a sliver beside its lane gets none" {
+  drive = points([(70, 0), (70, -30), (77, -30), (77, 0), (150, 0), (150, 100), (0, 100), (0, 0)])
+  expect block_of(drive, [1], pitches).lanes().is_empty()
+}
+
+test "lanes stop short of the sides of a field that tapers" {
+  block = block_of(points([(0, 0), (150, 0), (60, each(200, 400))]), [0], pitches)
+  expect share_of(block.lots().filter(lot => lot.status is :lot), block) > 0.65
+}
+
+test "a field that's just too wide for one lane's rows gets two lanes" {
+  block = block_of(rectangle(40, 200), [0], pitches, Trial { is_far: each(false, true) })
+  expect block.lanes().size == 2 and block.courtyards().is_empty()
+}
+
 test "no lane is laid with a lane width or a frontage of 0" {
   block = block_of(campsite, [0], Rules { ..pitches, lane_width: 0.0 })
   expect block.lots().size == 18 and block.courtyards().size == 1 and block.lanes().is_empty()
