@@ -1,10 +1,10 @@
 // Divides generated shapes under generated rules, and audits the results.
-import lots { Point, Rules, Shape }
+import lots { Block, Point, Rules, Shape }
 import random { Rng }
 import vectors { vec2 }
 import ../geometry/shapes { oval, turned }
-import ./audit { audit, check_cover, leaves }
-import ./samples { rows }
+import ./audit { audit, audit_new_lanes, check_cover, leaves }
+import ./samples { pitches, rows }
 
 type Family = star | skyline | oval | band | rough
 
@@ -75,6 +75,20 @@ fn random_rules(edit rng: Rng) -> Rules {
   }
 }
 
+fn random_lane_rules(edit rng: Rng) -> Rules {
+  target_area = 50.0 * F64(rng.between(2, 6))
+  Rules {
+    target_area,
+    min_area: target_area * [0.1, 0.5, 1.0][rng.below(3)],
+    max_area: target_area * [1.0, 1.5, 3.0][rng.below(3)],
+    min_frontage: [1.0, 5.0, 10.0, 25.0][rng.below(4)],
+    min_width: 2.5 * F64(rng.below(5)),
+    layout: :strips(2.5 * F64(rng.between(2, 9))),
+    variation: 0.5 * F64(rng.below(3)),
+    lane_width: [0.5, 2.5, 5.0, 10.0, 20.0][rng.below(5)],
+  }
+}
+
 test "every block keeps the rules" (family: Family, seed: u32) {
   set_time_limit(120s)
   var rng = random.new(seed)
@@ -108,6 +122,83 @@ test "dividing pieces again keeps the rules, and leaves the others alone" (
   }
 
   audit(shape, block)
+}
+
+fn check_lanes(family: Family, seed: u32) {
+  var rng = random.new(seed)
+  shape = random_shape(family, edit rng)
+  rules = random_lane_rules(edit rng)
+  var same_rng = copy rng
+  block = lots.divide(shape, rules, edit rng)
+  without = lots.divide(shape, Rules { ..rules, lane_width: 0.0 }, edit same_rng)
+  audit(shape, block)
+  check_lanes_pay(block, without, 0)
+  if block.lanes().is_empty() { expect rng.float() == same_rng.float() }
+}
+
+// Compares a call's result with that of a lane width of 0. The call made the pieces from `first`
+// on.
+fn check_lanes_pay(block: Block, without: Block, first: Size) {
+  if block.pieces[first..].any(piece => piece.is_lane()) {
+    expect block.lots().size > without.lots().size
+    audit_new_lanes(block.pieces[first..])
+  } else {
+    expect block.pieces.map(piece => (piece.outline, piece.status))
+      == without.pieces.map(piece => (piece.outline, piece.status))
+  }
+}
+
+test "lanes keep the rules, and either pay or change nothing" (family: Family, seed: u32) {
+  set_time_limit(120s)
+  check_lanes(family, seed)
+}
+
+fn check_lanes_again(family: Family, seed: u32) {
+  var rng = random.new(seed)
+  shape = random_shape(family, edit rng)
+  estates = Rules {
+    ..random_lane_rules(edit rng),
+    target_area: 1500.0,
+    max_area: 3000.0,
+    layout: :strips(30.0),
+  }
+
+  var block = lots.divide(shape, estates, edit rng)
+  for _ in 0..4 {
+    before = block
+    choices = block.lots() + block.courtyards()
+    chosen = choices[rng.below(choices.size)]
+    rules = random_lane_rules(edit rng)
+    var without = copy block, same_rng = copy rng
+    _ = block.divide_again(chosen.id, rules, edit rng)
+    _ = without.divide_again(chosen.id, Rules { ..rules, lane_width: 0.0 }, edit same_rng)
+    expect before.pieces.all(piece => piece == chosen or block.get(piece.id) == piece)
+    check_lanes_pay(block, without, before.pieces.size)
+  }
+
+  audit(shape, block)
+}
+
+test "so do the lanes of pieces that are divided again" (family: Family, seed: u32) {
+  set_time_limit(120s)
+  check_lanes_again(family, seed)
+}
+
+// Laying no lane would pass the audit too.
+test "lanes from one road usually leave little courtyard, and few lots oversized" {
+  set_time_limit(120s)
+  var rng = random.new(1), missed = 0, lot_count = 0, oversized = 0
+  for i in 0..400 {
+    corners = random_shape(Family.all[i % 4], edit rng).corners
+    block = lots.divide(Shape { corners, roads: [rng.below(corners.size)] }, pitches, edit rng)
+    var courtyard = 0.0
+    for yard in block.courtyards() { courtyard += yard.outline.area() }
+    if courtyard > 0.2 * block.pieces[0].outline.area() { missed += 1 }
+    lot_count += block.lots().size
+    oversized += block.lots().count(lot => lot.status is :oversized_lot(_))
+  }
+
+  expect missed < 40 and oversized < lot_count / 200
 }
 
 // Leaving every shape whole would pass the audit, so this checks that the lots are good ones.
@@ -145,7 +236,7 @@ test "the unit of length makes no difference" (family: Family, seed: u32) {
   set_time_limit(120s)
   var rng = random.new(seed)
   shape = random_shape(family, edit rng)
-  rules = random_rules(edit rng)
+  rules = if each(false, true) { random_lane_rules(edit rng) } else { random_rules(edit rng) }
 
   // Multiplying by a power of two doesn't round.
   scale = 1.0.ldexp([-100, -10, 10, 100][rng.below(4)])
@@ -158,6 +249,7 @@ test "the unit of length makes no difference" (family: Family, seed: u32) {
     min_width: rules.min_width * scale,
     layout: if rules.layout is :strips(depth) { :strips(depth * scale) } else { :across },
     variation: rules.variation,
+    lane_width: rules.lane_width * scale,
   }
 
   var same_rng = copy rng
@@ -182,6 +274,14 @@ fn check_extreme_rules(family: Family, seed: u32) {
     variation: 1.0,
   }
 
+  check_no_flood(shape, rules, edit rng)
+  if rules.layout is :strips(_) {
+    lane_width = lengths[rng.below(6)]
+    check_no_flood(shape, Rules { ..rules, lane_width }, edit rng)
+  }
+}
+
+fn check_no_flood(shape: Shape, rules: Rules, edit rng: Rng) {
   block = lots.divide(shape, rules, edit rng)
   expect block.pieces.size < 2_000
   check_cover(shape.corners, leaves(block).map(piece => piece.outline.corners()))
@@ -210,6 +310,7 @@ test "any corners are either refused or divided by the rules" (scribble: Scribbl
     roads: List.filled_by(scribble.size, i => i).filter(i => scribble[i].2),
   }
 
-  block = lots.divide(shape, random_rules(edit rng), edit rng) catch lots.ShapeError(_) { return }
+  rules = if each(false, true) { random_lane_rules(edit rng) } else { random_rules(edit rng) }
+  block = lots.divide(shape, rules, edit rng) catch lots.ShapeError(_) { return }
   audit(shape, block)
 }
