@@ -153,6 +153,12 @@ test "lanes keep the rules, and either pay or change nothing" (family: Family, s
   check_lanes(family, seed)
 }
 
+test "lanes are taken up again if they give no more lots" { check_lanes(:rough, 39) }
+
+test "lanes are taken up again if one of them serves nothing" {
+  check_lanes(:skyline, each(3588, 4864, 7199, 12203))
+}
+
 fn check_lanes_again(family: Family, seed: u32) {
   var rng = random.new(seed)
   shape = random_shape(family, edit rng)
