@@ -13,7 +13,6 @@ import ./rows { length_beyond_rows }
 
 // Trying every road in each search would take cubic time.
 const fronts_to_try = 24
-const bands_to_try = 8
 
 // What's known of the land before a direction is chosen.
 data Site {
@@ -27,7 +26,7 @@ data Site {
 
 // The lanes that could leave a front in one direction. Each is known by its offset, which is how
 // far it is to the right of the front's start.
-data Approach { front: Course, direction: Point }
+data Approach { front: read Course, direction: Point }
 
 // A range of offsets whose lanes would all pay, and how good the middle one is.
 data Band { approach: Approach, low: F64, high: F64, merit: F64 }
@@ -39,14 +38,11 @@ pub fn propose(land: Outline, row_depth: F64, rules: Rules) -> List<Route> {
     .flat_map(stretch => stretch.map(edge => edge.segment))
   site = Site { land, rules, roads, depth: max(row_depth, rules.min_width) }
 
-  site.bands()
-    .sorted_by(band => -band.merit)
-    .first_items(bands_to_try)
-    .flat_map(band => site.routes_in(band))
+  fronts = main_fronts(land, rules, fronts_to_try)
+  site.bands(fronts).sorted_by(band => -band.merit).flat_map(band => site.routes_in(band))
 }
 
-fn Site.bands(self) -> List<Band> {
-  fronts = main_fronts(@land, @rules, fronts_to_try)
+fn Site.bands(self, fronts: [Course]) -> List<Band> {
   main = fronts.first() else return []
 
   // Lanes keep square to each other, or the rows between them would taper. Another direction has
@@ -117,7 +113,15 @@ fn Site.bands_of(self, approach: Approach, weight: F64) -> List<Band> {
 
   // A thin band is left to the rows beside it, unless it's only thin because it's a gate.
   thinnest = max(@spare(), 2.0 * @rules.lane_width)
-  bands.filter(band => band.high - band.low >= min(thinnest, breadth))
+  bands.retain(band => band.high - band.low >= min(thinnest, breadth))
+
+  // The middle bands are favored, since working from one end of a long road would take cubic time.
+  count = bands.size
+  for i in 0..count {
+    bands[i].merit *= F64(min(i + 1, count - i)) / F64((count + 1) / 2)
+  }
+
+  bands
 }
 
 fn Site.end_of_band(self, approach: Approach, inside: F64, outside: F64) -> F64 {

@@ -14,7 +14,7 @@ const houses = Rules {
 // For eight times the corners, the square would be 64 times as slow, and the cube 512 times.
 const most_slowdown = 200
 
-type Motif = alley | gate | dead_end | stub | tooth
+type Motif = alley | gate | dead_end | stub | tooth | arm
 
 data GrowsTooFast { motif: Motif }
 
@@ -26,10 +26,11 @@ fn corners_of(motif: Motif) -> List<(Int, Int, Bool)> {
     :dead_end => [(24, 30, true), (24, 45, true), (36, 45, true), (36, 30, false)]
     :stub => [(24, 30, true), (24, 32, true), (32, 32, true), (32, 30, false)]
     :tooth => [(24, 30, true), (30, 20, false), (36, 30, false)]
+    :arm => [(4, 170, false), (4, 0, false), (56, 0, false), (56, 170, false)]
   }
 }
 
-// A long field with the motif repeated along its south side.
+// A long field with the motif repeated along its south side. Arms are reached from its north side.
 fn field(motif: Motif, repeats: Size) -> Shape {
   var shape = Shape { corners: [], roads: [] }
   for i in 0..repeats {
@@ -43,6 +44,7 @@ fn field(motif: Motif, repeats: Size) -> Shape {
     shape.corners.push(Point { x: F64(x), y: F64(y) })
   }
 
+  if motif == :arm { shape.roads.push(shape.corners.size - 3) }
   shape
 }
 
@@ -60,12 +62,16 @@ fn time_to_divide(shape: Shape, rules: Rules) -> Duration {
 }
 
 fn main() {
+  layouts = [lots.Layout.across, :strips(30.0), :strips(15.0), :strips(5.0)]
+  with_lanes = Rules { ..houses, layout: :strips(30.0), lane_width: 8.0 }
+  all_rules = layouts.map(layout => Rules { ..houses, layout }) + [with_lanes]
   for motif in Motif.all {
-    for layout in [lots.Layout.across, :strips(30.0), :strips(15.0), :strips(5.0)] {
-      rules = Rules { ..houses, layout }
+    for rules in all_rules {
       small = time_to_divide(field(motif, 25), rules)
       large = time_to_divide(field(motif, 8 * 25), rules)
-      Console.print("{motif}, {layout}: {small}, and then {large}")
+      Console.print(
+        "{motif}, {rules.layout}, lanes of {rules.lane_width}: {small}, and then {large}"
+      )
       if large > small * most_slowdown { fail GrowsTooFast { motif } }
     }
   }

@@ -11,6 +11,7 @@ const houses = Rules {
 }
 
 const rows = Rules { ..houses, layout: :strips(28.0) }
+const laned = Rules { ..rows, lane_width: 8.0 }
 const fields = Rules { ..houses, min_frontage: 0.0 }
 
 data BadBlock { name: Text }
@@ -56,10 +57,31 @@ fn run(name: Str, corners: List<Point>, rules: Rules, fewest_lots: Size) {
   )
 
   var area = 0.0
-  for piece in block.lots() + block.courtyards() { area += piece.outline.area() }
+  for piece in block.lots() + block.courtyards() + block.lanes() { area += piece.outline.area() }
   if lot_count < fewest_lots or not (area / block.pieces[0].outline.area()).is_near(1.0, 1e-9) {
     fail BadBlock { name }
   }
+}
+
+fn run_campsite() {
+  pitches = Rules {
+    target_area: 100.0,
+    min_area: 60.0,
+    max_area: 160.0,
+    min_frontage: 6.0,
+    min_width: 6.0,
+    layout: :strips(12.0),
+    lane_width: 4.0,
+  }
+
+  square = [(0.0, 0.0), (2000.0, 0.0), (2000.0, 2000.0), (0.0, 2000.0)]
+  shape = Shape { corners: square.map(((x, y)) => Point { x, y }), roads: [0] }
+  var rng = random.new(1)
+  start = Clock.monotonic()
+  lot_count = lots.divide(shape, pitches, edit rng).lots().size
+  time = Clock.monotonic() - start
+  Console.print("campsite: {lot_count} lots, {time}")
+  if lot_count < 28_000 or time > 10s { fail BadBlock { name: "campsite" } }
 }
 
 fn main() {
@@ -71,4 +93,8 @@ fn main() {
   run("street that's just too narrow", winding_street(2_000, 7.9), rows, 0)
   run("comb in strips", comb(500), rows, 9_000)
   run("comb in halves", comb(500), houses, 9_000)
+  run("smooth island with lanes", island(2000.0, 4_000, 0.0), laned, 24_000)
+  run("rough island with lanes", island(1000.0, 2_000, 3.0), laned, 6_000)
+  run("winding street with lanes", winding_street(4_000, 300.0), laned, 5_500)
+  run_campsite()
 }
