@@ -3,6 +3,21 @@ part of lots
 
 // Returns false if no lanes were laid, and then the pieces and the random numbers are as they were.
 fn divide_with_lanes(edit pieces: List<Piece>, at: Size, rules: Rules, edit rng: Rng) -> Bool {
+  proved require is_sound(pieces),
+    at < pieces.size,
+    pieces[at].is_lot() or pieces[at].is_courtyard()
+  claim is_sound(pieces)
+  claim if result {
+    has_divided(old pieces, pieces, at, rules)
+  } else {
+    identical(pieces, old pieces) and identical(rng, old rng)
+  }
+
+  claim if rules.lane_width == 0.0 or rules.min_frontage == 0.0 { not result }
+  claim every i in old pieces.size..pieces.size {
+    not is_unexplained(pieces[i]) and has_own_reason(pieces[i])
+  }
+
   first = pieces.size
   laying = search.find_lane(pieces[at].outline, PieceId(first), rules) else return false
 
@@ -13,6 +28,7 @@ fn divide_with_lanes(edit pieces: List<Piece>, at: Size, rules: Rules, edit rng:
   lots_without = Int(pieces[at].is_lot()) + pieces[first..].count(piece => piece.is_lot())
   pieces.truncate(first)
   pieces[at] = chosen
+  prove identical(pieces, old pieces)
 
   record_cut(edit pieces, at, :beside_lane, laying.division, rules, laying.lane)
   lay_lanes_from(edit pieces, first, rules)
@@ -26,13 +42,24 @@ fn divide_with_lanes(edit pieces: List<Piece>, at: Size, rules: Rules, edit rng:
 
   pieces.truncate(first)
   pieces[at] = chosen
+  prove identical(pieces, old pieces)
   false
 }
 
 // Lays a lane in each piece from this position on that needs one, and then in their parts.
 fn lay_lanes_from(edit pieces: List<Piece>, first: Size, rules: Rules) {
+  proved require first <= pieces.size, are_made_under(pieces, first, rules), is_sound(pieces)
+  proved require every at in first..pieces.size { pieces[at].status is not :oversized_lot(_) }
+  claim is_sound(pieces)
+  claim pieces.size >= old pieces.size and are_made_under(pieces, first, rules)
+  claim every at in 0..first { identical(pieces[at], (old pieces)[at]) }
+  claim every at in first..pieces.size { pieces[at].status is not :oversized_lot(_) }
+
   var at = first
   while at < pieces.size {
+    invariant is_sound(pieces)
+    invariant are_made_under(pieces, first, rules)
+
     if pieces[at].status is :lot
         and search.find_lane(pieces[at].outline, PieceId(pieces.size), rules) is some(laying) {
       record_cut(edit pieces, at, :beside_lane, laying.division, rules, laying.lane)

@@ -6,10 +6,11 @@ part laying, terms, proofs/lots
 
 import random { Rng }
 import ./cutting/division { Division }
-import ./cutting/lanes
+import ./cutting/lanes { has_full_mouth, lays }
 import ./cutting/search
 import ./geometry/borders {
-  borders_allow_more_trims, borders_pass_on, keeps_borders, no_road_is_made_up,
+  comes_from, is_part_of, is_side_of, keeps_borders, lies_beside, part_passes_on,
+  parts_allow_more_trims,
 }
 import ./geometry/cover { covers, cutting_keeps_cover }
 import ./geometry/neighbors
@@ -77,13 +78,15 @@ pub type Piece {
     @rules.has_frontage(@outline) and @rules.has_area(@outline)
   }
   claim if @status is :oversized_lot(_) { @rules.is_over_max_area(@outline) }
-  // No lot is a sliver, and nor is any other piece that a cut made.
-  claim if @status is :lot | :oversized_lot(_) or @parent is not none {
-    @rules.has_area_and_width(@outline)
-  }
+  // No lot is a sliver, and nor is any other piece that a cut made, unless it's a lane.
+  claim if @status is :lot | :oversized_lot(_)
+      or (@parent is not none and @status is not :lane(_)) {
+        @rules.has_area_and_width(@outline)
+      }
   // A courtyard that says that it lacks area or access does lack it.
   claim if @status is :courtyard(:too_small) { not @rules.has_area(@outline) }
   claim if @status is :courtyard(:no_access) { not @rules.has_frontage(@outline) }
+  claim if @status is :lane(lane) { has_full_mouth(@outline, lane.opens_onto, @rules) }
 
 // A shape and all that it has been divided into. The first piece is the whole shape, and a piece
 // comes before its parts.
@@ -92,6 +95,7 @@ pub type Block { pub readonly pieces: List<Piece> }
   claim is_tree(@pieces)
   claim is_covered(@pieces)
   claim has_true_borders(@pieces)
+  claim are_lanes_reached(@pieces)
 
 // Divides a shape until its lots are near the target area, or can't be cut within the rules. The
 // result depends only on the arguments.
@@ -122,10 +126,7 @@ pub fn divide(shape: Shape, rules: Rules, edit rng: Rng) -> Block fails ShapeErr
     divide_from(edit pieces, 0, rules, edit rng)
   }
 
-  prove every piece in pieces { piece.outline.has_no_roads_but(shape.roads) } by {
-    no_road_is_made_up(piece.outline, pieces[0].outline, 2 * pieces.size, shape.roads)
-  }
-
+  proof no_road_is_made_up(pieces, shape.roads)
   Block { pieces }
 }
 
@@ -269,6 +270,20 @@ fn divide_without_lanes(
   rules: Rules,
   edit rng: Rng,
 ) -> Obstacle? {
+  proved require is_sound(pieces),
+    at < pieces.size,
+    pieces[at].is_lot() or pieces[at].is_courtyard()
+  claim is_sound(pieces)
+  claim if result is some(obstacle) {
+    identical(pieces, old pieces) and was_blocked(pieces[at].outline, rules, obstacle)
+  } else {
+    has_divided(old pieces, pieces, at, rules)
+  }
+
+  claim every i in old pieces.size..pieces.size {
+    not is_unexplained(pieces[i]) and has_own_reason(pieces[i])
+  }
+
   match search.find_cut(pieces[at].outline, rules, edit rng) {
     :blocked(obstacle) => obstacle
     :cut(kind, division) => {
@@ -307,6 +322,7 @@ fn divide_from(edit pieces: List<Piece>, first: Size, rules: Rules, edit rng: Rn
           spec before = pieces
           pieces[at].status = :oversized_lot(obstacle)
           proof relabeling_keeps_cover(before, at, pieces[at])
+          proof relabeling_keeps_borders(before, at, pieces[at])
         }
       }
     }
@@ -324,14 +340,20 @@ fn record_cut(
   rules: Rules,
   lane: Lane? = none,
 ) {
-  proved require at < pieces.size, division.parts.size > 1, division.is_allowed(rules)
-  proved require is_sound(pieces), not pieces[at].is_divided(), division.divides(pieces[at].outline)
+  proved require is_sound(pieces),
+    at < pieces.size,
+    pieces[at].is_lot() or pieces[at].is_courtyard()
+  proved require if lane is some(laid) {
+    lays(division, laid, PieceId(pieces.size), pieces[at].outline, rules)
+  } else {
+    division.parts.size > 1 and division.is_allowed(rules) and division.divides(pieces[at].outline)
+  }
+
   claim is_tree(pieces)
   claim is_covered(pieces)
   claim has_true_borders(pieces)
-  claim pieces.size >= old pieces.size and are_made_under(pieces, old pieces.size, rules)
-  claim every i in 0..old pieces.size { i == at or identical(pieces[i], (old pieces)[i]) }
-  claim is_same_land(pieces[at], (old pieces)[at]) and pieces[at].is_divided()
+  claim are_lanes_reached(pieces)
+  claim has_divided(old pieces, pieces, at, rules)
   claim every i in old pieces.size..pieces.size { pieces[i].status is not :oversized_lot(_) }
 
   var parts = List<PieceId>()
@@ -340,6 +362,14 @@ fn record_cut(
     invariant every i in 0..done {
       identical(pieces[old pieces.size + i].outline, division.parts[i])
         and not pieces[old pieces.size + i].is_divided()
+    }
+
+    invariant every i in 0..done {
+      if pieces[old pieces.size + i].status is :lane(laid) {
+        i == 0 and identical(lane, laid)
+      } else {
+        i > 0 or lane is none
+      }
     }
 
     invariant every i, part in parts { Int(part) == old pieces.size + i }
@@ -362,4 +392,5 @@ fn record_cut(
   prove identical(pieces, (old pieces).with_item_at(at, pieces[at]) + added)
   proof dividing_keeps_cover(old pieces, at, pieces[at], added, division.parts)
   proof dividing_keeps_borders(old pieces, pieces, at, division)
+  proof mouth_is_on_earlier_lane(old pieces, at, division, lane, PieceId(old pieces.size), rules)
 }

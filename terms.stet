@@ -2,17 +2,38 @@
 part of lots
 
 spec fn is_sound(pieces: [Piece]) -> Bool {
-  is_tree(pieces) and is_covered(pieces) and has_true_borders(pieces)
+  is_tree(pieces) and is_covered(pieces) and has_true_borders(pieces) and are_lanes_reached(pieces)
 }
 
-// An edge that's marked as a road, or as an outer edge, is part of that edge of the whole shape.
 spec fn has_true_borders(pieces: [Piece]) -> Bool {
   every piece in pieces {
-    keeps_borders(piece.outline, pieces[0].outline, 2 * pieces.size)
+    identical(piece.outline.tolerance, pieces[0].outline.tolerance)
+      and every edge in piece.outline.edges { has_true_border(edge, pieces, 2 * pieces.size) }
   }
 }
 
-// The lots and courtyards cover the whole shape.
+// An edge that's marked as a road, or as an outer edge, is part of that edge of the whole shape.
+// One that names a lane lies beside a piece that has that id, and is a lane.
+spec fn has_true_border(edge: Edge, pieces: [Piece], trims: Int) -> Bool {
+  require pieces.size > 0
+
+  shape = pieces[0].outline
+  :lane(id) = edge.border else return comes_from(edge, shape, trims)
+  0 <= Int(id) < pieces.size
+    and pieces[Int(id)].is_lane()
+    and lies_beside(edge, pieces[Int(id)].outline, shape.tolerance, trims)
+}
+
+// A lane that doesn't open onto a road opens onto an earlier lane, so they all lead back to a road.
+spec fn are_lanes_reached(pieces: [Piece]) -> Bool {
+  every at, piece in pieces {
+    if piece.status is :lane(lane) and lane.opens_onto is :lane(id) {
+      0 <= Int(id) < at and pieces[Int(id)].is_lane()
+    }
+  }
+}
+
+// The lots, courtyards and lanes cover the whole shape.
 spec fn is_covered(pieces: [Piece]) -> Bool {
   pieces.size > 0
     and pieces[0].outline.is_closed()
@@ -73,6 +94,15 @@ spec fn is_same_land(a: Piece, b: Piece) -> Bool {
     and a.parent == b.parent
     and identical(a.outline, b.outline)
     and identical(a.rules, b.rules)
+}
+
+// Whether one piece has been divided under these rules, and no other has changed.
+spec fn has_divided(before: [Piece], after: [Piece], at: Int, rules: Rules) -> Bool {
+  0 <= at < before.size <= after.size
+    and is_same_land(after[at], before[at])
+    and after[at].is_divided()
+    and every i in 0..before.size { i == at or identical(after[i], before[i]) }
+    and are_made_under(after, before.size, rules)
 }
 
 // Whether the pieces from this position on are numbered in order, and have these rules.

@@ -1,4 +1,10 @@
 // Tries to lay a lane along a proposed route, and decides whether the result is allowed.
+import ../geometry/borders {
+  borders_allow_more_trims, borders_pass_on, comes_from, is_side_of, keeps_borders,
+}
+import ../geometry/cover {
+  borders_dont_change_cover, covers, cutting_keeps_cover, has_same_segments,
+}
 import ../geometry/fences { Fence, along_path, split }
 import ../geometry/outline { Edge, Outline, PieceId, length_of }
 import ../geometry/plane { Point, Segment, left_of }
@@ -34,6 +40,8 @@ const longest_slant = 2.0
 // Returns none unless the lane has a full mouth and two straight sides, and all the land beside it
 // is fit to be a lot. The id is the one that the lane will have.
 pub fn lay(land: Outline, route: Route, id: PieceId, rules: Rules) -> Laying? {
+  claim if result is some(laying) { lays(laying.division, laying.lane, id, land, rules) }
+
   carved = try carve(land, fences_beside(land, route))
   paved = carved.parts[0]
   (mouth, opens_onto) = try find_mouth(paved, route.center_line.from, rules)
@@ -44,11 +52,25 @@ pub fn lay(land: Outline, route: Route, id: PieceId, rules: Rules) -> Laying? {
   )
 
   beside = carved.parts[1..].map(part => facing(part, sides, id))
+  prove every side in sides {
+    any edge in paved.edges { identical(edge, side) }
+  }
+
+  prove every part in beside {
+    every edge in part.edges {
+      comes_from(edge, land, 2 * carved.fences.size)
+        or (edge.border == :lane(id) and is_side_of(edge.segment, paved))
+    }
+  }
+
   for i, part in beside {
+    invariant every j in 0..i { rules.has_area_and_width(beside[j]) }
+
     if not part.edges.any(edge => edge.border == :lane(id)) { return none }
     if fault_of(part, :lots, carved.fences[i], rules) is not none { return none }
   }
 
+  proof borders_dont_change_cover(carved.parts, [paved] + beside, land)
   Laying {
     lane: Lane { center_line: route.center_line, opens_onto },
     division: Division { fences: carved.fences, parts: [paved] + beside },
@@ -73,12 +95,29 @@ fn fences_beside(land: Outline, route: Route) -> List<Fence> {
 }
 
 fn carve(land: Outline, fences: [Fence]) -> Division? {
+  claim if result is some(carved) {
+    carved.parts.size == carved.fences.size + 1 and carved.parts.size > 1 and carved.divides(land)
+  }
+
   var division = Division { parts: [land] }
   for fence in fences {
+    invariant division.parts.size == division.fences.size + 1 and division.divides(land)
+
     sides = try split(division.parts[0], fence)
+    spec before = division
+    spec both = [sides.left, sides.right]
     division.fences.push(fence)
     division.parts[0] = sides.right
     division.parts.push(sides.left)
+    prove division.divides(land) by {
+      cutting_keeps_cover(land, before.parts, division.parts, before.parts[0], both)
+      trims = 2 * before.fences.size
+      borders_pass_on(both[0], before.parts[0], land, 2, trims)
+      borders_pass_on(both[1], before.parts[0], land, 2, trims)
+      prove every part in before.parts { keeps_borders(part, land, trims + 2) } by {
+        borders_allow_more_trims(part, land, trims, trims + 2)
+      }
+    }
   }
 
   if division.parts.size > 1 { division } else { none }
@@ -87,6 +126,8 @@ fn carve(land: Outline, fences: [Fence]) -> Division? {
 // A mouth may span several of the shape's roads, as on a curve, but not a road and a lane, or two
 // lanes.
 fn find_mouth(paved: Outline, start: Point, rules: Rules) -> (List<Edge>, Opening)? {
+  claim if result is some((_, opening)) { has_full_mouth(paved, opening, rules) }
+
   for mouth in paved.road_stretches() {
     gate = mouth.first_where(edge => edge.segment.distance_to(start) <= length_allowance(paved))
       else continue
@@ -136,10 +177,46 @@ fn role_of(edge: Edge, paved: Outline, line: Segment, rules: Rules) -> Role? {
 
 // Marks the edges that run along a lane's sides.
 fn facing(part: Outline, sides: [Edge], id: PieceId) -> Outline {
+  claim has_same_segments(result, part)
+  claim every i, edge in result.edges {
+    identical(edge, part.edges[i])
+      or (edge.border == :lane(id)
+        and any side in sides { side.segment.reversed() == edge.segment })
+  }
+
   edges = part.edges.map(edge => {
     is_beside = sides.any(side => side.segment.reversed() == edge.segment)
     Edge { ..edge, border: if is_beside { :lane(id) } else { edge.border } }
   })
 
   Outline { ..part, edges }
+}
+
+// The parts cover the land. The first is a lane with a full mouth, and the others are no slivers.
+// Their roads are the land's roads, or lie beside the new lane.
+pub spec fn lays(division: Division, lane: Lane, id: PieceId, land: Outline, rules: Rules) -> Bool {
+  (parts, trims) = (division.parts, 2 * division.fences.size)
+  parts.size == division.fences.size + 1
+    and parts.size > 1
+    and covers(parts, land)
+    and keeps_borders(parts[0], land, trims)
+    and has_full_mouth(parts[0], lane.opens_onto, rules)
+    and every i in 1..parts.size { rules.has_area_and_width(parts[i]) }
+    and every part in parts {
+      every edge in part.edges {
+        comes_from(edge, land, trims)
+          or (edge.border == :lane(id) and is_side_of(edge.segment, parts[0]))
+      }
+    }
+}
+
+// It spells out README.md's allowance, so that the code can't widen it unnoticed.
+pub spec fn has_full_mouth(paved: Outline, opening: Opening, rules: Rules) -> Bool {
+  any mouth in paved.road_stretches() {
+    length_of(mouth) >= rules.lane_width - 4.0 * paved.tolerance and match opening {
+      :road(number) => every edge in mouth { edge.border is :road(_) }
+        and any edge in mouth { edge.border == :road(number) }
+      :lane(id) => mouth.size > 0 and every edge in mouth { edge.border == :lane(id) }
+    }
+  }
 }

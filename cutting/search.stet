@@ -9,7 +9,7 @@ import ./back_fence
 import ./division { Division, Purpose, divide, nearer_miss }
 import ./fronts { main_fronts }
 import ./gaps
-import ./lanes { Laying }
+import ./lanes { Laying, lays }
 import ./routes
 import ./side_fences
 import ./straight
@@ -118,6 +118,9 @@ pub fn find_cut(land: Outline, rules: Rules, edit rng: Rng) -> Outcome {
 
 // Looks for a lane into land that the rows won't reach. The id is the one that it will have.
 pub fn find_lane(land: Outline, id: PieceId, rules: Rules) -> Laying? {
+  claim if result is some(laying) { lays(laying.division, laying.lane, id, land, rules) }
+  claim if rules.lane_width == 0.0 or rules.min_frontage == 0.0 { result is none }
+
   :strips(depth) = rules.layout else return none
   if rules.lane_width == 0.0 or rules.min_frontage == 0.0 { return none }
   if not rules.has_room_for_more(land.area(), area_allowance(land)) { return none }

@@ -19,6 +19,17 @@ pub spec fn comes_from(edge: Edge, whole: Outline, trims: Int) -> Bool {
     }
 }
 
+// Whether an edge is part of one of a lane's edges, as that's seen from outside the lane.
+pub spec fn lies_beside(edge: Edge, lane: Outline, tolerance: F64, trims: Int) -> Bool {
+  any whole: Segment {
+    is_side_of(whole, lane) and is_part_of(edge.segment, whole, tolerance, trims)
+  }
+}
+
+pub spec fn is_side_of(segment: Segment, lane: Outline) -> Bool {
+  any side in lane.edges { side.segment.reversed() == segment }
+}
+
 // Whether the part is what's left of the whole after at most this many trims.
 pub spec fn is_part_of(part: Segment, whole: Segment, tolerance: F64, trims: Int) -> Bool {
   identical(part, whole)
@@ -56,30 +67,29 @@ pub proof fn borders_allow_more_trims(part: Outline, whole: Outline, trims: Int,
   parts_allow_more_trims(whole.tolerance, trims, more)
 }
 
-pub proof fn no_road_is_made_up(part: Outline, whole: Outline, trims: Int, roads: [Int]) {
-  require keeps_borders(part, whole, trims), whole.has_no_roads_but(roads)
-  claim part.has_no_roads_but(roads)
-}
-
 proof fn edge_passes_on(edge: Edge, middle: Outline, whole: Outline, later: Int, earlier: Int) {
   require later >= 0, earlier >= 0
   require comes_from(edge, middle, later), keeps_borders(middle, whole, earlier)
   claim comes_from(edge, whole, earlier + later)
 
-  tolerance = whole.tolerance
-  prove every longer: Segment {
+  part_passes_on(edge.segment, whole.tolerance, later, earlier)
+}
+
+pub proof fn part_passes_on(part: Segment, tolerance: F64, later: Int, earlier: Int) {
+  require later >= 0, earlier >= 0
+  claim every longer: Segment {
     every longest: Segment {
-      if is_part_of(edge.segment, longer, tolerance, later)
+      if is_part_of(part, longer, tolerance, later)
           and is_part_of(longer, longest, tolerance, earlier) {
-        is_part_of(edge.segment, longest, tolerance, earlier + later)
+        is_part_of(part, longest, tolerance, earlier + later)
       }
     }
   } by {
-    trims_add_up(edge.segment, longer, longest, tolerance, later, earlier)
+    trims_add_up(part, longer, longest, tolerance, later, earlier)
   }
 }
 
-proof fn parts_allow_more_trims(tolerance: F64, trims: Int, more: Int) {
+pub proof fn parts_allow_more_trims(tolerance: F64, trims: Int, more: Int) {
   require trims <= more
   claim every part: Segment {
     every whole: Segment {

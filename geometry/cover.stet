@@ -102,3 +102,26 @@ pub proof fn cover_passes_on(parts: [Outline], middle: Outline, whole: Outline) 
   require covers(parts, middle), covers([middle], whole)
   claim covers(parts, whole)
 }
+
+// The cover doesn't depend on what the edges' borders are.
+pub proof fn borders_dont_change_cover(before: [Outline], after: [Outline], whole: Outline) {
+  require covers(before, whole), after.size == before.size
+  require every i in 0..before.size { has_same_segments(after[i], before[i]) }
+  claim covers(after, whole)
+
+  prove every point: Point { layers(after, point) == layers(before, point) } by {
+    prove every i in 0..before.size {
+      winding(after[i].edges, point) == winding(before[i].edges, point)
+    }
+  }
+
+  prove every corner: Point {
+    if is_corner(corner, before) { is_corner(corner, after) }
+  }
+}
+
+pub spec fn has_same_segments(a: Outline, b: Outline) -> Bool {
+  identical(a.tolerance, b.tolerance)
+    and a.edges.size == b.edges.size
+    and every i in 0..a.edges.size { identical(a.edges[i].segment, b.edges[i].segment) }
+}

@@ -45,6 +45,9 @@ const relative_tolerance = 1e-12
 pub fn Outline.new(corners: [Point], roads: [Int]) -> Outline fails ShapeError {
   claim if succeeds { result.is_drawn_from(corners, roads) }
   claim if succeeds { result.has_no_roads_but(roads) }
+  claim if succeeds {
+    every edge in result.edges { edge.border is not :lane(_) }
+  }
 
   var extent = 1.0 / max_coordinate
   for i, corner in corners {

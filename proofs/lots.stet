@@ -50,25 +50,103 @@ proof fn land_around(pieces: [Piece], at: Int, piece: Piece) {
   )
 }
 
+proof fn relabeling_keeps_borders(pieces: [Piece], at: Int, relabeled: Piece) {
+  require 0 <= at < pieces.size, has_true_borders(pieces), is_same_land(relabeled, pieces[at])
+  require not pieces[at].is_lane()
+  claim has_true_borders(pieces.with_item_at(at, relabeled))
+}
+
 proof fn dividing_keeps_borders(before: [Piece], after: [Piece], at: Int, division: Division) {
-  require 0 <= at < before.size, has_true_borders(before), division.divides(before[at].outline)
+  require 0 <= at < before.size, has_true_borders(before), keeps_lanes(before, after)
   require after.size == before.size + division.parts.size,
     division.fences.size < division.parts.size
-  require every i, piece in after {
-    identical(
-      piece.outline,
-      if i < before.size { before[i].outline } else { division.parts[i - before.size] },
-    )
+  require every i in before.size..after.size {
+    identical(after[i].outline, division.parts[i - before.size])
+  }
+
+  require every part in division.parts {
+    identical(part.tolerance, before[at].outline.tolerance) and every edge in part.edges {
+      comes_from(edge, before[at].outline, 2 * division.fences.size)
+        or is_on_side(edge, after, before.size)
+    }
   }
 
   claim has_true_borders(after)
 
-  (shape, earlier, later) = (before[0].outline, 2 * before.size, 2 * division.fences.size)
-  prove every piece in before { keeps_borders(piece.outline, shape, 2 * after.size) } by {
-    borders_allow_more_trims(piece.outline, shape, earlier, 2 * after.size)
+  prove every piece in before {
+    every edge in piece.outline.edges { has_true_border(edge, after, 2 * after.size) }
+  } by {
+    border_stays_true(edge, before, after, 2 * before.size)
   }
 
-  prove every part in division.parts { keeps_borders(part, shape, 2 * after.size) } by {
-    borders_pass_on(part, before[at].outline, shape, later, earlier)
+  prove every part in division.parts {
+    every edge in part.edges { has_true_border(edge, after, 2 * after.size) }
+  } by {
+    new_border_is_true(edge, before, after, at, 2 * division.fences.size)
+  }
+}
+
+// Whether every piece still has its outline, and every lane is still a lane.
+spec fn keeps_lanes(before: [Piece], after: [Piece]) -> Bool {
+  0 < before.size <= after.size and every i, piece in before {
+    identical(after[i].outline, piece.outline) and if piece.is_lane() { after[i].is_lane() }
+  }
+}
+
+// Whether an edge is a whole side of the lane at this position, and says so.
+spec fn is_on_side(edge: Edge, pieces: [Piece], at: Int) -> Bool {
+  edge.border is :lane(id)
+    and Int(id) == at
+    and 0 <= at < pieces.size
+    and pieces[at].is_lane()
+    and is_side_of(edge.segment, pieces[at].outline)
+}
+
+proof fn border_stays_true(edge: Edge, before: [Piece], after: [Piece], trims: Int) {
+  require keeps_lanes(before, after), has_true_border(edge, before, trims), trims <= 2 * after.size
+  claim has_true_border(edge, after, 2 * after.size)
+
+  parts_allow_more_trims(before[0].outline.tolerance, trims, 2 * after.size)
+}
+
+proof fn new_border_is_true(edge: Edge, before: [Piece], after: [Piece], at: Int, trims: Int) {
+  require 0 <= at < before.size, has_true_borders(before), keeps_lanes(before, after)
+  require 0 <= trims <= 2 * (after.size - before.size)
+  require comes_from(edge, before[at].outline, trims) or is_on_side(edge, after, before.size)
+  claim has_true_border(edge, after, 2 * after.size)
+
+  tolerance = before[0].outline.tolerance
+  if is_on_side(edge, after, before.size) {
+    prove is_part_of(edge.segment, edge.segment, tolerance, 2 * after.size)
+  } else {
+    part_passes_on(edge.segment, tolerance, trims, 2 * before.size)
+    parts_allow_more_trims(tolerance, trims, 2 * before.size + trims)
+    border_stays_true(edge, before, after, 2 * before.size + trims)
+  }
+}
+
+proof fn no_road_is_made_up(pieces: [Piece], roads: [Int]) {
+  require pieces.size > 0, has_true_borders(pieces), pieces[0].outline.has_no_roads_but(roads)
+  claim every piece in pieces { piece.outline.has_no_roads_but(roads) }
+}
+
+// A new lane's mouth is made of edges that its land already had, so it names an earlier lane.
+proof fn mouth_is_on_earlier_lane(
+  pieces: [Piece],
+  at: Int,
+  division: Division,
+  lane: Lane?,
+  new_id: PieceId,
+  rules: Rules,
+) {
+  require 0 <= at < pieces.size, has_true_borders(pieces)
+  require if lane is some(laid) { lays(division, laid, new_id, pieces[at].outline, rules) }
+  claim if lane is some(laid) and laid.opens_onto is :lane(id) {
+    0 <= Int(id) < pieces.size and pieces[Int(id)].is_lane()
+  }
+
+  if lane is some(laid) and laid.opens_onto is :lane(id) {
+    prove any edge in division.parts[0].edges { edge.border == :lane(id) }
+    prove any edge in pieces[at].outline.edges { edge.border == :lane(id) }
   }
 }
