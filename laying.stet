@@ -28,7 +28,6 @@ fn divide_with_lanes(edit pieces: List<Piece>, at: Size, rules: Rules, edit rng:
   lots_without = Int(pieces[at].is_lot()) + pieces[first..].count(piece => piece.is_lot())
   pieces.truncate(first)
   pieces[at] = chosen
-  prove identical(pieces, old pieces)
 
   record_cut(edit pieces, at, :beside_lane, laying.division, rules, laying.lane)
   lay_lanes_from(edit pieces, first, rules)
@@ -58,7 +57,6 @@ fn lay_lanes_from(edit pieces: List<Piece>, first: Size, rules: Rules) {
   var at = first
   while at < pieces.size {
     invariant is_sound(pieces)
-    invariant are_made_under(pieces, first, rules)
 
     if pieces[at].status is :lot
         and search.find_lane(pieces[at].outline, PieceId(pieces.size), rules) is some(laying) {

@@ -101,8 +101,6 @@ fn carve(land: Outline, fences: [Fence]) -> Division? {
 
   var division = Division { parts: [land] }
   for fence in fences {
-    invariant division.parts.size == division.fences.size + 1 and division.divides(land)
-
     sides = try split(division.parts[0], fence)
     spec before = division
     spec both = [sides.left, sides.right]
@@ -111,6 +109,8 @@ fn carve(land: Outline, fences: [Fence]) -> Division? {
     division.parts.push(sides.left)
     prove division.divides(land) by {
       cutting_keeps_cover(land, before.parts, division.parts, before.parts[0], both)
+
+      // Both sides take their borders from the part that was split.
       trims = 2 * before.fences.size
       borders_pass_on(both[0], before.parts[0], land, 2, trims)
       borders_pass_on(both[1], before.parts[0], land, 2, trims)

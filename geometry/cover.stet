@@ -109,11 +109,7 @@ pub proof fn borders_dont_change_cover(before: [Outline], after: [Outline], whol
   require every i in 0..before.size { has_same_segments(after[i], before[i]) }
   claim covers(after, whole)
 
-  prove every point: Point { layers(after, point) == layers(before, point) } by {
-    prove every i in 0..before.size {
-      winding(after[i].edges, point) == winding(before[i].edges, point)
-    }
-  }
+  prove every point: Point { layers(after, point) == layers(before, point) }
 
   prove every corner: Point {
     if is_corner(corner, before) { is_corner(corner, after) }

@@ -29,7 +29,6 @@ proof fn dividing_keeps_cover(
   land_around(pieces, at, pieces[at])
   land_around(pieces, at, divided)
   (earlier, later) = (undivided_land(pieces[..at]), undivided_land(pieces[at + 1..]))
-  prove identical(pieces.with_item_at(at, pieces[at]), pieces)
   prove identical(undivided_land(added), parts)
   prove identical(undivided_land(pieces), earlier + [divided.outline] + later)
   prove identical(undivided_land(pieces.with_item_at(at, divided) + added), earlier + later + parts)
@@ -116,11 +115,8 @@ proof fn new_border_is_true(edge: Edge, before: [Piece], after: [Piece], at: Int
   claim has_true_border(edge, after, 2 * after.size)
 
   tolerance = before[0].outline.tolerance
-  if is_on_side(edge, after, before.size) {
-    prove is_part_of(edge.segment, edge.segment, tolerance, 2 * after.size)
-  } else {
+  if not is_on_side(edge, after, before.size) {
     part_passes_on(edge.segment, tolerance, trims, 2 * before.size)
-    parts_allow_more_trims(tolerance, trims, 2 * before.size + trims)
     border_stays_true(edge, before, after, 2 * before.size + trims)
   }
 }
@@ -147,6 +143,5 @@ proof fn mouth_is_on_earlier_lane(
 
   if lane is some(laid) and laid.opens_onto is :lane(id) {
     prove any edge in division.parts[0].edges { edge.border == :lane(id) }
-    prove any edge in pieces[at].outline.edges { edge.border == :lane(id) }
   }
 }
