@@ -153,7 +153,10 @@ test "lanes keep the rules, and either pay or change nothing" (family: Family, s
   check_lanes(family, seed)
 }
 
-test "lanes are taken up again if they give no more lots" { check_lanes(:rough, 39) }
+test "lanes are taken up again if they give no more lots" {
+  check_lanes(:rough, 39)
+  check_lanes(:star, 2563)  // This one is a tie.
+}
 
 test "lanes are taken up again if one of them serves nothing" {
   check_lanes(:skyline, each(3588, 4864, 7199, 12203))
