@@ -22,6 +22,16 @@ const townhouses = Rules {
   min_width: 4.0,
 }
 
+const pitches = Rules {
+  target_area: 100.0,
+  min_area: 60.0,
+  max_area: 160.0,
+  min_frontage: 6.0,
+  min_width: 6.0,
+  layout: :strips(12.0),
+  lane_width: 4.0,
+}
+
 // Fields need no road.
 const fields = Rules {
   target_area: 1100.0,
@@ -57,6 +67,8 @@ fn town() -> List<(Shape, Rules)> {
   village = polygon([(415, 245), (640, 245), (625, 350), (250, 350), (250, 308), (400, 308)])
   center = Point { x: 315.0, y: 205.0 }
   crescent = arc(center, 85.0, 180) + arc(center, 32.0, 180).reversed()
+  campsite = polygon([(5, 365), (220, 365), (235, 545), (0, 530)])
+  estate = polygon([(250, 365), (625, 365), (640, 545), (250, 545)])
 
   [
     (with_roads_all_around(downtown), rows),
@@ -67,6 +79,8 @@ fn town() -> List<(Shape, Rules)> {
     (with_roads_all_around(circus), rows),
     (with_roads_all_around(crescent), rows),
     (with_roads_all_around(village), houses),
+    (Shape { corners: campsite, roads: [0] }, pitches),
+    (with_roads_all_around(estate), Rules { ..rows, lane_width: 8.0 }),
   ]
 }
 

@@ -18,8 +18,8 @@ pub fn draw(blocks: [Block]) -> Html {
   }
 
   """
-    <svg xmlns="http://www.w3.org/2000/svg" width="1340" height="760" viewBox="-15 -15 670 380">
-    <rect x="-15" y="-15" width="670" height="380" fill="#f6f3ea"/>
+    <svg xmlns="http://www.w3.org/2000/svg" width="1340" height="1150" viewBox="-15 -15 670 575">
+    <rect x="-15" y="-15" width="670" height="575" fill="#f6f3ea"/>
     <g stroke="#9a9a9a" stroke-width="15" stroke-linecap="round" fill="none">{roads}</g>
     <g stroke="#4a4036" stroke-width="0.5" stroke-linejoin="round">{pieces}</g>
     </svg>
