@@ -1,7 +1,9 @@
 # Notes
 
 ## Open questions
-None.
+- May a lane leave a verge? A drive that's wider than a lane, but by less than `min_width`, has no
+  room for a lane without a thin strip beside it. The rules on slivers and necks win, so the field
+  behind it gets no lanes. Reaching it would take a new kind of piece, or an exception to those rules.
 
 ## Rules that must always hold
 1. Lots, courtyards and lanes cover my shape, with no gap and no overlap, up to rounding.
@@ -52,6 +54,13 @@ None.
 - An edge along a lane's side names the lane and counts as road, even under later rules that ask for
   no lanes. But a neighbor of a piece that's divided again gains nothing from a new lane.
 - A lane has no shared boundaries.
+- A mouth may span several marked edges, as on a curve. The lane then names the one that its center
+  line starts on. A mouth never spans a road and a lane, or two lanes.
+- Each lane is the first part of its own `:beside_lane` cut, whose other parts are all fit to be lots.
+  In the lane's own outline, the sides that the cut made are fences.
+- Each end of a lane stays within two widths of its center line's end.
+- Lanes use no random numbers, and ones that don't pay leave the generator as a width of 0 would.
+- Rows between lanes are made shallower or deeper than the strips, to share out the land.
 - Points count as one if they're closer than 1e-12 of the largest coordinate. A repeated corner is
   ignored, and edges that come that close are refused as touching.
 - Coordinates beyond 1e50 are refused, since products of them would overflow, and so is a target

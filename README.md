@@ -1,7 +1,7 @@
 # lots
 A package that divides polygons into believable lots, for town generators, campsite sketches and
 farmland backdrops. You give it a shape, the edges that face a road, some rules and random numbers.
-It returns lots, courtyards, shared boundaries and the tree of cuts that made them.
+It returns lots, courtyards, lanes, shared boundaries and the tree of cuts that made them.
 
 Add it with `stet add PATH_TO_THIS_FOLDER town/lots`, and then:
 
@@ -61,9 +61,10 @@ Use any unit of length.
 | `min_area` | A piece that would be smaller is a sliver, and is merged with its neighbor. |
 | `max_area` | A lot that's larger is oversized, and says why it was left whole. |
 | `min_frontage` | Each lot has one unbroken stretch of road this long, which may turn a corner. Use 0 for fields that need no road. |
-| `min_width` | A circle this wide fits in each piece. A narrower one is a sliver too. |
+| `min_width` | A circle this wide fits in each lot and courtyard. A narrower one is a sliver too. |
 | `layout` | `:across`, the default, halves land across its long direction. `:strips(depth)` lines the roads with rows about that deep, and leaves courtyards behind them. |
 | `variation` | How much the lots differ in size, from 0 to 1. The default is 0.5. |
+| `lane_width` | With strips, lanes this wide are laid into land that the rows can't reach. The default, 0, lays none. |
 
 In either layout, other cuts are tried when a piece would lose its road. With strips, a stub of road
 that pokes through a row, such as the tip of a dead end, gets a lot around it, and the rest of the
@@ -77,10 +78,52 @@ Land that meets a limit exactly still meets it when it's turned or moved, becaus
 allowance for rounding. A "rounding" is a distance of 1e-12 of the shape's largest coordinate.
 
 - Frontage may be short by four roundings. But if you ask for any, a lot always has some road.
+- A lane's width may be out by four roundings, and its mouth short by as much.
 - An area may be under `min_area` or over `max_area` by four roundings times the piece's perimeter.
 
 Cuts, labels, reasons, the number of lots and dividing again all use that allowance. `area()` and
 `frontage()` report what they measure, so they can be a hair outside your limits.
+
+## Lanes
+Without lanes, only land beside a road gets lots. With them, a campsite of 150 by 105 that has one
+road goes from 18 pitches to over 140.
+
+```stet
+block = lots.divide(shape, Rules { ..rules, lane_width: 6.0 }, edit rng)
+for piece in block.lanes() {
+  :lane(lane) = piece.status else continue
+  Console.print("lane {Int(piece.id)} runs from {lane.center_line.from} to {lane.center_line.to}")
+  match lane.opens_onto {
+    :road(edge) => Console.print("  It opens onto edge {edge} of the shape.")
+    :lane(id) => Console.print("  It opens onto lane {Int(id)}.")
+  }
+}
+```
+
+A lane is straight. It opens onto a road or another lane by a mouth that's at least as long as the
+lane is wide, and it runs through or ends blind. Its sides count as road, and a blind end doesn't.
+
+Lanes have to pay. A call divides the land both ways, and keeps its lanes only if they give more
+lots, and each has a lot along it or a lane that opens onto it. Otherwise it gives what a lane width
+of 0 would. With a `min_frontage` of 0 no lane is laid, and with `:across` a lane width is refused.
+
+`divide_again` may lay lanes too, inside the chosen piece and from its own roads and lanes. A
+neighbor gains no frontage from them. A lane itself can't be divided.
+
+### Land that lanes can miss
+This land is left as it would be without lanes, which is usually as courtyard.
+
+- **Behind a gate that's narrower than a lane.** Two roads that meet at a corner aren't one gate.
+- **Where a lane would leave a strip beside it that's thinner than `min_width`.** So a drive has to
+  be exactly as wide as the lane, or wider by `min_width`. A tight gate can fail in the same way if
+  it's close to a corner without being at it, or on a jagged outline. This can cost a whole field.
+  Widen the gate, or draw the drive at the lane's width.
+- **Along a winding arm, or past a neck,** that's only a row or two wide.
+- **Where no road faces it.** Each lane has to reach about a lot's worth of new land by itself, so
+  none is laid just to turn a corner.
+- **In tips and wedges, past a blind end, and in bands** that are too thin to pay for a lane.
+- **Behind a short road,** if the same land has 24 longer ones and no lane can leave any of those.
+- **Rarely, all of it,** since one lane that ends up serving nothing has the others taken up too.
 
 ## The result
 `block.pieces` is the tree. Its first piece is the whole shape, and `block.get(id)` finds any other.
@@ -91,14 +134,17 @@ A piece has an `id`, a `parent`, the `rules` that it was made under, an `outline
 | `:lot` | A lot. |
 | `:oversized_lot(reason)` | A lot too, but the cuts that were tried `:would_lose_access`, `:would_be_too_narrow` or `:would_be_too_small`. |
 | `:courtyard(reason)` | Land with `:no_access`, or a whole shape that's `:too_small` or `:too_narrow` for a lot. |
+| `:lane(lane)` | A lane, with its `center_line` and what it `opens_onto`. The limits on lots don't apply to it. |
 | `:divided(cut)` | The cut has its `kind`, `fences` and `parts`, and a count of `merged_slivers`. |
 
 An outline has `corners()`, `area()`, `frontage()` and `edges`, each of which says whether it's on a
-road, on another edge of your shape or on a fence. Outlines run counterclockwise, with y pointing up.
+road, on another edge of your shape, on a fence or beside a lane, and which. Outlines run
+counterclockwise, with y pointing up. Shared boundaries are only those between lots and courtyards.
 
 It makes 100,000 fields in about a second. Strips around a jagged outline of 10,000 corners take
 several seconds. With strips, time and memory can grow as the square of a shape's separate roads: 400
-alleys take under a second, and 2,000 take 20 seconds and 800 MB.
+alleys take under a second, and 2,000 take 20 seconds and 800 MB. With lanes, 34,000 pitches in a
+square take under a second, and 160,000 lots in an outline of 10,000 corners take up to a minute.
 
 ## What's proved, and what's tested
 These are proved, for every call that returns, however often a block's pieces are divided again.
@@ -106,17 +152,21 @@ Frontage and areas are judged with the allowance above, and no more.
 
 - **The first piece is your shape,** without its repeated corners, and with a road on just the edges
   that you marked.
-- **Lots and courtyards cover it.** Their outlines are closed, and together they wind around each
-  point exactly as often as the shape does. The exception is a point in a hairline: a triangle of
+- **Lots, courtyards and lanes cover it.** Their outlines are closed, and together they wind around
+  each point exactly as often as the shape does. The exception is a point in a hairline: a triangle of
   three of their corners that are in line up to rounding. That rules out gaps and overlaps as long
   as no outline crosses itself or is inside out, which is checked at run time (below).
 - **Every lot has its frontage,** along one unbroken stretch of its own road edges. Each road edge
   is part of the edge of your shape that it names, give or take two roundings for each piece in the
-  block, so a fence is never a road. That no road is lost by being marked as a fence is only tested.
-- **No cut leaves a sliver.** Every lot, and every other piece that a cut made, has the minimum area
-  and room for a circle of the minimum width, less rounding, under the rules that it was made with.
+  block, or lies as closely along an edge of the lane that it names. So a fence is never a road.
+  That no road is lost by being marked as a fence, and that a blind end isn't road, are only tested.
+- **Every lane leads back to a road that you marked.** It has one unbroken mouth, as long as its
+  lane width, that's all on your roads or all beside the earlier lane that it opens onto.
+- **No cut leaves a sliver.** Every lot, and every other piece that a cut made but a lane, has the
+  minimum area and room for a circle of the minimum width, less rounding, under the rules that it
+  was made with.
 - **Dividing a piece again changes no other piece,** and keeps that piece's own id and outline. It
-  returns the ids of exactly the new lots and courtyards. A call that fails or divides nothing
+  returns the ids of exactly the new lots, courtyards and lanes. A call that fails or divides nothing
   leaves the block as it was. An id is refused exactly when it isn't a lot's or a courtyard's, and
   land that's over `max_area` is never called `:small_enough`.
 - **The tree is consistent.** Every piece but the first has an earlier piece as its parent. A cut's
@@ -134,15 +184,17 @@ measures are only tested. The compiler checks that dividing uses no clock, file 
 but yours.
 
 These are checked at run time: your shape doesn't touch itself, and each fence runs inside its piece
-without touching the outline or itself. It's proved that no split skips that check of its fence.
+without touching the outline or itself. It's proved that no split skips that check of its fence. Each
+lane has two straight sides the lane width apart, with its mouth running from one to the other, and
+a call's lanes pay.
 
 These are only tested, on generated shapes and rules, by geometry that's written separately
 (tests/audit.tests): a cut's `fences` lie between its parts, an edge on a fence names the right one,
-only strips make courtyards, no fence leaves a lot with a thin neck, and the shared boundaries are
-right and complete. That audit also measures the cover, frontage, slivers and borders again, and
-checks each reason against its land.
+only strips make courtyards, no fence leaves a lot with a thin neck, a center line runs down its lane
+from the mouth, and the shared boundaries are right and complete. That audit also measures the
+cover, frontage, slivers, borders and lanes again, and checks each reason against its land.
 
 Other tests cover that good shapes and rules are accepted and divided, that most lots come out near
 the target, that thin tails are refused, that calls end without a panic, and how their time grows.
-It's also only tested that land which meets a limit exactly gets all its lots wherever it lies, and
-that the land behind a dead end is courtyard.
+It's also only tested that land which meets a limit exactly gets all its lots wherever it lies, that
+the land behind a dead end is courtyard, and that lanes reach most deep land.

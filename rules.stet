@@ -18,10 +18,10 @@ pub data Rules {
   // A lot that's larger is oversized, and says why it was left whole.
   max_area: F64,
 
-  // Each lot has an unbroken stretch of road that's this long. With 0, lots need no road.
+  // Each lot has an unbroken stretch of road or lane that's this long. With 0, lots need no road.
   min_frontage: F64,
 
-  // A circle this wide fits inside each piece.
+  // A circle this wide fits inside each piece but a lane.
   min_width: F64,
 
   layout: Layout = :across,

@@ -1,4 +1,5 @@
-// Tries a proposed cut. The other modules here only propose, and this one decides what's allowed.
+// Tries a proposed cut. This module and lanes.stet decide what's allowed, and the others here only
+// propose.
 import ../geometry/borders { borders_allow_more_trims, borders_pass_on, keeps_borders }
 import ../geometry/cover { covers, cutting_keeps_cover }
 import ../geometry/extent { is_pinched }
