@@ -123,9 +123,11 @@ test "a lane leaves a gate that's at a corner, near one, or at the end of a driv
   }
 }
 
-test "a drive that would leave a sliver beside its lane gets none" {
-  drive = points([(70, 0), (70, -30), (77, -30), (77, 0), (150, 0), (150, 100), (0, 100), (0, 0)])
-  expect block_of(drive, [1], pitches).lanes().is_empty()
+test "a drive gets a lane unless that would leave a sliver beside it" {
+  x = each(74..=95)
+  drive = points([(70, 0), (70, -30), (x, -30), (x, 0), (150, 0), (150, 100), (0, 100), (0, 0)])
+  block = block_of(drive, [1], pitches, Trial { is_far: each(false, true) })
+  expect if 74 < x < 80 { block.lanes().is_empty() } else { block.lots().size >= 90 }
 }
 
 test "lanes stop short of the sides of a field that tapers" {
