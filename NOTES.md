@@ -1,9 +1,9 @@
 # Notes
 
 ## Open questions
-- May a lane leave a verge? A drive that's wider than a lane, but by less than `min_width`, has no
-  room for a lane without a thin strip beside it. The rules on slivers and necks win, so the field
-  behind it gets no lanes. Reaching it would take a new kind of piece, or an exception to those rules.
+- May lanes be laid just to meet a limit? Rule 10 says no, and wins over rule 12. So a lot that only
+  lanes could divide is left whole under a limit of 1, since it's one lot already. And if no set of
+  lanes that's tried can all be used by exactly the limit's lots, none is laid, and the call falls short.
 
 ## Rules that must always hold
 1. Lots, courtyards and lanes cover my shape, with no gap and no overlap, up to rounding.
@@ -24,6 +24,10 @@
 10. A call that lays lanes gives more lots than it would without them. When it ends, each of them
     has a lot along it, or another lane that opens onto it.
 11. No lane is laid with a lane width of 0, or a frontage of 0. A lane is never divided.
+12. A call never makes more lots than my limit. It makes exactly that many whenever it would make
+    more without one, unless that would break rule 10.
+13. A limit that isn't exceeded changes no piece's id, outline or status.
+14. A courtyard is spare exactly when it's fit to be a lot.
 
 ## Other rules
 - Rule 4 is about cuts. A whole shape that's too small, too narrow or too far from a road comes back
@@ -39,8 +43,8 @@
 - The test of width may refuse land that has less than 2% to spare, unless it's a rectangle.
 - A cut's `merged_slivers` also counts land that was merged for lack of frontage, however large.
 - Strips that are shallower than `min_width` aren't refused. Other cuts divide the land instead.
-- Only strips make courtyards. `:across` gives all the land to lots, however deep they get. With a
-  `min_frontage` of 0, the land behind strips is divided into lots too.
+- Only strips and a limit make courtyards. `:across` otherwise gives all the land to lots, however
+  deep they get. With a `min_frontage` of 0, the land behind strips is divided into lots too.
 - A row takes in the land behind it if that's thinner than a third of its depth, or than
   `min_width`. Two rows with too little between them meet in the middle.
 - With strips, an oversized lot's longest road is a stub if a row between its ends would be under
@@ -61,6 +65,8 @@
 - Each end of a lane stays within two widths of its center line's end.
 - Lanes use no random numbers, and ones that don't pay leave the generator as a width of 0 would.
 - Rows between lanes are made shallower or deeper than the strips, to share out the land.
+- Rule 10 compares two calls with the same limit.
+- A limit doesn't excuse a target that asks for too many lots (below).
 - Points count as one if they're closer than 1e-12 of the largest coordinate. A repeated corner is
   ignored, and edges that come that close are refused as touching.
 - Coordinates beyond 1e50 are refused, since products of them would overflow, and so is a target
