@@ -117,7 +117,8 @@ This land is left as it would be without lanes, which is usually as courtyard.
 - **Where a lane would leave a strip beside it that's thinner than `min_width`.** So a drive has to
   be exactly as wide as the lane, or wider by `min_width`. A tight gate can fail in the same way if
   it's close to a corner without being at it, or on a jagged outline. This can cost a whole field.
-  Widen the gate, or draw the drive at the lane's width.
+  Widen the gate, or draw the drive at the lane's width. Or leave the drive out of the shape, and
+  mark the place where it meets the field as a road.
 - **Along a winding arm, or past a neck,** that's only a row or two wide.
 - **Where no road faces it.** Each lane has to reach about a lot's worth of new land by itself, so
   none is laid just to turn a corner.

@@ -130,6 +130,11 @@ test "a drive gets a lane unless that would leave a sliver beside it" {
   expect if 74 < x < 80 { block.lanes().is_empty() } else { block.lots().size >= 90 }
 }
 
+test "a field is reached if its drive is left out, and the place where they meet is a road" {
+  corners = field_with_gate(70.0, F64(each(74..=80)))
+  expect block_of(corners, [1], pitches, Trial { is_far: each(false, true) }).lots().size >= 90
+}
+
 test "lanes stop short of the sides of a field that tapers" {
   block = block_of(points([(0, 0), (150, 0), (60, each(200, 400))]), [0], pitches)
   expect share_of(block.lots().filter(lot => lot.status is :lot), block) > 0.65
