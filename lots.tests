@@ -142,8 +142,15 @@ test "an error's text names what to mend" {
   expect "{PieceError.is_a_lane}".contains("lane")
 
   fields = [
-    "min_area", "min_frontage", "min_width", "depth", "variation", "target_area", "lane_width",
+    "min_area",
+    "min_frontage",
+    "min_width",
+    "depth",
+    "variation",
+    "target_area",
+    "lane_width",
     "across",
+    "lot_limit must be 1 or more",
   ]
   for i, error in RulesError.all { expect "{error}".contains(fields[i]) }
 }

@@ -31,6 +31,9 @@ pub data Rules {
 
   // With strips, lanes this wide are laid into land that the rows can't reach. With 0, none are.
   lane_width: F64 = 0.0,
+
+  // The most lots that one call may make. Those nearest the roads are kept, and the rest are spare.
+  lot_limit: Int? = none,
 }
 
 pub type RulesError =
@@ -42,6 +45,7 @@ pub type RulesError =
   | too_many_lots
   | bad_lane_width
   | lanes_need_strips
+  | bad_lot_limit
 
 pub RulesError is Shown {
   fn text(self) -> Text {
@@ -54,6 +58,7 @@ pub RulesError is Shown {
       :too_many_lots => "target_area asks for over 2^32 lots, which wouldn't fit in memory"
       :bad_lane_width => "lane_width must be finite, and 0 or more"
       :lanes_need_strips => "lanes need strips, so lane_width must be 0 with the across layout"
+      :bad_lot_limit => "lot_limit must be 1 or more, or none for no limit"
     }
   }
 }
@@ -70,6 +75,7 @@ pub fn Rules.validate(self, area: F64) fails RulesError {
   if area / @target_area > max_lots { fail :too_many_lots }
   if not 0.0 <= @lane_width < F64.infinity() { fail :bad_lane_width }
   if @lane_width > 0.0 and @layout is :across { fail :lanes_need_strips }
+  if @lot_limit is some(limit) and limit < 1 { fail :bad_lot_limit }
 }
 
 // How far a frontage may fall short. Each of its ends can be moved by the tolerance, onto a corner,

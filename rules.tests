@@ -34,3 +34,11 @@ test "a lane width has to be a length, and needs strips unless it's 0" {
   expect Rules { ..rows, lane_width: bad }.validate(1000.0) fails :bad_lane_width
   expect Rules { ..houses, lane_width: 4.0 }.validate(1000.0) fails :lanes_need_strips
 }
+
+test "there's no limit on lots by default, and one under 1 is refused" {
+  expect houses.lot_limit is none
+  expect Rules { ..houses, lot_limit: each(1, Int.max_value()) }.validate(1000.0) succeeds
+
+  bad = each(0, -1, Int.min_value())
+  expect Rules { ..houses, lot_limit: bad }.validate(1000.0) fails :bad_lot_limit
+}
