@@ -25,7 +25,7 @@ fn divide_with_lanes(edit pieces: List<Piece>, at: Size, rules: Rules, edit rng:
   chosen = copy pieces[at]
   var trial = copy rng
   _ = divide_without_lanes(edit pieces, at, rules, edit trial)
-  lots_without = Int(pieces[at].is_lot()) + pieces[first..].count(piece => piece.is_lot())
+  lots_without = Int(pieces[at].is_lot()) + lot_count(pieces[first..])
   pieces.truncate(first)
   pieces[at] = chosen
 
@@ -33,8 +33,8 @@ fn divide_with_lanes(edit pieces: List<Piece>, at: Size, rules: Rules, edit rng:
   lay_lanes_from(edit pieces, first, rules)
   trial = copy rng
   divide_from(edit pieces, first, rules, edit trial)
-  if pieces[first..].count(piece => piece.is_lot()) > lots_without
-      and are_lanes_used(pieces[first..]) {
+  lots_with = lot_count(pieces[first..])
+  if lots_with > lots_without and are_lanes_used(pieces[first..]) and rules.allows(lots_with) {
     rng = trial
     return true
   }

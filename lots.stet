@@ -2,7 +2,7 @@
 
 pub module
 
-part laying, terms, proofs/lots
+part laying, sparing, terms, proofs/lots
 
 import random { Rng }
 import ./cutting/division { Division }
@@ -13,6 +13,7 @@ import ./geometry/borders {
   parts_allow_more_trims,
 }
 import ./geometry/cover { covers, cutting_keeps_cover }
+import ./geometry/nearness { Ranking }
 import ./geometry/neighbors
 import ./geometry/outline
 import ./geometry/plane
@@ -124,6 +125,7 @@ pub fn divide(shape: Shape, rules: Rules, edit rng: Rng) -> Block fails ShapeErr
   var pieces: List<Piece> = [new_piece(PieceId(0), none, land, rules)]
   if not divide_with_lanes(edit pieces, 0, rules, edit rng) {
     divide_from(edit pieces, 0, rules, edit rng)
+    spare_extra_lots(edit pieces, 0, 0, rules)
   }
 
   proof no_road_is_made_up(pieces, shape.roads)
@@ -197,9 +199,12 @@ pub fn Block.divide_again(edit self, id: PieceId, rules: Rules, edit rng: Rng) -
   if not rules.has_room_for_more(area, area_allowance(piece.outline)) { return :small_enough }
 
   first = @pieces.size
-  if not divide_with_lanes(edit @pieces, Int(id), rules, edit rng)
-      and divide_without_lanes(edit @pieces, Int(id), rules, edit rng) is some(obstacle) {
-    return :left_whole(obstacle)
+  if not divide_with_lanes(edit @pieces, Int(id), rules, edit rng) {
+    if divide_without_lanes(edit @pieces, Int(id), rules, edit rng) is some(obstacle) {
+      return :left_whole(obstacle)
+    }
+
+    spare_extra_lots(edit @pieces, Int(id), first, rules)
   }
 
   :divided(@pieces[first..].filter(new => not new.is_divided()).map(new => new.id))

@@ -85,9 +85,13 @@ pub fn length_allowance(land: Outline) -> F64 { 4.0 * land.tolerance }
 // How far an area may be under the minimum, or over the maximum.
 pub fn area_allowance(land: Outline) -> F64 { length_allowance(land) * length_of(land.edges) }
 
-// Why some land can't be a lot. They're in the order that they're tested, so a later one is a
-// nearer miss.
-pub type Shortfall = too_small | too_narrow | no_access
+// Why some land isn't a lot. They're in the order that they're tested, so a later one is a nearer
+// miss.
+pub type Shortfall =
+  | too_small
+  | too_narrow
+  | no_access
+  | spare  // It's fit to be a lot, and lacks only a place within lot_limit.
 
 // Returns none if the land is fit to be a lot.
 pub fn Rules.shortfall(self, land: Outline) -> Shortfall? {
@@ -100,6 +104,10 @@ pub fn Rules.shortfall(self, land: Outline) -> Shortfall? {
   frontage = land.frontage()
   if @min_frontage > 0.0 and not frontage > 0.0 { return :no_access }
   if frontage >= @min_frontage - length_allowance(land) { none } else { :no_access }
+}
+
+internal fn Rules.allows(self, lot_count: Int) -> Bool {
+  if @lot_limit is some(limit) { lot_count <= limit } else { true }
 }
 
 internal fn Rules.is_oversized(self, land: Outline) -> Bool {

@@ -19,7 +19,7 @@ pub type CutKind =
   | across       // Across the land's long direction.
   | lengthwise   // Along it.
   | from_road    // At right angles to a road, between the lots that face it.
-  | behind_row   // Behind the lots that face a road. Only this kind makes courtyards.
+  | behind_row   // Behind the lots that face a road. Only this kind leaves land with no access.
   | beside_lane  // Along the sides of a new lane, which is the first of the parts.
 
 // Why no cut was made. It's what stopped the cut that came nearest to being allowed.
@@ -184,4 +184,5 @@ table obstacle_of(nearest_miss: Shortfall?) -> Obstacle {
   some(:no_access)          => :would_lose_access
   some(:too_narrow) or none => :would_be_too_narrow
   some(:too_small)          => :would_be_too_small
+  some(:spare)              => panic("no cut is refused for land that's fit to be a lot")
 }

@@ -36,11 +36,14 @@ fn check_tree(block: Block) {
       expect parts.size == cut.fences.size + 1 and parts.all(part => part.parent == piece.id)
       check_areas(piece.outline.corners(), parts.map(part => part.outline.corners()))
       check_fences(piece.outline.corners(), cut, parts)
-      for lot in parts.filter(part => part.is_lot()) {
+      for lot in parts.filter(part => part.is_lot() or part.status is :courtyard(:spare)) {
         expect not has_neck(lot.outline.corners(), cut.fences, lot.rules.min_width)
       }
 
-      if parts.any(part => part.is_courtyard()) { expect cut.kind == :behind_row }
+      if parts.any(part => part.is_courtyard() and part.status is not :courtyard(:spare)) {
+        expect cut.kind == :behind_row
+      }
+
       for at, part in parts {
         expect part.is_lane() == (at == 0 and cut.kind == :beside_lane)
       }
@@ -246,7 +249,7 @@ fn check_oversized(corners: [Point], rules: Rules, reason: Obstacle) {
   }
 }
 
-// The reason is the first of area, width and frontage that the land lacks.
+// The reason is the first of area, width and frontage that the land lacks. Spare land lacks none.
 fn check_courtyard(shape: Shape, piece: Piece, rules: Rules, reason: Shortfall) {
   corners = piece.outline.corners()
   match reason {
@@ -260,6 +263,10 @@ fn check_courtyard(shape: Shape, piece: Piece, rules: Rules, reason: Shortfall) 
     :no_access => {
       expect area(corners) >= rules.min_area - slack and fits_circle(corners, rules.min_width)
       expect rules.min_frontage > 0.0 and frontage(shape, piece) < rules.min_frontage + slack
+    }
+    :spare => {
+      expect area(corners) >= rules.min_area - slack and fits_circle(corners, rules.min_width)
+      expect frontage(shape, piece) >= rules.min_frontage - slack and rules.lot_limit is not none
     }
   }
 }

@@ -1,0 +1,131 @@
+// Checks that a call stops at its limit on lots, and leaves the land at the back spare.
+import lots { Block, Piece, PieceId, Rules, RulesError, Shape }
+import random
+import ../geometry/shapes { points, rectangle }
+import ./audit { audit, audit_new_lanes, leaves }
+import ./samples { houses, pitches }
+
+const campsite = Shape { corners: points([(0, 0), (150, 0), (160, 110), (-5, 100)]), roads: [0] }
+const field = Shape { corners: rectangle(150, 100), roads: [0] }
+
+const halves = Rules {
+  target_area: 7500.0,
+  min_area: 5000.0,
+  max_area: 10_000.0,
+  min_frontage: 6.0,
+  min_width: 6.0,
+  variation: 0.0,
+}
+
+const tenths = Rules { ..halves, target_area: 1500.0, min_area: 1000.0, max_area: 2000.0 }
+
+const plots = Rules {
+  target_area: 625.0,
+  min_area: 300.0,
+  max_area: 900.0,
+  min_frontage: 0.0,
+  min_width: 8.0,
+  variation: 0.0,
+}
+
+// Divides a shape, and audits the result.
+fn block_of(shape: Shape, rules: Rules, lot_limit: Int?) -> Block {
+  var rng = random.new(1)
+  block = lots.divide(shape, Rules { ..rules, lot_limit }, edit rng)
+  audit(shape, block)
+  audit_new_lanes(block.pieces)
+  block
+}
+
+fn plan_of(block: Block) -> List<(PieceId, lots.Outline, lots.Status)> {
+  block.pieces.map(piece => (piece.id, piece.outline, piece.status))
+}
+
+fn are_lots_of(pieces: [Piece], count: Int, area: F64) -> Bool {
+  found = pieces.filter(piece => piece.is_lot())
+  found.size == count and found.all(lot => lot.outline.area().is_near(area, 1e-6))
+}
+
+// Whether the courtyards are all spare, and add up to this area.
+fn leave_spare(pieces: [Piece], area: F64) -> Bool {
+  yards = pieces.filter(piece => piece.is_courtyard())
+  yards.all(yard => yard.status is :courtyard(:spare))
+    and yards.sum(yard => yard.outline.area()).is_near(area, 1e-6)
+}
+
+fn is_on_road(piece: Piece) -> Bool { piece.outline.edges.any(edge => edge.border is :road(_)) }
+
+test "a street stops at its limit, with its lots together at one end" {
+  street = Shape { corners: rectangle(200, 20), roads: [0] }
+  rules = Rules { ..houses, variation: 0.0 }
+  full = block_of(street, rules, none)
+  expect full.lots().size == 10 and plan_of(block_of(street, rules, each(10, 11))) == plan_of(full)
+
+  block = block_of(street, rules, 4)
+  expect are_lots_of(block.pieces, 4, 400.0) and leave_spare(block.pieces, 2400.0)
+  expect block.lots().all(lot => lot.outline.corners().all(corner => corner.x < 80.001))
+  expect block_of(street, rules, 0) fails RulesError.bad_lot_limit
+}
+
+test "fields that need no road are still kept beside one" {
+  square = Shape { corners: rectangle(100, 100), roads: [each(0..4)] }
+  expect block_of(square, plots, none).lots().size == 16
+
+  block = block_of(square, plots, 4)
+  expect are_lots_of(block.pieces, 4, 625.0) and block.lots().all(is_on_road)
+}
+
+test "with no road at all, they're kept around a corner" {
+  block = block_of(Shape { corners: rectangle(100, 100), roads: [] }, plots, 4)
+  expect are_lots_of(block.pieces, 4, 625.0)
+  expect block.lots().all(lot => lot.outline.corners().all(at => max(at.x, at.y) < 50.001))
+}
+
+test "land with no access keeps that reason, beside land that's spare" {
+  rules = Rules { ..pitches, lane_width: 0.0 }
+  expect block_of(campsite, rules, none).lots().size == 18
+
+  statuses = leaves(block_of(campsite, rules, 12)).map(piece => piece.status)
+  expect statuses.size == 19 and statuses.count(status => status is :lot) == 12
+  expect statuses.count(status => status is :courtyard(:spare)) == 6
+  expect statuses.has(:courtyard(:no_access))
+}
+
+test "oversized lots count toward the limit" {
+  expect block_of(field, houses, none).lots().size > 3
+  expect block_of(field, houses, 3).lots().map(lot => lot.status)
+    == List.filled(3, lots.Status.oversized_lot(:would_lose_access))
+}
+
+test "dividing again counts only the new lots, against the new limit" {
+  before = block_of(field, halves, 2)
+  expect before.lots().size == 2
+
+  var block = copy before, rng = random.new(1)
+  chosen = before.lots()[each(0, 1)]
+  outcome = block.divide_again(chosen.id, Rules { ..tenths, lot_limit: 3 }, edit rng)
+  new = block.pieces[before.pieces.size..].filter(piece => piece.is_lot() or piece.is_courtyard())
+  expect outcome == :divided(new.map(piece => piece.id))
+  expect are_lots_of(new, 3, 1500.0) and leave_spare(new, 3000.0) and block.lots().size == 4
+  audit(field, block)
+}
+
+test "spare land can be divided again" {
+  var block = block_of(field, halves, 1), rng = random.new(1)
+  expect are_lots_of(block.pieces, 1, 7500.0) and leave_spare(block.pieces, 7500.0)
+
+  first = block.pieces.size
+  expect block.divide_again(block.courtyards()[0].id, tenths, edit rng) is :divided(_)
+  expect are_lots_of(block.pieces[first..], 5, 1500.0) and block.lots().size == 6
+  audit(field, block)
+}
+
+test "a piece at the back keeps the new lots that are nearest the shape's road" {
+  shape = Shape { corners: rectangle(100, 200), roads: [each(0, 2)] }
+  var block = block_of(shape, Rules { ..plots, target_area: 1e4, max_area: 1e4 }, 1)
+  var rng = random.new(1)
+  first = block.pieces.size
+  _ = block.divide_again(block.courtyards()[0].id, Rules { ..plots, lot_limit: 4 }, edit rng)
+  expect are_lots_of(block.pieces[first..], 4, 625.0)
+  expect block.lots().all(lot => lot.outline.corners().any(corner => corner.y == 100.0))
+}
