@@ -30,11 +30,51 @@ fn divide_with_lanes(edit pieces: List<Piece>, at: Size, rules: Rules, edit rng:
   pieces[at] = chosen
 
   record_cut(edit pieces, at, :beside_lane, laying.division, rules, laying.lane)
-  lay_lanes_from(edit pieces, first, rules)
+  var routes: List<Route> = [laying.route]
+  lay_lanes_from(edit pieces, first, rules, edit routes)
   trial = copy rng
   divide_from(edit pieces, first, rules, edit trial)
   lots_with = lot_count(pieces[first..])
-  if lots_with > lots_without and are_lanes_used(pieces[first..]) and rules.allows(lots_with) {
+  var selections = List<List<Route>>()
+  allowed = min(lots_with, rules.lot_limit else lots_with)
+  if allowed > lots_without and are_lanes_used(pieces[first..]) {
+    if allowed == lots_with {
+      rng = trial
+      return true
+    }
+
+    ranked = nearest_first(pieces, at, first, rules)
+    selections = selections_of(routes, pieces, first, ranked, allowed)
+  }
+
+  pieces.truncate(first)
+  pieces[at] = chosen
+  prove identical(pieces, old pieces)
+  for selection in selections {
+    if divide_along(selection, edit pieces, at, rules, edit rng) { return true }
+  }
+
+  false
+}
+
+// The same with lanes on just these routes, which are kept if they give exactly the limit's lots.
+fn divide_along(
+  routes: [Route],
+  edit pieces: List<Piece>,
+  at: Size,
+  rules: Rules,
+  edit rng: Rng,
+) -> Bool {
+  first = pieces.size
+  laying = lanes.lay_again(pieces[at].outline, routes[0], PieceId(first), rules) else return false
+
+  chosen = copy pieces[at]
+  record_cut(edit pieces, at, :beside_lane, laying.division, rules, laying.lane)
+  for route in routes[1..] { lay_again_from(edit pieces, first, route, rules) }
+  var trial = copy rng
+  divide_from(edit pieces, first, rules, edit trial)
+  spare_extra_lots(edit pieces, at, first, rules)
+  if rules.lot_limit == lot_count(pieces[first..]) and are_lanes_used(pieces[first..]) {
     rng = trial
     return true
   }
@@ -46,7 +86,7 @@ fn divide_with_lanes(edit pieces: List<Piece>, at: Size, rules: Rules, edit rng:
 }
 
 // Lays a lane in each piece from this position on that needs one, and then in their parts.
-fn lay_lanes_from(edit pieces: List<Piece>, first: Size, rules: Rules) {
+fn lay_lanes_from(edit pieces: List<Piece>, first: Size, rules: Rules, edit routes: List<Route>) {
   proved require first <= pieces.size, are_made_under(pieces, first, rules), is_sound(pieces)
   proved require every at in first..pieces.size { pieces[at].status is not :oversized_lot(_) }
   claim is_sound(pieces)
@@ -61,9 +101,21 @@ fn lay_lanes_from(edit pieces: List<Piece>, first: Size, rules: Rules) {
     if pieces[at].status is :lot
         and search.find_lane(pieces[at].outline, PieceId(pieces.size), rules) is some(laying) {
       record_cut(edit pieces, at, :beside_lane, laying.division, rules, laying.lane)
+      routes.push(laying.route)
     }
 
     at += 1
+  }
+}
+
+// Lays a lane in the piece from this position on that its route runs through, if it's allowed.
+fn lay_again_from(edit pieces: List<Piece>, first: Size, route: Route, rules: Rules) {
+  for at in first..pieces.size {
+    if pieces[at].status is not :lot { continue }
+
+    laying = lanes.lay_again(pieces[at].outline, route, PieceId(pieces.size), rules) else continue
+    record_cut(edit pieces, at, :beside_lane, laying.division, rules, laying.lane)
+    return
   }
 }
 
@@ -71,13 +123,18 @@ fn lay_lanes_from(edit pieces: List<Piece>, first: Size, rules: Rules) {
 fn are_lanes_used(pieces: [Piece]) -> Bool {
   var used = Set<PieceId>()
   for piece in pieces {
-    if piece.status is :lane(lane) and lane.opens_onto is :lane(id) { used.add(id) }
-    if not piece.is_lot() { continue }
-
-    for edge in piece.outline.edges {
-      if edge.border is :lane(id) { used.add(id) }
-    }
+    if lane_before(piece) is some(id) { used.add(id) }
+    if piece.is_lot() { used.extend(lanes_beside(piece)) }
   }
 
   pieces.all(piece => not piece.is_lane() or used.has(piece.id))
+}
+
+// If the piece is a lane that opens onto another, returns that one.
+fn lane_before(piece: Piece) -> PieceId? {
+  if piece.status is :lane(lane) and lane.opens_onto is :lane(id) { id } else { none }
+}
+
+fn lanes_beside(piece: Piece) -> List<PieceId> {
+  piece.outline.edges.filter_map(edge => if edge.border is :lane(id) { id } else { none })
 }

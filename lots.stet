@@ -6,7 +6,7 @@ part laying, sparing, terms, proofs/lots
 
 import random { Rng }
 import ./cutting/division { Division }
-import ./cutting/lanes { has_full_mouth, lays }
+import ./cutting/lanes { Route, has_full_mouth, lays }
 import ./cutting/search
 import ./geometry/borders {
   comes_from, is_part_of, is_side_of, keeps_borders, lies_beside, part_passes_on,

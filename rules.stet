@@ -106,10 +106,6 @@ pub fn Rules.shortfall(self, land: Outline) -> Shortfall? {
   if frontage >= @min_frontage - length_allowance(land) { none } else { :no_access }
 }
 
-internal fn Rules.allows(self, lot_count: Int) -> Bool {
-  if @lot_limit is some(limit) { lot_count <= limit } else { true }
-}
-
 internal fn Rules.is_oversized(self, land: Outline) -> Bool {
   land.area() > @max_area + area_allowance(land)
 }

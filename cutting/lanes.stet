@@ -31,7 +31,7 @@ pub data Route {
 }
 
 // The division's first part is the lane, and each of the others is on the left of one fence.
-pub data Laying { lane: Lane, division: Division }
+pub data Laying { route: Route, lane: Lane, division: Division }
 
 // How far a lane's end may reach along it from the center line's end, in widths. Beyond that it
 // would be a thin tail, and not an end.
@@ -72,9 +72,21 @@ pub fn lay(land: Outline, route: Route, id: PieceId, rules: Rules) -> Laying? {
 
   proof borders_dont_change_cover(carved.parts, [paved] + beside, land)
   Laying {
+    route,
     lane: Lane { center_line: route.center_line, opens_onto },
     division: Division { fences: carved.fences, parts: [paved] + beside },
   }
+}
+
+// The same for a route that was found among other lanes. It ends blind if it ran up to one that's
+// gone.
+pub fn lay_again(land: Outline, route: Route, id: PieceId, rules: Rules) -> Laying? {
+  claim if result is some(laying) { lays(laying.division, laying.lane, id, land, rules) }
+
+  if land.clearance(route.center_line.middle()) <= 0.0 { return none }
+
+  stops_short = land.clearance(route.center_line.to) > length_allowance(land)
+  lay(land, Route { ..route, stops_short }, id, rules)
 }
 
 // The fences have the lane on their right. A side that runs along the outline needs none.

@@ -129,3 +129,63 @@ test "a piece at the back keeps the new lots that are nearest the shape's road" 
   expect are_lots_of(block.pieces[first..], 4, 625.0)
   expect block.lots().all(lot => lot.outline.corners().any(corner => corner.y == 100.0))
 }
+
+test "a campsite's lanes and lots are as they were, until its limit is exceeded" {
+  full = block_of(campsite, pitches, none)
+  expect full.lots().size == 142 and block_of(campsite, pitches, 141).lots().size == 141
+  expect plan_of(block_of(campsite, pitches, each(142, 1000))) == plan_of(full)
+}
+
+test "no lane is laid if the road alone has room for the limit" {
+  limit = each(1..=18)
+  expect plan_of(block_of(campsite, pitches, limit))
+    == plan_of(block_of(campsite, Rules { ..pitches, lane_width: 0.0 }, limit))
+}
+
+const gated = Shape {
+  corners: points([(0, 0), (70, 0), (74, 0), (150, 0), (150, 100), (0, 100)]),
+  roads: [1],
+}
+
+const bent = Shape {
+  corners: points([(0, 0), (60, 0), (60, 140), (200, 140), (200, 200), (0, 200)]),
+  roads: [0],
+}
+
+test "every limit is met exactly, by lots of the usual size, and leaves no lane unused" {
+  set_time_limit(120s)
+  shape = each(campsite, gated, bent)
+  for limit in 1..block_of(shape, pitches, none).lots().size {
+    block = block_of(shape, pitches, limit)
+    expect block.lots().size == limit and block.lots().all(lot => lot.status is :lot)
+  }
+}
+
+test "lots along lanes stay near the road, with the spare land behind them" {
+  (limit, depth) = each((20, 30.0), (40, 45.0), (80, 70.0))
+  block = block_of(campsite, pitches, limit)
+  expect block.lots().all(lot => lot.outline.corners().all(corner => corner.y < depth))
+  expect not block.pieces.any(piece => piece.status is :courtyard(:spare) and is_on_road(piece))
+}
+
+test "lots behind a gate stay near it, and lanes aren't laid for the far land" {
+  shape = Shape {
+    corners: points([(-300, 0), (-2, 0), (2, 0), (300, 0), (300, 600), (-300, 600)]),
+    roads: [1],
+  }
+
+  var rng = random.new(1)
+  block = lots.divide(shape, Rules { ..pitches, lot_limit: 60 }, edit rng)
+  expect block.lots().size == 60 and block.lanes().size < 10
+  expect block.lots().all(lot => lot.outline.corners().all(corner => corner.length() < 90.0))
+}
+
+test "lanes don't divide one lot just to make one lot" {
+  var block = block_of(Shape { ..gated, corners: gated.corners.map(at => at * 2.0) }, halves, none)
+  var rng = random.new(1)
+  rules = Rules { ..pitches, min_frontage: 9.0, lot_limit: 1 }
+  expect block.lots().map(lot => lot.id) == [PieceId(0)]
+  expect block.divide_again(PieceId(0), rules, edit rng) == :left_whole(:would_lose_access)
+  expect block.divide_again(PieceId(0), Rules { ..rules, lot_limit: 2 }, edit rng) is :divided(_)
+  expect block.lots().size == 2
+}
