@@ -1,5 +1,5 @@
 // Divides generated shapes under generated rules, and audits the results.
-import lots { Block, Point, Rules, Shape }
+import lots { Block, Piece, Point, Rules, Shape }
 import random { Rng }
 import vectors { vec2 }
 import ../geometry/shapes { oval, turned }
@@ -162,16 +162,19 @@ test "lanes are taken up again if one of them serves nothing" {
   check_lanes(:skyline, each(3588, 4864, 7199, 12203))
 }
 
-fn check_lanes_again(family: Family, seed: u32) {
-  var rng = random.new(seed)
-  shape = random_shape(family, edit rng)
-  estates = Rules {
+fn random_estates(edit rng: Rng) -> Rules {
+  Rules {
     ..random_lane_rules(edit rng),
     target_area: 1500.0,
     max_area: 3000.0,
     layout: :strips(30.0),
   }
+}
 
+fn check_lanes_again(family: Family, seed: u32) {
+  var rng = random.new(seed)
+  shape = random_shape(family, edit rng)
+  estates = random_estates(edit rng)
   var block = lots.divide(shape, estates, edit rng)
   for _ in 0..4 {
     before = block
@@ -191,6 +194,86 @@ fn check_lanes_again(family: Family, seed: u32) {
 test "so do the lanes of pieces that are divided again" (family: Family, seed: u32) {
   set_time_limit(120s)
   check_lanes_again(family, seed)
+}
+
+// Returns a limit that's low, near the number of lots with lanes or without, or anywhere up to it.
+fn random_limit(full: Size, without_lanes: Size, edit rng: Rng) -> Int {
+  max([1, without_lanes, full, rng.below(full + 1)][rng.below(4)] + rng.below(4) - 1, 1)
+}
+
+fn new_lots(block: Block, first: Size) -> List<Piece> {
+  block.pieces[first..].filter(piece => piece.is_lot())
+}
+
+// Compares a call's result with that of no limit.
+fn check_limit_met(block: Block, full: Block, first: Size, limit: Int) {
+  if new_lots(full, first).size > limit {
+    expect new_lots(block, first).size == limit
+  } else {
+    expect block.pieces.map(piece => (piece.id, piece.outline, piece.status))
+      == full.pieces.map(piece => (piece.id, piece.outline, piece.status))
+  }
+}
+
+fn check_limit(family: Family, seed: u32) {
+  var rng = random.new(seed)
+  shape = random_shape(family, edit rng)
+  rules = if each(false, true) { random_lane_rules(edit rng) } else { random_rules(edit rng) }
+  var full_rng = copy rng, plain_rng = copy rng, limited_rng = copy rng
+  full = lots.divide(shape, rules, edit full_rng)
+  without_lanes = lots.divide(shape, Rules { ..rules, lane_width: 0.0 }, edit plain_rng).lots().size
+
+  limit = random_limit(full.lots().size, without_lanes, edit rng)
+  block = lots.divide(shape, Rules { ..rules, lot_limit: limit }, edit limited_rng)
+  audit(shape, block)
+  audit_new_lanes(block.pieces)
+  check_limit_met(block, full, 0, limit)
+  expect block.lanes().is_empty() or block.lots().size > without_lanes
+  if limit >= full.lots().size { expect limited_rng.float() == full_rng.float() }
+  if full.lanes().is_empty() {
+    expect block.pieces.map(piece => piece.outline) == full.pieces.map(piece => piece.outline)
+  }
+}
+
+test "a limit is met exactly, or else changes nothing" (family: Family, seed: u32) {
+  set_time_limit(120s)
+  check_limit(family, seed)
+}
+
+fn check_limit_again(family: Family, seed: u32) {
+  var rng = random.new(seed)
+  shape = random_shape(family, edit rng)
+  estates = Rules { ..random_estates(edit rng), lot_limit: 1 + rng.below(8) }
+  var block = lots.divide(shape, estates, edit rng)
+  for _ in 0..4 {
+    (before, first) = (block, block.pieces.size)
+    choices = block.lots() + block.courtyards()
+    chosen = choices[rng.below(choices.size)]
+    rules = if rng.chance(0.7) { random_lane_rules(edit rng) } else { random_rules(edit rng) }
+    limit = 1 + rng.below(12)
+    limited = Rules { ..rules, lot_limit: limit }
+
+    var full = copy block, without = copy block, full_rng = copy rng, plain_rng = copy rng
+    _ = full.divide_again(chosen.id, rules, edit full_rng)
+    _ = without.divide_again(chosen.id, Rules { ..limited, lane_width: 0.0 }, edit plain_rng)
+    _ = block.divide_again(chosen.id, limited, edit rng)
+    expect before.pieces.all(piece => piece == chosen or block.get(piece.id) == piece)
+    check_lanes_pay(block, without, first)
+
+    // Lanes have to pay, and they can't by turning one lot into one lot.
+    if limit == 1 and chosen.is_lot() and without == before {
+      expect block == before
+    } else {
+      check_limit_met(block, full, first, limit)
+    }
+  }
+
+  audit(shape, block)
+}
+
+test "so is the limit on a piece that's divided again" (family: Family, seed: u32) {
+  set_time_limit(120s)
+  check_limit_again(family, seed)
 }
 
 // Laying no lane would pass the audit too.
@@ -287,6 +370,7 @@ fn check_extreme_rules(family: Family, seed: u32) {
   if rules.layout is :strips(_) {
     lane_width = lengths[rng.below(6)]
     check_no_flood(shape, Rules { ..rules, lane_width }, edit rng)
+    check_no_flood(shape, Rules { ..rules, lane_width, lot_limit: 3 }, edit rng)
   }
 }
 
