@@ -35,7 +35,7 @@ fn divide_with_lanes(edit pieces: List<Piece>, at: Size, rules: Rules, edit rng:
   trial = copy rng
   divide_from(edit pieces, first, rules, edit trial)
   lots_with = lot_count(pieces[first..])
-  var selections = List<List<Route>>()
+  var selections = List<List<Route>>(), usual_area = rules.max_area
   allowed = min(lots_with, rules.lot_limit else lots_with)
   if allowed > lots_without and are_lanes_used(pieces[first..]) {
     if allowed == lots_with {
@@ -45,21 +45,28 @@ fn divide_with_lanes(edit pieces: List<Piece>, at: Size, rules: Rules, edit rng:
 
     ranked = nearest_first(pieces, at, first, rules)
     selections = selections_of(routes, pieces, first, ranked, allowed)
+    for lot in ranked { usual_area = max(usual_area, pieces[lot].outline.area()) }
   }
 
   pieces.truncate(first)
   pieces[at] = chosen
   prove identical(pieces, old pieces)
-  for selection in selections {
-    if divide_along(selection, edit pieces, at, rules, edit rng) { return true }
+
+  // A lot may take in the land of a lane that's left out. That's only accepted as a last resort.
+  for largest in [usual_area, F64.infinity()] {
+    for selection in selections {
+      if divide_along(selection, largest, edit pieces, at, rules, edit rng) { return true }
+    }
   }
 
   false
 }
 
-// The same with lanes on just these routes, which are kept if they give exactly the limit's lots.
+// The same with lanes on just these routes, which are kept if they give exactly the limit's lots,
+// and no oversized one has more than the largest area.
 fn divide_along(
   routes: [Route],
+  largest: F64,
   edit pieces: List<Piece>,
   at: Size,
   rules: Rules,
@@ -74,7 +81,11 @@ fn divide_along(
   var trial = copy rng
   divide_from(edit pieces, first, rules, edit trial)
   spare_extra_lots(edit pieces, at, first, rules)
-  if rules.lot_limit == lot_count(pieces[first..]) and are_lanes_used(pieces[first..]) {
+  if rules.lot_limit == lot_count(pieces[first..])
+      and are_lanes_used(pieces[first..])
+      and not pieces[first..].any(
+        lot => lot.status is :oversized_lot(_) and lot.outline.area() > largest
+      ) {
     rng = trial
     return true
   }

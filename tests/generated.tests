@@ -276,6 +276,15 @@ test "so is the limit on a piece that's divided again" (family: Family, seed: u3
   check_limit_again(family, seed)
 }
 
+test "no lot grows to take in the land of a lane that the limit left out" {
+  (seed, limit) = each((345, 107), (1083, 29), (1743, 5), (2253, 40))
+  var rng = random.new(seed)
+  shape = random_shape(:rough, edit rng)
+  _ = random_lane_rules(edit rng)  // The cases were found with the generator in this state.
+  block = lots.divide(shape, Rules { ..pitches, lot_limit: limit }, edit rng)
+  expect block.lots().size == limit and block.lots().all(lot => lot.status is :lot)
+}
+
 // Laying no lane would pass the audit too.
 test "lanes from one road usually leave little courtyard, and few lots oversized" {
   set_time_limit(120s)
