@@ -63,7 +63,7 @@ fn run(name: Str, corners: List<Point>, rules: Rules, fewest_lots: Size) {
   }
 }
 
-fn run_campsite() {
+fn run_campsite(lot_limit: Int? = none) {
   pitches = Rules {
     target_area: 100.0,
     min_area: 60.0,
@@ -72,6 +72,7 @@ fn run_campsite() {
     min_width: 6.0,
     layout: :strips(12.0),
     lane_width: 4.0,
+    lot_limit,
   }
 
   square = [(0.0, 0.0), (2000.0, 0.0), (2000.0, 2000.0), (0.0, 2000.0)]
@@ -81,7 +82,8 @@ fn run_campsite() {
   lot_count = lots.divide(shape, pitches, edit rng).lots().size
   time = Clock.monotonic() - start
   Console.print("campsite: {lot_count} lots, {time}")
-  if lot_count < 28_000 or time > 10s { fail BadBlock { name: "campsite" } }
+  is_right = if lot_limit is some(limit) { lot_count == limit } else { lot_count >= 28_000 }
+  if not is_right or time > 10s { fail BadBlock { name: "campsite" } }
 }
 
 fn main() {
@@ -97,4 +99,11 @@ fn main() {
   run("rough island with lanes", island(1000.0, 2_000, 3.0), laned, 6_000)
   run("winding street with lanes", winding_street(4_000, 300.0), laned, 5_500)
   run_campsite()
+  for limit in [1, 300, 28_000] { run_campsite(limit) }
+  run(
+    "farmland with a limit",
+    island(3700.0, 10_000, 3.0),
+    Rules { ..fields, lot_limit: 50_000 },
+    50_000,
+  )
 }
