@@ -79,7 +79,7 @@ fn town() -> List<(Shape, Rules)> {
     (with_roads_all_around(circus), rows),
     (with_roads_all_around(crescent), rows),
     (with_roads_all_around(village), houses),
-    (Shape { corners: campsite, roads: [0] }, pitches),
+    (Shape { corners: campsite, roads: [0] }, Rules { ..pitches, lot_limit: 200 }),
     (with_roads_all_around(estate), Rules { ..rows, lane_width: 8.0 }),
   ]
 }

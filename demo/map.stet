@@ -1,5 +1,5 @@
-// Draws blocks as SVG, with lots in tan, oversized lots in red, courtyards in green and lanes in
-// gray.
+// Draws blocks as SVG, with lots in tan, oversized lots in red, courtyards in green, spare land in
+// pale green and lanes in gray.
 import lots { Block, Piece, Point }
 import markup
 
@@ -30,6 +30,7 @@ fn color_of(piece: Piece) -> Str? {
   match piece.status {
     :lot => ["#ecd9b0", "#e4cb9c", "#f2e4c4"][Int(piece.id) % 3]
     :oversized_lot(_) => "#e09a78"
+    :courtyard(:spare) => "#c9e0b8"
     :courtyard(_) => "#9cc48a"
     :lane(_) => "#b8b8b8"
     :divided(_) => none
