@@ -14,6 +14,7 @@ fn divide_with_lanes(edit pieces: List<Piece>, at: Size, rules: Rules, edit rng:
   }
 
   claim if rules.lane_width == 0.0 or rules.min_frontage == 0.0 { not result }
+  claim if result { keeps_limit(pieces[old pieces.size..], rules) }
   claim every i in old pieces.size..pieces.size {
     not is_unexplained(pieces[i]) and has_own_reason(pieces[i])
   }
@@ -72,6 +73,24 @@ fn divide_along(
   rules: Rules,
   edit rng: Rng,
 ) -> Bool {
+  proved require is_sound(pieces),
+    at < pieces.size,
+    pieces[at].is_lot() or pieces[at].is_courtyard()
+  claim is_sound(pieces)
+  claim if result {
+    has_divided(old pieces, pieces, at, rules)
+  } else {
+    identical(pieces, old pieces) and identical(rng, old rng)
+  }
+
+  claim if result {
+    rules.lot_limit is some(limit) and lots_in(pieces[old pieces.size..]) == limit
+  }
+
+  claim every i in old pieces.size..pieces.size {
+    not is_unexplained(pieces[i]) and has_own_reason(pieces[i])
+  }
+
   first = pieces.size
   laying = lanes.lay_again(pieces[at].outline, routes[0], PieceId(first), rules) else return false
 
@@ -99,11 +118,16 @@ fn divide_along(
 // Lays a lane in each piece from this position on that needs one, and then in their parts.
 fn lay_lanes_from(edit pieces: List<Piece>, first: Size, rules: Rules, edit routes: List<Route>) {
   proved require first <= pieces.size, are_made_under(pieces, first, rules), is_sound(pieces)
-  proved require every at in first..pieces.size { pieces[at].status is not :oversized_lot(_) }
+  proved require every at in first..pieces.size {
+    pieces[at].status is not :oversized_lot(_) | :courtyard(:spare)
+  }
+
   claim is_sound(pieces)
   claim pieces.size >= old pieces.size and are_made_under(pieces, first, rules)
   claim every at in 0..first { identical(pieces[at], (old pieces)[at]) }
-  claim every at in first..pieces.size { pieces[at].status is not :oversized_lot(_) }
+  claim every at in first..pieces.size {
+    pieces[at].status is not :oversized_lot(_) | :courtyard(:spare)
+  }
 
   var at = first
   while at < pieces.size {
@@ -121,6 +145,18 @@ fn lay_lanes_from(edit pieces: List<Piece>, first: Size, rules: Rules, edit rout
 
 // Lays a lane in the piece from this position on that its route runs through, if it's allowed.
 fn lay_again_from(edit pieces: List<Piece>, first: Size, route: Route, rules: Rules) {
+  proved require first <= pieces.size, are_made_under(pieces, first, rules), is_sound(pieces)
+  proved require every at in first..pieces.size {
+    pieces[at].status is not :oversized_lot(_) | :courtyard(:spare)
+  }
+
+  claim is_sound(pieces)
+  claim pieces.size >= old pieces.size and are_made_under(pieces, first, rules)
+  claim every at in 0..first { identical(pieces[at], (old pieces)[at]) }
+  claim every at in first..pieces.size {
+    pieces[at].status is not :oversized_lot(_) | :courtyard(:spare)
+  }
+
   for at in first..pieces.size {
     if pieces[at].status is not :lot { continue }
 

@@ -87,6 +87,10 @@ pub type Piece {
   // A courtyard that says that it lacks area or access does lack it.
   claim if @status is :courtyard(:too_small) { not @rules.has_area(@outline) }
   claim if @status is :courtyard(:no_access) { not @rules.has_frontage(@outline) }
+  // Spare land lacks nothing that a lot needs.
+  claim if @status is :courtyard(:spare) {
+    @rules.has_frontage(@outline) and @rules.has_area_and_width(@outline)
+  }
   claim if @status is :lane(lane) { has_full_mouth(@outline, lane.opens_onto, @rules) }
 
 // A shape and all that it has been divided into. The first piece is the whole shape, and a piece
@@ -118,6 +122,9 @@ pub fn divide(shape: Shape, rules: Rules, edit rng: Rng) -> Block fails ShapeErr
   claim if succeeds {
     every piece in result.pieces { has_own_reason(piece) }
   }
+
+  claim if succeeds { keeps_limit(result.pieces, rules) }
+  claim if rules.lot_limit is some(limit) and limit < 1 { fails }
 
   land = Outline.new(shape.corners, shape.roads)
   rules.validate(land.area())
@@ -189,6 +196,9 @@ pub fn Block.divide_again(edit self, id: PieceId, rules: Rules, edit rng: Rng) -
   }
 
   claim every at in old @pieces.size..@pieces.size { has_own_reason(@pieces[at]) }
+
+  claim if succeeds { keeps_limit(@pieces[old @pieces.size..], rules) }
+  claim if rules.lot_limit is some(limit) and limit < 1 { fails }
 
   piece = @get(id) else fail PieceError.no_such_piece
   if piece.is_divided() { fail PieceError.already_divided }
@@ -286,7 +296,7 @@ fn divide_without_lanes(
   }
 
   claim every i in old pieces.size..pieces.size {
-    not is_unexplained(pieces[i]) and has_own_reason(pieces[i])
+    not is_unexplained(pieces[i]) and has_own_reason(pieces[i]) and not is_spare(pieces[i])
   }
 
   match search.find_cut(pieces[at].outline, rules, edit rng) {
@@ -303,12 +313,16 @@ fn divide_without_lanes(
 // Divides the pieces from this position on, and then their parts, which are added at the end.
 fn divide_from(edit pieces: List<Piece>, first: Size, rules: Rules, edit rng: Rng) {
   proved require first <= pieces.size, are_made_under(pieces, first, rules), is_sound(pieces)
-  proved require every at in first..pieces.size { pieces[at].status is not :oversized_lot(_) }
+  proved require every at in first..pieces.size {
+    pieces[at].status is not :oversized_lot(_) | :courtyard(:spare)
+  }
+
   claim is_sound(pieces)
   claim pieces.size >= old pieces.size and are_made_under(pieces, first, rules)
   claim every at in 0..first { identical(pieces[at], (old pieces)[at]) }
   claim every at in first..pieces.size { not is_unexplained(pieces[at]) }
   claim every at in first..pieces.size { has_own_reason(pieces[at]) }
+  claim every at in first..pieces.size { not is_spare(pieces[at]) }
 
   var at = first
   while at < pieces.size {
@@ -359,7 +373,9 @@ fn record_cut(
   claim has_true_borders(pieces)
   claim are_lanes_reached(pieces)
   claim has_divided(old pieces, pieces, at, rules)
-  claim every i in old pieces.size..pieces.size { pieces[i].status is not :oversized_lot(_) }
+  claim every i in old pieces.size..pieces.size {
+    pieces[i].status is not :oversized_lot(_) | :courtyard(:spare)
+  }
 
   var parts = List<PieceId>()
   for done, land in division.parts {

@@ -95,6 +95,7 @@ pub type Shortfall =
 
 // Returns none if the land is fit to be a lot.
 pub fn Rules.shortfall(self, land: Outline) -> Shortfall? {
+  claim result is not some(:spare)
   claim if result is none | some(:no_access) { @has_area_and_width(land) }
 
   if not land.area() >= @min_area - area_allowance(land) { return :too_small }

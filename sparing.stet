@@ -3,25 +3,65 @@
 part of lots
 
 fn spare_extra_lots(edit pieces: List<Piece>, at: Size, first: Size, rules: Rules) {
+  proved require is_sound(pieces), first <= pieces.size
+  claim is_sound(pieces)
+  claim only_spares(old pieces, pieces, first)
+  claim if rules.lot_limit is some(most) and lots_in((old pieces)[first..]) > most {
+    lots_in(pieces[first..]) == most
+  } else {
+    identical(pieces, old pieces)
+  }
+
   limit = rules.lot_limit else return
   if lot_count(pieces[first..]) <= limit { return }
 
-  ranked = nearest_first(pieces, at, first, rules)
-  needed = lots_that_lanes_need(pieces, first, ranked)
-  for extra in ranked.sorted_by(lot => not needed.has(lot))[limit..] {
-    pieces[extra].status = :courtyard(:spare)
+  var order = nearest_first(pieces, at, first, rules)
+  needed = lots_that_lanes_need(pieces, first, order)
+  spec ranked = order
+  order.sort_by(lot => not needed.has(lot))
+  proof reordering_lists_lots(ranked, order, pieces, first)
+  for rank in Size(limit)..order.size {
+    invariant is_sound(pieces)
+    invariant only_spares(old pieces, pieces, first)
+    invariant every later in rank..order.size { pieces[order[later]].is_lot() }
+    invariant lots_in(pieces[first..]) == limit + order.size - rank
+
+    make_spare(edit pieces, order[rank])
   }
+}
+
+fn make_spare(edit pieces: List<Piece>, at: Int) {
+  proved require is_sound(pieces), 0 <= at < pieces.size, pieces[at].is_lot()
+  claim is_sound(pieces)
+
+  pieces[at].status = :courtyard(:spare)
+  proof relabeling_keeps_cover(old pieces, at, pieces[at])
+  proof relabeling_keeps_borders(old pieces, at, pieces[at])
 }
 
 fn lot_count(pieces: [Piece]) -> Size { pieces.count(piece => piece.is_lot()) }
 
 // Returns the positions of a call's lots.
 fn nearest_first(pieces: [Piece], at: Size, first: Size, rules: Rules) -> List<Int> {
+  proved require first <= pieces.size
+  claim lists_lots(result, pieces, first)
+
   ranking = Ranking.new(pieces[0].outline, pieces[at].outline, rules.target_area)
-  ranks = pieces[first..]
-    .filter(piece => piece.is_lot())
-    .map(lot => (ranking.rank(lot.outline), Int(lot.id)))
-  ranks.sorted().map(((_, position)) => position)
+  var ranks = List<((F64, F64), Int)>()
+  for i in first..pieces.size {
+    invariant ranks.size == lots_in(pieces[first..i])
+    invariant every rank in ranks { first <= rank.1 < i and pieces[rank.1].is_lot() }
+    invariant ranks.all_distinct(rank => rank.1)
+
+    if pieces[i].is_lot() { ranks.push((ranking.rank(pieces[i].outline), i)) }
+  }
+
+  spec unsorted = ranks
+  ranks.sort()
+  positions = ranks.map(rank => rank.1)
+  proof permutation_map(ranks, unsorted, rank => rank.1)
+  proof reordering_lists_lots(unsorted.map(rank => rank.1), positions, pieces, first)
+  positions
 }
 
 // Returns the first lot along each new lane that no other lane opens onto.

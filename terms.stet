@@ -88,6 +88,36 @@ spec fn was_blocked(land: Outline, rules: Rules, reason: Obstacle) -> Bool {
   }
 }
 
+// Of the pieces that one call made, no more are lots than the limit allows, and none is spare
+// unless exactly that many are.
+spec fn keeps_limit(made: [Piece], rules: Rules) -> Bool {
+  has_spare = any piece in made { is_spare(piece) }
+  limit = rules.lot_limit else return not has_spare
+  if has_spare { lots_in(made) == limit } else { lots_in(made) <= limit }
+}
+
+spec fn lots_in(pieces: [Piece]) -> Int {
+  pieces.count(piece => piece.status is :lot | :oversized_lot(_))
+}
+
+// Whether these are the positions of all the lots from `first` on, each once.
+spec fn lists_lots(positions: [Int], pieces: [Piece], first: Int) -> Bool {
+  0 <= first <= pieces.size
+    and positions.size == lots_in(pieces[first..])
+    and every at in positions { first <= at < pieces.size and pieces[at].is_lot() }
+    and positions.all_distinct(at => at)
+}
+
+spec fn is_spare(piece: Piece) -> Bool { piece.status is :courtyard(:spare) }
+
+// Whether nothing has changed, except that lots from this position on may have become spare.
+spec fn only_spares(before: [Piece], after: [Piece], first: Int) -> Bool {
+  after.size == before.size and every i, piece in before {
+    identical(after[i], piece)
+      or (i >= first and piece.is_lot() and is_spare(after[i]) and is_same_land(after[i], piece))
+  }
+}
+
 // Whether two pieces differ in nothing but their status.
 spec fn is_same_land(a: Piece, b: Piece) -> Bool {
   a.id == b.id

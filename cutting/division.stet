@@ -24,6 +24,7 @@ pub type Purpose = lots | lots_or_courtyard
 // become a courtyard.
 pub fn divide(land: Outline, proposed: [Fence], rules: Rules, left: Purpose = :lots) -> Division {
   claim result.is_allowed(rules) and result.divides(land)
+  claim result.nearest_miss != :spare
 
   var division = Division { parts: [land] }
   for fence in proposed { division.try_fence(fence, rules, left) }

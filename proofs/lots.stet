@@ -145,3 +145,8 @@ proof fn mouth_is_on_earlier_lane(
     prove any edge in division.parts[0].edges { edge.border == :lane(id) }
   }
 }
+
+proof fn reordering_lists_lots(before: [Int], after: [Int], pieces: [Piece], first: Int) {
+  require lists_lots(before, pieces, first), is_permutation(after, before)
+  claim lists_lots(after, pieces, first)
+}
