@@ -65,6 +65,7 @@ Use any unit of length.
 | `layout` | `:across`, the default, halves land across its long direction. `:strips(depth)` lines the roads with rows about that deep, and leaves courtyards behind them. |
 | `variation` | How much the lots differ in size, from 0 to 1. The default is 0.5. |
 | `lane_width` | With strips, lanes this wide are laid into land that the rows can't reach. The default, 0, lays none. |
+| `lot_limit` | The most lots that one call may make, oversized ones included. It has to be 1 or more. The default is `none`. |
 
 In either layout, other cuts are tried when a piece would lose its road. With strips, a stub of road
 that pokes through a row, such as the tip of a dead end, gets a lot around it, and the rest of the
@@ -126,6 +127,39 @@ This land is left as it would be without lanes, which is usually as courtyard.
 - **Behind a short road,** if the same land has 24 longer ones and no lane can leave any of those.
 - **Rarely, all of it,** since one lane that ends up serving nothing has the others taken up too.
 
+## A limit on lots
+```stet
+block = lots.divide(shape, Rules { ..rules, lot_limit: 8 }, edit rng)
+spare = block.courtyards().filter(yard => yard.status is :courtyard(:spare))
+```
+
+A limit that isn't exceeded changes nothing. Otherwise the land is cut as usual, exactly that many
+lots are kept, and each of the others becomes a `:spare` courtyard. They're kept in this order,
+whatever their size:
+
+1. For each new lane that no other opens onto, the lot along it that the rest of this list puts first.
+2. Lots with an edge on a road that you marked. They're kept together, outward from one end of a road.
+3. The others, by the straight distance from their centers to the nearest marked road. With no road
+   at all, they gather around one corner.
+
+Lanes still have to pay, so none is laid if the land has room for your limit without them. Otherwise
+the call lays just those of its lanes that lead to the nearest lots, and cuts the rows afresh. If
+that would miss the limit, leave a lane unused or make a lot grow, it tries more lanes or fewer. A
+lane keeps its full length, so it may run on through spare land, and land whose lane is left out has
+`:no_access`. Very rarely, the only lanes that meet the limit make an oversized lot of that land.
+
+A call would sooner fall short than lay lanes that don't pay. So under a limit of 1, a lot that only
+lanes could divide is left whole. And if none of the sets of lanes that it tries can meet the limit
+with each in use, it lays none. No shape is known for which that happens.
+
+`divide_again` uses only the new rules' limit, and counts only the new lots. Spare land can be
+divided again like any courtyard, but each piece is one lot's size, so that takes a smaller target.
+For more lots of the same size, divide the shape afresh with a higher limit. With the same random
+numbers and no lanes, the lots that you had keep their ids and outlines.
+
+A limit saves no time, since all the land is divided first. With lanes it can double the time, or
+more if several sets are tried. Ranking 100,000 lots against 10,000 road edges adds a few seconds.
+
 ## The result
 `block.pieces` is the tree. Its first piece is the whole shape, and `block.get(id)` finds any other.
 A piece has an `id`, a `parent`, the `rules` that it was made under, an `outline` and a `status`.
@@ -134,7 +168,7 @@ A piece has an `id`, a `parent`, the `rules` that it was made under, an `outline
 |-|-|
 | `:lot` | A lot. |
 | `:oversized_lot(reason)` | A lot too, but the cuts that were tried `:would_lose_access`, `:would_be_too_narrow` or `:would_be_too_small`. |
-| `:courtyard(reason)` | Land with `:no_access`, or a whole shape that's `:too_small` or `:too_narrow` for a lot. |
+| `:courtyard(reason)` | Land with `:no_access`, land that's fit to be a lot but is `:spare` under your limit, or a whole shape that's `:too_small` or `:too_narrow` for a lot. |
 | `:lane(lane)` | A lane, with its `center_line` and what it `opens_onto`. The limits on lots don't apply to it. |
 | `:divided(cut)` | The cut has its `kind`, `fences` and `parts`, and a count of `merged_slivers`. |
 
@@ -179,6 +213,10 @@ Frontage and areas are judged with the allowance above, and no more.
   rules, and so does `:left_whole`. That each miss is judged rightly is only tested.
 - **A courtyard that's `:too_small` or has `:no_access` does lack that area or frontage.** That a
   `:too_narrow` one lacks the width, and that no stretch of road is overlooked, are only tested.
+- **A call never makes more lots than your limit,** and refuses a limit under 1. If it leaves any land
+  spare, it has made exactly that many. Spare land has a lot's frontage, area and width. How a call
+  compares with one that has no limit is only tested: that it meets the limit whenever that one
+  would exceed it, and otherwise changes nothing. So is the choice of which lots to keep.
 
 The proofs take lengths, areas, distances and crossings as the package measures them, and those
 measures are only tested. The compiler checks that dividing uses no clock, file or random numbers
@@ -191,9 +229,10 @@ a call's lanes pay.
 
 These are only tested, on generated shapes and rules, by geometry that's written separately
 (tests/audit.tests): a cut's `fences` lie between its parts, an edge on a fence names the right one,
-only strips make courtyards, no fence leaves a lot with a thin neck, a center line runs down its lane
-from the mouth, and the shared boundaries are right and complete. That audit also measures the
-cover, frontage, slivers, borders and lanes again, and checks each reason against its land.
+only strips and a limit make courtyards, no fence leaves a lot with a thin neck, a center line runs
+down its lane from the mouth, and the shared boundaries are right and complete. That audit also
+measures the cover, frontage, slivers, borders and lanes again, and checks each reason against its
+land.
 
 Other tests cover that good shapes and rules are accepted and divided, that most lots come out near
 the target, that thin tails are refused, that calls end without a panic, and how their time grows.

@@ -91,6 +91,12 @@ test "land with no access keeps that reason, beside land that's spare" {
   expect statuses.has(:courtyard(:no_access))
 }
 
+test "without lanes, a higher limit keeps the lots of a lower one" {
+  (rules, limit) = (each(plots, Rules { ..pitches, lane_width: 0.0 }), each(1..18))
+  more = block_of(campsite, rules, limit + 1).lots().map(lot => (lot.id, lot.outline))
+  expect block_of(campsite, rules, limit).lots().all(lot => more.has((lot.id, lot.outline)))
+}
+
 test "oversized lots count toward the limit" {
   expect block_of(field, houses, none).lots().size > 3
   expect block_of(field, houses, 3).lots().map(lot => lot.status)
