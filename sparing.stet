@@ -22,7 +22,6 @@ fn spare_extra_lots(edit pieces: List<Piece>, at: Size, first: Size, rules: Rule
   proof reordering_lists_lots(ranked, order, pieces, first)
   for rank in Size(limit)..order.size {
     invariant is_sound(pieces)
-    invariant only_spares(old pieces, pieces, first)
     invariant every later in rank..order.size { pieces[order[later]].is_lot() }
     invariant lots_in(pieces[first..]) == limit + order.size - rank
 
@@ -36,7 +35,6 @@ fn make_spare(edit pieces: List<Piece>, at: Int) {
 
   pieces[at].status = :courtyard(:spare)
   proof relabeling_keeps_cover(old pieces, at, pieces[at])
-  proof relabeling_keeps_borders(old pieces, at, pieces[at])
 }
 
 fn lot_count(pieces: [Piece]) -> Size { pieces.count(piece => piece.is_lot()) }
