@@ -66,6 +66,7 @@
 - Lanes use no random numbers, and ones that don't pay leave the generator as a width of 0 would.
 - Rows between lanes are made shallower or deeper than the strips, to share out the land.
 - Rule 10 compares two calls with the same limit.
+- A lane that would have run up to another ends blind there, if a limit leaves the other out.
 - A limit doesn't excuse a target that asks for too many lots (below).
 - Points count as one if they're closer than 1e-12 of the largest coordinate. A repeated corner is
   ignored, and edges that come that close are refused as touching.

@@ -85,7 +85,7 @@ pub fn lay_again(land: Outline, route: Route, id: PieceId, rules: Rules) -> Layi
 
   if land.clearance(route.center_line.middle()) <= 0.0 { return none }
 
-  stops_short = land.clearance(route.center_line.to) > length_allowance(land)
+  stops_short = route.stops_short or land.clearance(route.center_line.to) > length_allowance(land)
   lay(land, Route { ..route, stops_short }, id, rules)
 }
 

@@ -285,6 +285,25 @@ test "no lot grows to take in the land of a lane that the limit left out" {
   expect block.lots().size == limit and block.lots().all(lot => lot.status is :lot)
 }
 
+test "a blind lane that ends within rounding of the outline can be laid again under a limit" {
+  var rng = random.new(1679)
+  shape = random_shape(:skyline, edit rng)
+  limit = each(3, 4, 5)
+  rules = Rules {
+    target_area: 300.0,
+    min_area: 300.0,
+    max_area: 1e300,
+    min_frontage: 1.0,
+    min_width: 30.0,
+    layout: :strips(8.0),
+    variation: 1.0,
+    lane_width: 1e-9,
+    lot_limit: limit,
+  }
+
+  expect lots.divide(shape, rules, edit rng).lots().size == limit
+}
+
 // Laying no lane would pass the audit too.
 test "lanes from one road usually leave little courtyard, and few lots oversized" {
   set_time_limit(120s)
