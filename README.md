@@ -150,7 +150,11 @@ lane keeps its full length, so it may run on through spare land, and land whose 
 
 A call would sooner fall short than lay lanes that don't pay. So under a limit of 1, a lot that only
 lanes could divide is left whole. And if none of the sets of lanes that it tries can meet the limit
-with each in use, it lays none. No shape is known for which that happens.
+with each in use, it lays none. A field with two narrow gates can then get no lots at all, under a
+limit of 1 to 3.
+
+No lane is laid if oversized lots would meet your limit. So under a small limit, land that needs lanes
+can come back as a few huge lots, where a call with no limit gives lots of the usual size.
 
 `divide_again` uses only the new rules' limit, and counts only the new lots. Spare land can be
 divided again like any courtyard, but each piece is one lot's size, so that takes a smaller target.
@@ -182,59 +186,62 @@ alleys take under a second, and 2,000 take 20 seconds and 800 MB. With lanes, 34
 square take under a second, and 160,000 lots in an outline of 10,000 corners take up to a minute.
 
 ## What's proved, and what's tested
-These are proved, for every call that returns, however often a block's pieces are divided again.
-Frontage and areas are judged with the allowance above, and no more.
+### Proved
+These hold for every call that returns, however often a block's pieces are divided again. Each piece
+is judged by the rules that it was made under, with the allowance for rounding above and no more.
 
 - **The first piece is your shape,** without its repeated corners, and with a road on just the edges
   that you marked.
-- **Lots, courtyards and lanes cover it.** Their outlines are closed, and together they wind around
-  each point exactly as often as the shape does. The exception is a point in a hairline: a triangle of
-  three of their corners that are in line up to rounding. That rules out gaps and overlaps as long
-  as no outline crosses itself or is inside out, which is checked at run time (below).
-- **Every lot has its frontage,** along one unbroken stretch of its own road edges. Each road edge
-  is part of the edge of your shape that it names, give or take two roundings for each piece in the
-  block, or lies as closely along an edge of the lane that it names. So a fence is never a road.
-  That no road is lost by being marked as a fence, and that a blind end isn't road, are only tested.
-- **Every lane leads back to a road that you marked.** It has one unbroken mouth, as long as its
-  lane width, that's all on your roads or all beside the earlier lane that it opens onto.
-- **No cut leaves a sliver.** Every lot, and every other piece that a cut made but a lane, has the
-  minimum area and room for a circle of the minimum width, less rounding, under the rules that it
-  was made with.
+- **Lots, courtyards and lanes cover it,** with no gap or overlap but hairlines left by rounding. The
+  proof assumes that no outline crosses itself or is inside out, which is checked on every call.
+- **Every lot has its frontage,** in one unbroken stretch along roads that you marked or along lanes.
+  An edge that names a road or a lane really lies on it, give or take two roundings for each piece in
+  the block.
+- **Every lane leads back to a road that you marked.** It has one unbroken mouth, at least as long as
+  the lane width, that opens onto your roads or onto an earlier lane.
+- **No cut leaves a sliver.** Every lot, and every courtyard that a cut made, has the minimum area and
+  room for a circle of the minimum width.
 - **Dividing a piece again changes no other piece,** and keeps that piece's own id and outline. It
   returns the ids of exactly the new lots, courtyards and lanes. A call that fails or divides nothing
   leaves the block as it was. An id is refused exactly when it isn't a lot's or a courtyard's, and
-  land that's over `max_area` is never called `:small_enough`.
+  land that's over the new `max_area` is never called `:small_enough`.
 - **The tree is consistent.** Every piece but the first has an earlier piece as its parent. A cut's
   `parts` are exactly the pieces with that parent, each once, and there's one more than its fences.
   `get` returns the piece with the id that you ask for, if there is one.
-- **A lot is labeled oversized exactly when it's over `max_area`.** The search for a cut only gives
-  up if every cut that it tried was refused, and then reports the nearest miss among them. An oversized
-  lot, wherever it is in the tree, gives the reason from the search of its own land under its own
-  rules, and so does `:left_whole`. That each miss is judged rightly is only tested.
-- **A courtyard that's `:too_small` or has `:no_access` does lack that area or frontage.** That a
-  `:too_narrow` one lacks the width, and that no stretch of road is overlooked, are only tested.
+- **A lot is labeled oversized exactly when it's over `max_area`.** Every cut that was tried on it was
+  refused, and its reason is what stopped the one that came nearest. So is the reason in `:left_whole`.
+- **A courtyard that's `:too_small` or has `:no_access` does lack that area or frontage.** One that's
+  `:spare` has a lot's frontage, area and width.
 - **A call never makes more lots than your limit,** and refuses a limit under 1. If it leaves any land
-  spare, it has made exactly that many. Spare land has a lot's frontage, area and width. How a call
-  compares with one that has no limit is only tested: that it meets the limit whenever that one
-  would exceed it, and otherwise changes nothing. So is the choice of which lots to keep.
+  spare, it has made exactly that many.
 
-The proofs take lengths, areas, distances and crossings as the package measures them, and those
-measures are only tested. The compiler checks that dividing uses no clock, file or random numbers
-but yours.
+The compiler also checks that dividing uses no clock, file or random numbers but yours.
 
-These are checked at run time: your shape doesn't touch itself, and each fence runs inside its piece
-without touching the outline or itself. It's proved that no split skips that check of its fence. Each
-lane has two straight sides the lane width apart, with its mouth running from one to the other, and
-a call's lanes pay.
+### Checked on every call
+- Your shape doesn't touch itself.
+- Each fence runs inside its piece, without touching the outline or itself. It's proved that no cut
+  skips this check.
+- Each lane has two straight sides the lane width apart, and its mouth runs from one to the other.
+- A call keeps its lanes only if they pay.
 
-These are only tested, on generated shapes and rules, by geometry that's written separately
-(tests/audit.tests): a cut's `fences` lie between its parts, an edge on a fence names the right one,
-only strips and a limit make courtyards, no fence leaves a lot with a thin neck, a center line runs
-down its lane from the mouth, and the shared boundaries are right and complete. That audit also
-measures the cover, frontage, slivers, borders and lanes again, and checks each reason against its
-land.
+### Only tested
+The proofs don't say that land gets divided well, or at all. They also take lengths, areas, distances
+and crossings as the package measures them. So those measures are only tested, and so are these:
 
-Other tests cover that good shapes and rules are accepted and divided, that most lots come out near
-the target, that thin tails are refused, that calls end without a panic, and how their time grows.
-It's also only tested that land which meets a limit exactly gets all its lots wherever it lies, that
-the land behind a dead end is courtyard, and that lanes reach most deep land.
+- **Good lots.** Good shapes and rules are accepted and divided, most lots come out near the target,
+  and no fence leaves a lot with a thin neck or tail. Land that meets your frontage and areas exactly
+  gets all its lots, wherever it lies.
+- **Limits.** A limit that isn't exceeded changes nothing. One that is exceeded is met exactly, by lots
+  of the usual size that are near the roads. This is known to fail under some small limits with lanes,
+  which give no lots or huge ones (see REVIEWS.md).
+- **Roads and lanes.** No stretch of road is overlooked or marked as a fence, and a lane's blind end
+  isn't road. A center line runs down its lane from the mouth, and lanes reach most deep land.
+- **Reasons.** Each refused cut is blamed on the right thing, and a `:too_narrow` courtyard does lack
+  the width.
+- **Courtyards.** Only strips and a limit make them, and the land behind a dead end is one.
+- **Fences and boundaries.** A cut's `fences` lie between its parts, an edge on a fence names the right
+  one, and the shared boundaries are right and complete.
+- **Running.** Calls end without a panic, and in reasonable time on large shapes.
+
+Many of these tests use generated shapes and rules, and geometry that's written separately
+(tests/audit.tests). That also measures the cover, frontage, slivers and lanes again.
