@@ -29,8 +29,8 @@ const plots = Rules {
 }
 
 // Divides a shape, and audits the result.
-fn block_of(shape: Shape, rules: Rules, lot_limit: Int?) -> Block {
-  var rng = random.new(1)
+fn block_of(shape: Shape, rules: Rules, lot_limit: Int?, seed: Int = 1) -> Block {
+  var rng = random.new(seed)
   block = lots.divide(shape, Rules { ..rules, lot_limit }, edit rng)
   audit(shape, block)
   audit_new_lanes(block.pieces)
@@ -194,4 +194,17 @@ test "lanes don't divide one lot just to make one lot" {
   expect block.divide_again(PieceId(0), rules, edit rng) == :left_whole(:would_lose_access)
   expect block.divide_again(PieceId(0), Rules { ..rules, lot_limit: 2 }, edit rng) is :divided(_)
   expect block.lots().size == 2
+}
+
+// Checks that there are exactly the limit's lots, and that none is oversized.
+fn check_ordinary_lots(shape: Shape, rules: Rules, limit: Size) {
+  expect block_of(shape, rules, limit, each(1..=20)).lots().map(lot => lot.status)
+    == List.filled(limit, lots.Status.lot)
+}
+
+test "ordinary lots are kept before a huge one that's nearer the start of the road" {
+  south = points([(0, -30), (5, -30), (5, -60), (11, -60), (11, 0), (17, 0), (17, -60), (67, -60)])
+  north = points([(67, 150), (17, 150), (17, 40), (11, 40), (11, 100), (5, 100), (5, 10), (0, 10)])
+  shape = Shape { corners: south + north, roads: [0, 2, 11] }
+  check_ordinary_lots(shape, Rules { ..pitches, lane_width: each(0.0, 4.0) }, 3)
 }
