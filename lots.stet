@@ -124,6 +124,7 @@ pub fn divide(shape: Shape, rules: Rules, edit rng: Rng) -> Block fails ShapeErr
   }
 
   claim if succeeds { keeps_limit(result.pieces, rules) }
+  claim if succeeds { keeps_ordinary_lots_first(result.pieces, 0) }
   claim if rules.lot_limit is some(limit) and limit < 1 { fails }
 
   land = Outline.new(shape.corners, shape.roads)
@@ -198,6 +199,7 @@ pub fn Block.divide_again(edit self, id: PieceId, rules: Rules, edit rng: Rng) -
   claim every at in old @pieces.size..@pieces.size { has_own_reason(@pieces[at]) }
 
   claim if succeeds { keeps_limit(@pieces[old @pieces.size..], rules) }
+  claim if succeeds { keeps_ordinary_lots_first(@pieces, old @pieces.size) }
   claim if rules.lot_limit is some(limit) and limit < 1 { fails }
 
   piece = @get(id) else fail PieceError.no_such_piece

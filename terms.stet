@@ -96,6 +96,24 @@ spec fn keeps_limit(made: [Piece], rules: Rules) -> Bool {
   if has_spare { lots_in(made) == limit } else { lots_in(made) <= limit }
 }
 
+// A call that made the pieces from `first` on only keeps an oversized lot, while land within the
+// areas is spare, if that lot lies along one of its lanes.
+spec fn keeps_ordinary_lots_first(pieces: [Piece], first: Int) -> Bool {
+  first >= 0 and every kept in first..pieces.size {
+    every spared in first..pieces.size {
+      if pieces[kept].is_lot() and is_too_large(pieces[kept]) and is_spare(pieces[spared]) {
+        is_too_large(pieces[spared]) or is_along_new_lane(pieces[kept], first)
+      }
+    }
+  }
+}
+
+spec fn is_too_large(piece: Piece) -> Bool { piece.rules.is_over_max_area(piece.outline) }
+
+spec fn is_along_new_lane(piece: Piece, first: Int) -> Bool {
+  any edge in piece.outline.edges { edge.border is :lane(id) and Int(id) >= first }
+}
+
 spec fn lots_in(pieces: [Piece]) -> Int {
   pieces.count(piece => piece.status is :lot | :oversized_lot(_))
 }

@@ -164,7 +164,29 @@ fn check_lane(shape: Shape, block: Block, piece: Piece, lane: Lane) {
 }
 
 // Checks what only holds among the pieces that one call made, when it ends.
-pub fn audit_new_lanes(pieces: [Piece]) {
+pub fn audit_call(pieces: [Piece]) {
+  check_new_lanes(pieces)
+
+  has_ordinary_spare = pieces.any(piece => {
+    piece.status is :courtyard(:spare) and area(piece.outline.corners()) <= piece.rules.max_area
+  })
+
+  for lot in pieces.filter(piece => piece.status is :oversized_lot(_)) {
+    expect not has_ordinary_spare or pieces.any(lane => serves_only(lane, lot, pieces))
+  }
+}
+
+// Whether a piece is a lane that would serve nothing without this lot.
+fn serves_only(lane: Piece, lot: Piece, pieces: [Piece]) -> Bool {
+  served = pieces.filter(piece => {
+    if piece.status is :lane(other) { return other.opens_onto == :lane(lane.id) }
+    piece.is_lot() and piece.outline.edges.any(edge => edge.border == :lane(lane.id))
+  })
+
+  served is [only] and only.id == lot.id
+}
+
+fn check_new_lanes(pieces: [Piece]) {
   for lane in pieces.filter(piece => piece.is_lane()) {
     long = long_sides(lane)
     var is_used = false

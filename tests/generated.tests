@@ -3,7 +3,7 @@ import lots { Block, Piece, Point, Rules, Shape }
 import random { Rng }
 import vectors { vec2 }
 import ../geometry/shapes { oval, turned }
-import ./audit { audit, audit_new_lanes, check_cover, leaves }
+import ./audit { audit, audit_call, check_cover, leaves }
 import ./samples { pitches, rows }
 
 type Family = star | skyline | oval | band | rough
@@ -139,9 +139,9 @@ fn check_lanes(family: Family, seed: u32) {
 // Compares a call's result with that of a lane width of 0. The call made the pieces from `first`
 // on.
 fn check_lanes_pay(block: Block, without: Block, first: Size) {
+  audit_call(block.pieces[first..])
   if block.pieces[first..].any(piece => piece.is_lane()) {
     expect block.lots().size > without.lots().size
-    audit_new_lanes(block.pieces[first..])
   } else {
     expect block.pieces.map(piece => (piece.outline, piece.status))
       == without.pieces.map(piece => (piece.outline, piece.status))
@@ -226,7 +226,7 @@ fn check_limit(family: Family, seed: u32) {
   limit = random_limit(full.lots().size, without_lanes, edit rng)
   block = lots.divide(shape, Rules { ..rules, lot_limit: limit }, edit limited_rng)
   audit(shape, block)
-  audit_new_lanes(block.pieces)
+  audit_call(block.pieces)
   check_limit_met(block, full, 0, limit)
   expect block.lanes().is_empty() or block.lots().size > without_lanes
   if limit >= full.lots().size { expect limited_rng.float() == full_rng.float() }

@@ -3,7 +3,7 @@ import lots { Block, Lane, Piece, PieceError, Point, Rules, RulesError, Shape }
 import random
 import vectors { vec2 }
 import ../geometry/shapes { oval, points, rectangle, turned }
-import ./audit { audit, audit_new_lanes, leaves }
+import ./audit { audit, audit_call, leaves }
 import ./samples { pitches }
 
 const houses = Rules { ..samples.houses, layout: :strips(28.0), lane_width: 8.0 }
@@ -24,7 +24,7 @@ fn block_of(corners: [Point], roads: List<Int>, rules: Rules, trial: Trial = Tri
   shape = Shape { corners: trial.placed(corners), roads }
   block = lots.divide(shape, rules, edit rng)
   audit(shape, block)
-  audit_new_lanes(block.pieces)
+  audit_call(block.pieces)
   block
 }
 
@@ -185,7 +185,7 @@ test "a lot that's divided again gets lanes, and its neighbor stays as it was" {
   expect ids.size == leaves(block).size - 1 and block.lots().size >= 1 + 45
   expect block.get(other.id) == other and other.outline.frontage() == 75.0
   audit(field, block)
-  audit_new_lanes(block.pieces[before.pieces.size..])
+  audit_call(block.pieces[before.pieces.size..])
 }
 
 test "a lane can't be divided" {

@@ -2,7 +2,7 @@
 import lots { Block, Piece, PieceId, Rules, RulesError, Shape }
 import random
 import ../geometry/shapes { points, rectangle }
-import ./audit { audit, audit_new_lanes, leaves }
+import ./audit { audit, audit_call, leaves }
 import ./samples { houses, pitches }
 
 const campsite = Shape { corners: points([(0, 0), (150, 0), (160, 110), (-5, 100)]), roads: [0] }
@@ -33,7 +33,7 @@ fn block_of(shape: Shape, rules: Rules, lot_limit: Int?, seed: Int = 1) -> Block
   var rng = random.new(seed)
   block = lots.divide(shape, Rules { ..rules, lot_limit }, edit rng)
   audit(shape, block)
-  audit_new_lanes(block.pieces)
+  audit_call(block.pieces)
   block
 }
 
