@@ -28,6 +28,8 @@
     more without one, unless that would break rule 10.
 13. A limit that isn't exceeded changes no piece's id, outline or status.
 14. A courtyard is spare exactly when it's fit to be a lot.
+15. No call keeps an oversized lot while it leaves land within my areas spare, unless a new lane
+    would otherwise serve nothing.
 
 ## Other rules
 - Rule 4 is about cuts. A whole shape that's too small, too narrow or too far from a road comes back

@@ -134,13 +134,15 @@ spare = block.courtyards().filter(yard => yard.status is :courtyard(:spare))
 ```
 
 A limit that isn't exceeded changes nothing. Otherwise the land is cut as usual, exactly that many
-lots are kept, and each of the others becomes a `:spare` courtyard. They're kept in this order,
-whatever their size:
+lots are kept, and each of the others becomes a `:spare` courtyard. They're kept in this order:
 
 1. For each new lane that no other opens onto, the lot along it that the rest of this list puts first.
-2. Lots with an edge on a road that you marked. They're kept together, outward from one end of a road.
-3. The others, by the straight distance from their centers to the nearest marked road. With no road
-   at all, they gather around one corner.
+   An oversized one only counts here if its lane would serve nothing without it.
+2. Lots within your areas that have an edge on a road that you marked. They're kept together, outward
+   from one end of a road.
+3. The others within your areas, by the straight distance from their centers to the nearest marked
+   road. With no road at all, they gather around one corner.
+4. Oversized lots, in the order of 2 and 3.
 
 Lanes still have to pay, so none is laid if the land has room for your limit without them. Otherwise
 the call lays just those of its lanes that lead to the nearest lots, and cuts the rows afresh. If

@@ -15,6 +15,7 @@ fn divide_with_lanes(edit pieces: List<Piece>, at: Size, rules: Rules, edit rng:
 
   claim if rules.lane_width == 0.0 or rules.min_frontage == 0.0 { not result }
   claim if result { keeps_limit(pieces[old pieces.size..], rules) }
+  claim if result { keeps_ordinary_lots_first(pieces, old pieces.size) }
   claim every i in old pieces.size..pieces.size {
     not is_unexplained(pieces[i]) and has_own_reason(pieces[i])
   }
@@ -87,6 +88,7 @@ fn divide_along(
     rules.lot_limit is some(limit) and lots_in(pieces[old pieces.size..]) == limit
   }
 
+  claim if result { keeps_ordinary_lots_first(pieces, old pieces.size) }
   claim every i in old pieces.size..pieces.size {
     not is_unexplained(pieces[i]) and has_own_reason(pieces[i])
   }

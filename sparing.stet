@@ -4,6 +4,7 @@ part of lots
 
 fn spare_extra_lots(edit pieces: List<Piece>, at: Size, first: Size, rules: Rules) {
   proved require is_sound(pieces), first <= pieces.size
+  proved require every i in first..pieces.size { not is_spare(pieces[i]) }
   claim is_sound(pieces)
   claim only_spares(old pieces, pieces, first)
   claim if rules.lot_limit is some(most) and lots_in((old pieces)[first..]) > most {
@@ -12,13 +13,15 @@ fn spare_extra_lots(edit pieces: List<Piece>, at: Size, first: Size, rules: Rule
     identical(pieces, old pieces)
   }
 
+  claim keeps_ordinary_lots_first(pieces, first)
+
   limit = rules.lot_limit else return
   if lot_count(pieces[first..]) <= limit { return }
 
   var order = nearest_first(pieces, at, first, rules)
   needed = lots_that_lanes_need(pieces, first, order)
   spec ranked = order
-  order.sort_by(lot => not needed.has(lot))
+  order.sort_by(lot => (not needed.has(lot), is_oversized(pieces[lot])))
   proof reordering_lists_lots(ranked, order, pieces, first)
   for rank in Size(limit)..order.size {
     invariant is_sound(pieces)
@@ -38,6 +41,8 @@ fn make_spare(edit pieces: List<Piece>, at: Int) {
 }
 
 fn lot_count(pieces: [Piece]) -> Size { pieces.count(piece => piece.is_lot()) }
+
+fn is_oversized(lot: Piece) -> Bool { lot.rules.is_oversized(lot.outline) }
 
 // Returns the positions of a call's lots.
 fn nearest_first(pieces: [Piece], at: Size, first: Size, rules: Rules) -> List<Int> {
@@ -62,17 +67,37 @@ fn nearest_first(pieces: [Piece], at: Size, first: Size, rules: Rules) -> List<I
   positions
 }
 
-// Returns the first lot along each new lane that no other lane opens onto.
+// Returns a lot along each new lane that no other lane opens onto. It's the first that isn't
+// oversized, if there is one.
 fn lots_that_lanes_need(pieces: [Piece], first: Size, ranked: [Int]) -> Set<Int> {
-  var used = Set.of(pieces[first..].filter_map(piece => lane_before(piece))), needed = Set<Int>()
-  for lot in ranked {
-    for lane in lanes_beside(pieces[lot]) {
-      if Int(lane) >= first and not used.has(lane) { needed.add(lot) }
-      used.add(lane)
+  claim every lot in result {
+    0 <= lot < pieces.size and is_along_new_lane(pieces[lot], first)
+  }
+
+  var users = Map<PieceId, Int>(), needed = Set<Int>()
+  for lane in pieces[first..].filter_map(piece => lane_before(piece)) { users.increment(lane) }
+  for lot in ranked.sorted_by(lot => is_oversized(pieces[lot])) {
+    beside = new_lanes_beside(pieces[lot], first)
+    if beside.all(lane => users.has(lane)) { continue }
+
+    needed.add(lot)
+    for lane in beside { users.increment(lane) }
+  }
+
+  // A later lot may lie along two lanes, and so stand in for an oversized one.
+  for lot in needed.keys() {
+    beside = new_lanes_beside(pieces[lot], first)
+    if is_oversized(pieces[lot]) and beside.all(lane => users[lane] > 1) {
+      _ = needed.swap_remove(lot)
+      for lane in beside { users[lane] -= 1 }
     }
   }
 
   needed
+}
+
+fn new_lanes_beside(lot: Piece, first: Size) -> Set<PieceId> {
+  Set.of(lanes_beside(lot).filter(lane => Int(lane) >= first))
 }
 
 // Given all of a call's lanes and their routes, returns some selections to lay instead. The first
