@@ -208,3 +208,11 @@ test "ordinary lots are kept before a huge one that's nearer the start of the ro
   shape = Shape { corners: south + north, roads: [0, 2, 11] }
   check_ordinary_lots(shape, Rules { ..pitches, lane_width: each(0.0, 4.0) }, 3)
 }
+
+test "a field with two gates meets a small limit" {
+  set_time_limit(120s)
+  wide = points([(0, 0), (20, 0), (25, 0), (100, 0), (100, 70), (0, 70), (0, 65)])
+  tall = points([(0, 0), (4, 0), (70, 0), (70, 20), (70, 24), (70, 100), (0, 100)])
+  shape = each(Shape { corners: wide, roads: [1, 5] }, Shape { corners: tall, roads: [0, 3] })
+  check_ordinary_lots(shape, pitches, each(1..=5))
+}
