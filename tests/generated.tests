@@ -2,7 +2,7 @@
 import lots { Block, Piece, Point, Rules, Shape }
 import random { Rng }
 import vectors { vec2 }
-import ../geometry/shapes { oval, turned }
+import ../geometry/shapes { oval, rectangle, turned }
 import ./audit { audit, audit_call, check_cover, leaves }
 import ./samples { pitches, rows }
 
@@ -238,6 +238,36 @@ fn check_limit(family: Family, seed: u32) {
 test "a limit is met exactly, or else changes nothing" (family: Family, seed: u32) {
   set_time_limit(120s)
   check_limit(family, seed)
+}
+
+// Some of its sides have a gate that's too narrow for a pitch, at a corner or anywhere between.
+fn gated_field(edit rng: Rng) -> Shape {
+  field = rectangle(10 * rng.between(4, 10), 10 * rng.between(4, 10))
+  var shape = Shape { corners: [], roads: [] }
+  for i, corner in field {
+    shape.corners.push(corner)
+    if rng.chance(0.5) { continue }
+
+    side = field[(i + 1) % 4] - corner
+    width = [4.0, 5.0][rng.below(2)]
+    start = ((side.length() - width) * between(-0.5, 1.5, edit rng).clamp(0.0, 1.0)).round()
+    shape.roads.push(shape.corners.size)
+    for along in [start, start + width] {
+      shape.corners.push(corner + side / side.length() * along)
+    }
+  }
+
+  shape
+}
+
+test "a small limit is met behind any gates" {
+  set_time_limit(120s)
+  var rng = random.new(each(0..2000))
+  (shape, limit) = (gated_field(edit rng), each(1, 2))
+  var full_rng = copy rng
+  block = lots.divide(shape, Rules { ..pitches, lot_limit: limit }, edit rng)
+  audit_call(block.pieces)
+  check_limit_met(block, lots.divide(shape, pitches, edit full_rng), 0, limit)
 }
 
 fn check_limit_again(family: Family, seed: u32) {
