@@ -152,8 +152,7 @@ lane keeps its full length, so it may run on through spare land, and land whose 
 
 A call would sooner fall short than lay lanes that don't pay. So under a limit of 1, a lot that only
 lanes could divide is left whole. And if none of the sets of lanes that it tries can meet the limit
-with each in use, it lays none. A field with two narrow gates can then get no lots at all, under a
-limit of 1 to 3.
+with each in use, it lays none.
 
 No lane is laid if oversized lots would meet your limit. So under a small limit, land that needs lanes
 can come back as a few huge lots, where a call with no limit gives lots of the usual size.

@@ -119,8 +119,15 @@ fn selections_of(
   // Lanes are laid in their old order, since one may end at an earlier one's side.
   route_of = Map.of_pairs(List.filled_by(laid.size, i => (laid[i], routes[i])))
   order = wanted.keys()
-  counts_around(likeliest, laid.size)
+  var selections = counts_around(likeliest, laid.size)
     .map(count => order[..count].sorted_by(id => Int(id)).map(id => route_of[id]))
+
+  // A lane may not be allowed once an earlier one is gone, but the earliest few always are.
+  for count in counts_around(1, min(Size(limit), laid.size)) {
+    selections.push_unique(copy routes[..count])
+  }
+
+  selections
 }
 
 // Adds the new lanes that lead to a lot, from the road inward, unless it can be reached already.
