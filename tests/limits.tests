@@ -186,14 +186,31 @@ test "lots behind a gate stay near it, and lanes aren't laid for the far land" {
   expect block.lots().all(lot => lot.outline.corners().all(corner => corner.length() < 90.0))
 }
 
+const wide_gated = Shape {
+  corners: points([(0, 0), (146, 0), (154, 0), (300, 0), (300, 200), (0, 200)]),
+  roads: [1],
+}
+
+const estate = Rules { ..halves, target_area: 60_000.0, min_area: 100.0, max_area: 90_000.0 }
+
 test "lanes don't divide one lot just to make one lot" {
-  var block = block_of(Shape { ..gated, corners: gated.corners.map(at => at * 2.0) }, halves, none)
-  var rng = random.new(1)
-  rules = Rules { ..pitches, min_frontage: 9.0, lot_limit: 1 }
+  var block = block_of(wide_gated, estate, none), rng = random.new(1)
+  rules = Rules { ..pitches, max_area: 60_000.0, min_frontage: 9.0, lot_limit: 1 }
   expect block.lots().map(lot => lot.id) == [PieceId(0)]
   expect block.divide_again(PieceId(0), rules, edit rng) == :left_whole(:would_lose_access)
   expect block.divide_again(PieceId(0), Rules { ..rules, lot_limit: 2 }, edit rng) is :divided(_)
   expect block.lots().size == 2
+}
+
+test "but they do if it's over the new maximum" {
+  set_time_limit(120s)
+  var block = block_of(wide_gated, estate, none), rng = random.new(each(1..=20))
+  rules = Rules { ..pitches, min_frontage: 9.0, lot_limit: 1 }
+  expect block.pieces is [whole] and whole.status is :lot
+  expect block.divide_again(PieceId(0), rules, edit rng) is :divided(_)
+  expect block.lots() is [lot] and 60.0 <= lot.outline.area() <= 160.0
+  audit(wide_gated, block)
+  audit_call(block.pieces[1..])
 }
 
 // Checks that there are exactly the limit's lots, and that none is oversized.
@@ -202,11 +219,36 @@ fn check_ordinary_lots(shape: Shape, rules: Rules, limit: Size) {
     == List.filled(limit, lots.Status.lot)
 }
 
+const ragged = Shape {
+  corners: points([(0, -30), (5, -30), (5, -60), (11, -60), (11, 0), (17, 0), (17, -60), (67, -60)])
+    + points([(67, 150), (17, 150), (17, 40), (11, 40), (11, 100), (5, 100), (5, 10), (0, 10)]),
+  roads: [0, 2, 11],
+}
+
 test "ordinary lots are kept before a huge one that's nearer the start of the road" {
-  south = points([(0, -30), (5, -30), (5, -60), (11, -60), (11, 0), (17, 0), (17, -60), (67, -60)])
-  north = points([(67, 150), (17, 150), (17, 40), (11, 40), (11, 100), (5, 100), (5, 10), (0, 10)])
-  shape = Shape { corners: south + north, roads: [0, 2, 11] }
-  check_ordinary_lots(shape, Rules { ..pitches, lane_width: each(0.0, 4.0) }, 3)
+  check_ordinary_lots(ragged, Rules { ..pitches, lane_width: each(0.0, 4.0) }, 3)
+}
+
+test "a lane is laid once the roads' ordinary lots run out" {
+  set_time_limit(120s)
+  check_ordinary_lots(ragged, pitches, each(1..=6))
+}
+
+test "a lane is laid if huge lots would meet the limit without one" {
+  drives = [30, 110].flat_map(x => points([(x, 0), (x, -30), (x + 4, -30), (x + 4, 0)]))
+  corners = points([(0, 0)]) + drives + points([(150, 0), (150, 100), (0, 100)])
+  rules = Rules { ..pitches, min_frontage: 4.0 }
+  check_ordinary_lots(Shape { corners, roads: [2, 6] }, rules, each(1, 2))
+}
+
+test "so it is if they would only be a little oversized" {
+  wedge = Shape { corners: points([(40, 0), (50, 0), (110, 80), (0, 80)]), roads: [0] }
+  plot = Shape {
+    corners: points([(0, 0), (10, 0), (26, 0), (30, 0), (30, 40), (0, 40)]),
+    roads: [1],
+  }
+
+  check_ordinary_lots(each(wedge, plot), pitches, each(1, 2))
 }
 
 test "a field with two gates meets a small limit" {
