@@ -138,14 +138,22 @@ fn check_lanes(family: Family, seed: u32) {
 
 // Compares a call's result with that of a lane width of 0. The call made the pieces from `first`
 // on.
-fn check_lanes_pay(block: Block, without: Block, first: Size) {
+fn check_lanes_pay(block: Block, without: Block, first: Size, is_exceeded: Bool = false) {
   audit_call(block.pieces[first..])
   if block.pieces[first..].any(piece => piece.is_lane()) {
+    rules = block.pieces[first].rules
     expect block.lots().size > without.lots().size
+      or (is_exceeded
+        and block.lots().size == without.lots().size
+        and oversized_count(block, rules) < oversized_count(without, rules))
   } else {
     expect block.pieces.map(piece => (piece.outline, piece.status))
       == without.pieces.map(piece => (piece.outline, piece.status))
   }
+}
+
+fn oversized_count(block: Block, rules: Rules) -> Size {
+  block.lots().count(lot => lot.outline.area() > rules.max_area + 1e-3)
 }
 
 test "lanes keep the rules, and either pay or change nothing" (family: Family, seed: u32) {
@@ -219,16 +227,16 @@ fn check_limit(family: Family, seed: u32) {
   var rng = random.new(seed)
   shape = random_shape(family, edit rng)
   rules = if each(false, true) { random_lane_rules(edit rng) } else { random_rules(edit rng) }
-  var full_rng = copy rng, plain_rng = copy rng, limited_rng = copy rng
+  var full_rng = copy rng, plain_rng = copy rng, limited_rng = copy rng, same_rng = copy rng
   full = lots.divide(shape, rules, edit full_rng)
   without_lanes = lots.divide(shape, Rules { ..rules, lane_width: 0.0 }, edit plain_rng).lots().size
 
   limit = random_limit(full.lots().size, without_lanes, edit rng)
   block = lots.divide(shape, Rules { ..rules, lot_limit: limit }, edit limited_rng)
   audit(shape, block)
-  audit_call(block.pieces)
   check_limit_met(block, full, 0, limit)
-  expect block.lanes().is_empty() or block.lots().size > without_lanes
+  without = lots.divide(shape, Rules { ..rules, lane_width: 0.0, lot_limit: limit }, edit same_rng)
+  check_lanes_pay(block, without, 0, full.lots().size > limit)
   if limit >= full.lots().size { expect limited_rng.float() == full_rng.float() }
   if full.lanes().is_empty() {
     expect block.pieces.map(piece => piece.outline) == full.pieces.map(piece => piece.outline)
@@ -241,7 +249,8 @@ test "a limit is met exactly, or else changes nothing" (family: Family, seed: u3
 }
 
 // Some of its sides have a gate that's too narrow for a pitch, at a corner or anywhere between.
-fn gated_field(edit rng: Rng) -> Shape {
+// The gates are at the ends of drives of this length.
+fn gated_field(drive: F64, edit rng: Rng) -> Shape {
   field = rectangle(10 * rng.between(4, 10), 10 * rng.between(4, 10))
   var shape = Shape { corners: [], roads: [] }
   for i, corner in field {
@@ -251,10 +260,11 @@ fn gated_field(edit rng: Rng) -> Shape {
     side = field[(i + 1) % 4] - corner
     width = [4.0, 5.0][rng.below(2)]
     start = ((side.length() - width) * between(-0.5, 1.5, edit rng).clamp(0.0, 1.0)).round()
-    shape.roads.push(shape.corners.size)
-    for along in [start, start + width] {
-      shape.corners.push(corner + side / side.length() * along)
-    }
+    along = side / side.length()
+    (near, far) = (corner + along * start, corner + along * (start + width))
+    outward = vec2(along.y, -along.x) * drive
+    shape.roads.push(shape.corners.size + 1)
+    shape.corners.extend([near, near + outward, far + outward, far])
   }
 
   shape
@@ -263,11 +273,25 @@ fn gated_field(edit rng: Rng) -> Shape {
 test "a small limit is met behind any gates" {
   set_time_limit(120s)
   var rng = random.new(each(0..2000))
-  (shape, limit) = (gated_field(edit rng), each(1, 2))
+  (shape, limit) = (gated_field(0.0, edit rng), each(1, 2))
   var full_rng = copy rng
   block = lots.divide(shape, Rules { ..pitches, lot_limit: limit }, edit rng)
   audit_call(block.pieces)
   check_limit_met(block, lots.divide(shape, pitches, edit full_rng), 0, limit)
+}
+
+test "a small limit keeps no oversized lot if there would be enough others without it" (seed: u32) {
+  set_time_limit(120s)
+  var rng = random.new(seed)
+  (shape, limit) = (gated_field(each(0.0, 30.0), edit rng), rng.between(1, 6))
+
+  // Each gate is now enough for a lot, which could take in the whole field.
+  rules = Rules { ..pitches, min_frontage: 4.0 }
+  var full_rng = copy rng
+  if lots.divide(shape, rules, edit full_rng).lots().count(lot => lot.status is :lot) >= limit {
+    kept = lots.divide(shape, Rules { ..rules, lot_limit: limit }, edit rng).lots()
+    expect kept.size == limit and kept.all(lot => lot.status is :lot)
+  }
 }
 
 fn check_limit_again(family: Family, seed: u32) {
@@ -288,10 +312,13 @@ fn check_limit_again(family: Family, seed: u32) {
     _ = without.divide_again(chosen.id, Rules { ..limited, lane_width: 0.0 }, edit plain_rng)
     _ = block.divide_again(chosen.id, limited, edit rng)
     expect before.pieces.all(piece => piece == chosen or block.get(piece.id) == piece)
-    check_lanes_pay(block, without, first)
+    check_lanes_pay(block, without, first, new_lots(full, first).size > limit)
 
-    // Lanes have to pay, and they can't by turning one lot into one lot.
-    if limit == 1 and chosen.is_lot() and without == before {
+    // Lanes have to pay, and turning one lot into one lot only does if that mends an oversized one.
+    can_mend = chosen.outline.area() > rules.max_area + 1e-3
+      and new_lots(full, first).size > limit
+      and new_lots(full, first).any(lot => lot.status is :lot)
+    if limit == 1 and chosen.is_lot() and without == before and not can_mend {
       expect block == before
     } else {
       check_limit_met(block, full, first, limit)
