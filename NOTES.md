@@ -1,9 +1,7 @@
 # Notes
 
 ## Open questions
-- May lanes be laid just to meet a limit? Rule 10 says no, and wins over rule 12. So a lot that only
-  lanes could divide is left whole under a limit of 1, since it's one lot already. And if no set of
-  lanes that's tried can all be used by exactly the limit's lots, none is laid, and the call falls short.
+None.
 
 ## Rules that must always hold
 1. Lots, courtyards and lanes cover my shape, with no gap and no overlap, up to rounding.
@@ -21,8 +19,9 @@
 8. Every lane can be reached from a road that I marked, through lanes alone. Each is entered by one
    unbroken mouth that's as long as the lane is wide, up to frontage's allowance.
 9. A lane is straight, and its sides are the lane width apart, up to the same allowance.
-10. A call that lays lanes gives more lots than it would without them. When it ends, each of them
-    has a lot along it, or another lane that opens onto it.
+10. A call that lays lanes gives more lots than it would without them or, under a limit that's
+    exceeded, as many with fewer oversized. When it ends, each of them has a lot along it, or another
+    lane that opens onto it.
 11. No lane is laid with a lane width of 0, or a frontage of 0. A lane is never divided.
 12. A call never makes more lots than my limit. It makes exactly that many whenever it would make
     more without one, unless that would break rule 10.
@@ -67,7 +66,8 @@
 - Each end of a lane stays within two widths of its center line's end.
 - Lanes use no random numbers, and ones that don't pay leave the generator as a width of 0 would.
 - Rows between lanes are made shallower or deeper than the strips, to share out the land.
-- Rule 10 compares two calls with the same limit.
+- Rule 10 compares two calls with the same limit. A piece that's divided again, and would be left
+  whole without lanes, is oversized if it's over the new maximum.
 - A lane that would have run up to another ends blind there, if a limit leaves the other out.
 - A limit doesn't excuse a target that asks for too many lots (below).
 - Points count as one if they're closer than 1e-12 of the largest coordinate. A repeated corner is

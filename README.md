@@ -105,8 +105,9 @@ A lane is straight. It opens onto a road or another lane by a mouth that's at le
 lane is wide, and it runs through or ends blind. Its sides count as road, and a blind end doesn't.
 
 Lanes have to pay. A call divides the land both ways, and keeps its lanes only if they give more
-lots, and each has a lot along it or a lane that opens onto it. Otherwise it gives what a lane width
-of 0 would. With a `min_frontage` of 0 no lane is laid, and with `:across` a lane width is refused.
+lots or, under a limit that's exceeded, as many with fewer oversized. Each also has to have a lot along
+it or a lane that opens onto it. Otherwise the call gives what a lane width of 0 would. With a
+`min_frontage` of 0 no lane is laid, and with `:across` a lane width is refused.
 
 `divide_again` may lay lanes too, inside the chosen piece and from its own roads and lanes. A
 neighbor gains no frontage from them. A lane itself can't be divided.
@@ -144,18 +145,15 @@ lots are kept, and each of the others becomes a `:spare` courtyard. They're kept
    road. With no road at all, they gather around one corner.
 4. Oversized lots, in the order of 2 and 3.
 
-Lanes still have to pay, so none is laid if the land has room for your limit without them. Otherwise
+Lanes still have to pay, so none is laid if lots within your areas meet your limit without them. If not,
 the call lays just those of its lanes that lead to the nearest lots, and cuts the rows afresh. If
 that would miss the limit, leave a lane unused or make a lot grow, it tries more lanes or fewer. A
 lane keeps its full length, so it may run on through spare land, and land whose lane is left out has
 `:no_access`. Very rarely, the only lanes that meet the limit make an oversized lot of that land.
 
 A call would sooner fall short than lay lanes that don't pay. So under a limit of 1, a lot that only
-lanes could divide is left whole. And if none of the sets of lanes that it tries can meet the limit
-with each in use, it lays none.
-
-No lane is laid if oversized lots would meet your limit. So under a small limit, land that needs lanes
-can come back as a few huge lots, where a call with no limit gives lots of the usual size.
+lanes could divide is left whole, unless it's over the new maximum. And if none of the sets of lanes
+that it tries can meet the limit with each in use, it lays none.
 
 `divide_again` uses only the new rules' limit, and counts only the new lots. Spare land can be
 divided again like any courtyard, but each piece is one lot's size, so that takes a smaller target.

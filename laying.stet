@@ -1,6 +1,12 @@
 // Lays all of a piece's lanes before any of its rows, and keeps them only if they pay.
 part of lots
 
+// How many lots there are, and how many of them are ordinary, which means not oversized.
+data Tally { lots: Size, ordinary: Size }
+
+// What a limit's lots have to be like, for the lanes that give them to be kept.
+data Standard { fewest_ordinary: Int, largest_area: F64 }
+
 // Returns false if no lanes were laid, and then the pieces and the random numbers are as they were.
 fn divide_with_lanes(edit pieces: List<Piece>, at: Size, rules: Rules, edit rng: Rng) -> Bool {
   proved require is_sound(pieces),
@@ -27,7 +33,7 @@ fn divide_with_lanes(edit pieces: List<Piece>, at: Size, rules: Rules, edit rng:
   chosen = copy pieces[at]
   var trial = copy rng
   _ = divide_without_lanes(edit pieces, at, rules, edit trial)
-  lots_without = Int(pieces[at].is_lot()) + lot_count(pieces[first..])
+  without = tally(if pieces[at].is_divided() { pieces[first..] } else { pieces[at..at + 1] }, rules)
   pieces.truncate(first)
   pieces[at] = chosen
 
@@ -36,39 +42,74 @@ fn divide_with_lanes(edit pieces: List<Piece>, at: Size, rules: Rules, edit rng:
   lay_lanes_from(edit pieces, first, rules, edit routes)
   trial = copy rng
   divide_from(edit pieces, first, rules, edit trial)
-  lots_with = lot_count(pieces[first..])
-  var selections = List<List<Route>>(), usual_area = rules.max_area
-  allowed = min(lots_with, rules.lot_limit else lots_with)
-  if allowed > lots_without and are_lanes_used(pieces[first..]) {
-    if allowed == lots_with {
-      rng = trial
-      return true
-    }
+  full = tally(pieces[first..], rules)
+  limit = rules.lot_limit else Int.max_value()
+  pays_in_full = full.lots > without.lots and are_lanes_used(pieces[first..])
+  if pays_in_full and full.lots <= limit {
+    rng = trial
+    return true
+  }
 
-    ranked = nearest_first(pieces, at, first, rules)
-    selections = selections_of(routes, pieces, first, ranked, allowed)
-    for lot in ranked { usual_area = max(usual_area, pieces[lot].outline.area()) }
+  var selections = List<List<Route>>(), standards = List<Standard>()
+  is_exceeded = pays_in_full or without.lots > limit
+  ordinary_to_pay = if without.lots < limit { 0 } else { without.ordinary + 1 }
+  if is_exceeded and full.lots >= limit and min(full.ordinary, limit) >= ordinary_to_pay {
+    ranked = nearest_first(pieces, at, first, rules).sorted_by(lot => is_oversized(pieces[lot]))
+    selections = selections_of(routes, pieces, first, ranked, limit)
+    standards = standards_for(pieces[first..], limit, ordinary_to_pay, rules)
   }
 
   pieces.truncate(first)
   pieces[at] = chosen
   prove identical(pieces, old pieces)
 
-  // A lot may take in the land of a lane that's left out. That's only accepted as a last resort.
-  for largest in [usual_area, F64.infinity()] {
+  for standard in standards {
     for selection in selections {
-      if divide_along(selection, largest, edit pieces, at, rules, edit rng) { return true }
+      if divide_along(selection, standard, edit pieces, at, rules, edit rng) { return true }
     }
   }
 
   false
 }
 
-// The same with lanes on just these routes, which are kept if they give exactly the limit's lots,
-// and no oversized one has more than the largest area.
+// A lot that was made under other rules is judged by these.
+fn tally(pieces: [Piece], rules: Rules) -> Tally {
+  Tally {
+    lots: lot_count(pieces),
+    ordinary: pieces.count(piece => piece.is_lot() and not rules.is_oversized(piece.outline)),
+  }
+}
+
+// Given the pieces that all the lanes made, returns the standards for fewer lanes, highest first. A
+// lot may take in the land of a lane that's left out, but that's only accepted as a last resort.
+fn standards_for(full: [Piece], limit: Int, ordinary_to_pay: Int, rules: Rules) -> List<Standard> {
+  var largest_area = rules.max_area
+  for piece in full {
+    if piece.is_lot() { largest_area = max(largest_area, piece.outline.area()) }
+  }
+
+  var standards: List<Standard> = [
+    Standard { fewest_ordinary: min(tally(full, rules).ordinary, limit), largest_area },
+    Standard { fewest_ordinary: ordinary_to_pay, largest_area },
+    Standard { fewest_ordinary: ordinary_to_pay, largest_area: F64.infinity() },
+  ]
+
+  standards.dedup()
+  standards
+}
+
+fn Standard.is_met_by(self, pieces: [Piece], rules: Rules) -> Bool {
+  tally(pieces, rules).ordinary >= @fewest_ordinary
+    and not pieces.any(
+      lot => lot.status is :oversized_lot(_) and lot.outline.area() > @largest_area
+    )
+}
+
+// Divides with lanes on just these routes, which are kept if they give exactly the limit's lots,
+// and those meet the standard.
 fn divide_along(
   routes: [Route],
-  largest: F64,
+  standard: Standard,
   edit pieces: List<Piece>,
   at: Size,
   rules: Rules,
@@ -104,9 +145,7 @@ fn divide_along(
   spare_extra_lots(edit pieces, at, first, rules)
   if rules.lot_limit == lot_count(pieces[first..])
       and are_lanes_used(pieces[first..])
-      and not pieces[first..].any(
-        lot => lot.status is :oversized_lot(_) and lot.outline.area() > largest
-      ) {
+      and standard.is_met_by(pieces[first..], rules) {
     rng = trial
     return true
   }
