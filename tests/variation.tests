@@ -1,7 +1,8 @@
 // Checks that variation changes the sizes of lots, without costing any or making them oversized.
 import lots { Layout, Piece, Rules, Shape }
-import random
-import ../geometry/shapes { rectangle }
+import random { Rng }
+import vectors { vec2 }
+import ../geometry/shapes { rectangle, turned }
 
 fn lots_of(shape: Shape, rules: Rules, seed: Int) -> List<Piece> {
   var rng = random.new(seed)
@@ -31,4 +32,68 @@ test "a street's ten lots differ in size, within my areas" {
 
 test "they're all the same if my areas leave no room" {
   expect street_areas(400.0, 400.0).all(area => area.is_near(400.0, 1e-6))
+}
+
+type Form = plain | tapered | slanted | curved | before_courtyard
+
+fn random_row(form: Form, length: F64, depth: F64, edit rng: Rng) -> Shape {
+  (one, other) = (rng.float() - 0.5, rng.float() - 0.5)
+  road = if form == :curved {
+    List.filled_by(13, i => vec2(F64(i) / 12.0, 0.3 * one * (F64(i) / 4.0).sin()) * length)
+  } else {
+    List.filled_by(2, i => vec2(F64(i) * length, 0.0))
+  }
+
+  back: List<lots.Point> = match form {
+    :plain | :curved => road.reversed().map(corner => corner + vec2(0.0, depth))
+    :tapered => [vec2(length, depth * (1.0 + 0.5 * one)), vec2(0.0, depth)]
+    :slanted => [vec2(length + 12.0 * one, depth), vec2(12.0 * other, depth)]
+    :before_courtyard => [vec2(length, 3.0 * depth), vec2(0.0, 3.0 * depth)]
+  }
+
+  Shape {
+    corners: turned(road + back, rng.below(360)),
+    roads: List.filled_by(road.size - 1, i => i),
+  }
+}
+
+test "a row with no oversized lot has as many, and none oversized, at any variation" (
+  form: Form,
+  seed: u32,
+) {
+  var rng = random.new(seed)
+  depth = F64(rng.between(15, 45))
+  width = 400.0 / depth
+  shape = random_row(form, width * F64(rng.between(8, 120)) / 4.0, depth, edit rng)
+  shares = [0.0, 0.3, 0.6, 0.8, 0.95, 1.0]
+  rules = Rules {
+    target_area: 400.0,
+    min_area: [100.0, 300.0, 390.0, 400.0][rng.below(4)],
+    max_area: [400.0, 410.0, 450.0, 700.0, 1200.0][rng.below(5)],
+    min_frontage: width * shares[rng.between(1, 5)],
+    min_width: min(width, depth) * shares[rng.below(6)],
+    layout: if rng.chance(0.5) { :strips(depth) } else { :across },
+    variation: 0.0,
+  }
+
+  even = lots_of(shape, rules, seed).map(lot => lot.status)
+  if even.all(status => status is :lot) {
+    varied = lots_of(shape, Rules { ..rules, variation: each(0.1, 0.5, 1.0) }, seed)
+    expect varied.map(lot => lot.status) == even
+  }
+}
+
+test "fields stay within my areas too" (seed: u32) {
+  var rng = random.new(seed)
+  shape = Shape { corners: rectangle(20 * rng.between(2, 12), 20 * rng.between(1, 12)), roads: [] }
+  rules = Rules {
+    target_area: 400.0,
+    min_area: 400.0 - 100.0 * rng.float(),
+    max_area: 400.0 + 100.0 * rng.float(),
+    min_frontage: 0.0,
+    min_width: 5.0,
+    variation: rng.float(),
+  }
+
+  expect lots_of(shape, rules, seed).all(lot => lot.status is :lot)
 }
