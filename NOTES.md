@@ -29,13 +29,14 @@ None.
 14. A courtyard is spare exactly when it's fit to be a lot.
 15. No call keeps an oversized lot while it leaves land within my areas spare, unless a new lane
     would otherwise serve nothing.
+16. A single row along a road that has no oversized lot at a variation of 0 has as many lots, and none
+    oversized, at any variation.
 
 ## Other rules
 - Rule 4 is about cuts. A whole shape that's too small, too narrow or too far from a road comes back
   as one courtyard, and doesn't fail.
 - Land is divided if it's over `max_area`, or has room for one and a half target lots.
-- `variation` doesn't look at the limits on area. So with little or no room between them, it can
-  leave lots oversized where equal ones would have fit.
+- A row of over six lots is first cut evenly, so a few of its fences are the same for every seed.
 - A lot is left whole when none of some dozens of cuts is allowed, so a cleverer cut may exist. Its
   reason comes from the nearest miss: access if that was all that a cut lacked, then width, then area.
 - A cut is also refused if it would leave a lot with a neck or a tail that's narrower than

@@ -63,13 +63,17 @@ Use any unit of length.
 | `min_frontage` | Each lot has one unbroken stretch of road this long, which may turn a corner. Use 0 for fields that need no road. |
 | `min_width` | A circle this wide fits in each lot and courtyard. A narrower one is a sliver too. |
 | `layout` | `:across`, the default, halves land across its long direction. `:strips(depth)` lines the roads with rows about that deep, and leaves courtyards behind them. |
-| `variation` | How much the lots differ in size, from 0 to 1. The default is 0.5. |
+| `variation` | How much the lots differ in size, from 0 to 1, as far as your areas leave room. The default is 0.5. |
 | `lane_width` | With strips, lanes this wide are laid into land that the rows can't reach. The default, 0, lays none. |
 | `lot_limit` | The most lots that one call may make, oversized ones included. It has to be 1 or more. The default is `none`. |
 
 In either layout, other cuts are tried when a piece would lose its road. With strips, a stub of road
 that pokes through a row, such as the tip of a dead end, gets a lot around it, and the rest of the
 land behind is courtyard. That lot can itself be oversized if the rules leave little room for one.
+
+A single row along a road that has no oversized lot at a variation of 0 has as many lots, and none
+oversized, at any variation. Elsewhere variation also leaves each part the area for its lots, but it
+can leave one an awkward shape, which may cost a lot or make one oversized.
 
 The search tries a limited number of cuts, and misses some that a person would see. `:across` leaves
 a square of 200 whole if its road runs 15 each way from a corner, with a frontage of 10, though the

@@ -26,7 +26,8 @@ pub data Rules {
 
   layout: Layout = :across,
 
-  // How much the lots differ in size, from 0 for as little as possible to 1.
+  // How much the lots differ in size, from 0 for as little as possible to 1. It stays within the
+  // areas.
   variation: F64 = 0.5,
 
   // With strips, lanes this wide are laid into land that the rows can't reach. With 0, none are.
@@ -100,11 +101,14 @@ pub fn Rules.shortfall(self, land: Outline) -> Shortfall? {
 
   if not land.area() >= @min_area - area_allowance(land) { return :too_small }
   if @min_width > 0.0 and find_circle(land, @min_width) is none { return :too_narrow }
+  if @has_access(land) { none } else { :no_access }
+}
 
+internal fn Rules.has_access(self, land: Outline) -> Bool {
   // The allowance may be more than all the frontage that's asked for.
   frontage = land.frontage()
-  if @min_frontage > 0.0 and not frontage > 0.0 { return :no_access }
-  if frontage >= @min_frontage - length_allowance(land) { none } else { :no_access }
+  if @min_frontage > 0.0 and not frontage > 0.0 { return false }
+  frontage >= @min_frontage - length_allowance(land)
 }
 
 internal fn Rules.is_oversized(self, land: Outline) -> Bool {

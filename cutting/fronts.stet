@@ -2,9 +2,9 @@
 // smoothed, so it may stray a little from the outline. The land is on its left.
 import ../geometry/course { Course }
 import ../geometry/fences { Fence, nearest_along_line }
-import ../geometry/outline { Edge, Outline }
+import ../geometry/outline { Edge, Outline, length_of }
 import ../geometry/plane { Point, angle_between, distance, left_of, simplified }
-import ../rules { Rules }
+import ../rules { Rules, area_allowance }
 
 // A row follows its road through any bend up to this, in degrees.
 const sharpest_bend = 40.0
@@ -24,6 +24,28 @@ pub fn main_fronts(land: Outline, rules: Rules, most: Size = 4) -> List<Course> 
   fronts.sort_by(front => -front.length)
   fronts.truncate(most)
   fronts
+}
+
+// If the land is a single row that might have no oversized lot, returns about how many lots it has
+// room for. It's a row if it's no deeper than a lot might be, or if all its lots need the same
+// front.
+pub fn lots_in_row(land: Outline, rules: Rules) -> F64? {
+  road = length_of(land.edges.filter(edge => edge.is_road()))
+  if land.area() > (rules.frontage_count(road, land) + 1.0) * rules.max_area { return none }
+
+  fronts = main_fronts(land, rules)
+  main = try fronts.first()
+  strip = if rules.layout is :strips(depth) { depth } else { 0.0 }
+  is_shallow = land.area() / main.length <= max(3.0 * rules.target_area.sqrt(), 1.5 * strip)
+  if not is_shallow and (fronts.size > 1 or rules.min_frontage == 0.0) { return none }
+  lots_along(main, land, rules)
+}
+
+// Returns how many lots the land has the area for, and the front has room for.
+pub fn lots_along(front: Course, land: Outline, rules: Rules) -> F64 {
+  side_by_side =
+    min(rules.frontage_count(front.length, land), rules.width_count(front.length, land))
+  min(rules.lot_count(land.area(), area_allowance(land)), side_by_side)
 }
 
 fn path_of(stretch: [Edge]) -> List<Point> {

@@ -7,7 +7,7 @@ import ../geometry/outline { Outline, PieceId }
 import ../rules { Rules, Shortfall, area_allowance }
 import ./back_fence
 import ./division { Division, Purpose, divide, nearer_miss }
-import ./fronts { main_fronts }
+import ./fronts { lots_in_row, main_fronts }
 import ./gaps
 import ./lanes { Laying, lays }
 import ./routes
@@ -101,6 +101,47 @@ pub fn find_cut(land: Outline, rules: Rules, edit rng: Rng) -> Outcome {
     }
   }
 
+  if rules.variation == 0.0 { return first_cut(land, rules, edit rng) }
+  count = lots_in_row(land, rules) else return first_cut(land, rules, edit rng)
+
+  // A row has to come out as well as it would with no variation. Checking that means dividing it
+  // more than once, so a long row is cut evenly, and only its short parts are varied.
+  even = first_cut(land, Rules { ..rules, variation: 0.0 }, edit rng)
+  :cut(_, even_division) = even else return even
+  if count > side_fences.most_at_once { return even }
+
+  goal = even_yield(even_division, rules)
+  for variation in [rules.variation, rules.variation / 2.0, rules.variation / 8.0] {
+    varied = first_cut(land, Rules { ..rules, variation }, edit rng)
+    :cut(_, division) = varied else continue
+    Yield { lots, oversized } = even_yield(division, rules)
+    if lots == goal.lots and oversized <= goal.oversized { return varied }
+  }
+
+  even
+}
+
+data Yield { lots: Int = 0, oversized: Int = 0 }
+
+// Returns what the parts would come to, if they were divided with no variation.
+fn even_yield(division: Division, rules: Rules) -> Yield {
+  even = Rules { ..rules, variation: 0.0 }
+  var total = Yield {}, rng = random.new(0)
+  var waiting = division.parts.filter(part => rules.has_access(part))
+  while waiting.pop() is some(land) {
+    if rules.has_room_for_more(land.area(), area_allowance(land))
+        and first_cut(land, even, edit rng) is :cut(_, further) {
+      waiting.append(further.parts.filter(part => rules.has_access(part)))
+    } else {
+      total.lots += 1
+      total.oversized += Int(rules.is_oversized(land))
+    }
+  }
+
+  total
+}
+
+fn first_cut(land: Outline, rules: Rules, edit rng: Rng) -> Outcome {
   var nearest_miss: Shortfall? = none
   for idea in ideas_for(land, rules) {
     invariant is_nearest_miss(nearest_miss)

@@ -9,16 +9,42 @@ pub data Station { position: F64, area: F64 }
 pub fn about_half(count: F64, rules: Rules, edit rng: Rng) -> F64 {
   require count >= 2.0
 
-  half = (count * (0.5 + 0.2 * wobble(rules, edit rng))).round()
+  half = (count * (0.5 + 0.2 * rules.variation * wobble(edit rng))).round()
   min(max(half, 1.0), count - 1.0)
 }
 
-// Returns the share of the land that goes to the first few lots. It's out by up to 0.3 of a lot.
-pub fn share_of(first: F64, count: F64, rules: Rules, edit rng: Rng) -> F64 {
-  (first + 0.3 * wobble(rules, edit rng)) / count
+// Some land that's meant for a number of lots.
+pub data Share { area: F64, count: F64 }
+
+// Returns the area that goes to the first few lots. It's out by up to 0.3 of a lot, so long as both
+// sides keep room for their lots. The length is what they would share if they stood side by side.
+pub fn Share.area_for(self, first: F64, length: F64, rules: Rules, edit rng: Rng) -> F64 {
+  narrowest = max(rules.min_frontage, rules.min_width)
+  is_row = (@count - 0.5) * narrowest < length
+  smallest = max(rules.min_area, if is_row { @area * narrowest / length } else { 0.0 })
+
+  before = Share { area: @area * (first / @count), count: first }
+  after = Share { area: @area - before.area, count: @count - first }
+  swing = wobble(edit rng)
+  (gainer, loser) = if swing > 0.0 { (before, after) } else { (after, before) }
+
+  // Some room is held back, since a fence's position is only an estimate.
+  room = 0.9 * max(min(gainer.room_to_grow(rules), loser.room_to_shrink(smallest, rules)), 0.0)
+  before.area + swing * min(0.3 * rules.variation * @area / @count, room)
 }
 
-fn wobble(rules: Rules, edit rng: Rng) -> F64 { rules.variation * (2.0 * rng.float() - 1.0) }
+// With any more, a lot would be oversized, or Rules.lot_count would ask for another.
+fn Share.room_to_grow(self, rules: Rules) -> F64 {
+  min(@count * rules.max_area, (@count + 0.5) * rules.target_area) - @area
+}
+
+// With any less, a lot would be too small, or Rules.lot_count would ask for one fewer.
+fn Share.room_to_shrink(self, smallest: F64, rules: Rules) -> F64 {
+  for_fewer = min((@count - 1.0) * rules.max_area, (@count - 0.5) * rules.target_area)
+  @area - max(@count * smallest, for_fewer)
+}
+
+fn wobble(edit rng: Rng) -> F64 { 2.0 * rng.float() - 1.0 }
 
 // Estimates the position that has this much land before it. The first station has less, and the
 // last has at least that much.

@@ -3,18 +3,16 @@ import random { Rng }
 import ../geometry/course { Course }
 import ../geometry/fences { Fence, split }
 import ../geometry/outline { Outline }
-import ../rules { Rules, area_allowance }
-import ./fronts { fence_from }
-import ./shares { Station, about_half, position_of, share_of }
+import ../rules { Rules }
+import ./fronts { fence_from, lots_along }
+import ./shares { Share, Station, about_half, position_of }
 
 // Land for more lots than this is halved first, which keeps the work and the tree's depth small.
-const most_at_once = 6.0
+pub const most_at_once = 6.0
 
 // Returns the fences for as many lots as the area and the front have room for.
 pub fn propose(land: Outline, front: Course, rules: Rules, edit rng: Rng) -> List<Fence> {
-  side_by_side =
-    min(rules.frontage_count(front.length, land), rules.width_count(front.length, land))
-  count = min(rules.lot_count(land.area(), area_allowance(land)), side_by_side)
+  count = lots_along(front, land, rules)
   if count < 2.0 { return [] }
 
   // Each number says how many lots come before a fence.
@@ -28,10 +26,13 @@ pub fn propose(land: Outline, front: Course, rules: Rules, edit rng: Rng) -> Lis
   narrowest = max(rules.min_frontage, rules.min_width)
   spacing = min(narrowest * 1.02, front.length / count)
   stations = survey(land, front, rules)
-  var fences = List<Fence>(), last_mark = 0.0, last_position = 0.0
+  var fences = List<Fence>(), last_mark = 0.0, last_position = 0.0, taken = 0.0
   for mark in marks {
+    rest = Share { area: land.area() - taken, count: count - last_mark }
+    taken += rest.area_for(mark - last_mark, front.length - last_position, rules, edit rng)
+
     // A fence goes where it shares out the area, unless that takes frontage that a lot needs.
-    by_area = position_of(land.area() * share_of(mark, count, rules, edit rng), stations)
+    by_area = position_of(taken, stations)
     earliest = last_position + (mark - last_mark) * spacing
     latest = front.length - (count - mark) * spacing
     position = min(max(by_area, earliest), latest)

@@ -5,7 +5,7 @@ import ../geometry/fences { Fence, along_line }
 import ../geometry/outline { Outline }
 import ../geometry/plane { Point, Segment, left_of }
 import ../rules { Rules, area_allowance }
-import ./shares { Station, about_half, position_of, share_of }
+import ./shares { Share, Station, about_half, position_of }
 
 // Returns the cut near the middle that leaves room for a whole number of lots on each side. Large
 // land also gets a cut to each side of that, in case the first one only grazes a corner.
@@ -14,17 +14,24 @@ pub fn balanced(land: Outline, axis: Span, rules: Rules, edit rng: Rng) -> List<
   half = about_half(count, rules, edit rng)
   step = (count / 8.0).floor()
   marks: List<F64> = if step > 0.0 { [half, half - step, half + step] } else { [half] }
-  frontages = rules.frontage_count(axis.length(), land)
   marks.map(mark => {
-    by_area = position_with(land.area() * share_of(mark, count, rules, edit rng), land, axis)
-    cut_at(land, axis, sparing_frontage(by_area, axis.length(), count, frontages))
+    area = Share { area: land.area(), count }.area_for(mark, axis.length(), rules, edit rng)
+    by_area = position_with(area, land, axis)
+    cut_at(land, axis, sparing_frontage(by_area, axis.length(), count, land, rules))
   })
 }
 
-// If the lots can't all stand side by side, a cut is moved to leave a whole number of frontages.
-fn sparing_frontage(position: F64, length: F64, count: F64, frontages: F64) -> F64 {
+// If there's no frontage for another lot, a cut is moved to leave a whole number of frontages.
+fn sparing_frontage(position: F64, length: F64, count: F64, land: Outline, rules: Rules) -> F64 {
+  frontages = rules.frontage_count(length, land)
   if not 2.0 <= frontages <= count { return position }
-  length * (frontages * position / length).round().clamp(1.0, frontages - 1.0) / frontages
+
+  whole = length * (frontages * position / length).round().clamp(1.0, frontages - 1.0) / frontages
+  if frontages < count { return whole }
+
+  // Lots that just fit side by side can still vary, by what each has to spare.
+  spare = rules.variation * max(length / count - rules.min_frontage, 0.0)
+  position.clamp(whole - spare, whole + spare)
 }
 
 // Returns cuts all along the axis, from the middle outward.
