@@ -101,18 +101,21 @@ pub fn find_cut(land: Outline, rules: Rules, edit rng: Rng) -> Outcome {
     }
   }
 
-  if rules.variation == 0.0 { return first_cut(land, rules, edit rng) }
-  count = lots_in_row(land, rules) else return first_cut(land, rules, edit rng)
+  ideas = ideas_for(land, rules)
+  if rules.variation == 0.0 { return first_cut(ideas, land, rules, edit rng) }
+  count = lots_in_row(land, rules) else return first_cut(ideas, land, rules, edit rng)
 
   // A row has to come out as well as it would with no variation. Checking that means dividing it
-  // more than once, so a long row is cut evenly, and only its short parts are varied.
-  even = first_cut(land, Rules { ..rules, variation: 0.0 }, edit rng)
-  :cut(_, even_division) = even else return even
-  if count > side_fences.most_at_once { return even }
+  // more than once, so a long row is cut evenly, and only its short parts are varied. A fence
+  // behind a row never varies.
+  even = first_cut(ideas, land, Rules { ..rules, variation: 0.0 }, edit rng)
+  :cut(kind, even_division) = even else return even
+  if count > side_fences.most_at_once or kind == :behind_row { return even }
 
   goal = even_yield(even_division, rules)
+  alike = ideas.filter(idea => idea.kind == kind)
   for variation in [rules.variation, rules.variation / 2.0, rules.variation / 8.0] {
-    varied = first_cut(land, Rules { ..rules, variation }, edit rng)
+    varied = first_cut(alike, land, Rules { ..rules, variation }, edit rng)
     :cut(_, division) = varied else continue
     Yield { lots, oversized } = even_yield(division, rules)
     if lots == goal.lots and oversized <= goal.oversized { return varied }
@@ -130,7 +133,7 @@ fn even_yield(division: Division, rules: Rules) -> Yield {
   var waiting = division.parts.filter(part => rules.has_access(part))
   while waiting.pop() is some(land) {
     if rules.has_room_for_more(land.area(), area_allowance(land))
-        and first_cut(land, even, edit rng) is :cut(_, further) {
+        and first_cut(ideas_for(land, even), land, even, edit rng) is :cut(_, further) {
       waiting.append(further.parts.filter(part => rules.has_access(part)))
     } else {
       total.lots += 1
@@ -141,9 +144,9 @@ fn even_yield(division: Division, rules: Rules) -> Yield {
   total
 }
 
-fn first_cut(land: Outline, rules: Rules, edit rng: Rng) -> Outcome {
+fn first_cut(ideas: [Idea], land: Outline, rules: Rules, edit rng: Rng) -> Outcome {
   var nearest_miss: Shortfall? = none
-  for idea in ideas_for(land, rules) {
+  for idea in ideas {
     invariant is_nearest_miss(nearest_miss)
 
     left: Purpose = if idea.kind == :behind_row { :lots_or_courtyard } else { :lots }

@@ -46,6 +46,9 @@ pub fn propose(land: Outline, front: Course, rules: Rules, edit rng: Rng) -> Lis
 // Measures the area that a fence would cut off, at several places along the front.
 fn survey(land: Outline, front: Course, rules: Rules) -> List<Station> {
   var stations: List<Station> = [Station { position: 0.0, area: 0.0 }]
+  end = Station { position: front.length, area: land.area() }
+  if is_rectangle_on(front, land) { return stations + [end] }
+
   for twelfths in 1..12 {
     position = front.length * F64(twelfths) / 12.0
     fence = fence_from(land, front, position, rules) else continue
@@ -53,5 +56,12 @@ fn survey(land: Outline, front: Course, rules: Rules) -> List<Station> {
     stations.push(Station { position, area: sides.left.area() })
   }
 
-  stations + [Station { position: front.length, area: land.area() }]
+  stations + [end]
+}
+
+fn is_rectangle_on(front: Course, land: Outline) -> Bool {
+  [road] = front.segments else return false
+  corners = land.corners().map(corner => road.coordinates_of(corner))
+  (depth, slack) = (land.area() / front.length, land.tolerance)
+  corners.all(at => -slack <= at.x <= front.length + slack and -slack <= at.y <= depth + slack)
 }
