@@ -32,3 +32,13 @@ test "a plain triangle is divided, wherever it lies" {
 
   expect block_of(shape, houses, each(1..=20)).lots().size >= 6
 }
+
+test "any triangle gets over a third of the lots that its road and area allow" (seed: u32) {
+  set_time_limit(120s)
+  var rng = random.new(seed)
+  base = F64(rng.between(60, 250))
+  tip = vec2(1.8 * rng.float() - 0.4, 2.2 * rng.float() + 0.3) * base
+  corners = turned([vec2(0.0, 0.0), vec2(base, 0.0), tip], rng.below(360))
+  room = min(base / houses.min_frontage, base * tip.y / 2.0 / houses.target_area).floor()
+  expect F64(block_of(Shape { corners, roads: [0] }, houses, seed).lots().size) > room / 3.0
+}
