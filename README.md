@@ -75,9 +75,9 @@ A single row along a road that has no oversized lot at a variation of 0 has as m
 oversized, at any variation. Elsewhere variation also leaves each part the area for its lots, but it
 can leave one an awkward shape, which may cost a lot or make one oversized.
 
-The search tries a limited number of cuts, and misses some that a person would see. `:across` leaves
-a square of 200 whole if its road runs 15 each way from a corner, with a frontage of 10, though the
-diagonal would do. A very spiky shape can be left whole too. Each is labeled oversized.
+If no square cut of oversized land is allowed, as in a tall triangle, fences are tried at a slant. But
+the search tries a limited number of cuts, and misses some that a person would see. It may miss a grid
+of lots that fits exactly, or leave a very spiky shape whole. Such land is labeled oversized.
 
 Land that meets a limit exactly still meets it when it's turned or moved, because there's an
 allowance for rounding. A "rounding" is a distance of 1e-12 of the shape's largest coordinate.

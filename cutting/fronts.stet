@@ -2,7 +2,7 @@
 // smoothed, so it may stray a little from the outline. The land is on its left.
 import ../geometry/course { Course }
 import ../geometry/fences { Fence, nearest_along_line }
-import ../geometry/outline { Edge, Outline, length_of }
+import ../geometry/outline { Edge, Outline, road_length }
 import ../geometry/plane { Point, angle_between, distance, left_of, simplified }
 import ../rules { Rules, area_allowance }
 
@@ -30,8 +30,8 @@ pub fn main_fronts(land: Outline, rules: Rules, most: Size = 4) -> List<Course> 
 // room for. It's a row if it's no deeper than a lot might be, or if all its lots need the same
 // front.
 pub fn lots_in_row(land: Outline, rules: Rules) -> F64? {
-  road = length_of(land.edges.filter(edge => edge.is_road()))
-  if land.area() > (rules.frontage_count(road, land) + 1.0) * rules.max_area { return none }
+  most_lots = rules.frontage_count(road_length(land), land)
+  if land.area() > (most_lots + 1.0) * rules.max_area { return none }
 
   fronts = main_fronts(land, rules)
   main = try fronts.first()

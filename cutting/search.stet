@@ -12,13 +12,14 @@ import ./gaps
 import ./lanes { Laying, lays }
 import ./routes
 import ./side_fences
+import ./slants
 import ./straight
 import ./stubs
 
 pub type CutKind =
   | across       // Across the land's long direction.
   | lengthwise   // Along it.
-  | from_road    // At right angles to a road, between the lots that face it.
+  | from_road    // Between the lots that face a road, and usually at right angles to it.
   | behind_row   // Behind the lots that face a road. Only this kind leaves land with no access.
   | beside_lane  // Along the sides of a new lane, which is the first of the parts.
 
@@ -43,6 +44,7 @@ table Idea            | kind: CutKind {
   around_stub         | :behind_row
   from_main_front     | :from_road
   from_other_fronts   | :from_road
+  leaning_from_road   | :from_road
 }
 
 const ideas_for_halving: List<Idea> = [
@@ -52,10 +54,11 @@ const ideas_for_halving: List<Idea> = [
   :from_other_fronts,
   :anywhere_across,
   :anywhere_lengthwise,
+  :leaning_from_road,
 ]
 
 // Fences from the road come after all the rows, or they would slice up the courtyard. A lot
-// around a stub has the oddest shape, so it comes last.
+// around a stub has an odd shape, so only the slanted cuts come after it.
 const ideas_for_strips: List<Idea> = [
   :behind_main_front,
   :behind_other_fronts,
@@ -68,6 +71,7 @@ const ideas_for_strips: List<Idea> = [
   :anywhere_across,
   :anywhere_lengthwise,
   :around_stub,
+  :leaning_from_road,
 ]
 
 fn ideas_for(land: Outline, rules: Rules) -> List<Idea> {
@@ -206,6 +210,7 @@ fn proposals(idea: Idea, land: Outline, rules: Rules, edit rng: Rng) -> List<Lis
       :strips(depth) = rules.layout else panic("only strips have back fences")
       fronts_for(idea, land, rules).flat_map(front => back_fence.propose(land, front, depth, rules))
     }
+    :leaning_from_road => slants.from_road(land, rules)
     :close_gap => gaps.propose(land, rules)
     :trim => if rules.is_oversized(land) { straight.trims(land, rules) } else { [] }
     :around_stub => {

@@ -194,6 +194,9 @@ pub fn length_of(edges: [Edge]) -> F64 {
   length
 }
 
+// Counts every road and lane, whether or not they join up.
+pub fn road_length(land: Outline) -> F64 { length_of(land.edges.filter(edge => edge.is_road())) }
+
 // Returns the area on the left of a path, once a straight line has closed it.
 pub fn area_of(edges: [Edge]) -> F64 {
   // Measuring from a corner keeps the precision of a small shape that's far from the origin.
