@@ -25,3 +25,9 @@ pub fn oval(width: Int, height: Int, corner_count: Size) -> List<Point> {
     vec2(F64(width) * angle.cos(), F64(height) * angle.sin()) / 2.0
   })
 }
+
+// A field whose south side is a staircase, which is its edges from 0 to 2 * steps - 2.
+pub fn stepped(steps: Size, rise: Int, top: Int) -> List<Point> {
+  stairs = List.filled_by(2 * steps, i => ((i + 1) / 2 * rise, i / 2 * rise))
+  points(stairs + [(steps * rise, top), (0, top)])
+}

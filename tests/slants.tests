@@ -2,11 +2,20 @@
 import lots { Block, Point, Rules, Shape }
 import random
 import vectors { vec2 }
-import ../geometry/shapes { points, turned }
+import ../geometry/shapes { points, stepped, turned }
 import ./audit { audit, audit_call }
-import ./samples
+import ./samples { pitches }
 
 const houses = Rules { ..samples.houses, target_area: 420.0, max_area: 750.0 }
+const rows = Rules { ..houses, layout: :strips(28.0) }
+
+const fields = Rules {
+  target_area: 1100.0,
+  min_area: 400.0,
+  max_area: 2000.0,
+  min_frontage: 0.0,
+  min_width: 15.0,
+}
 
 // Divides a shape, and audits the result.
 fn block_of(shape: Shape, rules: Rules, seed: Int) -> Block {
@@ -41,4 +50,31 @@ test "any triangle gets over a third of the lots that its road and area allow" (
   corners = turned([vec2(0.0, 0.0), vec2(base, 0.0), tip], rng.below(360))
   room = min(base / houses.min_frontage, base * tip.y / 2.0 / houses.target_area).floor()
   expect F64(block_of(Shape { corners, roads: [0] }, houses, seed).lots().size) > room / 3.0
+}
+
+fn stepped_road(steps: Size, rise: Int, top: Int) -> Shape {
+  Shape { corners: stepped(steps, rise, top), roads: List.filled_by(2 * steps - 1, i => i) }
+}
+
+fn has_lot_over(area: F64, block: Block) -> Bool {
+  block.lots().any(lot => lot.outline.area() > area)
+}
+
+test "fields along a stepped edge are divided" {
+  block = block_of(Shape { corners: stepped(29, 10, 520), roads: [] }, fields, each(1..=20))
+  expect block.lots().size >= 85 and not has_lot_over(4000.0, block)
+}
+
+test "a row follows a stepped road" {
+  block = block_of(stepped_road(26, 8, 340), rows, each(1..=20))
+  expect block.lots().size >= 12 and not has_lot_over(1500.0, block)
+}
+
+test "houses line a stepped road" {
+  expect block_of(stepped_road(37, 8, 398), houses, each(1..=20)).lots().size >= 15
+}
+
+test "lanes leave a stepped road" {
+  set_time_limit(120s)
+  expect block_of(stepped_road(60, 4, 486), pitches, each(1..=20)).lots().size >= 600
 }
