@@ -1,6 +1,6 @@
 // Checks that land is divided even if no square cut suits it.
 import lots { Block, Point, Rules, Shape }
-import random
+import random { Rng }
 import vectors { vec2 }
 import ../geometry/shapes { points, stepped, turned }
 import ./audit { audit, audit_call }
@@ -77,4 +77,37 @@ test "houses line a stepped road" {
 test "lanes leave a stepped road" {
   set_time_limit(120s)
   expect block_of(stepped_road(60, 4, 486), pitches, each(1..=20)).lots().size >= 600
+}
+
+// Returns a field with a slanted road that's traced from tiles, and the field that was traced.
+fn traced_and_straight(tile: F64, columns: Size, edit rng: Rng) -> (Shape, Shape) {
+  slope = if rng.chance(0.5) { 1.0 } else { 0.1 + 1.4 * rng.float() }
+  var road = List<Point>()
+  for column in 0..columns {
+    y = (slope * F64(column)).round()
+    road.extend([vec2(F64(column), y) * tile, vec2(F64(column + 1), y) * tile])
+  }
+
+  end = road[road.size - 1]
+  top = end.y + end.x * (0.4 + 0.4 * rng.float())
+  back: List<Point> = [vec2(end.x, top), vec2(0.0, top)]
+  corners = if rng.chance(0.3) { far_away(road + back) } else { road + back }
+  traced = Shape { corners, roads: List.filled_by(road.size - 1, i => i) }
+  (traced, Shape { corners: [road[0], end] + back, roads: [0] })
+}
+
+test "land that's traced from tiles is divided about as well as the land itself" (seed: u32) {
+  set_time_limit(120s)
+  var rng = random.new(seed)
+  rules = [fields, houses, rows, pitches][rng.below(4)]
+  side = rules.target_area.sqrt()
+  tile = (side * (0.1 + 0.5 * rng.float())).round()
+  columns = (side * F64(rng.between(8, 14)) / tile).round().to_int() else panic("it's finite")
+  (traced, straight) = traced_and_straight(tile, Size(columns), edit rng)
+
+  block = block_of(traced, rules, seed)
+  expect F64(block.lots().size) > 0.6 * F64(lots.divide(straight, rules, edit rng).lots().size)
+
+  // Houses get all the land behind them, however deep it is.
+  expect rules == houses or not has_lot_over(2.0 * rules.max_area, block)
 }
