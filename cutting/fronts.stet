@@ -4,6 +4,7 @@ import ../geometry/course { Course }
 import ../geometry/fences { Fence, nearest_along_line }
 import ../geometry/outline { Edge, Outline, road_length }
 import ../geometry/plane { Point, angle_between, distance, left_of, simplified }
+import ../geometry/stairs { without_stairs }
 import ../rules { Rules, area_allowance }
 
 // A row follows its road through any bend up to this, in degrees.
@@ -18,7 +19,7 @@ pub fn main_fronts(land: Outline, rules: Rules, most: Size = 4) -> List<Course> 
   for stretch in land.road_stretches() {
     path = simplified(path_of(stretch), lot_size(rules) / 50.0)
     if path.size == 2 and path[0] == path[1] { continue }  // It's a tiny loop.
-    fronts.append(between_corners(path, rules))
+    fronts.append(between_corners(without_stairs(path, highest_step(rules)), rules))
   }
 
   fronts.sort_by(front => -front.length)
@@ -88,3 +89,6 @@ fn lot_size(rules: Rules) -> F64 {
 }
 
 fn smoothing(rules: Rules) -> F64 { lot_size(rules) / 3.0 }
+
+// A step that rises by more has room for a row of its own.
+fn highest_step(rules: Rules) -> F64 { 1.25 * lot_size(rules) }
