@@ -1,7 +1,7 @@
 // Proposes the fence behind a row of lots, which follows their road.
 import ../geometry/course { Course }
 import ../geometry/fences { Fence, along_path, nearest_along_line }
-import ../geometry/outline { Outline }
+import ../geometry/outline { Outline, juts_after }
 import ../geometry/plane { Point, Segment, distance, left_of }
 import ../rules { Rules }
 import ./fronts { fence_from }
@@ -136,8 +136,7 @@ fn nearest_row_corner(land: Outline, point: Point) -> Point? {
   var corners = List<Point>()
   for i, edge in land.edges {
     next = land.edges[(i + 1) % land.edges.size]
-    is_jutting = edge.segment.direction().cross(next.segment.direction()) < -0.7
-    if is_jutting and edge.border is :fence(_) and next.border is :fence(_) {
+    if juts_after(land, i) and edge.border is :fence(_) and next.border is :fence(_) {
       corners.push(edge.segment.to)
     }
   }

@@ -37,6 +37,8 @@ table Idea            | kind: CutKind {
   balanced_lengthwise | :lengthwise
   anywhere_across     | :across
   anywhere_lengthwise | :lengthwise
+  corner_across       | :across
+  corner_lengthwise   | :lengthwise
   behind_main_front   | :behind_row
   behind_other_fronts | :behind_row
   close_gap           | :behind_row
@@ -54,6 +56,8 @@ const ideas_for_halving: List<Idea> = [
   :from_other_fronts,
   :anywhere_across,
   :anywhere_lengthwise,
+  :corner_across,
+  :corner_lengthwise,
   :leaning_from_road,
 ]
 
@@ -71,6 +75,8 @@ const ideas_for_strips: List<Idea> = [
   :anywhere_across,
   :anywhere_lengthwise,
   :around_stub,
+  :corner_across,
+  :corner_lengthwise,
   :leaning_from_road,
 ]
 
@@ -206,6 +212,8 @@ fn proposals(idea: Idea, land: Outline, rules: Rules, edit rng: Rng) -> List<Lis
     :balanced_lengthwise => straight.balanced(land, axes(land).short, rules, edit rng)
     :anywhere_across => straight.anywhere(land, axes(land).long)
     :anywhere_lengthwise => straight.anywhere(land, axes(land).short)
+    :corner_across => slants.from_corners(land, axes(land).long, rules)
+    :corner_lengthwise => slants.from_corners(land, axes(land).short, rules)
     :behind_main_front | :behind_other_fronts => {
       :strips(depth) = rules.layout else panic("only strips have back fences")
       fronts_for(idea, land, rules).flat_map(front => back_fence.propose(land, front, depth, rules))

@@ -1,13 +1,16 @@
 // Proposes fences at a slant, for oversized land that every square cut would leave with a neck or a
 // thin tip.
 import ../geometry/course { Course }
+import ../geometry/extent { Span }
 import ../geometry/fences { Fence, nearest_along_line }
-import ../geometry/outline { Outline, length_of, road_length }
+import ../geometry/outline { Outline, juts_after, length_of, road_length }
 import ../geometry/plane { Point, left_of }
 import ../rules { Rules, area_allowance }
 
 // How far from square a fence may be, in degrees.
 const leans = [0.0, 15.0, -15.0, 30.0, -30.0, 45.0, -45.0]
+
+const corners_to_try = 4
 
 // Returns cuts from the longest road, working outward from its middle.
 pub fn from_road(land: Outline, rules: Rules) -> List<List<Fence>> {
@@ -29,6 +32,22 @@ pub fn from_road(land: Outline, rules: Rules) -> List<List<Fence>> {
   }
 
   cuts
+}
+
+// Returns cuts across an axis, from the corners that jut into the land nearest its middle. Along a
+// stepped edge, a fence that ends anywhere else leaves a neck beside the next step.
+pub fn from_corners(land: Outline, axis: Span, rules: Rules) -> List<List<Fence>> {
+  if not is_worth_trying(land, rules) { return [] }
+
+  var corners = List<Point>()
+  for i, edge in land.edges {
+    if juts_after(land, i) { corners.push(edge.segment.to) }
+  }
+
+  middle = axis.point_at(axis.length() / 2.0)
+  corners.sort_by(corner => axis.direction.dot(corner - middle).abs())
+  corners.truncate(corners_to_try)
+  leans.flat_map(lean => corners.map(corner => cut_across(axis.direction, corner, lean, land)))
 }
 
 // Most land that's left oversized plainly lacks the area or the road for two lots.

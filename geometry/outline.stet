@@ -197,6 +197,12 @@ pub fn length_of(edges: [Edge]) -> F64 {
 // Counts every road and lane, whether or not they join up.
 pub fn road_length(land: Outline) -> F64 { length_of(land.edges.filter(edge => edge.is_road())) }
 
+// Whether the corner at an edge's end juts sharply into the land.
+pub fn juts_after(land: Outline, edge: Size) -> Bool {
+  next = land.edges[(edge + 1) % land.edges.size]
+  land.edges[edge].segment.direction().cross(next.segment.direction()) < -0.7
+}
+
 // Returns the area on the left of a path, once a straight line has closed it.
 pub fn area_of(edges: [Edge]) -> F64 {
   // Measuring from a corner keeps the precision of a small shape that's far from the origin.
