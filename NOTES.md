@@ -36,7 +36,7 @@ None.
 - Rule 4 is about cuts. A whole shape that's too small, too narrow or too far from a road comes back
   as one courtyard, and doesn't fail.
 - Land is divided if it's over `max_area`, or has room for one and a half target lots.
-- A row of over six lots is first cut evenly, so a few of its fences are the same for every seed.
+- A long row is first cut evenly, into parts of a few lots, so those fences are the same for every seed.
 - A lot is left whole when none of some dozens of cuts is allowed, so a cleverer cut may exist. Its
   reason comes from the nearest miss: access if that was all that a cut lacked, then width, then area.
 - A cut is also refused if it would leave a lot with a neck or a tail that's narrower than

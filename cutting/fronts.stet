@@ -32,7 +32,7 @@ pub fn main_fronts(land: Outline, rules: Rules, most: Size = 4) -> List<Course> 
 // front.
 pub fn lots_in_row(land: Outline, rules: Rules) -> F64? {
   most_lots = rules.frontage_count(road_length(land), land)
-  if land.area() > (most_lots + 1.0) * rules.max_area { return none }
+  if land.area() > most_lots * (rules.max_area + area_allowance(land)) { return none }
 
   fronts = main_fronts(land, rules)
   main = try fronts.first()

@@ -115,43 +115,48 @@ pub fn find_cut(land: Outline, rules: Rules, edit rng: Rng) -> Outcome {
   if rules.variation == 0.0 { return first_cut(ideas, land, rules, edit rng) }
   count = lots_in_row(land, rules) else return first_cut(ideas, land, rules, edit rng)
 
-  // A row has to come out as well as it would with no variation. Checking that means dividing it
-  // more than once, so a long row is cut evenly, and only its short parts are varied. A fence
-  // behind a row never varies.
   even = first_cut(ideas, land, Rules { ..rules, variation: 0.0 }, edit rng)
-  :cut(kind, even_division) = even else return even
-  if count > side_fences.most_at_once or kind == :behind_row { return even }
+  :cut(kind, division) = even else return even
 
-  goal = even_yield(even_division, rules)
-  alike = ideas.filter(idea => idea.kind == kind)
+  // Checking a varied cut means dividing its parts, so a long row is cut evenly, and only its short
+  // parts are varied. A fence behind a row never varies.
+  if count >= 2.0 * F64(division.parts.size) or kind == :behind_row { return even }
+
+  :cut(kind, varied(division, ideas.filter(idea => idea.kind == kind), land, rules, edit rng))
+}
+
+// Returns a cut of a row that comes out as well as the even one, with as much variation as it can.
+fn varied(even: Division, ideas: [Idea], land: Outline, rules: Rules, edit rng: Rng) -> Division {
+  proved require even.parts.size > 1, even.is_allowed(rules), even.divides(land)
+  claim result.parts.size > 1 and result.is_allowed(rules) and result.divides(land)
+
+  goal = ordinary_lots_from(even, rules)
   for variation in [rules.variation, rules.variation / 2.0, rules.variation / 8.0] {
-    varied = first_cut(alike, land, Rules { ..rules, variation }, edit rng)
-    :cut(_, division) = varied else continue
-    Yield { lots, oversized } = even_yield(division, rules)
-    if lots == goal.lots and oversized <= goal.oversized { return varied }
+    :cut(_, division) = first_cut(ideas, land, Rules { ..rules, variation }, edit rng) else continue
+    if goal is none or ordinary_lots_from(division, rules) == goal { return division }
   }
 
   even
 }
 
-data Yield { lots: Int = 0, oversized: Int = 0 }
-
-// Returns what the parts would come to, if they were divided with no variation.
-fn even_yield(division: Division, rules: Rules) -> Yield {
+// Returns how many lots the parts would give with no variation, or none if any would be oversized.
+fn ordinary_lots_from(division: Division, rules: Rules) -> Int? {
   even = Rules { ..rules, variation: 0.0 }
-  var total = Yield {}, rng = random.new(0)
-  var waiting = division.parts.filter(part => rules.has_access(part))
+  var count = 0, waiting = copy division.parts, unused = random.new(0)
   while waiting.pop() is some(land) {
+    if not rules.has_access(land) { continue }
+
     if rules.has_room_for_more(land.area(), area_allowance(land))
-        and first_cut(ideas_for(land, even), land, even, edit rng) is :cut(_, further) {
-      waiting.append(further.parts.filter(part => rules.has_access(part)))
+        and first_cut(ideas_for(land, even), land, even, edit unused) is :cut(_, further) {
+      waiting.extend(further.parts)
+    } else if rules.is_oversized(land) {
+      return none
     } else {
-      total.lots += 1
-      total.oversized += Int(rules.is_oversized(land))
+      count += 1
     }
   }
 
-  total
+  count
 }
 
 fn first_cut(ideas: [Idea], land: Outline, rules: Rules, edit rng: Rng) -> Outcome {

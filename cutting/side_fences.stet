@@ -8,7 +8,7 @@ import ./fronts { fence_from, lots_along }
 import ./shares { Share, Station, about_half, position_of }
 
 // Land for more lots than this is halved first, which keeps the work and the tree's depth small.
-pub const most_at_once = 6.0
+const most_at_once = 6.0
 
 // Returns the fences for as many lots as the area and the front have room for.
 pub fn propose(land: Outline, front: Course, rules: Rules, edit rng: Rng) -> List<Fence> {
