@@ -1,6 +1,6 @@
 // What the caller asks of a lot.
 import ./geometry/extent { find_circle }
-import ./geometry/outline { Outline, length_of }
+import ./geometry/outline { Outline, length_of, road_length }
 import ./geometry/plane { Point }
 
 pub type Layout =
@@ -134,6 +134,14 @@ internal fn Rules.frontage_count(self, length: F64, land: Outline) -> F64 {
 // The same for their width, which a neck may fall short of by the tolerance.
 internal fn Rules.width_count(self, length: F64, land: Outline) -> F64 {
   (length / max(@min_width - land.tolerance, 0.0)).floor()
+}
+
+// The same for both at once, along all of the land's roads. That's infinite if lots need no road.
+internal fn Rules.roadside_count(self, land: Outline) -> F64 {
+  if @min_frontage == 0.0 { return F64.infinity() }
+
+  road = road_length(land)
+  min(@frontage_count(road, land), @width_count(road, land))
 }
 
 // The rest are terms for claims. They spell out README.md's allowance, so that the code can't widen

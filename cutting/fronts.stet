@@ -1,6 +1,7 @@
 // A front is a length of road between two street corners, which a row of lots can face. It's
 // smoothed, so it may stray a little from the outline. The land is on its left.
 import ../geometry/course { Course }
+import ../geometry/extent { axes }
 import ../geometry/fences { Fence, nearest_along_line }
 import ../geometry/outline { Edge, Outline, road_length }
 import ../geometry/plane { Point, angle_between, distance, left_of, simplified }
@@ -37,16 +38,15 @@ pub fn lots_in_row(land: Outline, rules: Rules) -> F64? {
   fronts = main_fronts(land, rules)
   main = try fronts.first()
   strip = if rules.layout is :strips(depth) { depth } else { 0.0 }
-  is_shallow = land.area() / main.length <= max(3.0 * rules.target_area.sqrt(), 1.5 * strip)
-  if not is_shallow and (fronts.size > 1 or rules.min_frontage == 0.0) { return none }
-  lots_along(main, land, rules)
-}
-
-// Returns how many lots the land has the area for, and the front has room for.
-pub fn lots_along(front: Course, land: Outline, rules: Rules) -> F64 {
-  side_by_side =
-    min(rules.frontage_count(front.length, land), rules.width_count(front.length, land))
-  min(rules.lot_count(land.area(), area_allowance(land)), side_by_side)
+  shortest = land.area() / max(3.0 * rules.target_area.sqrt(), 1.5 * strip)
+  is_row = (fronts.size == 1 and rules.min_frontage > 0.0)
+    or main.length >= shortest
+    or axes(land).long.length() >= shortest
+  if is_row {
+    min(rules.lot_count(land.area()), rules.roadside_count(land))
+  } else {
+    none
+  }
 }
 
 fn path_of(stretch: [Edge]) -> List<Point> {

@@ -3,8 +3,8 @@ import random { Rng }
 import ../geometry/course { Course }
 import ../geometry/fences { Fence, split }
 import ../geometry/outline { Outline }
-import ../rules { Rules }
-import ./fronts { fence_from, lots_along }
+import ../rules { Rules, area_allowance }
+import ./fronts { fence_from }
 import ./shares { Share, Station, about_half, position_of }
 
 // Land for more lots than this is halved first, which keeps the work and the tree's depth small.
@@ -12,7 +12,9 @@ const most_at_once = 6.0
 
 // Returns the fences for as many lots as the area and the front have room for.
 pub fn propose(land: Outline, front: Course, rules: Rules, edit rng: Rng) -> List<Fence> {
-  count = lots_along(front, land, rules)
+  side_by_side =
+    min(rules.frontage_count(front.length, land), rules.width_count(front.length, land))
+  count = min(rules.lot_count(land.area(), area_allowance(land)), side_by_side)
   if count < 2.0 { return [] }
 
   // Each number says how many lots come before a fence.

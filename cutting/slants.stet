@@ -3,7 +3,7 @@
 import ../geometry/course { Course }
 import ../geometry/extent { Span }
 import ../geometry/fences { Fence, nearest_along_line }
-import ../geometry/outline { Outline, juts_after, length_of, road_length }
+import ../geometry/outline { Outline, juts_after, length_of }
 import ../geometry/plane { Point, left_of }
 import ../rules { Rules, area_allowance }
 
@@ -52,11 +52,9 @@ pub fn from_corners(land: Outline, axis: Span, rules: Rules) -> List<List<Fence>
 
 // Most land that's left oversized plainly lacks the area or the road for two lots.
 fn is_worth_trying(land: Outline, rules: Rules) -> Bool {
-  road = road_length(land)
-  side_by_side = min(rules.frontage_count(road, land), rules.width_count(road, land))
   rules.is_oversized(land)
     and land.area() / 2.0 >= rules.min_area - area_allowance(land)
-    and (rules.min_frontage == 0.0 or side_by_side >= 2.0)
+    and rules.roadside_count(land) >= 2.0
 }
 
 fn cut_across(heading: Point, through: Point, lean: F64, land: Outline) -> List<Fence> {
