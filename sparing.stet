@@ -18,18 +18,36 @@ fn spare_extra_lots(edit pieces: List<Piece>, at: Size, first: Size, rules: Rule
   limit = rules.lot_limit else return
   if lot_count(pieces[first..]) <= limit { return }
 
+  order = keeping_order(pieces, at, first, rules)
+  for rank in Size(limit)..order.size {
+    invariant is_sound(pieces)
+    invariant every later in rank..order.size { pieces[order[later]].is_lot() }
+    invariant lots_in(pieces[first..]) == limit + order.size - rank
+    invariant every done in limit..rank { is_spare(pieces[order[done]]) }
+    invariant every i in first..pieces.size {
+      if is_spare(pieces[i]) {
+        any done in limit..rank { order[done] == i }
+      }
+    }
+
+    make_spare(edit pieces, order[rank])
+  }
+
+  proof sparing_in_order(old pieces, pieces, first, order, limit)
+}
+
+// Returns the positions of a call's lots, with those that it would soonest keep first.
+fn keeping_order(pieces: [Piece], at: Size, first: Size, rules: Rules) -> List<Int> {
+  proved require first <= pieces.size
+  claim lists_lots(result, pieces, first)
+  claim is_keeping_order(result, pieces, first)
+
   var order = nearest_first(pieces, at, first, rules)
   needed = lots_that_lanes_need(pieces, first, order)
   spec ranked = order
   order.sort_by(lot => (not needed.has(lot), is_oversized(pieces[lot])))
   proof reordering_lists_lots(ranked, order, pieces, first)
-  for rank in Size(limit)..order.size {
-    invariant is_sound(pieces)
-    invariant every later in rank..order.size { pieces[order[later]].is_lot() }
-    invariant lots_in(pieces[first..]) == limit + order.size - rank
-
-    make_spare(edit pieces, order[rank])
-  }
+  order
 }
 
 fn make_spare(edit pieces: List<Piece>, at: Int) {
@@ -42,7 +60,11 @@ fn make_spare(edit pieces: List<Piece>, at: Int) {
 
 fn lot_count(pieces: [Piece]) -> Size { pieces.count(piece => piece.is_lot()) }
 
-fn is_oversized(lot: Piece) -> Bool { lot.rules.is_oversized(lot.outline) }
+fn is_oversized(lot: Piece) -> Bool {
+  claim result == is_too_large(lot)
+
+  lot.rules.is_oversized(lot.outline)
+}
 
 // Returns the positions of a call's lots.
 fn nearest_first(pieces: [Piece], at: Size, first: Size, rules: Rules) -> List<Int> {
@@ -54,6 +76,12 @@ fn nearest_first(pieces: [Piece], at: Size, first: Size, rules: Rules) -> List<I
   for i in first..pieces.size {
     invariant ranks.size == lots_in(pieces[first..i])
     invariant every rank in ranks { first <= rank.1 < i and pieces[rank.1].is_lot() }
+    invariant every j in first..i {
+      if pieces[j].is_lot() {
+        any rank in ranks { rank.1 == j }
+      }
+    }
+
     invariant ranks.all_distinct(rank => rank.1)
 
     if pieces[i].is_lot() { ranks.push((ranking.rank(pieces[i].outline), i)) }

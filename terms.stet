@@ -101,11 +101,23 @@ spec fn keeps_limit(made: [Piece], rules: Rules) -> Bool {
 spec fn keeps_ordinary_lots_first(pieces: [Piece], first: Int) -> Bool {
   first >= 0 and every kept in first..pieces.size {
     every spared in first..pieces.size {
-      if pieces[kept].is_lot() and is_too_large(pieces[kept]) and is_spare(pieces[spared]) {
-        is_too_large(pieces[spared]) or is_along_new_lane(pieces[kept], first)
+      if pieces[kept].is_lot() and is_spare(pieces[spared]) {
+        may_be_kept_before(pieces[kept], pieces[spared], first)
       }
     }
   }
+}
+
+spec fn is_keeping_order(order: [Int], pieces: [Piece], first: Int) -> Bool {
+  every at in order { 0 <= at < pieces.size } and every later in 0..order.size {
+    every earlier in 0..later {
+      may_be_kept_before(pieces[order[earlier]], pieces[order[later]], first)
+    }
+  }
+}
+
+spec fn may_be_kept_before(lot: Piece, other: Piece, first: Int) -> Bool {
+  not is_too_large(lot) or is_too_large(other) or is_along_new_lane(lot, first)
 }
 
 spec fn is_too_large(piece: Piece) -> Bool { piece.rules.is_over_max_area(piece.outline) }
@@ -123,6 +135,9 @@ spec fn lists_lots(positions: [Int], pieces: [Piece], first: Int) -> Bool {
   0 <= first <= pieces.size
     and positions.size == lots_in(pieces[first..])
     and every at in positions { first <= at < pieces.size and pieces[at].is_lot() }
+    and every at in first..pieces.size {
+      if pieces[at].is_lot() { positions.has(at) }
+    }
     and positions.all_distinct(at => at)
 }
 

@@ -160,6 +160,24 @@ fn ordinary_lots_from(division: Division, rules: Rules) -> Int? {
 }
 
 fn first_cut(ideas: [Idea], land: Outline, rules: Rules, edit rng: Rng) -> Outcome {
+  claim if result is :cut(_, division) {
+    division.parts.size > 1 and division.is_allowed(rules) and division.divides(land)
+  }
+
+  // Land is only left whole if every cut that was tried was refused.
+  claim if result is :blocked(_) {
+    every divide(_, _, _, _) returned tried { tried.fences.is_empty() }
+  }
+
+  // The reason is access if that was all that a cut lacked, then width, and then area.
+  claim if result is :blocked(obstacle) {
+    match obstacle {
+      :would_lose_access => has_missed_by(:no_access)
+      :would_be_too_narrow => is_nearest_miss(:too_narrow) or is_nearest_miss(none)
+      :would_be_too_small => is_nearest_miss(:too_small)
+    }
+  }
+
   var nearest_miss: Shortfall? = none
   for idea in ideas {
     invariant is_nearest_miss(nearest_miss)

@@ -150,3 +150,34 @@ proof fn reordering_lists_lots(before: [Int], after: [Int], pieces: [Piece], fir
   require lists_lots(before, pieces, first), is_permutation(after, before)
   claim lists_lots(after, pieces, first)
 }
+
+// Each lot that's kept comes earlier in the order than each that's spared.
+proof fn sparing_in_order(before: [Piece], after: [Piece], first: Int, order: [Int], limit: Int) {
+  require lists_lots(order, before, first), only_spares(before, after, first)
+  require 0 <= limit <= order.size, is_keeping_order(order, before, first)
+  require every rank in limit..order.size { is_spare(after[order[rank]]) }
+  require every i in first..after.size {
+    if is_spare(after[i]) {
+      any rank in limit..order.size { order[rank] == i }
+    }
+  }
+
+  claim keeps_ordinary_lots_first(after, first)
+
+  prove every kept in first..after.size {
+    if after[kept].is_lot() {
+      any rank in 0..limit { order[rank] == kept }
+    }
+  }
+
+  prove every kept in first..after.size {
+    every spared in first..after.size {
+      if after[kept].is_lot() and is_spare(after[spared]) {
+        may_be_kept_before(after[kept], after[spared], first)
+      }
+    }
+  } by {
+    prove may_be_kept_before(before[kept], before[spared], first)
+    prove identical(after[kept], before[kept]) and is_same_land(after[spared], before[spared])
+  }
+}
