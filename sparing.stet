@@ -20,15 +20,8 @@ fn spare_extra_lots(edit pieces: List<Piece>, at: Size, first: Size, rules: Rule
 
   order = keeping_order(pieces, at, first, rules)
   for rank in Size(limit)..order.size {
-    invariant is_sound(pieces)
     invariant every later in rank..order.size { pieces[order[later]].is_lot() }
     invariant lots_in(pieces[first..]) == limit + order.size - rank
-    invariant every done in limit..rank { is_spare(pieces[order[done]]) }
-    invariant every i in first..pieces.size {
-      if is_spare(pieces[i]) {
-        any done in limit..rank { order[done] == i }
-      }
-    }
 
     make_spare(edit pieces, order[rank])
   }

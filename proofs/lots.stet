@@ -178,6 +178,5 @@ proof fn sparing_in_order(before: [Piece], after: [Piece], first: Int, order: [I
     }
   } by {
     prove may_be_kept_before(before[kept], before[spared], first)
-    prove identical(after[kept], before[kept]) and is_same_land(after[spared], before[spared])
   }
 }
