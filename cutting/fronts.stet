@@ -32,8 +32,11 @@ pub fn main_fronts(land: Outline, rules: Rules, most: Size = 4) -> List<Course> 
 // room for. It's a row if it's no deeper than a lot might be, or if all its lots need the same
 // front.
 pub fn lots_in_row(land: Outline, rules: Rules) -> F64? {
-  most_lots = rules.frontage_count(road_length(land), land)
-  if land.area() > most_lots * (rules.max_area + area_allowance(land)) { return none }
+  // Strips can leave land as courtyard, but otherwise the lots have to take it all.
+  if rules.layout is :across {
+    most_lots = rules.frontage_count(road_length(land), land)
+    if land.area() > most_lots * (rules.max_area + area_allowance(land)) { return none }
+  }
 
   fronts = main_fronts(land, rules)
   main = try fronts.first()

@@ -57,10 +57,7 @@ fn random_row(form: Form, length: F64, depth: F64, edit rng: Rng) -> Shape {
   }
 }
 
-test "a row with no oversized lot has as many, and none oversized, at any variation" (
-  form: Form,
-  seed: u32,
-) {
+fn check_row(form: Form, seed: u32) {
   var rng = random.new(seed)
   depth = F64(rng.between(15, 45))
   width = 400.0 / depth
@@ -82,6 +79,15 @@ test "a row with no oversized lot has as many, and none oversized, at any variat
     expect varied.map(lot => lot.status) == even
   }
 }
+
+test "a row with no oversized lot has as many, and none oversized, at any variation" (
+  form: Form,
+  seed: u32,
+) {
+  check_row(form, seed)
+}
+
+test "so does one that has to shed some land as courtyard" { check_row(:curved, 102265) }
 
 test "fields stay within my areas too" (seed: u32) {
   var rng = random.new(seed)
