@@ -145,15 +145,17 @@ fn check_lanes_pay(block: Block, without: Block, first: Size, is_exceeded: Bool 
     expect block.lots().size > without.lots().size
       or (is_exceeded
         and block.lots().size == without.lots().size
-        and oversized_count(block, rules) < oversized_count(without, rules))
+        and oversized_count(block, first, rules) < oversized_count(without, first, rules))
   } else {
     expect block.pieces.map(piece => (piece.outline, piece.status))
       == without.pieces.map(piece => (piece.outline, piece.status))
   }
 }
 
-fn oversized_count(block: Block, rules: Rules) -> Size {
-  block.lots().count(lot => lot.outline.area() > rules.max_area + 1e-3)
+// Lots from before the call are judged by its maximum.
+fn oversized_count(block: Block, first: Size, rules: Rules) -> Size {
+  block.pieces[..first].count(piece => piece.is_lot() and piece.outline.area() > rules.max_area)
+    + block.pieces[first..].count(piece => piece.status is :oversized_lot(_))
 }
 
 test "lanes keep the rules, and either pay or change nothing" (family: Family, seed: u32) {
@@ -238,7 +240,7 @@ fn check_limit(family: Family, seed: u32) {
   without = lots.divide(shape, Rules { ..rules, lane_width: 0.0, lot_limit: limit }, edit same_rng)
   check_lanes_pay(block, without, 0, full.lots().size > limit)
   if limit >= full.lots().size { expect limited_rng.float() == full_rng.float() }
-  if full.lanes().is_empty() {
+  if full.lanes().is_empty() and block.lanes().is_empty() {
     expect block.pieces.map(piece => piece.outline) == full.pieces.map(piece => piece.outline)
   }
 }
@@ -247,6 +249,8 @@ test "a limit is met exactly, or else changes nothing" (family: Family, seed: u3
   set_time_limit(120s)
   check_limit(family, seed)
 }
+
+test "lanes can pay under a limit, though they wouldn't without one" { check_limit(:band, 100042) }
 
 // Some of its sides have a gate that's too narrow for a pitch, at a corner or anywhere between.
 // The gates are at the ends of drives of this length.
@@ -332,6 +336,8 @@ test "so is the limit on a piece that's divided again" (family: Family, seed: u3
   set_time_limit(120s)
   check_limit_again(family, seed)
 }
+
+test "lanes pay by mending a lot that's barely oversized" { check_limit_again(:band, 100499) }
 
 test "no lot grows to take in the land of a lane that the limit left out" {
   (seed, limit) = each((345, 107), (1083, 29), (1743, 5), (2253, 40))
