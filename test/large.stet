@@ -45,6 +45,18 @@ fn comb(teeth: Size) -> List<Point> {
   corners
 }
 
+// A square that stands on one corner, traced from tiles.
+fn diamond(steps: Size, tile: F64) -> List<Point> {
+  var corners = List<Point>()
+  var side = List.filled_by(2 * steps, i => Point { x: F64(steps - i / 2), y: F64((i + 1) / 2) })
+  for _ in 0..4 {
+    corners.extend(side)
+    side = side.map(corner => Point { x: -corner.y, y: corner.x })
+  }
+
+  corners.map(corner => corner * tile)
+}
+
 fn run(name: Str, corners: List<Point>, rules: Rules, fewest_lots: Size) {
   var rng = random.new(1)
   start = Clock.monotonic()
@@ -98,6 +110,9 @@ fn main() {
   run("smooth island with lanes", island(2000.0, 4_000, 0.0), laned, 24_000)
   run("rough island with lanes", island(1000.0, 2_000, 3.0), laned, 6_000)
   run("winding street with lanes", winding_street(4_000, 300.0), laned, 5_500)
+  run("stepped farmland", diamond(600, 5.0), fields, 40_000)
+  run("stepped island in strips", diamond(1_250, 8.0), rows, 3_400)
+  run("stepped island with lanes", diamond(250, 8.0), laned, 15_000)
   run_campsite()
   for limit in [1, 300, 28_000] { run_campsite(limit) }
   run(
