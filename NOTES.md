@@ -1,7 +1,9 @@
 # Notes
 
 ## Open questions
-None.
+- Is a strip with no road a "single row"? Rule 16 says no. Variation still leaves such land the area
+  for its lots, but about once in 1,000 calls it changes their number. Ruling that out would slow all
+  farmland.
 
 ## Rules that must always hold
 1. Lots, courtyards and lanes cover my shape, with no gap and no overlap, up to rounding.
@@ -37,8 +39,11 @@ None.
   as one courtyard, and doesn't fail.
 - Land is divided if it's over `max_area`, or has room for one and a half target lots.
 - A long row is first cut evenly, into parts of a few lots, so those fences are the same for every seed.
-- A lot is left whole when none of some dozens of cuts is allowed, so a cleverer cut may exist. Its
+- A lot is left whole when none of up to a few hundred cuts is allowed, so a cleverer cut may exist. Its
   reason comes from the nearest miss: access if that was all that a cut lacked, then width, then area.
+- A fence only leans if its land is oversized, and no other cut is allowed. Its kind is `:from_road`,
+  or `:across` or `:lengthwise` if it starts at a corner.
+- A single jog in a road isn't a staircase, and nor are steps that are over five lots' sides apart.
 - A cut is also refused if it would leave a lot with a neck or a tail that's narrower than
   `min_width`, which includes meeting an edge at under about 30 degrees. Courtyards may have those,
   and a lot may keep one that its land had before the cut.
@@ -70,6 +75,7 @@ None.
 - Rule 10 compares two calls with the same limit. A piece that's divided again, and would be left
   whole without lanes, is oversized if it's over the new maximum.
 - A lane that would have run up to another ends blind there, if a limit leaves the other out.
+- Spare land stays in pieces of one lot's size, and there are no verges beside lanes.
 - A limit doesn't excuse a target that asks for too many lots (below).
 - Points count as one if they're closer than 1e-12 of the largest coordinate. A repeated corner is
   ignored, and edges that come that close are refused as touching.

@@ -75,6 +75,15 @@ A single row along a road that has no oversized lot at a variation of 0 has as m
 oversized, at any variation. Elsewhere variation also leaves each part the area for its lots, but it
 can leave one an awkward shape, which may cost a lot or make one oversized.
 
+A road that's a staircase, as on a tile map, counts as one slanted road, which rows follow and lanes
+leave. Its frontage is still measured along the steps. Stepped land is divided about as well as
+straight land, with two limits:
+
+- A fence can't end just beside a step, since that would leave a neck. Where lots have little width to
+  spare, as when `:across` cuts deep land, that can cost up to half of them.
+- A step gets a row of its own if it rises by over 1.25 times the side of a square lot, or the depth of
+  the strips if that's less. Those rows can have a third fewer lots.
+
 If no square cut of oversized land is allowed, as in a tall triangle, fences are tried at a slant. But
 the search tries a limited number of cuts, and misses some that a person would see. It may miss a grid
 of lots that fits exactly, or leave a very spiky shape whole. Such land is labeled oversized.
@@ -123,14 +132,17 @@ This land is left as it would be without lanes, which is usually as courtyard.
 - **Where a lane would leave a strip beside it that's thinner than `min_width`.** So a drive has to
   be exactly as wide as the lane, or wider by `min_width`. A tight gate can fail in the same way if
   it's close to a corner without being at it, or on a jagged outline. This can cost a whole field.
-  Widen the gate, or draw the drive at the lane's width. Or leave the drive out of the shape, and
-  mark the place where it meets the field as a road.
+- **Behind a gate or drive that's exactly as wide as the lane, once its corners are rounded off.** Even
+  six decimal places lose more than the allowance for rounding.
 - **Along a winding arm, or past a neck,** that's only a row or two wide.
 - **Where no road faces it.** Each lane has to reach about a lot's worth of new land by itself, so
   none is laid just to turn a corner.
 - **In tips and wedges, past a blind end, and in bands** that are too thin to pay for a lane.
 - **Behind a short road,** if the same land has 24 longer ones and no lane can leave any of those.
 - **Rarely, all of it,** since one lane that ends up serving nothing has the others taken up too.
+
+So make a gate a little wider than the lane, and keep it away from corners. Leave any drive out of the
+shape, and mark the place where it meets the field as the gate.
 
 ## A limit on lots
 ```stet
@@ -153,7 +165,8 @@ Lanes still have to pay, so none is laid if lots within your areas meet your lim
 the call lays just those of its lanes that lead to the nearest lots, and cuts the rows afresh. If
 that would miss the limit, leave a lane unused or make a lot grow, it tries more lanes or fewer. A
 lane keeps its full length, so it may run on through spare land, and land whose lane is left out has
-`:no_access`. Very rarely, the only lanes that meet the limit make an oversized lot of that land.
+`:no_access`. Very rarely, every set of lanes that's tried gives more oversized lots than the best lots
+of a call with no limit would, or a larger one.
 
 A call would sooner fall short than lay lanes that don't pay. So under a limit of 1, a lot that only
 lanes could divide is left whole, unless it's over the new maximum. And if none of the sets of lanes
@@ -217,6 +230,8 @@ is judged by the rules that it was made under, with the allowance for rounding a
   `:spare` has a lot's frontage, area and width.
 - **A call never makes more lots than your limit,** and refuses a limit under 1. If it leaves any land
   spare, it has made exactly that many.
+- **If a call leaves land within your areas spare, each oversized lot that it keeps lies along one of
+  its new lanes.** That the lane would otherwise serve nothing is only tested.
 
 The compiler also checks that dividing uses no clock, file or random numbers but yours.
 
@@ -234,9 +249,10 @@ and crossings as the package measures them. So those measures are only tested, a
 - **Good lots.** Good shapes and rules are accepted and divided, most lots come out near the target,
   and no fence leaves a lot with a thin neck or tail. Land that meets your frontage and areas exactly
   gets all its lots, wherever it lies.
+- **Awkward land.** Triangles and land along stepped edges are divided.
+- **Variation.** It stays within your areas, changes the sizes of lots, and costs a single row none.
 - **Limits.** A limit that isn't exceeded changes nothing. One that is exceeded is met exactly, by lots
-  of the usual size that are near the roads. This is known to fail under some small limits with lanes,
-  which give no lots or huge ones (see REVIEWS.md).
+  of the usual size that are near the roads, behind any number of gates.
 - **Roads and lanes.** No stretch of road is overlooked or marked as a fence, and a lane's blind end
   isn't road. A center line runs down its lane from the mouth, and lanes reach most deep land.
 - **Reasons.** Each refused cut is blamed on the right thing, and a `:too_narrow` courtyard does lack

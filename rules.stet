@@ -33,7 +33,8 @@ pub data Rules {
   // With strips, lanes this wide are laid into land that the rows can't reach. With 0, none are.
   lane_width: F64 = 0.0,
 
-  // The most lots that one call may make. Those nearest the roads are kept, and the rest are spare.
+  // The most lots that one call may make. Those within the areas are kept first, nearest the roads
+  // first, and the rest are spare.
   lot_limit: Int? = none,
 }
 

@@ -234,3 +234,9 @@ test "a courtyard with a gate can be given lanes" {
   expect block.divide_again(block.courtyards()[0].id, pitches, edit rng) is :divided(_)
   expect block.lots() == block_of(corners, [1], pitches).lots()
 }
+
+test "a gate that's a little wider than the lane survives having its corners rounded off" {
+  corners = turned(field_with_gate(70.0, 75.0), each(1..90))
+  rounded = corners.map(corner => corner.map(x => x.round_to(3)))
+  expect block_of(rounded, [1], pitches).lots().size >= 90
+}
