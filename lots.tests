@@ -1,6 +1,6 @@
 import random
 import ./geometry/shapes { oval, points, rectangle, turned }
-import ./tests/samples { houses, rows }
+import ./tests/samples { even_houses, houses, rows }
 
 fn block_of(corners: List<Point>, roads: List<Int>, rules: Rules = houses, seed: Int = 1) -> Block {
   var rng = random.new(seed)
@@ -10,13 +10,13 @@ fn block_of(corners: List<Point>, roads: List<Int>, rules: Rules = houses, seed:
 fn statuses(block: Block) -> List<Status> { block.pieces.map(piece => piece.status) }
 
 test "with no variation, a street is divided into equal lots" {
-  block = block_of(rectangle(140, 20), [0], Rules { ..houses, variation: 0.0 })
+  block = block_of(rectangle(140, 20), [0], even_houses)
   expect block.lots().size == 7 and block.courtyards().is_empty()
   expect block.lots().all(lot => lot.outline.area().is_near(400.0, 1e-9))
 }
 
 test "the tree records each cut and its parts" {
-  block = block_of(rectangle(40, 20), [0], Rules { ..houses, variation: 0.0 })
+  block = block_of(rectangle(40, 20), [0], even_houses)
   parts = [PieceId(1), PieceId(2)]
   cut = Cut { kind: :across, fences: [points([(20, 0), (20, 20)])], parts, merged_slivers: 0 }
   expect statuses(block) == [:divided(cut), :lot, :lot]
@@ -211,7 +211,7 @@ test "a piece that can't be divided again says which of the new rules stopped it
 }
 
 test "a shared boundary names the pieces on its left and right" {
-  block = block_of(rectangle(40, 20), [0], Rules { ..houses, variation: 0.0 })
+  block = block_of(rectangle(40, 20), [0], even_houses)
   segment = Segment { from: Point { x: 20.0, y: 0.0 }, to: Point { x: 20.0, y: 20.0 } }
   expect block.shared_boundaries()
     == [SharedBoundary { segment, left: PieceId(1), right: PieceId(2) }]
@@ -219,7 +219,7 @@ test "a shared boundary names the pieces on its left and right" {
 }
 
 test "lots that only touch at a corner share no boundary" {
-  block = block_of(rectangle(40, 40), [0, 2], Rules { ..houses, variation: 0.0 })
+  block = block_of(rectangle(40, 40), [0, 2], even_houses)
   expect block.lots().size == 4 and block.shared_boundaries().size == 4
 }
 

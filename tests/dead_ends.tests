@@ -4,9 +4,9 @@ import random { Rng }
 import vectors { vec2 }
 import ../geometry/shapes { points, turned }
 import ./audit { audit }
-import ./samples { houses }
+import ./samples { even_houses, houses }
 
-const rows = Rules { ..houses, layout: :strips(28.0), variation: 0.0 }
+const even_rows = Rules { ..even_houses, layout: :strips(28.0) }
 
 // A field of 160 by 130, with a dead end that leaves the middle of the road on its south side.
 fn field(width: Int, length: Int, degrees: Int = 0) -> Shape {
@@ -22,7 +22,7 @@ fn oversized_areas(block: Block) -> List<F64> {
 test "the land behind a dead end that just passes the row is a courtyard" {
   var rng = random.new(1)
   shape = field(8, 30)
-  block = lots.divide(shape, rows, edit rng)
+  block = lots.divide(shape, even_rows, edit rng)
   expect oversized_areas(block) == [] and block.lots().size >= 10
   expect block.courtyards() is [yard] and yard.outline.area() > 14_000.0
   audit(shape, block)
@@ -31,7 +31,7 @@ test "the land behind a dead end that just passes the row is a courtyard" {
 test "a dead end of any length leaves no lot oversized" {
   var rng = random.new(1)
   shape = field(each(4, 6, 8, 12), each(1..=90), each(0, 30))
-  expect oversized_areas(lots.divide(shape, rows, edit rng)) == []
+  expect oversized_areas(lots.divide(shape, even_rows, edit rng)) == []
 }
 
 fn hundredths(low: Int, high: Int, edit rng: Rng) -> F64 {

@@ -4,9 +4,9 @@ import random
 import vectors { vec2 }
 import ../geometry/shapes { oval, points, rectangle, turned }
 import ./audit { audit, audit_call, leaves }
-import ./samples { pitches }
+import ./samples { halves, houses, pitches }
 
-const houses = Rules { ..samples.houses, layout: :strips(28.0), lane_width: 8.0 }
+const rows_with_lanes = Rules { ..houses, layout: :strips(28.0), lane_width: 8.0 }
 const campsite = points([(0, 0), (150, 0), (160, 110), (-5, 100)])
 const far_away = vec2(500_000.0, 4_000_000.0)
 
@@ -50,11 +50,11 @@ test "lanes fill a campsite with one road" {
 
 test "lanes fill a large block with roads all round" {
   set_time_limit(120s)
-  check_filled(block_of(rectangle(400, 300), [0, 1, 2, 3], houses, each_trial()), 220)
+  check_filled(block_of(rectangle(400, 300), [0, 1, 2, 3], rows_with_lanes, each_trial()), 220)
 }
 
 test "a block that's two rows deep gets no lane" {
-  block = block_of(rectangle(200, 60), [0, 1, 2, 3], houses, each_trial())
+  block = block_of(rectangle(200, 60), [0, 1, 2, 3], rows_with_lanes, each_trial())
   expect block.lots().size == 30 and block.lanes().is_empty()
 }
 
@@ -64,8 +64,8 @@ test "at any depth, lanes are only laid if they give more lots" {
   for depth in 30..=200 {
     shape = Shape { corners: trial.placed(rectangle(200, depth)), roads: [0, 1, 2, 3] }
     var rng = random.new(trial.seed), same_rng = random.new(trial.seed)
-    block = lots.divide(shape, houses, edit rng)
-    without = lots.divide(shape, Rules { ..houses, lane_width: 0.0 }, edit same_rng)
+    block = lots.divide(shape, rows_with_lanes, edit rng)
+    without = lots.divide(shape, Rules { ..rows_with_lanes, lane_width: 0.0 }, edit same_rng)
     expect block.lots().size >= without.lots().size + Int(not block.lanes().is_empty())
   }
 }
@@ -160,18 +160,7 @@ test "a bad lane width is refused" {
 
 const field = Shape { corners: rectangle(150, 100), roads: [0] }
 
-fn halved_field() -> Block {
-  rules = Rules {
-    target_area: 7500.0,
-    min_area: 5000.0,
-    max_area: 10_000.0,
-    min_frontage: 6.0,
-    min_width: 6.0,
-    variation: 0.0,
-  }
-
-  block_of(field.corners, field.roads, rules)
-}
+fn halved_field() -> Block { block_of(field.corners, field.roads, halves) }
 
 test "a lot that's divided again gets lanes, and its neighbor stays as it was" {
   before = halved_field()

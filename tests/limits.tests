@@ -3,19 +3,10 @@ import lots { Block, Piece, PieceId, Rules, RulesError, Shape }
 import random
 import ../geometry/shapes { points, rectangle }
 import ./audit { audit, audit_call, leaves }
-import ./samples { houses, pitches }
+import ./samples { even_houses, halves, houses, pitches }
 
 const campsite = Shape { corners: points([(0, 0), (150, 0), (160, 110), (-5, 100)]), roads: [0] }
 const field = Shape { corners: rectangle(150, 100), roads: [0] }
-
-const halves = Rules {
-  target_area: 7500.0,
-  min_area: 5000.0,
-  max_area: 10_000.0,
-  min_frontage: 6.0,
-  min_width: 6.0,
-  variation: 0.0,
-}
 
 const tenths = Rules { ..halves, target_area: 1500.0, min_area: 1000.0, max_area: 2000.0 }
 
@@ -57,14 +48,14 @@ fn is_on_road(piece: Piece) -> Bool { piece.outline.edges.any(edge => edge.borde
 
 test "a street stops at its limit, with its lots together at one end" {
   street = Shape { corners: rectangle(200, 20), roads: [0] }
-  rules = Rules { ..houses, variation: 0.0 }
-  full = block_of(street, rules, none)
-  expect full.lots().size == 10 and plan_of(block_of(street, rules, each(10, 11))) == plan_of(full)
+  full = block_of(street, even_houses, none)
+  expect full.lots().size == 10
+    and plan_of(block_of(street, even_houses, each(10, 11))) == plan_of(full)
 
-  block = block_of(street, rules, 4)
+  block = block_of(street, even_houses, 4)
   expect are_lots_of(block.pieces, 4, 400.0) and leave_spare(block.pieces, 2400.0)
   expect block.lots().all(lot => lot.outline.corners().all(corner => corner.x < 80.001))
-  expect block_of(street, rules, 0) fails RulesError.bad_lot_limit
+  expect block_of(street, even_houses, 0) fails RulesError.bad_lot_limit
 }
 
 test "fields that need no road are still kept beside one" {

@@ -3,9 +3,7 @@ import lots { Block, Layout, PieceId, Point, Rules, Shape, Status }
 import random { Rng }
 import vectors { vec2 }
 import ../geometry/shapes { turned }
-import ./samples
-
-const houses = Rules { ..samples.houses, variation: 0.0 }
+import ./samples { even_houses }
 
 // Where a town might be on a map's grid.
 const far_away = vec2(500_000.0, 4_000_000.0)
@@ -37,13 +35,18 @@ fn labels(shape: Shape, rules: Rules) -> List<Status> {
 const ten_lots = List.filled(10, Status.lot)
 
 test "a street of ten frontages has ten lots, anywhere" {
-  rules = Rules { ..houses, layout: each(Layout.across, :strips(40.0)), variation: each(0.0, 0.5) }
+  rules = Rules {
+    ..even_houses,
+    layout: each(Layout.across, :strips(40.0)),
+    variation: each(0.0, 0.5),
+  }
+
   expect labels(street(100.0, 40.0, anywhere()), rules) == ten_lots
 }
 
 test "a frontage that a float can't hold still fits ten times, anywhere" {
   rules = Rules {
-    ..houses,
+    ..even_houses,
     target_area: 183.0,
     min_area: 100.0,
     max_area: 300.0,
@@ -56,12 +59,12 @@ test "a frontage that a float can't hold still fits ten times, anywhere" {
 
 test "lots can have exactly the smallest or the largest area, anywhere" {
   (min_area, max_area) = each((400.0, 700.0), (200.0, 400.0), (400.0, 400.0))
-  rules = Rules { ..houses, min_area, max_area, min_frontage: 8.0 }
+  rules = Rules { ..even_houses, min_area, max_area, min_frontage: 8.0 }
   expect labels(street(100.0, 40.0, anywhere()), rules) == ten_lots
 }
 
 test "a shape that meets every limit exactly is one lot, and stays one, anywhere" {
-  rules = Rules { ..houses, min_area: 400.0, max_area: 400.0 }
+  rules = Rules { ..even_houses, min_area: 400.0, max_area: 400.0 }
   var block = block_of(street(10.0, 40.0, anywhere()), rules), rng = random.new(1)
   expect block.pieces is [only] and only.status == :lot
   expect block.divide_again(PieceId(0), rules, edit rng) == :small_enough
@@ -69,12 +72,12 @@ test "a shape that meets every limit exactly is one lot, and stays one, anywhere
 
 test "a real miss still counts, anywhere" {
   place = anywhere()
-  expect labels(street(9.999, 40.0, place), houses) == [:courtyard(:no_access)]
-  expect block_of(street(99.99, 40.0, place), houses).lots().size == 9
-  expect labels(street(10.0, 39.99, place), Rules { ..houses, min_area: 400.0 })
+  expect labels(street(9.999, 40.0, place), even_houses) == [:courtyard(:no_access)]
+  expect block_of(street(99.99, 40.0, place), even_houses).lots().size == 9
+  expect labels(street(10.0, 39.99, place), Rules { ..even_houses, min_area: 400.0 })
     == [:courtyard(:too_small)]
 
-  expect labels(street(10.0, 40.01, place), Rules { ..houses, max_area: 400.0 })
+  expect labels(street(10.0, 40.01, place), Rules { ..even_houses, max_area: 400.0 })
     is [:oversized_lot(_)]
 }
 
@@ -84,11 +87,11 @@ test "the allowance is four roundings, and the measures don't include it" {
   miss = roundings * 1e-12 * far_away.y
 
   short = street(10.0 - miss, 40.0, place)
-  expect (labels(short, houses) == [:lot]) == is_allowed
-  expect (labels(street(10.0 * (10.0 - miss), 40.0, place), houses) == ten_lots) == is_allowed
-  expect block_of(short, houses).pieces[0].outline.frontage().is_near(10.0 - miss, 1e-8)
+  expect (labels(short, even_houses) == [:lot]) == is_allowed
+  expect (labels(street(10.0 * (10.0 - miss), 40.0, place), even_houses) == ten_lots) == is_allowed
+  expect block_of(short, even_houses).pieces[0].outline.frontage().is_near(10.0 - miss, 1e-8)
 
-  exact = Rules { ..houses, min_area: 400.0, max_area: 400.0 }
+  exact = Rules { ..even_houses, min_area: 400.0, max_area: 400.0 }
   perimeter = 100.0
   area = 400.0 + each(-miss, miss) * perimeter
   plot = street(10.0, area / 10.0, place)
@@ -98,7 +101,7 @@ test "the allowance is four roundings, and the measures don't include it" {
 
 test "land with no road is no lot, however little frontage is asked for, anywhere" {
   field = Shape { ..street(10.0, 40.0, anywhere()), roads: [] }
-  expect labels(field, Rules { ..houses, min_frontage: 1e-15 }) == [:courtyard(:no_access)]
+  expect labels(field, Rules { ..even_houses, min_frontage: 1e-15 }) == [:courtyard(:no_access)]
 }
 
 // A street that's a whole number of equal lots, and rules whose target is one of them.
@@ -141,10 +144,10 @@ test "dividing again finds the same exact lots, and then leaves them alone" (see
 }
 
 test "room for exactly one and a half lots makes two, anywhere" {
-  expect labels(street(30.0, 20.0, anywhere()), houses) == [:lot, :lot]
+  expect labels(street(30.0, 20.0, anywhere()), even_houses) == [:lot, :lot]
 }
 
 test "land behind a row that has exactly the smallest width is a courtyard, anywhere" {
-  block = block_of(street(100.0, 28.0, anywhere()), Rules { ..houses, layout: :strips(20.0) })
+  block = block_of(street(100.0, 28.0, anywhere()), Rules { ..even_houses, layout: :strips(20.0) })
   expect block.lots().size == 5 and block.courtyards().size == 1
 }

@@ -1,4 +1,4 @@
-// Rules for tests.
+// Rules for tests. A file that needs a variant of one gives it a name of its own.
 import ../rules { Rules }
 
 pub const houses = Rules {
@@ -8,6 +8,8 @@ pub const houses = Rules {
   min_frontage: 10.0,
   min_width: 8.0,
 }
+
+pub const even_houses = Rules { ..houses, variation: 0.0 }
 
 pub const rows = Rules { ..houses, layout: :strips(30.0) }
 
@@ -19,4 +21,14 @@ pub const pitches = Rules {
   min_width: 6.0,
   layout: :strips(12.0),
   lane_width: 4.0,
+}
+
+// These cut a field of 150 by 100 in two.
+pub const halves = Rules {
+  target_area: 7500.0,
+  min_area: 5000.0,
+  max_area: 10_000.0,
+  min_frontage: 6.0,
+  min_width: 6.0,
+  variation: 0.0,
 }

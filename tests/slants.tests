@@ -4,10 +4,10 @@ import random { Rng }
 import vectors { vec2 }
 import ../geometry/shapes { points, stepped, turned }
 import ./audit { audit, audit_call }
-import ./samples { pitches }
+import ./samples { houses, pitches }
 
-const houses = Rules { ..samples.houses, target_area: 420.0, max_area: 750.0 }
-const rows = Rules { ..houses, layout: :strips(28.0) }
+const large_houses = Rules { ..houses, target_area: 420.0, max_area: 750.0 }
+const large_rows = Rules { ..large_houses, layout: :strips(28.0) }
 
 const fields = Rules {
   target_area: 1100.0,
@@ -39,7 +39,7 @@ test "a plain triangle is divided, wherever it lies" {
     roads: [road],
   }
 
-  expect block_of(shape, houses, each(1..=20)).lots().size >= 6
+  expect block_of(shape, large_houses, each(1..=20)).lots().size >= 6
 }
 
 test "any triangle gets over a third of the lots that its road and area allow" (seed: u32) {
@@ -48,8 +48,9 @@ test "any triangle gets over a third of the lots that its road and area allow" (
   base = F64(rng.between(60, 250))
   tip = vec2(1.8 * rng.float() - 0.4, 2.2 * rng.float() + 0.3) * base
   corners = turned([vec2(0.0, 0.0), vec2(base, 0.0), tip], rng.below(360))
-  room = min(base / houses.min_frontage, base * tip.y / 2.0 / houses.target_area).floor()
-  expect F64(block_of(Shape { corners, roads: [0] }, houses, seed).lots().size) > room / 3.0
+  room =
+    min(base / large_houses.min_frontage, base * tip.y / 2.0 / large_houses.target_area).floor()
+  expect F64(block_of(Shape { corners, roads: [0] }, large_houses, seed).lots().size) > room / 3.0
 }
 
 fn stepped_road(steps: Size, rise: Int, top: Int) -> Shape {
@@ -66,12 +67,12 @@ test "fields along a stepped edge are divided" {
 }
 
 test "a row follows a stepped road" {
-  block = block_of(stepped_road(26, 8, 340), rows, each(1..=20))
+  block = block_of(stepped_road(26, 8, 340), large_rows, each(1..=20))
   expect block.lots().size >= 12 and not has_lot_over(1500.0, block)
 }
 
 test "houses line a stepped road" {
-  expect block_of(stepped_road(37, 8, 398), houses, each(1..=20)).lots().size >= 15
+  expect block_of(stepped_road(37, 8, 398), large_houses, each(1..=20)).lots().size >= 15
 }
 
 test "lanes leave a stepped road" {
@@ -98,19 +99,19 @@ fn traced_and_straight(tile: F64, columns: Size, edit rng: Rng) -> (Shape, Shape
 
 fn check_traced(seed: u32) {
   var rng = random.new(seed)
-  rules = [fields, houses, rows, pitches][rng.below(4)]
+  rules = [fields, large_houses, large_rows, pitches][rng.below(4)]
   side = rules.target_area.sqrt()
   tile = (side * (0.1 + 0.5 * rng.float())).round()
   columns = (side * F64(rng.between(8, 14)) / tile).round().to_int() else panic("it's finite")
   (traced, straight) = traced_and_straight(tile, Size(columns), edit rng)
 
   // Houses all have the least frontage here, so any place where a fence can't end costs lots.
-  share = if rules == houses { 15.0 / 31.0 } else { 0.6 }
+  share = if rules == large_houses { 15.0 / 31.0 } else { 0.6 }
   block = block_of(traced, rules, seed)
   expect F64(block.lots().size) > share * F64(lots.divide(straight, rules, edit rng).lots().size)
 
   // Houses get all the land behind them, however deep it is.
-  expect rules == houses or not has_lot_over(2.0 * rules.max_area, block)
+  expect rules == large_houses or not has_lot_over(2.0 * rules.max_area, block)
 }
 
 test "land that's traced from tiles is divided about as well as the land itself" (seed: u32) {
