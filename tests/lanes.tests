@@ -1,27 +1,21 @@
 // Checks that lanes open up deep land.
-import lots { Block, Lane, Piece, PieceError, Point, Rules, RulesError, Shape }
+import lots { Block, Lane, Piece, PieceError, Rules, RulesError, Shape }
 import random
-import vectors { vec2 }
 import ../geometry/shapes { oval, points, rectangle, turned }
 import ./audit { audit, audit_call, leaves }
 import ./samples { halves, houses, pitches }
-
-const rows_with_lanes = Rules { ..houses, layout: :strips(28.0), lane_width: 8.0 }
-const campsite = points([(0, 0), (150, 0), (160, 110), (-5, 100)])
-const far_away = vec2(500_000.0, 4_000_000.0)
-
-data Trial { seed: Int = 1, is_far: Bool = false }
-
-fn each_trial() -> Trial { Trial { seed: each(1..=20), is_far: each(false, true) } }
-
-fn Trial.placed(self, corners: [Point]) -> List<Point> {
-  if @is_far { turned(corners, 30).map(corner => corner + far_away) } else { copy corners }
+import ./sites {
+  Place, bent_field, campsite, far_away, field, gated_field, placed, placed_points,
+  with_roads_all_around,
 }
 
+const rows_with_lanes = Rules { ..houses, layout: :strips(28.0), lane_width: 8.0 }
+
+fn near_and_far() -> Place { each(Place {}, Place { degrees: 30, offset: far_away }) }
+
 // Divides a shape, and audits the result.
-fn block_of(corners: [Point], roads: List<Int>, rules: Rules, trial: Trial = Trial {}) -> Block {
-  var rng = random.new(trial.seed)
-  shape = Shape { corners: trial.placed(corners), roads }
+fn block_of(shape: Shape, rules: Rules, seed: Int = 1) -> Block {
+  var rng = random.new(seed)
   block = lots.divide(shape, rules, edit rng)
   audit(shape, block)
   audit_call(block.pieces)
@@ -45,41 +39,38 @@ fn check_filled(block: Block, fewest_lots: Int) {
 
 test "lanes fill a campsite with one road" {
   set_time_limit(120s)
-  check_filled(block_of(campsite, [0], pitches, each_trial()), 115)
+  check_filled(block_of(placed(campsite, near_and_far()), pitches, each(1..=20)), 115)
 }
 
 test "lanes fill a large block with roads all round" {
   set_time_limit(120s)
-  check_filled(block_of(rectangle(400, 300), [0, 1, 2, 3], rows_with_lanes, each_trial()), 220)
+  shape = placed(with_roads_all_around(rectangle(400, 300)), near_and_far())
+  check_filled(block_of(shape, rows_with_lanes, each(1..=20)), 220)
 }
 
 test "a block that's two rows deep gets no lane" {
-  block = block_of(rectangle(200, 60), [0, 1, 2, 3], rows_with_lanes, each_trial())
+  shape = placed(with_roads_all_around(rectangle(200, 60)), near_and_far())
+  block = block_of(shape, rows_with_lanes, each(1..=20))
   expect block.lots().size == 30 and block.lanes().is_empty()
 }
 
 test "at any depth, lanes are only laid if they give more lots" {
   set_time_limit(120s)
-  trial = each_trial()
+  (seed, place) = (each(1..=20), near_and_far())
   for depth in 30..=200 {
-    shape = Shape { corners: trial.placed(rectangle(200, depth)), roads: [0, 1, 2, 3] }
-    var rng = random.new(trial.seed), same_rng = random.new(trial.seed)
+    shape = placed(with_roads_all_around(rectangle(200, depth)), place)
+    var rng = random.new(seed), same_rng = random.new(seed)
     block = lots.divide(shape, rows_with_lanes, edit rng)
     without = lots.divide(shape, Rules { ..rows_with_lanes, lane_width: 0.0 }, edit same_rng)
     expect block.lots().size >= without.lots().size + Int(not block.lanes().is_empty())
   }
 }
 
-// The gate is edge 1.
-fn field_with_gate(west: F64, east: F64) -> List<Point> {
-  [vec2(0.0, 0.0), vec2(west, 0.0), vec2(east, 0.0)] + points([(150, 0), (150, 100), (0, 100)])
-}
-
 test "one lane enters by a gate, and the others branch from it" {
   set_time_limit(120s)
-  trial = each_trial()
-  block = block_of(field_with_gate(70.0, 74.0), [1], pitches, trial)
-  middle = trial.placed(points([(72, 0)]))[0]
+  place = near_and_far()
+  block = block_of(placed(gated_field(), place), pitches, each(1..=20))
+  middle = placed_points(points([(72, 0)]), place)[0]
   expect block.lots().size >= 90
 
   // The audit has followed each of the others back to a road.
@@ -89,22 +80,21 @@ test "one lane enters by a gate, and the others branch from it" {
 }
 
 test "a gate that's just too narrow lets no lane in" {
-  block = block_of(field_with_gate(70.0, 73.99), [1], pitches, each_trial())
+  block = block_of(placed(gated_field(70.0, 73.99), near_and_far()), pitches, each(1..=20))
   expect block.pieces.map(piece => piece.status) == [:courtyard(:no_access)]
 }
 
 test "a gate may be short by four roundings, and no more" {
   roundings = each(-4.5, -3.5, -2.0, -1.0, 1.0, 2.0, 3.5, 4.5)
-  block = block_of(field_with_gate(70.0, 74.0 + roundings * 150e-12), [1], pitches)
+  block = block_of(gated_field(70.0, 74.0 + roundings * 150e-12), pitches)
   expect block.lanes().is_empty() == (roundings < -4.0)
 }
 
 test "lanes reach around a corner" {
   set_time_limit(120s)
-  trial = each_trial()
-  corners = points([(0, 0), (60, 0), (60, 140), (200, 140), (200, 200), (0, 200)])
-  block = block_of(corners, [0], pitches, trial)
-  line = trial.placed(points([(170, 0), (170, 200)]))
+  place = near_and_far()
+  block = block_of(placed(bent_field, place), pitches, each(1..=20))
+  line = placed_points(points([(170, 0), (170, 200)]), place)
   expect block.lots().size >= 130
   expect block.lots().any(
     lot => lot.outline.corners().all(corner => (line[1] - line[0]).cross(corner - line[0]) < 0.0)
@@ -112,58 +102,58 @@ test "lanes reach around a corner" {
 }
 
 test "lanes open onto a curved road whose edges are shorter than they're wide" {
-  check_filled(block_of(oval(180, 180, 200), List.filled_by(200, i => i), pitches), 200)
+  check_filled(block_of(with_roads_all_around(oval(180, 180, 200)), pitches), 200)
+}
+
+// The drive's sides are at 70 and at `east`, and its far end is the gate.
+fn field_with_drive(east: Int) -> Shape {
+  drive = points([(70, 0), (70, -30), (east, -30), (east, 0)])
+  Shape { corners: drive + points([(150, 0), (150, 100), (0, 100), (0, 0)]), roads: [1] }
 }
 
 test "a lane leaves a gate that's at a corner, near one, or at the end of a drive" {
-  trial = Trial { is_far: each(false, true) }
-  drive = points([(70, 0), (70, -30), (74, -30), (74, 0), (150, 0), (150, 100), (0, 100), (0, 0)])
-  for corners in [field_with_gate(0.0, 4.0), field_with_gate(3.0, 9.0), drive] {
-    expect block_of(corners, [1], pitches, trial).lots().size >= 90
-  }
+  shape = each(gated_field(0.0, 4.0), gated_field(3.0, 9.0), field_with_drive(74))
+  expect block_of(placed(shape, near_and_far()), pitches).lots().size >= 90
 }
 
 test "a drive gets a lane unless that would leave a sliver beside it" {
   x = each(74..=95)
-  drive = points([(70, 0), (70, -30), (x, -30), (x, 0), (150, 0), (150, 100), (0, 100), (0, 0)])
-  block = block_of(drive, [1], pitches, Trial { is_far: each(false, true) })
+  block = block_of(placed(field_with_drive(x), near_and_far()), pitches)
   expect if 74 < x < 80 { block.lanes().is_empty() } else { block.lots().size >= 90 }
 }
 
 test "a field is reached if its drive is left out, and the place where they meet is a road" {
-  corners = field_with_gate(70.0, F64(each(74..=80)))
-  expect block_of(corners, [1], pitches, Trial { is_far: each(false, true) }).lots().size >= 90
+  shape = placed(gated_field(70.0, F64(each(74..=80))), near_and_far())
+  expect block_of(shape, pitches).lots().size >= 90
 }
 
 test "lanes stop short of the sides of a field that tapers" {
-  block = block_of(points([(0, 0), (150, 0), (60, each(200, 400))]), [0], pitches)
+  corners = points([(0, 0), (150, 0), (60, each(200, 400))])
+  block = block_of(Shape { corners, roads: [0] }, pitches)
   expect share_of(block.lots().filter(lot => lot.status is :lot), block) > 0.65
 }
 
 test "a field that's just too wide for one lane's rows gets two lanes" {
-  block = block_of(rectangle(40, 200), [0], pitches, Trial { is_far: each(false, true) })
+  shape = placed(Shape { corners: rectangle(40, 200), roads: [0] }, near_and_far())
+  block = block_of(shape, pitches)
   expect block.lanes().size == 2 and block.courtyards().is_empty()
 }
 
 test "no lane is laid with a lane width or a frontage of 0" {
-  block = block_of(campsite, [0], Rules { ..pitches, lane_width: 0.0 })
+  block = block_of(campsite, Rules { ..pitches, lane_width: 0.0 })
   expect block.lots().size == 18 and block.courtyards().size == 1 and block.lanes().is_empty()
-  expect block_of(campsite, [0], Rules { ..pitches, min_frontage: 0.0 }).lanes().is_empty()
+  expect block_of(campsite, Rules { ..pitches, min_frontage: 0.0 }).lanes().is_empty()
 }
 
 test "a bad lane width is refused" {
   lane_width = each(-1.0, F64.infinity(), F64.nan())
   across = Rules { ..pitches, layout: :across }
-  expect block_of(campsite, [0], Rules { ..pitches, lane_width }) fails RulesError.bad_lane_width
-  expect block_of(campsite, [0], across) fails RulesError.lanes_need_strips
+  expect block_of(campsite, Rules { ..pitches, lane_width }) fails RulesError.bad_lane_width
+  expect block_of(campsite, across) fails RulesError.lanes_need_strips
 }
 
-const field = Shape { corners: rectangle(150, 100), roads: [0] }
-
-fn halved_field() -> Block { block_of(field.corners, field.roads, halves) }
-
 test "a lot that's divided again gets lanes, and its neighbor stays as it was" {
-  before = halved_field()
+  before = block_of(field, halves)
   expect before.lots().size == 2
 
   which = each(0, 1)
@@ -178,7 +168,7 @@ test "a lot that's divided again gets lanes, and its neighbor stays as it was" {
 }
 
 test "a lane can't be divided" {
-  var block = halved_field(), rng = random.new(1)
+  var block = block_of(field, halves), rng = random.new(1)
   _ = block.divide_again(block.lots()[0].id, pitches, edit rng)
   before = block
   expect block.divide_again(block.lanes()[0].id, pitches, edit rng) fails PieceError.is_a_lane
@@ -186,7 +176,7 @@ test "a lane can't be divided" {
 }
 
 test "the parts of a pitch front its lane, under rules that ask for no lanes" {
-  var block = halved_field(), rng = random.new(1)
+  var block = block_of(field, halves), rng = random.new(1)
   _ = block.divide_again(block.lots()[0].id, pitches, edit rng)
   lane = block.lanes()[0].id
   all = block.lots()
@@ -212,20 +202,19 @@ test "the parts of a pitch front its lane, under rules that ask for no lanes" {
 }
 
 test "a courtyard with no road can't be given lanes" {
-  var block = block_of(campsite, [0], Rules { ..pitches, lane_width: 0.0 }), rng = random.new(1)
+  var block = block_of(campsite, Rules { ..pitches, lane_width: 0.0 }), rng = random.new(1)
   expect block.divide_again(block.courtyards()[0].id, pitches, edit rng)
     == :left_whole(:would_lose_access)
 }
 
 test "a courtyard with a gate can be given lanes" {
-  corners = field_with_gate(70.0, 74.0)
-  var block = block_of(corners, [1], Rules { ..pitches, lane_width: 0.0 }), rng = random.new(1)
+  var block = block_of(gated_field(), Rules { ..pitches, lane_width: 0.0 }), rng = random.new(1)
   expect block.divide_again(block.courtyards()[0].id, pitches, edit rng) is :divided(_)
-  expect block.lots() == block_of(corners, [1], pitches).lots()
+  expect block.lots() == block_of(gated_field(), pitches).lots()
 }
 
 test "a gate that's a little wider than the lane survives having its corners rounded off" {
-  corners = turned(field_with_gate(70.0, 75.0), each(1..90))
+  corners = turned(gated_field(70.0, 75.0).corners, each(1..90))
   rounded = corners.map(corner => corner.map(x => x.round_to(3)))
-  expect block_of(rounded, [1], pitches).lots().size >= 90
+  expect block_of(Shape { corners: rounded, roads: [1] }, pitches).lots().size >= 90
 }

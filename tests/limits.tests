@@ -4,9 +4,7 @@ import random
 import ../geometry/shapes { points, rectangle }
 import ./audit { audit, audit_call, leaves }
 import ./samples { even_houses, halves, houses, pitches }
-
-const campsite = Shape { corners: points([(0, 0), (150, 0), (160, 110), (-5, 100)]), roads: [0] }
-const field = Shape { corners: rectangle(150, 100), roads: [0] }
+import ./sites { bent_field, campsite, field, gated_field }
 
 const tenths = Rules { ..halves, target_area: 1500.0, min_area: 1000.0, max_area: 2000.0 }
 
@@ -139,19 +137,9 @@ test "no lane is laid if the road alone has room for the limit" {
     == plan_of(block_of(campsite, Rules { ..pitches, lane_width: 0.0 }, limit))
 }
 
-const gated = Shape {
-  corners: points([(0, 0), (70, 0), (74, 0), (150, 0), (150, 100), (0, 100)]),
-  roads: [1],
-}
-
-const bent = Shape {
-  corners: points([(0, 0), (60, 0), (60, 140), (200, 140), (200, 200), (0, 200)]),
-  roads: [0],
-}
-
 test "every limit is met exactly, by lots of the usual size, and leaves no lane unused" {
   set_time_limit(120s)
-  shape = each(campsite, gated, bent)
+  shape = each(campsite, gated_field(), bent_field)
   for limit in 1..block_of(shape, pitches, none).lots().size {
     block = block_of(shape, pitches, limit)
     expect block.lots().size == limit and block.lots().all(lot => lot.status is :lot)

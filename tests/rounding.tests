@@ -2,24 +2,16 @@
 import lots { Block, Layout, PieceId, Point, Rules, Shape, Status }
 import random { Rng }
 import vectors { vec2 }
-import ../geometry/shapes { turned }
 import ./samples { even_houses }
+import ./sites { Place, far_away, origin, placed }
 
-// Where a town might be on a map's grid.
-const far_away = vec2(500_000.0, 4_000_000.0)
-
-data Place { degrees: Int, is_far: Bool }
-
-fn anywhere() -> Place { Place { degrees: each(0..360), is_far: each(false, true) } }
-
-fn placed(corners: [Point], place: Place) -> List<Point> {
-  turned(corners, place.degrees)
-    .map(corner => if place.is_far { corner + far_away } else { corner })
+fn anywhere() -> Place {
+  Place { degrees: each(0..360), offset: each(origin, far_away) }
 }
 
 fn street(width: F64, depth: F64, place: Place) -> Shape {
-  corners = [vec2(0.0, 0.0), vec2(width, 0.0), vec2(width, depth), vec2(0.0, depth)]
-  Shape { corners: placed(corners, place), roads: [0] }
+  corners: List<Point> = [vec2(0.0, 0.0), vec2(width, 0.0), vec2(width, depth), vec2(0.0, depth)]
+  placed(Shape { corners, roads: [0] }, place)
 }
 
 fn block_of(shape: Shape, rules: Rules) -> Block {
@@ -82,7 +74,7 @@ test "a real miss still counts, anywhere" {
 }
 
 test "the allowance is four roundings, and the measures don't include it" {
-  place = Place { degrees: 15 * each(0..24), is_far: true }
+  place = Place { degrees: 15 * each(0..24), offset: far_away }
   (roundings, is_allowed) = each((3.9, true), (4.1, false))
   miss = roundings * 1e-12 * far_away.y
 
@@ -122,7 +114,7 @@ fn exact_street(edit rng: Rng) -> ExactStreet {
     variation: 0.0,
   }
 
-  place = Place { degrees: rng.below(360), is_far: rng.chance(0.5) }
+  place = Place { degrees: rng.below(360), offset: if rng.chance(0.5) { far_away } else { origin } }
   ExactStreet { shape: street(F64(count) * width, depth, place), rules, count }
 }
 

@@ -5,6 +5,7 @@ import vectors { vec2 }
 import ../geometry/shapes { points, stepped, turned }
 import ./audit { audit, audit_call }
 import ./samples { houses, pitches }
+import ./sites { Place, placed }
 
 const large_houses = Rules { ..houses, target_area: 420.0, max_area: 750.0 }
 const large_rows = Rules { ..large_houses, layout: :strips(28.0) }
@@ -26,19 +27,13 @@ fn block_of(shape: Shape, rules: Rules, seed: Int) -> Block {
   block
 }
 
-fn far_away(corners: [Point]) -> List<Point> {
-  turned(corners, 37).map(corner => corner + vec2(500_000.0, 5_000_000.0))
-}
+const askew = Place { degrees: 37, offset: vec2(500_000.0, 5_000_000.0) }
 
 test "a plain triangle is divided, wherever it lies" {
   (corners, road) =
     each((points([(0, 0), (160, 0), (80, 160)]), 0), (points([(0, 0), (140, 0), (43, 110)]), 2))
 
-  shape = Shape {
-    corners: if each(false, true) { far_away(corners) } else { corners },
-    roads: [road],
-  }
-
+  shape = placed(Shape { corners, roads: [road] }, each(Place {}, askew))
   expect block_of(shape, large_houses, each(1..=20)).lots().size >= 6
 }
 
@@ -92,9 +87,9 @@ fn traced_and_straight(tile: F64, columns: Size, edit rng: Rng) -> (Shape, Shape
   end = road[road.size - 1]
   top = end.y + end.x * (0.4 + 0.4 * rng.float())
   back: List<Point> = [vec2(end.x, top), vec2(0.0, top)]
-  corners = if rng.chance(0.3) { far_away(road + back) } else { road + back }
-  traced = Shape { corners, roads: List.filled_by(road.size - 1, i => i) }
-  (traced, Shape { corners: [road[0], end] + back, roads: [0] })
+  place = if rng.chance(0.3) { askew } else { Place {} }
+  traced = Shape { corners: road + back, roads: List.filled_by(road.size - 1, i => i) }
+  (placed(traced, place), Shape { corners: [road[0], end] + back, roads: [0] })
 }
 
 fn check_traced(seed: u32) {
