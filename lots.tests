@@ -1,22 +1,19 @@
 import random
 import ./geometry/shapes { oval, points, rectangle, turned }
+import ./tests/blocks { block_of, unaudited_block_of }
 import ./tests/samples { even_houses, houses, rows }
-
-fn block_of(corners: List<Point>, roads: List<Int>, rules: Rules = houses, seed: Int = 1) -> Block {
-  var rng = random.new(seed)
-  divide(Shape { corners, roads }, rules, edit rng)
-}
+import ./tests/sites { rectangular, with_roads_all_around }
 
 fn statuses(block: Block) -> List<Status> { block.pieces.map(piece => piece.status) }
 
 test "with no variation, a street is divided into equal lots" {
-  block = block_of(rectangle(140, 20), [0], even_houses)
+  block = block_of(rectangular(140, 20), even_houses)
   expect block.lots().size == 7 and block.courtyards().is_empty()
   expect block.lots().all(lot => lot.outline.area().is_near(400.0, 1e-9))
 }
 
 test "the tree records each cut and its parts" {
-  block = block_of(rectangle(40, 20), [0], even_houses)
+  block = block_of(rectangular(40, 20), even_houses)
   parts = [PieceId(1), PieceId(2)]
   cut = Cut { kind: :across, fences: [points([(20, 0), (20, 20)])], parts, merged_slivers: 0 }
   expect statuses(block) == [:divided(cut), :lot, :lot]
@@ -25,13 +22,16 @@ test "the tree records each cut and its parts" {
 
 test "a cut that would clip the tip of a hook merges it instead" {
   hook = points([(0, 0), (100, 0), (100, 50), (48, 50), (48, 40), (90, 40), (90, 30), (0, 30)])
-  block = block_of(hook, [0], Rules { ..houses, target_area: 1800.0, max_area: 2500.0 })
+  block = block_of(
+    Shape { corners: hook, roads: [0] },
+    Rules { ..houses, target_area: 1800.0, max_area: 2500.0 },
+  )
   expect block.pieces[0].status is :divided(cut) and cut.merged_slivers == 1
   expect block.lots().size == 2 and block.courtyards().is_empty()
 }
 
 test "an oversized lot says why it was left whole" {
-  expect statuses(block_of(rectangle(19, 60), [0])) == [:oversized_lot(:would_lose_access)]
+  expect statuses(block_of(rectangular(19, 60), houses)) == [:oversized_lot(:would_lose_access)]
 }
 
 // No cut of a rectangle leaves more area or width on both sides than one of its halvings does.
@@ -46,55 +46,59 @@ test "an oversized rectangle names the first rule that both ways of halving it b
     :would_lose_access
   }
 
-  expect statuses(block_of(rectangle(width, height), [0], rules)) == [:oversized_lot(reason)]
+  expect statuses(block_of(rectangular(width, height), rules)) == [:oversized_lot(reason)]
 }
 
 test "an oversized part gives its own reason" {
   rules = Rules { ..houses, min_area: 100.0, min_frontage: 5.0, min_width: 22.0, variation: 0.0 }
-  expect block_of(rectangle(60, 30), [0], rules).lots().map(lot => lot.status)
+  expect block_of(rectangular(60, 30), rules).lots().map(lot => lot.status)
     == [:oversized_lot(:would_be_too_narrow), :oversized_lot(:would_be_too_narrow)]
 }
 
 test "a little spare frontage gives a slanted street all its lots" {
   (count, layout) = (each(1, 2, 4, 10), each(Layout.across, :strips(40.0)))
   street = turned(rectangle(10 * count, 60), 7 * each(0..13))
-  expect block_of(street, [0], Rules { ..houses, min_frontage: 9.999, layout }).lots().size == count
+  expect block_of(
+    Shape { corners: street, roads: [0] },
+    Rules { ..houses, min_frontage: 9.999, layout },
+  ).lots().size == count
 }
 
 test "a lot that can't be cut isn't oversized at exactly the largest area" {
-  expect statuses(block_of(rectangle(14, 50), [0])) == [:lot]
+  expect statuses(block_of(rectangular(14, 50), houses)) == [:lot]
 }
 
 test "a shape that can't be a lot is a courtyard" {
-  expect statuses(block_of(rectangle(90, 90), [])) == [:courtyard(:no_access)]
-  expect statuses(block_of(rectangle(90, 5), [0])) == [:courtyard(:too_narrow)]
-  expect statuses(block_of(rectangle(12, 12), [0])) == [:courtyard(:too_small)]
+  expect statuses(block_of(rectangular(90, 90, roads: []), houses)) == [:courtyard(:no_access)]
+  expect statuses(block_of(rectangular(90, 5), houses)) == [:courtyard(:too_narrow)]
+  expect statuses(block_of(rectangular(12, 12), houses)) == [:courtyard(:too_small)]
 }
 
 test "a long, bent sliver is found to be too narrow without searching all along it" {
   far = 10_000_000_000
   sliver = points([(0, 0), (far, 0), (far, 5), (5, 5), (5, far), (0, far)])
-  expect statuses(block_of(sliver, [0])) == [:courtyard(:too_narrow)]
+  expect statuses(unaudited_block_of(Shape { corners: sliver, roads: [0] }, houses))
+    == [:courtyard(:too_narrow)]
 }
 
 test "a curved row that's thinner than a tiny width is given up" {
   rules = Rules { ..houses, min_area: 1e-9, min_width: 2e-7, layout: :strips(1e-7) }
-  expect block_of(oval(80, 80, 30), List.filled_by(30, i => i), rules).lots().size > 8
+  expect unaudited_block_of(with_roads_all_around(oval(80, 80, 30)), rules).lots().size > 8
 }
 
 test "fields need no road if no frontage is asked for" {
-  block = block_of(rectangle(200, 200), [], Rules { ..houses, min_frontage: 0.0 })
+  block = block_of(rectangular(200, 200, roads: []), Rules { ..houses, min_frontage: 0.0 })
   expect 90 <= block.lots().size <= 110 and block.lots().all(lot => lot.status is :lot)
 }
 
 test "strips line the roads, and leave a courtyard in the middle" {
-  block = block_of(rectangle(200, 120), [0, 1, 2, 3], rows)
+  block = block_of(rectangular(200, 120, roads: [0, 1, 2, 3]), rows)
   expect block.courtyards() is [yard] and yard.outline.area().is_near(140.0 * 60.0, 1e-6)
   expect 37 <= block.lots().size <= 41 and block.lots().all(lot => lot.status is :lot)
 }
 
 test "strips follow a ring road" {
-  block = block_of(oval(200, 200, 60), List.filled_by(60, i => i), rows)
+  block = block_of(with_roads_all_around(oval(200, 200, 60)), rows)
   expect block.courtyards() is [yard]
     and yard.outline.corners().all(corner => corner.length().is_near(70.0, 1.0))
 
@@ -103,7 +107,7 @@ test "strips follow a ring road" {
 
 test "land behind an inner corner becomes a courtyard, and not part of a huge lot" {
   corners = points([(0, 0), (185, 0), (185, 190), (120, 190), (120, 62), (0, 62)])
-  block = block_of(corners, [0, 1, 2, 3, 4, 5], rows)
+  block = block_of(with_roads_all_around(corners), rows)
   expect block.courtyards().size == 1 and block.lots().all(lot => lot.status is :lot)
 }
 
@@ -114,19 +118,19 @@ test "hundreds of alleys each become a lot, and it doesn't take long" {
     corners.append(points([(x + 24, 30), (x + 24, 0), (x + 36, 0), (x + 36, 30)]))
   }
 
-  block = block_of(corners, roads, Rules { ..houses, layout: :strips(15.0) })
+  block = block_of(Shape { corners, roads }, Rules { ..houses, layout: :strips(15.0) })
   expect block.lots().size == 300 and block.courtyards().size == 1
 }
 
 test "the same random numbers give the same lots, and others give others" {
-  first = block_of(rectangle(300, 50), [0, 2], houses, 7)
-  expect block_of(rectangle(300, 50), [0, 2], houses, 7) == first
-  expect block_of(rectangle(300, 50), [0, 2], houses, 8) != first
+  first = block_of(rectangular(300, 50, roads: [0, 2]), houses, 7)
+  expect block_of(rectangular(300, 50, roads: [0, 2]), houses, 7) == first
+  expect block_of(rectangular(300, 50, roads: [0, 2]), houses, 8) != first
 }
 
 test "a bad shape or bad rules are refused" {
-  expect block_of(rectangle(90, 90), [4]) fails ShapeError.no_such_edge(4)
-  expect block_of(rectangle(90, 90), [0], Rules {
+  expect block_of(rectangular(90, 90, roads: [4]), houses) fails ShapeError.no_such_edge(4)
+  expect block_of(rectangular(90, 90), Rules {
     ..houses,
     min_area: 500.0,
   }) fails RulesError.bad_areas
@@ -164,7 +168,7 @@ const townhouses = Rules {
 }
 
 test "one lot is divided again, and its neighbor stays as it was" {
-  var block = block_of(rectangle(40, 20), [0]), rng = random.new(1)
+  var block = block_of(rectangular(40, 20), houses), rng = random.new(1)
   neighbor = block.pieces[2]
   expect block.divide_again(PieceId(1), townhouses, edit rng) is :divided(ids)
     and ids.size == 3
@@ -174,14 +178,14 @@ test "one lot is divided again, and its neighbor stays as it was" {
 }
 
 test "a courtyard can be divided into gardens that need no road" {
-  var block = block_of(rectangle(20, 14), []), rng = random.new(1)
+  var block = block_of(rectangular(20, 14, roads: []), houses), rng = random.new(1)
   expect block.divide_again(PieceId(0), townhouses, edit rng) == :left_whole(:would_lose_access)
   expect block.divide_again(PieceId(0), Rules { ..townhouses, min_frontage: 0.0 }, edit rng)
     == :divided([PieceId(1), PieceId(2)])
 }
 
 test "a request that divides nothing changes nothing" {
-  before = block_of(rectangle(40, 20), [0])
+  before = block_of(rectangular(40, 20), houses)
   var block = copy before, rng = random.new(1)
   expect block.divide_again(PieceId(1), houses, edit rng) == :small_enough
   expect block.divide_again(PieceId(1), Rules { ..townhouses, min_frontage: 15.0 }, edit rng)
@@ -202,7 +206,7 @@ test "a request that divides nothing changes nothing" {
 }
 
 test "a piece that can't be divided again says which of the new rules stopped it" {
-  var block = block_of(rectangle(20, 14), [0]), rng = random.new(1)
+  var block = block_of(rectangular(20, 14), houses), rng = random.new(1)
   expect block.divide_again(PieceId(0), Rules { ..townhouses, min_width: 11.0 }, edit rng)
     == :left_whole(:would_be_too_narrow)
 
@@ -211,7 +215,7 @@ test "a piece that can't be divided again says which of the new rules stopped it
 }
 
 test "a shared boundary names the pieces on its left and right" {
-  block = block_of(rectangle(40, 20), [0], even_houses)
+  block = block_of(rectangular(40, 20), even_houses)
   segment = Segment { from: Point { x: 20.0, y: 0.0 }, to: Point { x: 20.0, y: 20.0 } }
   expect block.shared_boundaries()
     == [SharedBoundary { segment, left: PieceId(1), right: PieceId(2) }]
@@ -219,12 +223,12 @@ test "a shared boundary names the pieces on its left and right" {
 }
 
 test "lots that only touch at a corner share no boundary" {
-  block = block_of(rectangle(40, 40), [0, 2], even_houses)
+  block = block_of(rectangular(40, 40, roads: [0, 2]), even_houses)
   expect block.lots().size == 4 and block.shared_boundaries().size == 4
 }
 
 test "rounding doesn't turn the corner between slanted fields into a boundary" {
   fields = Rules { ..houses, min_frontage: 0.0, variation: 0.0 }
-  block = block_of(turned(rectangle(40, 40), each(0..90)), [], fields)
+  block = block_of(Shape { corners: turned(rectangle(40, 40), each(0..90)), roads: [] }, fields)
   expect block.lots().size == 4 and block.shared_boundaries().size == 4
 }

@@ -4,6 +4,7 @@ import random { Rng }
 import vectors { vec2 }
 import ../geometry/shapes { points, turned }
 import ./audit { audit }
+import ./blocks { block_of }
 import ./samples { even_houses, houses }
 
 const even_rows = Rules { ..even_houses, layout: :strips(28.0) }
@@ -20,18 +21,14 @@ fn oversized_areas(block: Block) -> List<F64> {
 }
 
 test "the land behind a dead end that just passes the row is a courtyard" {
-  var rng = random.new(1)
-  shape = field_with_dead_end(8, 30)
-  block = lots.divide(shape, even_rows, edit rng)
+  block = block_of(field_with_dead_end(8, 30), even_rows)
   expect oversized_areas(block) == [] and block.lots().size >= 10
   expect block.courtyards() is [yard] and yard.outline.area() > 14_000.0
-  audit(shape, block)
 }
 
 test "a dead end of any length leaves no lot oversized" {
-  var rng = random.new(1)
   shape = field_with_dead_end(each(4, 6, 8, 12), each(1..=90), each(0, 30))
-  expect oversized_areas(lots.divide(shape, even_rows, edit rng)) == []
+  expect oversized_areas(block_of(shape, even_rows)) == []
 }
 
 fn hundredths(low: Int, high: Int, edit rng: Rng) -> F64 {

@@ -3,24 +3,16 @@ import lots { Block, Lane, Piece, PieceError, Rules, RulesError, Shape }
 import random
 import ../geometry/shapes { oval, points, rectangle, turned }
 import ./audit { audit, audit_call, leaves }
+import ./blocks { block_of }
 import ./samples { halves, houses, pitches }
 import ./sites {
-  Place, bent_field, campsite, far_away, field, gated_field, placed, placed_points,
+  Place, bent_field, campsite, far_away, field, gated_field, placed, placed_points, rectangular,
   with_roads_all_around,
 }
 
 const rows_with_lanes = Rules { ..houses, layout: :strips(28.0), lane_width: 8.0 }
 
 fn near_and_far() -> Place { each(Place {}, Place { degrees: 30, offset: far_away }) }
-
-// Divides a shape, and audits the result.
-fn block_of(shape: Shape, rules: Rules, seed: Int = 1) -> Block {
-  var rng = random.new(seed)
-  block = lots.divide(shape, rules, edit rng)
-  audit(shape, block)
-  audit_call(block.pieces)
-  block
-}
 
 fn share_of(pieces: [Piece], block: Block) -> F64 {
   var area = 0.0
@@ -134,7 +126,7 @@ test "lanes stop short of the sides of a field that tapers" {
 }
 
 test "a field that's just too wide for one lane's rows gets two lanes" {
-  shape = placed(Shape { corners: rectangle(40, 200), roads: [0] }, near_and_far())
+  shape = placed(rectangular(40, 200), near_and_far())
   block = block_of(shape, pitches)
   expect block.lanes().size == 2 and block.courtyards().is_empty()
 }

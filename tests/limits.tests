@@ -1,10 +1,11 @@
 // Checks that a call stops at its limit on lots, and leaves the land at the back spare.
 import lots { Block, Piece, PieceId, Rules, RulesError, Shape }
 import random
-import ../geometry/shapes { points, rectangle }
+import ../geometry/shapes { points }
 import ./audit { audit, audit_call, leaves }
-import ./samples { even_houses, halves, houses, pitches }
-import ./sites { bent_field, campsite, field, gated_field }
+import ./blocks { block_of }
+import ./samples { even_houses, halves, houses, limited, pitches }
+import ./sites { bent_field, campsite, field, gated_field, rectangular }
 
 const tenths = Rules { ..halves, target_area: 1500.0, min_area: 1000.0, max_area: 2000.0 }
 
@@ -15,15 +16,6 @@ const plots = Rules {
   min_frontage: 0.0,
   min_width: 8.0,
   variation: 0.0,
-}
-
-// Divides a shape, and audits the result.
-fn block_of(shape: Shape, rules: Rules, lot_limit: Int?, seed: Int = 1) -> Block {
-  var rng = random.new(seed)
-  block = lots.divide(shape, Rules { ..rules, lot_limit }, edit rng)
-  audit(shape, block)
-  audit_call(block.pieces)
-  block
 }
 
 fn plan_of(block: Block) -> List<(PieceId, lots.Outline, lots.Status)> {
@@ -45,36 +37,36 @@ fn leave_spare(pieces: [Piece], area: F64) -> Bool {
 fn is_on_road(piece: Piece) -> Bool { piece.outline.edges.any(edge => edge.border is :road(_)) }
 
 test "a street stops at its limit, with its lots together at one end" {
-  street = Shape { corners: rectangle(200, 20), roads: [0] }
-  full = block_of(street, even_houses, none)
+  street = rectangular(200, 20)
+  full = block_of(street, even_houses)
   expect full.lots().size == 10
-    and plan_of(block_of(street, even_houses, each(10, 11))) == plan_of(full)
+    and plan_of(block_of(street, limited(even_houses, each(10, 11)))) == plan_of(full)
 
-  block = block_of(street, even_houses, 4)
+  block = block_of(street, limited(even_houses, 4))
   expect are_lots_of(block.pieces, 4, 400.0) and leave_spare(block.pieces, 2400.0)
   expect block.lots().all(lot => lot.outline.corners().all(corner => corner.x < 80.001))
-  expect block_of(street, even_houses, 0) fails RulesError.bad_lot_limit
+  expect block_of(street, limited(even_houses, 0)) fails RulesError.bad_lot_limit
 }
 
 test "fields that need no road are still kept beside one" {
-  square = Shape { corners: rectangle(100, 100), roads: [each(0..4)] }
-  expect block_of(square, plots, none).lots().size == 16
+  square = rectangular(100, 100, roads: [each(0..4)])
+  expect block_of(square, plots).lots().size == 16
 
-  block = block_of(square, plots, 4)
+  block = block_of(square, limited(plots, 4))
   expect are_lots_of(block.pieces, 4, 625.0) and block.lots().all(is_on_road)
 }
 
 test "with no road at all, they're kept around a corner" {
-  block = block_of(Shape { corners: rectangle(100, 100), roads: [] }, plots, 4)
+  block = block_of(rectangular(100, 100, roads: []), limited(plots, 4))
   expect are_lots_of(block.pieces, 4, 625.0)
   expect block.lots().all(lot => lot.outline.corners().all(at => max(at.x, at.y) < 50.001))
 }
 
 test "land with no access keeps that reason, beside land that's spare" {
   rules = Rules { ..pitches, lane_width: 0.0 }
-  expect block_of(campsite, rules, none).lots().size == 18
+  expect block_of(campsite, rules).lots().size == 18
 
-  statuses = leaves(block_of(campsite, rules, 12)).map(piece => piece.status)
+  statuses = leaves(block_of(campsite, limited(rules, 12))).map(piece => piece.status)
   expect statuses.size == 19 and statuses.count(status => status is :lot) == 12
   expect statuses.count(status => status is :courtyard(:spare)) == 6
   expect statuses.has(:courtyard(:no_access))
@@ -82,18 +74,20 @@ test "land with no access keeps that reason, beside land that's spare" {
 
 test "without lanes, a higher limit keeps the lots of a lower one" {
   (rules, limit) = (each(plots, Rules { ..pitches, lane_width: 0.0 }), each(1..18))
-  more = block_of(campsite, rules, limit + 1).lots().map(lot => (lot.id, lot.outline))
-  expect block_of(campsite, rules, limit).lots().all(lot => more.has((lot.id, lot.outline)))
+  more = block_of(campsite, limited(rules, limit + 1)).lots().map(lot => (lot.id, lot.outline))
+  expect block_of(campsite, limited(rules, limit))
+    .lots()
+    .all(lot => more.has((lot.id, lot.outline)))
 }
 
 test "oversized lots count toward the limit" {
-  expect block_of(field, houses, none).lots().size > 3
-  expect block_of(field, houses, 3).lots().map(lot => lot.status)
+  expect block_of(field, houses).lots().size > 3
+  expect block_of(field, limited(houses, 3)).lots().map(lot => lot.status)
     == List.filled(3, lots.Status.oversized_lot(:would_lose_access))
 }
 
 test "dividing again counts only the new lots, against the new limit" {
-  before = block_of(field, halves, 2)
+  before = block_of(field, limited(halves, 2))
   expect before.lots().size == 2
 
   var block = copy before, rng = random.new(1)
@@ -106,7 +100,7 @@ test "dividing again counts only the new lots, against the new limit" {
 }
 
 test "spare land can be divided again" {
-  var block = block_of(field, halves, 1), rng = random.new(1)
+  var block = block_of(field, limited(halves, 1)), rng = random.new(1)
   expect are_lots_of(block.pieces, 1, 7500.0) and leave_spare(block.pieces, 7500.0)
 
   first = block.pieces.size
@@ -116,8 +110,8 @@ test "spare land can be divided again" {
 }
 
 test "a piece at the back keeps the new lots that are nearest the shape's road" {
-  shape = Shape { corners: rectangle(100, 200), roads: [each(0, 2)] }
-  var block = block_of(shape, Rules { ..plots, target_area: 1e4, max_area: 1e4 }, 1)
+  shape = rectangular(100, 200, roads: [each(0, 2)])
+  var block = block_of(shape, Rules { ..plots, target_area: 1e4, max_area: 1e4, lot_limit: 1 })
   var rng = random.new(1)
   first = block.pieces.size
   _ = block.divide_again(block.courtyards()[0].id, Rules { ..plots, lot_limit: 4 }, edit rng)
@@ -126,29 +120,29 @@ test "a piece at the back keeps the new lots that are nearest the shape's road" 
 }
 
 test "a campsite's lanes and lots are as they were, until its limit is exceeded" {
-  full = block_of(campsite, pitches, none)
-  expect full.lots().size == 142 and block_of(campsite, pitches, 141).lots().size == 141
-  expect plan_of(block_of(campsite, pitches, each(142, 1000))) == plan_of(full)
+  full = block_of(campsite, pitches)
+  expect full.lots().size == 142 and block_of(campsite, limited(pitches, 141)).lots().size == 141
+  expect plan_of(block_of(campsite, limited(pitches, each(142, 1000)))) == plan_of(full)
 }
 
 test "no lane is laid if the road alone has room for the limit" {
   limit = each(1..=18)
-  expect plan_of(block_of(campsite, pitches, limit))
-    == plan_of(block_of(campsite, Rules { ..pitches, lane_width: 0.0 }, limit))
+  expect plan_of(block_of(campsite, limited(pitches, limit)))
+    == plan_of(block_of(campsite, Rules { ..pitches, lane_width: 0.0, lot_limit: limit }))
 }
 
 test "every limit is met exactly, by lots of the usual size, and leaves no lane unused" {
   set_time_limit(120s)
   shape = each(campsite, gated_field(), bent_field)
-  for limit in 1..block_of(shape, pitches, none).lots().size {
-    block = block_of(shape, pitches, limit)
+  for limit in 1..block_of(shape, pitches).lots().size {
+    block = block_of(shape, limited(pitches, limit))
     expect block.lots().size == limit and block.lots().all(lot => lot.status is :lot)
   }
 }
 
 test "lots along lanes stay near the road, with the spare land behind them" {
   (limit, depth) = each((20, 30.0), (40, 45.0), (80, 70.0))
-  block = block_of(campsite, pitches, limit)
+  block = block_of(campsite, limited(pitches, limit))
   expect block.lots().all(lot => lot.outline.corners().all(corner => corner.y < depth))
   expect not block.pieces.any(piece => piece.status is :courtyard(:spare) and is_on_road(piece))
 }
@@ -159,8 +153,7 @@ test "lots behind a gate stay near it, and lanes aren't laid for the far land" {
     roads: [1],
   }
 
-  var rng = random.new(1)
-  block = lots.divide(shape, Rules { ..pitches, lot_limit: 60 }, edit rng)
+  block = block_of(shape, limited(pitches, 60))
   expect block.lots().size == 60 and block.lanes().size < 10
   expect block.lots().all(lot => lot.outline.corners().all(corner => corner.length() < 90.0))
 }
@@ -173,7 +166,7 @@ const wide_gated = Shape {
 const estate = Rules { ..halves, target_area: 60_000.0, min_area: 100.0, max_area: 90_000.0 }
 
 test "lanes don't divide one lot just to make one lot" {
-  var block = block_of(wide_gated, estate, none), rng = random.new(1)
+  var block = block_of(wide_gated, estate), rng = random.new(1)
   rules = Rules { ..pitches, max_area: 60_000.0, min_frontage: 9.0, lot_limit: 1 }
   expect block.lots().map(lot => lot.id) == [PieceId(0)]
   expect block.divide_again(PieceId(0), rules, edit rng) == :left_whole(:would_lose_access)
@@ -183,7 +176,7 @@ test "lanes don't divide one lot just to make one lot" {
 
 test "but they do if it's over the new maximum" {
   set_time_limit(120s)
-  var block = block_of(wide_gated, estate, none), rng = random.new(each(1..=20))
+  var block = block_of(wide_gated, estate), rng = random.new(each(1..=20))
   rules = Rules { ..pitches, min_frontage: 9.0, lot_limit: 1 }
   expect block.pieces is [whole] and whole.status is :lot
   expect block.divide_again(PieceId(0), rules, edit rng) is :divided(_)
@@ -194,7 +187,7 @@ test "but they do if it's over the new maximum" {
 
 // Checks that there are exactly the limit's lots, and that none is oversized.
 fn check_ordinary_lots(shape: Shape, rules: Rules, limit: Size) {
-  expect block_of(shape, rules, limit, each(1..=20)).lots().map(lot => lot.status)
+  expect block_of(shape, limited(rules, limit), each(1..=20)).lots().map(lot => lot.status)
     == List.filled(limit, lots.Status.lot)
 }
 

@@ -1,7 +1,8 @@
 // Checks that land which meets a limit exactly still does once its corners have been rounded.
-import lots { Block, Layout, PieceId, Point, Rules, Shape, Status }
+import lots { Layout, PieceId, Point, Rules, Shape, Status }
 import random { Rng }
 import vectors { vec2 }
+import ./blocks { block_of, unaudited_block_of }
 import ./samples { even_houses }
 import ./sites { Place, far_away, origin, placed }
 
@@ -12,11 +13,6 @@ fn anywhere() -> Place {
 fn street(width: F64, depth: F64, place: Place) -> Shape {
   corners: List<Point> = [vec2(0.0, 0.0), vec2(width, 0.0), vec2(width, depth), vec2(0.0, depth)]
   placed(Shape { corners, roads: [0] }, place)
-}
-
-fn block_of(shape: Shape, rules: Rules) -> Block {
-  var rng = random.new(1)
-  lots.divide(shape, rules, edit rng)
 }
 
 // Returns the status of each lot and courtyard.
@@ -93,7 +89,8 @@ test "the allowance is four roundings, and the measures don't include it" {
 
 test "land with no road is no lot, however little frontage is asked for, anywhere" {
   field = Shape { ..street(10.0, 40.0, anywhere()), roads: [] }
-  expect labels(field, Rules { ..even_houses, min_frontage: 1e-15 }) == [:courtyard(:no_access)]
+  block = unaudited_block_of(field, Rules { ..even_houses, min_frontage: 1e-15 })
+  expect block.pieces is [only] and only.status == :courtyard(:no_access)
 }
 
 // A street that's a whole number of equal lots, and rules whose target is one of them.

@@ -32,3 +32,5 @@ pub const halves = Rules {
   min_width: 6.0,
   variation: 0.0,
 }
+
+pub fn limited(rules: Rules, limit: Int) -> Rules { Rules { ..rules, lot_limit: limit } }

@@ -8,7 +8,11 @@ pub const campsite = Shape {
   roads: [0],
 }
 
-pub const field = Shape { corners: rectangle(150, 100), roads: [0] }
+pub fn rectangular(width: Int, height: Int, roads: List<Int> = [0]) -> Shape {
+  Shape { corners: rectangle(width, height), roads }
+}
+
+pub const field = rectangular(150, 100)
 
 // The same field, whose only road is a gate in its south side. The gate is edge 1.
 pub fn gated_field(west: F64 = 70.0, east: F64 = 74.0) -> Shape {

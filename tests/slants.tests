@@ -3,7 +3,7 @@ import lots { Block, Point, Rules, Shape }
 import random { Rng }
 import vectors { vec2 }
 import ../geometry/shapes { points, stepped, turned }
-import ./audit { audit, audit_call }
+import ./blocks { block_of }
 import ./samples { houses, pitches }
 import ./sites { Place, placed }
 
@@ -16,15 +16,6 @@ const fields = Rules {
   max_area: 2000.0,
   min_frontage: 0.0,
   min_width: 15.0,
-}
-
-// Divides a shape, and audits the result.
-fn block_of(shape: Shape, rules: Rules, seed: Int) -> Block {
-  var rng = random.new(seed)
-  block = lots.divide(shape, rules, edit rng)
-  audit(shape, block)
-  audit_call(block.pieces)
-  block
 }
 
 const askew = Place { degrees: 37, offset: vec2(500_000.0, 5_000_000.0) }

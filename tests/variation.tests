@@ -1,13 +1,10 @@
 // Checks that variation changes the sizes of lots, without costing any or making them oversized.
-import lots { Layout, Piece, Rules, Shape }
+import lots { Layout, Rules, Shape }
 import random { Rng }
 import vectors { vec2 }
 import ../geometry/shapes { rectangle, turned }
-
-fn lots_of(shape: Shape, rules: Rules, seed: Int) -> List<Piece> {
-  var rng = random.new(seed)
-  lots.divide(shape, rules, edit rng).lots()
-}
+import ./blocks { block_of }
+import ./sites { rectangular }
 
 fn street_areas(min_area: F64, max_area: F64) -> List<F64> {
   rules = Rules {
@@ -20,7 +17,7 @@ fn street_areas(min_area: F64, max_area: F64) -> List<F64> {
     variation: each(0.5, 1.0),
   }
 
-  row = lots_of(Shape { corners: rectangle(100, 40), roads: [0] }, rules, each(1..=200))
+  row = block_of(rectangular(100, 40), rules, each(1..=200)).lots()
   expect row.size == 10 and row.all(lot => lot.status is :lot)
   row.map(lot => lot.outline.area()).sorted_by(area => area)
 }
@@ -73,9 +70,9 @@ fn check_row(form: Form, seed: u32) {
     variation: 0.0,
   }
 
-  even = lots_of(shape, rules, seed).map(lot => lot.status)
+  even = block_of(shape, rules, seed).lots().map(lot => lot.status)
   if even.all(status => status is :lot) {
-    varied = lots_of(shape, Rules { ..rules, variation: each(0.1, 0.5, 1.0) }, seed)
+    varied = block_of(shape, Rules { ..rules, variation: each(0.1, 0.5, 1.0) }, seed).lots()
     expect varied.map(lot => lot.status) == even
   }
 }
@@ -101,5 +98,5 @@ test "fields stay within my areas too" (seed: u32) {
     variation: rng.float(),
   }
 
-  expect lots_of(shape, rules, seed).all(lot => lot.status is :lot)
+  expect block_of(shape, rules, seed).lots().all(lot => lot.status is :lot)
 }
