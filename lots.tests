@@ -97,6 +97,33 @@ test "strips line the roads, and leave a courtyard in the middle" {
   expect 37 <= block.lots().size <= 41 and block.lots().all(lot => lot.status is :lot)
 }
 
+// Returns the status and area of each lot, and then of each courtyard.
+fn land_use(block: Block) -> List<(Status, F64)> {
+  (block.lots() + block.courtyards()).map(piece => (piece.status, piece.outline.area().round_to(6)))
+}
+
+fn lots_of_400(count: Size) -> List<(Status, F64)> { List.filled(count, (Status.lot, 400.0)) }
+
+test "strips that are shallower than the smallest width aren't refused" {
+  block = block_of(rectangular(200, 20), Rules { ..even_houses, layout: :strips(5.0) })
+  expect land_use(block) == lots_of_400(10)
+}
+
+test "the land behind a row is a courtyard, unless lots need no road" {
+  rules = Rules { ..even_houses, layout: :strips(20.0) }
+  expect land_use(block_of(rectangular(100, 60), rules))
+    == lots_of_400(5) + [(Status.courtyard(:no_access), 4000.0)]
+
+  expect land_use(block_of(rectangular(100, 60), Rules { ..rules, min_frontage: 0.0 }))
+    == lots_of_400(15)
+}
+
+test "frontage may turn a corner, but roads on opposite sides don't add up" {
+  rules = Rules { ..even_houses, min_frontage: 40.0 }
+  expect statuses(block_of(rectangular(20, 20, roads: [0, 1]), rules)) == [:lot]
+  expect statuses(block_of(rectangular(20, 20, roads: [0, 2]), rules)) == [:courtyard(:no_access)]
+}
+
 test "strips follow a ring road" {
   block = block_of(with_roads_all_around(oval(200, 200, 60)), rows)
   expect block.courtyards() is [yard]

@@ -48,6 +48,32 @@ test "a street stops at its limit, with its lots together at one end" {
   expect block_of(street, limited(even_houses, 0)) fails RulesError.bad_lot_limit
 }
 
+test "spare land has shared boundaries, just as lots do" {
+  boundaries = block_of(rectangular(200, 20), limited(even_houses, 4)).shared_boundaries()
+  expect boundaries.map(boundary => boundary.segment.length()) == List.filled(9, 20.0)
+}
+
+test "each spare piece is small enough already, under the rules that made it" {
+  before = block_of(rectangular(200, 20), limited(even_houses, 4))
+  var block = copy before, rng = random.new(1)
+  spare = before.courtyards()[each(0..6)]
+  expect block.divide_again(spare.id, even_houses, edit rng) == :small_enough and block == before
+}
+
+test "a limit doesn't excuse a target that asks for too many lots" {
+  specks = Rules {
+    target_area: 1.0,
+    min_area: 1.0,
+    max_area: 2.0,
+    min_frontage: 0.0,
+    min_width: 0.0,
+    variation: 0.0,
+    lot_limit: 1,
+  }
+
+  expect block_of(rectangular(100_000, 100_000), specks) fails RulesError.too_many_lots
+}
+
 test "fields that need no road are still kept beside one" {
   square = rectangular(100, 100, roads: [each(0..4)])
   expect block_of(square, plots).lots().size == 16

@@ -1,9 +1,10 @@
 // Checks that variation changes the sizes of lots, without costing any or making them oversized.
-import lots { Layout, Rules, Shape }
+import lots { Layout, Rules, Segment, Shape }
 import random { Rng }
 import vectors { vec2 }
 import ../geometry/shapes { rectangle, turned }
 import ./blocks { block_of }
+import ./samples { houses }
 import ./sites { rectangular }
 
 fn street_areas(min_area: F64, max_area: F64) -> List<F64> {
@@ -29,6 +30,17 @@ test "a street's ten lots differ in size, within my areas" {
 
 test "they're all the same if my areas leave no room" {
   expect street_areas(400.0, 400.0).all(area => area.is_near(400.0, 1e-6))
+}
+
+test "a long row is halved evenly, and then its lots vary" {
+  block = block_of(rectangular(400, 20), Rules { ..houses, variation: 1.0 }, each(1..=20))
+  row = block.lots()
+  expect row.size == 20 and row.all(lot => lot.status is :lot)
+  expect row.any(lot => not lot.outline.area().is_near(400.0, 1.0))
+
+  middle = Segment { from: vec2(200.0, 0.0), to: vec2(200.0, 20.0) }
+  fences = block.shared_boundaries().map(boundary => boundary.segment)
+  expect fences.has(middle) or fences.has(middle.reversed())
 }
 
 type Form = plain | tapered | slanted | curved | before_courtyard
