@@ -17,7 +17,7 @@ import ./geometry/nearness { Ranking }
 import ./geometry/neighbors
 import ./geometry/outline
 import ./geometry/plane
-import ./rules as rulebook { area_allowance }
+import ./rules as rulebook
 
 pub type Outline = outline.Outline
 pub type Point = plane.Point
@@ -206,9 +206,8 @@ pub fn Block.divide_again(edit self, id: PieceId, rules: Rules, edit rng: Rng) -
   if piece.is_divided() { fail PieceError.already_divided }
   if piece.is_lane() { fail PieceError.is_a_lane }
 
-  area = piece.outline.area()
-  rules.validate(area)
-  if not rules.has_room_for_more(area, area_allowance(piece.outline)) { return :small_enough }
+  rules.validate(piece.outline.area())
+  if not rules.needs_dividing(piece.outline) { return :small_enough }
 
   first = @pieces.size
   if not divide_with_lanes(edit @pieces, Int(id), rules, edit rng) {
@@ -336,7 +335,7 @@ fn divide_from(edit pieces: List<Piece>, first: Size, rules: Rules, edit rng: Rn
     invariant every i in first..pieces.size { has_own_reason(pieces[i]) }
 
     land = pieces[at].outline
-    if pieces[at].status is :lot and rules.has_room_for_more(land.area(), area_allowance(land)) {
+    if pieces[at].status is :lot and rules.needs_dividing(land) {
       match search.find_cut(land, rules, edit rng) {
         :cut(kind, division) => record_cut(edit pieces, at, kind, division, rules)
         :blocked(obstacle) => if rules.is_oversized(land) {

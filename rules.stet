@@ -84,8 +84,9 @@ pub fn Rules.validate(self, area: F64) fails RulesError {
 // and this is twice what that can take.
 pub fn length_allowance(land: Outline) -> F64 { 4.0 * land.tolerance }
 
-// How far an area may be under the minimum, or over the maximum.
-pub fn area_allowance(land: Outline) -> F64 { length_allowance(land) * length_of(land.edges) }
+// How far an area may be under the minimum, or over the maximum. Other modules get it by passing
+// their land to a method of Rules.
+fn area_allowance(land: Outline) -> F64 { length_allowance(land) * length_of(land.edges) }
 
 // Why some land isn't a lot. They're in the order that they're tested, so a later one is a nearer
 // miss.
@@ -116,8 +117,18 @@ internal fn Rules.is_oversized(self, land: Outline) -> Bool {
   land.area() > @max_area + area_allowance(land)
 }
 
+// Whether the land is too large for this many lots, even if they all have the largest area.
+internal fn Rules.is_oversized_for(self, count: F64, land: Outline) -> Bool {
+  land.area() > count * (@max_area + area_allowance(land))
+}
+
+// Whether both halves of the land would have the smallest area.
+internal fn Rules.has_area_for_two(self, land: Outline) -> Bool {
+  land.area() / 2.0 >= @min_area - area_allowance(land)
+}
+
 // Returns the whole number of lots that comes nearest to the target, and leaves none of them too
-// large. An area that was measured needs its land's allowance.
+// large. The allowance is how far rounding may have changed the area.
 pub fn Rules.lot_count(self, area: F64, allowance: F64 = 0.0) -> F64 {
   max(((area + allowance) / @target_area).round(), (area / (@max_area + allowance)).ceil())
 }
@@ -125,6 +136,20 @@ pub fn Rules.lot_count(self, area: F64, allowance: F64 = 0.0) -> F64 {
 pub fn Rules.has_room_for_more(self, area: F64, allowance: F64 = 0.0) -> Bool {
   area > @max_area + allowance or @lot_count(area, allowance) >= 2.0
 }
+
+// Whether the land should be more than one lot.
+internal fn Rules.needs_dividing(self, land: Outline) -> Bool {
+  @has_room_for_more(land.area(), area_allowance(land))
+}
+
+// Returns how many lots the land should be, going by its area.
+internal fn Rules.area_count(self, land: Outline) -> F64 {
+  @lot_count(land.area(), area_allowance(land))
+}
+
+// The same without the allowance, so rounding may put it out by one. That will do for choosing
+// which cuts to try, but not for sharing out land. Using area_count instead would move some fences.
+internal fn Rules.rough_area_count(self, land: Outline) -> F64 { @lot_count(land.area()) }
 
 // Returns how many lots could get their frontage from a length of the land. That's infinite if any
 // frontage will do.

@@ -14,6 +14,12 @@ test "the number of lots is nearest to the target, unless they would be oversize
   expect Rules { ..houses, max_area: 500.0 }.lot_count(590.0) == 2.0
 }
 
+test "land that's a hair short of one and a half lots counts as two, unless the count is rough" {
+  land = Outline.new(rectangle(30, 20).map(corner => corner * (1.0 - 1e-14)), [0])
+  expect houses.needs_dividing(land) and houses.area_count(land) == 2.0
+  expect houses.rough_area_count(land) == 1.0
+}
+
 test "rules that make no sense are refused" {
   bad = each(-1.0, F64.nan(), F64.infinity())
   expect houses.validate(1000.0) succeeds

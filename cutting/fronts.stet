@@ -6,7 +6,7 @@ import ../geometry/fences { Fence, nearest_along_line }
 import ../geometry/outline { Edge, Outline, road_length }
 import ../geometry/plane { Point, angle_between, distance, left_of, simplified }
 import ../geometry/stairs { without_stairs }
-import ../rules { Rules, area_allowance }
+import ../rules { Rules }
 
 // A row follows its road through any bend up to this, in degrees.
 const sharpest_bend = 40.0
@@ -35,7 +35,7 @@ pub fn lots_in_row(land: Outline, rules: Rules) -> F64? {
   // Strips can leave land as courtyard, but otherwise the lots have to take it all.
   if rules.layout is :across {
     most_lots = rules.frontage_count(road_length(land), land)
-    if land.area() > most_lots * (rules.max_area + area_allowance(land)) { return none }
+    if rules.is_oversized_for(most_lots, land) { return none }
   }
 
   fronts = main_fronts(land, rules)
@@ -46,7 +46,7 @@ pub fn lots_in_row(land: Outline, rules: Rules) -> F64? {
     or main.length >= shortest
     or axes(land).long.length() >= shortest
   if is_row {
-    min(rules.lot_count(land.area()), rules.roadside_count(land))
+    min(rules.rough_area_count(land), rules.roadside_count(land))
   } else {
     none
   }

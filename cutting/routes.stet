@@ -97,7 +97,7 @@ fn Site.bands_of(self, approach: Approach, weight: F64) -> List<Band> {
 
   // A thread of land can be far longer than its lots would be, side by side.
   lot_sides = breadth / max(@depth, @rules.target_area.sqrt())
-  step = breadth / (2.0 * min(lot_sides, @rules.lot_count(@land.area()))).ceil()
+  step = breadth / (2.0 * min(lot_sides, @rules.rough_area_count(@land))).ceil()
   var bands = List<Band>(), offset = step / 2.0
   while offset < breadth {
     if @pays_at(approach, offset) {

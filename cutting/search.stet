@@ -4,7 +4,7 @@ import ../geometry/course { Course }
 import ../geometry/extent { axes }
 import ../geometry/fences { Fence }
 import ../geometry/outline { Outline, PieceId }
-import ../rules { Rules, Shortfall, area_allowance }
+import ../rules { Rules, Shortfall }
 import ./back_fence
 import ./division { Division, Purpose, divide, nearer_miss }
 import ./fronts { lots_in_row, main_fronts }
@@ -146,7 +146,7 @@ fn ordinary_lots_from(division: Division, rules: Rules) -> Int? {
   while waiting.pop() is some(land) {
     if not rules.has_access(land) { continue }
 
-    if rules.has_room_for_more(land.area(), area_allowance(land))
+    if rules.needs_dividing(land)
         and first_cut(ideas_for(land, even), land, even, edit unused) is :cut(_, further) {
       waiting.extend(further.parts)
     } else if rules.is_oversized(land) {
@@ -200,7 +200,7 @@ pub fn find_lane(land: Outline, id: PieceId, rules: Rules) -> Laying? {
 
   :strips(depth) = rules.layout else return none
   if rules.lane_width == 0.0 or rules.min_frontage == 0.0 { return none }
-  if not rules.has_room_for_more(land.area(), area_allowance(land)) { return none }
+  if not rules.needs_dividing(land) { return none }
 
   // Land with too little road for a lot may still have enough for a lane.
   if rules.shortfall(land) is some(:too_small | :too_narrow) { return none }

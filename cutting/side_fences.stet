@@ -3,7 +3,7 @@ import random { Rng }
 import ../geometry/course { Course }
 import ../geometry/fences { Fence, split }
 import ../geometry/outline { Outline }
-import ../rules { Rules, area_allowance }
+import ../rules { Rules }
 import ./fronts { fence_from }
 import ./shares { Share, Station, about_half, position_of }
 
@@ -14,7 +14,7 @@ const most_at_once = 6.0
 pub fn propose(land: Outline, front: Course, rules: Rules, edit rng: Rng) -> List<Fence> {
   side_by_side =
     min(rules.frontage_count(front.length, land), rules.width_count(front.length, land))
-  count = min(rules.lot_count(land.area(), area_allowance(land)), side_by_side)
+  count = min(rules.area_count(land), side_by_side)
   if count < 2.0 { return [] }
 
   // Each number says how many lots come before a fence.

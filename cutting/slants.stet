@@ -5,7 +5,7 @@ import ../geometry/extent { Span }
 import ../geometry/fences { Fence, nearest_along_line }
 import ../geometry/outline { Outline, juts_after, length_of }
 import ../geometry/plane { Point, left_of }
-import ../rules { Rules, area_allowance }
+import ../rules { Rules }
 
 // How far from square a fence may be, in degrees.
 const leans = [0.0, 15.0, -15.0, 30.0, -30.0, 45.0, -45.0]
@@ -21,7 +21,7 @@ pub fn from_road(land: Outline, rules: Rules) -> List<List<Fence>> {
   road = Course.new([stretch[0].segment.from] + stretch.map(edge => edge.segment.to))
 
   // The first place leaves each side a whole number of lots.
-  count = max(min(rules.frontage_count(road.length, land), rules.lot_count(land.area())), 2.0)
+  count = max(min(rules.frontage_count(road.length, land), rules.rough_area_count(land)), 2.0)
   var cuts = List<List<Fence>>()
   for share in [(count / 2.0).floor() / count, 0.55, 0.45, 0.65, 0.35, 0.8, 0.2] {
     position = road.length * share
@@ -52,9 +52,7 @@ pub fn from_corners(land: Outline, axis: Span, rules: Rules) -> List<List<Fence>
 
 // Most land that's left oversized plainly lacks the area or the road for two lots.
 fn is_worth_trying(land: Outline, rules: Rules) -> Bool {
-  rules.is_oversized(land)
-    and land.area() / 2.0 >= rules.min_area - area_allowance(land)
-    and rules.roadside_count(land) >= 2.0
+  rules.is_oversized(land) and rules.has_area_for_two(land) and rules.roadside_count(land) >= 2.0
 }
 
 fn cut_across(heading: Point, through: Point, lean: F64, land: Outline) -> List<Fence> {

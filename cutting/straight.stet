@@ -4,13 +4,13 @@ import ../geometry/extent { Axes, Span, axes }
 import ../geometry/fences { Fence, along_line }
 import ../geometry/outline { Outline }
 import ../geometry/plane { Point, Segment, left_of }
-import ../rules { Rules, area_allowance }
+import ../rules { Rules }
 import ./shares { Share, Station, about_half, position_of }
 
 // Returns the cut near the middle that leaves room for a whole number of lots on each side. Large
 // land also gets a cut to each side of that, in case the first one only grazes a corner.
 pub fn balanced(land: Outline, axis: Span, rules: Rules, edit rng: Rng) -> List<List<Fence>> {
-  count = rules.lot_count(land.area(), area_allowance(land))
+  count = rules.area_count(land)
   half = about_half(count, rules, edit rng)
   step = (count / 8.0).floor()
   marks: List<F64> = if step > 0.0 { [half, half - step, half + step] } else { [half] }
