@@ -1,5 +1,6 @@
 // Works out how much land should go to each side of a cut, and where that puts it.
 import random { Rng }
+import ../geometry/outline { Outline }
 import ../rules { Rules }
 
 // The area that would lie before a fence at some position.
@@ -45,6 +46,10 @@ fn Share.room_to_shrink(self, smallest: F64, rules: Rules) -> F64 {
 }
 
 fn wobble(edit rng: Rng) -> F64 { 2.0 * rng.float() - 1.0 }
+
+// Whether a cut that leaves this area in one part would barely trim the land. Positions are only
+// estimates, so such a cut could be needed endlessly.
+pub fn is_nearly_all(area: F64, land: Outline) -> Bool { area > 0.96 * land.area() }
 
 // Estimates the position that has this much land before it. The first station has less, and the
 // last has at least that much.

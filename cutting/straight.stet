@@ -5,7 +5,7 @@ import ../geometry/fences { Fence, along_line }
 import ../geometry/outline { Outline }
 import ../geometry/plane { Point, Segment, left_of }
 import ../rules { Rules }
-import ./shares { Share, Station, about_half, position_of }
+import ./shares { Share, Station, about_half, is_nearly_all, position_of }
 
 // Returns the cut near the middle that leaves room for a whole number of lots on each side. Large
 // land also gets a cut to each side of that, in case the first one only grazes a corner.
@@ -47,8 +47,7 @@ pub fn trims(land: Outline, rules: Rules) -> List<List<Fence>> {
   Axes { long, short } = axes(land)
   var cuts = List<List<Fence>>()
   for area in [rules.target_area, 0.95 * rules.max_area, 2.0 * rules.max_area] {
-    // Positions are only estimates, so a cut that barely trims the land could be needed endlessly.
-    if area > 0.96 * land.area() { continue }
+    if is_nearly_all(area, land) { continue }
 
     for axis in [long, long.reversed(), short, short.reversed()] {
       cuts.push(cut_at(land, axis, position_with(land.area() - area, land, axis)))

@@ -5,6 +5,7 @@ import ../geometry/fences { Fence, along_path, split }
 import ../geometry/outline { Outline, length_of }
 import ../geometry/plane { Point, Segment, left_of }
 import ../rules { Rules }
+import ./shares { is_nearly_all }
 
 // The widths and depths to try, in sides of a square lot.
 const sizes = [0.5, 0.7, 1.0, 1.4, 2.0, 2.8]
@@ -18,9 +19,8 @@ pub fn propose(land: Outline, row_depth: F64, rules: Rules) -> List<List<Fence>>
   for fence in fences_around(base, land, rules.target_area.sqrt()) {
     sides = split(land, fence) else continue
     area = sides.right.area()
+    if is_nearly_all(area, land) { continue }
 
-    // A cut that barely trims the land could be needed endlessly.
-    if area > 0.96 * land.area() { continue }
     options.push((rules.is_oversized(sides.right), (area - rules.target_area).abs(), fence))
   }
 
