@@ -75,7 +75,7 @@ fn divide_with_lanes(edit pieces: List<Piece>, at: Size, rules: Rules, edit rng:
 // A lot that was made under other rules is judged by these.
 fn tally(pieces: [Piece], rules: Rules) -> Tally {
   Tally {
-    lots: lot_count(pieces),
+    lots: lots_among(pieces),
     ordinary: pieces.count(piece => piece.is_lot() and not rules.is_oversized(piece.outline)),
   }
 }
@@ -135,15 +135,16 @@ fn divide_along(
   }
 
   first = pieces.size
-  laying = lanes.lay_again(pieces[at].outline, routes[0], PieceId(first), rules) else return false
+  laying =
+    lanes.lay_selected(pieces[at].outline, routes[0], PieceId(first), rules) else return false
 
   chosen = copy pieces[at]
   record_cut(edit pieces, at, :beside_lane, laying.division, rules, laying.lane)
-  for route in routes[1..] { lay_again_from(edit pieces, first, route, rules) }
+  for route in routes[1..] { lay_selected_from(edit pieces, first, route, rules) }
   var trial = copy rng
   divide_from(edit pieces, first, rules, edit trial)
   spare_extra_lots(edit pieces, at, first, rules)
-  if rules.lot_limit == lot_count(pieces[first..])
+  if rules.lot_limit == lots_among(pieces[first..])
       and are_lanes_used(pieces[first..])
       and standard.is_met_by(pieces[first..], rules) {
     rng = trial
@@ -185,7 +186,7 @@ fn lay_lanes_from(edit pieces: List<Piece>, first: Size, rules: Rules, edit rout
 }
 
 // Lays a lane in the piece from this position on that its route runs through, if it's allowed.
-fn lay_again_from(edit pieces: List<Piece>, first: Size, route: Route, rules: Rules) {
+fn lay_selected_from(edit pieces: List<Piece>, first: Size, route: Route, rules: Rules) {
   proved require first <= pieces.size, are_made_under(pieces, first, rules), is_sound(pieces)
   proved require every at in first..pieces.size {
     pieces[at].status is not :oversized_lot(_) | :courtyard(:spare)
@@ -201,7 +202,8 @@ fn lay_again_from(edit pieces: List<Piece>, first: Size, route: Route, rules: Ru
   for at in first..pieces.size {
     if pieces[at].status is not :lot { continue }
 
-    laying = lanes.lay_again(pieces[at].outline, route, PieceId(pieces.size), rules) else continue
+    laying =
+      lanes.lay_selected(pieces[at].outline, route, PieceId(pieces.size), rules) else continue
     record_cut(edit pieces, at, :beside_lane, laying.division, rules, laying.lane)
     return
   }

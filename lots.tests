@@ -55,7 +55,7 @@ test "an oversized part gives its own reason" {
     == [:oversized_lot(:would_be_too_narrow), :oversized_lot(:would_be_too_narrow)]
 }
 
-test "a little spare frontage gives a slanted street all its lots" {
+test "a little extra frontage gives a slanted street all its lots" {
   (count, layout) = (each(1, 2, 4, 10), each(Layout.across, :strips(40.0)))
   street = turned(rectangle(10 * count, 60), 7 * each(0..13))
   expect block_of(

@@ -16,7 +16,7 @@ fn spare_extra_lots(edit pieces: List<Piece>, at: Size, first: Size, rules: Rule
   claim keeps_ordinary_lots_first(pieces, first)
 
   limit = rules.lot_limit else return
-  if lot_count(pieces[first..]) <= limit { return }
+  if lots_among(pieces[first..]) <= limit { return }
 
   order = keeping_order(pieces, at, first, rules)
   for rank in Size(limit)..order.size {
@@ -51,7 +51,7 @@ fn make_spare(edit pieces: List<Piece>, at: Int) {
   proof relabeling_keeps_cover(old pieces, at, pieces[at])
 }
 
-fn lot_count(pieces: [Piece]) -> Size { pieces.count(piece => piece.is_lot()) }
+fn lots_among(pieces: [Piece]) -> Size { pieces.count(piece => piece.is_lot()) }
 
 fn is_oversized(lot: Piece) -> Bool {
   claim result == is_too_large(lot)

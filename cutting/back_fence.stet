@@ -39,33 +39,33 @@ fn following(land: Outline, front: Course, at_start: F64, at_end: F64) -> List<F
   along_path(land, opening.reversed() + back[1..last] + closing)
 }
 
-// Whether there's land to spare behind most of the front's row.
+// Whether most of the front's row would leave land behind it.
 pub fn is_deep(land: Outline, front: Course, depth: F64, rules: Rules) -> Bool {
   2 * take_soundings(land, front, depth, rules).size > sounding_count
 }
 
 // A row takes in the land behind it if that's thinner than this.
-pub fn least_to_spare(depth: F64, rules: Rules) -> F64 { max(rules.min_width, depth / 3.0) }
+pub fn thinnest_back_land(depth: F64, rules: Rules) -> F64 { max(rules.min_width, depth / 3.0) }
 
-// Only has the places where there's land to spare behind the row.
+// Only has the places where the row would leave land behind it.
 fn take_soundings(land: Outline, front: Course, depth: F64, rules: Rules) -> List<Sounding> {
   List.filled_by(sounding_count, i => F64(i) + 0.5).filter_map(step => {
     position = front.length * step / F64(sounding_count)
     fence = try fence_from(land, front, position, rules)
     across = Segment { from: fence[0], to: fence[1] }
-    spare = least_to_spare(depth, rules) - land.tolerance
+    thinnest = thinnest_back_land(depth, rules) - land.tolerance
     Sounding {
       position,
-      depth: try row_depth(across.length(), ends_at_road(land, across), depth, spare),
+      depth: try row_depth(across.length(), ends_at_road(land, across), depth, thinnest),
     }
   })
 }
 
 // Returns how much of the room the row should take, or none for all of it. Land behind the rows
-// that's thinner than `spare` would be a sliver, so it's merged with them.
-fn row_depth(room: F64, has_road_behind: Bool, depth: F64, spare: F64) -> F64? {
-  if room < depth + spare { return none }
-  if has_road_behind and room < 2.0 * depth + spare { room / 2.0 } else { depth }
+// that's thinner than `thinnest` would be a sliver, so it's merged with them.
+fn row_depth(room: F64, has_road_behind: Bool, depth: F64, thinnest: F64) -> F64? {
+  if room < depth + thinnest { return none }
+  if has_road_behind and room < 2.0 * depth + thinnest { room / 2.0 } else { depth }
 }
 
 // Whether a line ends at a road that faces back along it, so that another row will come to meet it.

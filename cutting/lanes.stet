@@ -78,9 +78,9 @@ pub fn lay(land: Outline, route: Route, id: PieceId, rules: Rules) -> Laying? {
   }
 }
 
-// The same for a route that was found among other lanes. It ends blind if it ran up to one that's
-// gone.
-pub fn lay_again(land: Outline, route: Route, id: PieceId, rules: Rules) -> Laying? {
+// The same for a route that was selected from a larger set of lanes. It ends blind if it ran up to
+// one that was left out.
+pub fn lay_selected(land: Outline, route: Route, id: PieceId, rules: Rules) -> Laying? {
   claim if result is some(laying) { lays(laying.division, laying.lane, id, land, rules) }
 
   if land.clearance(route.center_line.middle()) <= 0.0 { return none }

@@ -6,7 +6,7 @@ import ../geometry/fences { nearest_along_line }
 import ../geometry/outline { Outline, length_of }
 import ../geometry/plane { Point, Segment, left_of }
 import ../rules { Rules, length_allowance }
-import ./back_fence { least_to_spare }
+import ./back_fence
 import ./fronts { main_fronts }
 import ./lanes { Route }
 import ./rows { length_beyond_rows }
@@ -112,7 +112,7 @@ fn Site.bands_of(self, approach: Approach, weight: F64) -> List<Band> {
   }
 
   // A thin band is left to the rows beside it, unless it's only thin because it's a gate.
-  thinnest = max(@spare(), 2.0 * @rules.lane_width)
+  thinnest = max(@thinnest_back_land(), 2.0 * @rules.lane_width)
   bands.retain(band => band.high - band.low >= min(thinnest, breadth))
 
   // The middle bands are favored, since working from one end of a long road would take cubic time.
@@ -145,7 +145,7 @@ fn Site.gain_at(self, approach: Approach, offset: F64) -> F64 {
 // Estimates the area that a lane's two rows would add, less what the lane takes from other rows.
 fn Site.gain_of(self, line: Segment) -> F64 {
   beyond = length_beyond_rows(line, @roads, @depth)
-  if beyond < @spare() or line.length() < @rules.min_frontage { return 0.0 }
+  if beyond < @thinnest_back_land() or line.length() < @rules.min_frontage { return 0.0 }
   beyond * 2.0 * @depth - (line.length() - beyond) * @rules.lane_width
 }
 
@@ -162,7 +162,9 @@ fn Site.line_at(self, approach: Approach, offset: F64) -> Segment? {
   none
 }
 
-fn Site.spare(self) -> F64 { least_to_spare(@depth, @rules) - length_allowance(@land) }
+fn Site.thinnest_back_land(self) -> F64 {
+  back_fence.thinnest_back_land(@depth, @rules) - length_allowance(@land)
+}
 
 // A lane runs through if it can, and otherwise stops short of the far side.
 fn Site.routes_in(self, band: Band) -> List<Route> {
@@ -190,7 +192,7 @@ fn Site.shortenings(self, line: Segment) -> List<Segment> {
 fn Site.offsets_in(self, band: Band, width: F64) -> List<F64> {
   // There are enough lanes for the rows to take in all the land between them.
   (breadth, period) = (band.high - band.low, 2.0 * @depth + width)
-  fewest = ((breadth - @spare()) / (period + @spare())).ceil()
+  fewest = ((breadth - @thinnest_back_land()) / (period + @thinnest_back_land())).ceil()
   count = max(max((breadth / period).round(), fewest), 1.0)
 
   middle = (count / 2.0).floor()

@@ -17,21 +17,21 @@ pub fn balanced(land: Outline, axis: Span, rules: Rules, edit rng: Rng) -> List<
   marks.map(mark => {
     area = Share { area: land.area(), count }.area_for(mark, axis.length(), rules, edit rng)
     by_area = position_with(area, land, axis)
-    cut_at(land, axis, sparing_frontage(by_area, axis.length(), count, land, rules))
+    cut_at(land, axis, at_whole_frontages(by_area, axis.length(), count, land, rules))
   })
 }
 
 // If there's no frontage for another lot, a cut is moved to leave a whole number of frontages.
-fn sparing_frontage(position: F64, length: F64, count: F64, land: Outline, rules: Rules) -> F64 {
+fn at_whole_frontages(position: F64, length: F64, count: F64, land: Outline, rules: Rules) -> F64 {
   frontages = rules.frontage_count(length, land)
   if not 2.0 <= frontages <= count { return position }
 
   whole = length * (frontages * position / length).round().clamp(1.0, frontages - 1.0) / frontages
   if frontages < count { return whole }
 
-  // Lots that just fit side by side can still vary, by what each has to spare.
-  spare = rules.variation * max(length / count - rules.min_frontage, 0.0)
-  position.clamp(whole - spare, whole + spare)
+  // Lots that just fit side by side can still vary, by the frontage that each has over the minimum.
+  leeway = rules.variation * max(length / count - rules.min_frontage, 0.0)
+  position.clamp(whole - leeway, whole + leeway)
 }
 
 // Returns cuts all along the axis, from the middle outward.

@@ -119,7 +119,7 @@ pub fn split(land: Outline, fence: [Point]) -> Sides? {
     borders_pass_on(sides.right, around, land, 0, 2)
   }
 
-  if is_sound(sides.left, new_edges.size) and is_sound(sides.right, new_edges.size) {
+  if is_polygon(sides.left, new_edges.size) and is_polygon(sides.right, new_edges.size) {
     sides
   } else {
     none
@@ -202,7 +202,7 @@ fn add_corner(edit land: Outline, point: Point) -> Size? {
 
 // Whether an outline that starts with some new edges is still a polygon that doesn't touch itself.
 // A fence that runs outside the land leaves one of its sides clockwise.
-fn is_sound(side: Outline, new_count: Size) -> Bool {
+fn is_polygon(side: Outline, new_count: Size) -> Bool {
   claim if result { is_clear_of_fence(side, new_count) }
 
   for i in 0..new_count {

@@ -129,7 +129,7 @@ test "no lot grows to take in the land of a lane that the limit left out" {
   expect block.lots().size == limit and block.lots().all(lot => lot.status is :lot)
 }
 
-test "a blind lane that ends within rounding of the outline can be laid again under a limit" {
+test "a blind lane that ends within rounding of the outline can be selected under a limit" {
   var rng = random.new(1679)
   shape = random_shape(:skyline, edit rng)
   limit = each(3, 4, 5)
