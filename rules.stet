@@ -88,17 +88,29 @@ pub fn length_allowance(land: Outline) -> F64 { 4.0 * land.tolerance }
 // their land to a method of Rules.
 fn area_allowance(land: Outline) -> F64 { length_allowance(land) * length_of(land.edges) }
 
-// Why some land isn't a lot. They're in the order that they're tested, so a later one is a nearer
-// miss.
+// Why some land isn't a lot.
 pub type Shortfall =
   | too_small
   | too_narrow
   | no_access
   | spare  // It's fit to be a lot, and lacks only a place within lot_limit.
 
+// What makes land unfit to be a lot. They're in the order that they're tested, so a later one is a
+// nearer miss.
+internal table Fault | shortfall: Shortfall {
+  too_small          | :too_small
+  too_narrow         | :too_narrow
+  no_access          | :no_access
+}
+
 // Returns none if the land is fit to be a lot.
 pub fn Rules.shortfall(self, land: Outline) -> Shortfall? {
-  claim result is not some(:spare)
+  claim if result is none | some(:no_access) { @has_area_and_width(land) }
+
+  @fault(land)?.shortfall
+}
+
+internal fn Rules.fault(self, land: Outline) -> Fault? {
   claim if result is none | some(:no_access) { @has_area_and_width(land) }
 
   if not land.area() >= @min_area - area_allowance(land) { return :too_small }

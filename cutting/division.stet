@@ -5,7 +5,7 @@ import ../geometry/cover { covers, cutting_keeps_cover }
 import ../geometry/extent { is_pinched }
 import ../geometry/fences { Fence, split }
 import ../geometry/outline { Outline }
-import ../rules { Rules, Shortfall }
+import ../rules { Fault, Rules }
 
 // The fences that were built, and the parts that they make.
 pub data Division {
@@ -14,7 +14,7 @@ pub data Division {
   merged_slivers: Size = 0,
 
   // Of the fences that were left out, what was wrong with the one that came nearest.
-  nearest_miss: Shortfall? = none,
+  nearest_miss: Fault? = none,
 }
 
 pub type Purpose = lots | lots_or_courtyard
@@ -24,7 +24,6 @@ pub type Purpose = lots | lots_or_courtyard
 // become a courtyard.
 pub fn divide(land: Outline, proposed: [Fence], rules: Rules, left: Purpose = :lots) -> Division {
   claim result.is_allowed(rules) and result.divides(land)
-  claim result.nearest_miss != :spare
 
   var division = Division { parts: [land] }
   for fence in proposed { division.try_fence(fence, rules, left) }
@@ -68,17 +67,17 @@ fn Division.try_fence(edit self, fence: Fence, rules: Rules, left: Purpose) {
 }
 
 // The side's first edges are the fence's.
-pub fn fault_of(side: Outline, purpose: Purpose, fence: Fence, rules: Rules) -> Shortfall? {
-  shortfall = rules.shortfall(side)
-  if shortfall == :no_access and purpose == :lots_or_courtyard { return none }
-  if shortfall != :too_small and is_pinched(side, fence.size - 1, rules.min_width) {
+pub fn fault_of(side: Outline, purpose: Purpose, fence: Fence, rules: Rules) -> Fault? {
+  fault = rules.fault(side)
+  if fault == :no_access and purpose == :lots_or_courtyard { return none }
+  if fault != :too_small and is_pinched(side, fence.size - 1, rules.min_width) {
     return :too_narrow
   }
 
-  shortfall
+  fault
 }
 
-pub fn nearer_miss(so_far: Shortfall?, miss: Shortfall) -> Shortfall {
+pub fn nearer_miss(so_far: Fault?, miss: Fault) -> Fault {
   if so_far is some(earlier) and Int(earlier) > Int(miss) { earlier } else { miss }
 }
 

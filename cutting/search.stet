@@ -4,7 +4,7 @@ import ../geometry/course { Course }
 import ../geometry/extent { axes }
 import ../geometry/fences { Fence }
 import ../geometry/outline { Outline, PieceId }
-import ../rules { Rules, Shortfall }
+import ../rules { Fault, Rules }
 import ./back_fence
 import ./division { Division, Purpose, divide, nearer_miss }
 import ./fronts { lots_in_row, main_fronts }
@@ -178,7 +178,7 @@ fn first_cut(ideas: [Idea], land: Outline, rules: Rules, edit rng: Rng) -> Outco
     }
   }
 
-  var nearest_miss: Shortfall? = none
+  var nearest_miss: Fault? = none
   for idea in ideas {
     invariant is_nearest_miss(nearest_miss)
 
@@ -203,7 +203,7 @@ pub fn find_lane(land: Outline, id: PieceId, rules: Rules) -> Laying? {
   if not rules.needs_dividing(land) { return none }
 
   // Land with too little road for a lot may still have enough for a lane.
-  if rules.shortfall(land) is some(:too_small | :too_narrow) { return none }
+  if rules.fault(land) is some(:too_small | :too_narrow) { return none }
 
   for route in routes.propose(land, depth, rules) {
     if lanes.lay(land, route, id, rules) is some(laying) { return laying }
@@ -213,7 +213,7 @@ pub fn find_lane(land: Outline, id: PieceId, rules: Rules) -> Laying? {
 }
 
 // These are about the cuts that have been tried so far.
-spec fn is_nearest_miss(miss: Shortfall?) -> Bool {
+spec fn is_nearest_miss(miss: Fault?) -> Bool {
   if has_missed_by(:no_access) {
     miss == :no_access
   } else if has_missed_by(:too_narrow) {
@@ -225,7 +225,7 @@ spec fn is_nearest_miss(miss: Shortfall?) -> Bool {
   }
 }
 
-spec fn has_missed_by(miss: Shortfall) -> Bool {
+spec fn has_missed_by(miss: Fault) -> Bool {
   any divide(_, _, _, _) returned tried { tried.nearest_miss == miss }
 }
 
@@ -260,9 +260,8 @@ fn fronts_for(idea: Idea, land: Outline, rules: Rules) -> List<Course> {
 }
 
 // If no fence could even be drawn, the land is no wider than rounding can tell.
-table obstacle_of(nearest_miss: Shortfall?) -> Obstacle {
+table obstacle_of(nearest_miss: Fault?) -> Obstacle {
   some(:no_access)          => :would_lose_access
   some(:too_narrow) or none => :would_be_too_narrow
   some(:too_small)          => :would_be_too_small
-  some(:spare)              => panic("no cut is refused for land that's fit to be a lot")
 }
