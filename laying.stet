@@ -27,7 +27,7 @@ fn divide_with_lanes(edit pieces: List<Piece>, at: Size, rules: Rules, edit rng:
   }
 
   first = pieces.size
-  laying = search.find_lane(pieces[at].outline, PieceId(first), rules) else return false
+  laying = find_lane(pieces[at].outline, PieceId(first), rules) else return false
 
   // Both ways are tried in place, since the block may be far larger than this piece.
   chosen = copy pieces[at]
@@ -176,7 +176,7 @@ fn lay_lanes_from(edit pieces: List<Piece>, first: Size, rules: Rules, edit rout
     invariant is_sound(pieces)
 
     if pieces[at].status is :lot
-        and search.find_lane(pieces[at].outline, PieceId(pieces.size), rules) is some(laying) {
+        and find_lane(pieces[at].outline, PieceId(pieces.size), rules) is some(laying) {
       record_cut(edit pieces, at, :beside_lane, laying.division, rules, laying.lane)
       routes.push(laying.route)
     }

@@ -6,6 +6,7 @@ part laying, sparing, terms, proofs/lots
 
 import random { Rng }
 import ./cutting/division { Division }
+import ./cutting/lane_search { find_lane }
 import ./cutting/lanes { Route, has_full_mouth, lays }
 import ./cutting/search
 import ./geometry/borders {

@@ -3,14 +3,12 @@ import random { Rng }
 import ../geometry/course { Course }
 import ../geometry/extent { axes }
 import ../geometry/fences { Fence }
-import ../geometry/outline { Outline, PieceId }
+import ../geometry/outline { Outline }
 import ../rules { Fault, Rules }
 import ./back_fence
 import ./division { Division, Purpose, divide, nearer_miss }
 import ./fronts { lots_in_row, main_fronts }
 import ./gaps
-import ./lanes { Laying, lays }
-import ./routes
 import ./side_fences
 import ./slants
 import ./straight
@@ -191,25 +189,6 @@ fn first_cut(ideas: [Idea], land: Outline, rules: Rules, edit rng: Rng) -> Outco
   }
 
   :blocked(obstacle_of(nearest_miss))
-}
-
-// Looks for a lane into land that the rows won't reach. The id is the one that it will have.
-pub fn find_lane(land: Outline, id: PieceId, rules: Rules) -> Laying? {
-  claim if result is some(laying) { lays(laying.division, laying.lane, id, land, rules) }
-  claim if rules.lane_width == 0.0 or rules.min_frontage == 0.0 { result is none }
-
-  :strips(depth) = rules.layout else return none
-  if rules.lane_width == 0.0 or rules.min_frontage == 0.0 { return none }
-  if not rules.needs_dividing(land) { return none }
-
-  // Land with too little road for a lot may still have enough for a lane.
-  if rules.fault(land) is some(:too_small | :too_narrow) { return none }
-
-  for route in routes.propose(land, depth, rules) {
-    if lanes.lay(land, route, id, rules) is some(laying) { return laying }
-  }
-
-  none
 }
 
 // These are about the cuts that have been tried so far.
