@@ -29,22 +29,32 @@ pub type Obstacle =
 
 pub type Outcome = cut(CutKind, Division) | blocked(Obstacle)
 
-// A way to cut the land. Its fences aren't worked out unless the ideas before it have failed.
-table Idea            | kind: CutKind {
-  balanced_across     | :across
-  balanced_lengthwise | :lengthwise
-  anywhere_across     | :across
-  anywhere_lengthwise | :lengthwise
-  corner_across       | :across
-  corner_lengthwise   | :lengthwise
-  behind_main_front   | :behind_row
-  behind_other_fronts | :behind_row
-  close_gap           | :behind_row
-  trim                | :behind_row
-  around_stub         | :behind_row
-  from_main_front     | :from_road
-  from_other_fronts   | :from_road
-  leaning_from_road   | :from_road
+// A way to cut the land. Its fences aren't worked out unless the ideas before it have failed. A
+// number is the depth of the strips.
+type Idea =
+  | balanced_across
+  | balanced_lengthwise
+  | anywhere_across
+  | anywhere_lengthwise
+  | corner_across
+  | corner_lengthwise
+  | behind_main_front(F64)
+  | behind_other_fronts(F64)
+  | close_gap
+  | trim
+  | around_stub(F64)
+  | from_main_front
+  | from_other_fronts
+  | leaning_from_road
+
+fn Idea.kind(self) -> CutKind {
+  match self {
+    :balanced_across | :anywhere_across | :corner_across => :across
+    :balanced_lengthwise | :anywhere_lengthwise | :corner_lengthwise => :lengthwise
+    :behind_main_front(_) | :behind_other_fronts(_) => :behind_row
+    :close_gap | :trim | :around_stub(_) => :behind_row
+    :from_main_front | :from_other_fronts | :leaning_from_road => :from_road
+  }
 }
 
 const ideas_for_halving: List<Idea> = [
@@ -61,32 +71,34 @@ const ideas_for_halving: List<Idea> = [
 
 // Fences from the road come after all the rows, or they would slice up the courtyard. A lot
 // around a stub has an odd shape, so only the slanted cuts come after it.
-const ideas_for_strips: List<Idea> = [
-  :behind_main_front,
-  :behind_other_fronts,
-  :close_gap,
-  :from_main_front,
-  :from_other_fronts,
-  :balanced_across,
-  :balanced_lengthwise,
-  :trim,
-  :anywhere_across,
-  :anywhere_lengthwise,
-  :around_stub,
-  :corner_across,
-  :corner_lengthwise,
-  :leaning_from_road,
-]
+fn ideas_for_strips(depth: F64) -> List<Idea> {
+  [
+    :behind_main_front(depth),
+    :behind_other_fronts(depth),
+    :close_gap,
+    :from_main_front,
+    :from_other_fronts,
+    :balanced_across,
+    :balanced_lengthwise,
+    :trim,
+    :anywhere_across,
+    :anywhere_lengthwise,
+    :around_stub(depth),
+    :corner_across,
+    :corner_lengthwise,
+    :leaning_from_road,
+  ]
+}
 
 fn ideas_for(land: Outline, rules: Rules) -> List<Idea> {
   :strips(depth) = rules.layout else return ideas_for_halving
   fronts = main_fronts(land, rules)
   main = fronts.first() else return ideas_for_halving
-  if back_fence.is_deep(land, main, depth, rules) { return ideas_for_strips }
+  if back_fence.is_deep(land, main, depth, rules) { return ideas_for_strips(depth) }
 
   // The land is mostly one row deep, so it's sliced before its side roads get rows of their own.
-  first: List<Idea> = [:behind_main_front, :from_main_front]
-  first + ideas_for_strips.filter(idea => not first.has(idea))
+  first: List<Idea> = [:behind_main_front(depth), :from_main_front]
+  first + ideas_for_strips(depth).filter(idea => not first.has(idea))
 }
 
 // The land has to be large enough for two lots or more.
@@ -120,7 +132,7 @@ pub fn find_cut(land: Outline, rules: Rules, edit rng: Rng) -> Outcome {
   // parts are varied. A fence behind a row never varies.
   if count >= 2.0 * F64(division.parts.size) or kind == :behind_row { return even }
 
-  :cut(kind, varied(division, ideas.filter(idea => idea.kind == kind), land, rules, edit rng))
+  :cut(kind, varied(division, ideas.filter(idea => idea.kind() == kind), land, rules, edit rng))
 }
 
 // Returns a cut of a row that comes out as well as the even one, with as much variation as it can.
@@ -180,10 +192,10 @@ fn first_cut(ideas: [Idea], land: Outline, rules: Rules, edit rng: Rng) -> Outco
   for idea in ideas {
     invariant is_nearest_miss(nearest_miss)
 
-    left: Purpose = if idea.kind == :behind_row { :lots_or_courtyard } else { :lots }
+    left: Purpose = if idea.kind() == :behind_row { :lots_or_courtyard } else { :lots }
     for fences in proposals(idea, land, rules, edit rng) {
       division = divide(land, fences, rules, left)
-      if division.parts.size > 1 { return :cut(idea.kind, division) }
+      if division.parts.size > 1 { return :cut(idea.kind(), division) }
       if division.nearest_miss is some(miss) { nearest_miss = nearer_miss(nearest_miss, miss) }
     }
   }
@@ -216,17 +228,12 @@ fn proposals(idea: Idea, land: Outline, rules: Rules, edit rng: Rng) -> List<Lis
     :anywhere_lengthwise => straight.anywhere(land, axes(land).short)
     :corner_across => slants.from_corners(land, axes(land).long, rules)
     :corner_lengthwise => slants.from_corners(land, axes(land).short, rules)
-    :behind_main_front | :behind_other_fronts => {
-      :strips(depth) = rules.layout else panic("only strips have back fences")
+    :behind_main_front(depth) | :behind_other_fronts(depth) =>
       fronts_for(idea, land, rules).flat_map(front => back_fence.propose(land, front, depth, rules))
-    }
     :leaning_from_road => slants.from_road(land, rules)
     :close_gap => gaps.propose(land, rules)
     :trim => if rules.is_oversized(land) { straight.trims(land, rules) } else { [] }
-    :around_stub => {
-      :strips(depth) = rules.layout else panic("only strips have back fences")
-      stubs.propose(land, depth, rules)
-    }
+    :around_stub(depth) => stubs.propose(land, depth, rules)
     :from_main_front | :from_other_fronts =>
       fronts_for(idea, land, rules).map(front => side_fences.propose(land, front, rules, edit rng))
   }
@@ -235,7 +242,7 @@ fn proposals(idea: Idea, land: Outline, rules: Rules, edit rng: Rng) -> List<Lis
 fn fronts_for(idea: Idea, land: Outline, rules: Rules) -> List<Course> {
   var fronts = main_fronts(land, rules)
   others = fronts.split_off(min(fronts.size, 1))
-  if idea is :behind_main_front | :from_main_front { fronts } else { others }
+  if idea is :behind_main_front(_) | :from_main_front { fronts } else { others }
 }
 
 // If no fence could even be drawn, the land is no wider than rounding can tell.
