@@ -6,6 +6,7 @@ part laying, sparing, terms, proofs/lots
 
 import random { Rng }
 import ./cutting/division { Division }
+import ./cutting/ideas
 import ./cutting/lane_search { find_lane }
 import ./cutting/lanes { Route, has_full_mouth, lays }
 import ./cutting/search
@@ -31,8 +32,8 @@ pub type Rules = rulebook.Rules
 pub type Layout = rulebook.Layout
 pub type RulesError = rulebook.RulesError
 pub type Shortfall = rulebook.Shortfall
-pub type CutKind = search.CutKind
-pub type Obstacle = search.Obstacle
+pub type CutKind = ideas.CutKind
+pub type Obstacle = ideas.Obstacle
 pub type Lane = lanes.Lane
 pub type Opening = lanes.Opening
 

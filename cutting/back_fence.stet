@@ -11,6 +11,9 @@ data Sounding { position: F64, depth: F64 }
 
 const sounding_count = 7
 
+// A row that tapers may get this many times as deep as the strips.
+pub const deepest_row = 1.5
+
 // Returns a cut that follows the road closely, and then one that follows it loosely. Their fences
 // have the row on their right. There are none if the land is only one row deep.
 pub fn propose(land: Outline, front: Course, depth: F64, rules: Rules) -> List<List<Fence>> {
@@ -84,7 +87,7 @@ fn fit_depths(soundings: [Sounding], length: F64, depth: F64) -> (F64, F64) {
 
   slope = median(slopes)
   at_start = median(soundings.map(sounding => sounding.depth - slope * sounding.position))
-  (low, high) = (depth / 2.0, depth * 1.5)
+  (low, high) = (depth / 2.0, depth * deepest_row)
   (at_start.clamp(low, high), (at_start + slope * length).clamp(low, high))
 }
 

@@ -1,9 +1,8 @@
 // A front is a length of road between two street corners, which a row of lots can face. It's
 // smoothed, so it may stray a little from the outline. The land is on its left.
 import ../geometry/course { Course }
-import ../geometry/extent { axes }
 import ../geometry/fences { Fence, nearest_along_line }
-import ../geometry/outline { Edge, Outline, road_length }
+import ../geometry/outline { Edge, Outline }
 import ../geometry/plane { Point, angle_between, distance, left_of, simplified }
 import ../geometry/stairs { without_stairs }
 import ../rules { Rules }
@@ -26,30 +25,6 @@ pub fn main_fronts(land: Outline, rules: Rules, most: Size = 4) -> List<Course> 
   fronts.sort_by(front => -front.length)
   fronts.truncate(most)
   fronts
-}
-
-// If the land is a single row that might have no oversized lot, returns about how many lots it has
-// room for. It's a row if it's no deeper than a lot might be, or if all its lots need the same
-// front.
-pub fn lots_in_row(land: Outline, rules: Rules) -> F64? {
-  // Strips can leave land as courtyard, but otherwise the lots have to take it all.
-  if rules.layout is :across {
-    most_lots = rules.frontage_count(road_length(land), land)
-    if rules.is_oversized_for(most_lots, land) { return none }
-  }
-
-  fronts = main_fronts(land, rules)
-  main = try fronts.first()
-  strip = if rules.layout is :strips(depth) { depth } else { 0.0 }
-  shortest = land.area() / max(3.0 * rules.target_area.sqrt(), 1.5 * strip)
-  is_row = (fronts.size == 1 and rules.min_frontage > 0.0)
-    or main.length >= shortest
-    or axes(land).long.length() >= shortest
-  if is_row {
-    min(rules.rough_area_count(land), rules.roadside_count(land))
-  } else {
-    none
-  }
 }
 
 fn path_of(stretch: [Edge]) -> List<Point> {

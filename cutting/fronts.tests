@@ -27,10 +27,3 @@ test "a ring road that's tiny beside a lot has no front" {
   land = Outline.new(rectangle(1, 1), [0, 1, 2, 3])
   expect main_fronts(land, Rules { ..houses, target_area: 1e6, max_area: 1e6 }).is_empty()
 }
-
-test "shallow land is a row even if its road is broken into short fronts, and deep land isn't" {
-  road = [0, 40, 80].flat_map(x => points([(x, 0), (x + 20, 0), (x + 20, 10), (x + 40, 10)]))
-  (depth, count) = each((45, some(12.0)), (75, none))
-  land = Outline.new(road + points([(120, depth), (0, depth)]), List.filled_by(11, i => i))
-  expect lots_in_row(land, houses) == count
-}

@@ -11,7 +11,7 @@ fn search(width: Int, height: Int, roads: [Int], rules: Rules = houses) -> Outco
   )
 }
 
-fn areas(division: Division) -> List<F64> {
+fn areas(division: division.Division) -> List<F64> {
   division.parts.map(part => part.area().round_to(6)).sorted_by(area => area)
 }
 

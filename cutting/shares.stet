@@ -21,8 +21,8 @@ pub data Share { area: F64, count: F64 }
 // sides keep room for their lots. The length is what they would share if they stood side by side.
 pub fn Share.area_for(self, first: F64, length: F64, rules: Rules, edit rng: Rng) -> F64 {
   narrowest = max(rules.min_frontage, rules.min_width)
-  is_row = (@count - 0.5) * narrowest < length
-  smallest = max(rules.min_area, if is_row { @area * narrowest / length } else { 0.0 })
+  fit_side_by_side = (@count - 0.5) * narrowest < length
+  smallest = max(rules.min_area, if fit_side_by_side { @area * narrowest / length } else { 0.0 })
 
   before = Share { area: @area * (first / @count), count: first }
   after = Share { area: @area - before.area, count: @count - first }
