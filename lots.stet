@@ -6,6 +6,7 @@ part laying, sparing, terms, proofs/lots
 
 import random { Rng }
 import ./cutting/division { Division }
+import ./cutting/fate { fate_of }
 import ./cutting/ideas
 import ./cutting/lane_search { find_lane }
 import ./cutting/lanes { Route, has_full_mouth, lays }
@@ -337,10 +338,11 @@ fn divide_from(edit pieces: List<Piece>, first: Size, rules: Rules, edit rng: Rn
     invariant every i in first..pieces.size { has_own_reason(pieces[i]) }
 
     land = pieces[at].outline
-    if pieces[at].status is :lot and rules.needs_dividing(land) {
-      match search.find_cut(land, rules, edit rng) {
+    if pieces[at].status is :lot {
+      match fate_of(land, rules, () => search.find_cut(land, rules, edit rng)) {
         :cut(kind, division) => record_cut(edit pieces, at, kind, division, rules)
-        :blocked(obstacle) => if rules.is_oversized(land) {
+        :ordinary => {}
+        :oversized(obstacle) => {
           spec before = pieces
           pieces[at].status = :oversized_lot(obstacle)
           proof relabeling_keeps_cover(before, at, pieces[at])

@@ -1,6 +1,7 @@
 import random
 import ../geometry/shapes { points, rectangle }
 import ../tests/samples { houses }
+import ./division { Division }
 
 fn search(width: Int, height: Int, roads: [Int], rules: Rules = houses) -> Outcome {
   var rng = random.new(1)
@@ -11,7 +12,7 @@ fn search(width: Int, height: Int, roads: [Int], rules: Rules = houses) -> Outco
   )
 }
 
-fn areas(division: division.Division) -> List<F64> {
+fn areas(division: Division) -> List<F64> {
   division.parts.map(part => part.area().round_to(6)).sorted_by(area => area)
 }
 

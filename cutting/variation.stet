@@ -5,8 +5,9 @@ import ../geometry/outline { Outline, road_length }
 import ../rules { Rules }
 import ./back_fence { deepest_row }
 import ./division { Division }
+import ./fate { fate_of }
 import ./fronts { main_fronts }
-import ./ideas { CutKind, Idea, first_cut, ideas_for }
+import ./ideas { CutKind, Idea, Outcome, first_cut, ideas_for }
 
 // How deep a lot might be, in sides of a square lot. Such a lot is nine times as deep as it's wide,
 // so deeper land is taken to have one lot behind another.
@@ -78,22 +79,26 @@ pub fn Row.vary(
   even
 }
 
-// Returns how many lots the parts would give with no variation, or none if any would be oversized.
+// Forecasts how many lots the parts would give with no variation, or returns none if any would be
+// oversized. It has to agree with divide_from in lots.stet, which makes those lots.
 fn ordinary_lots_from(division: Division, rules: Rules) -> Int? {
-  even = without_variation(rules)
-  var count = 0, waiting = copy division.parts, unused = random.new(0)
+  var count = 0, waiting = copy division.parts
   while waiting.pop() is some(land) {
-    if not rules.has_access(land) { continue }
+    if not rules.has_access(land) { continue }  // It's a courtyard.
 
-    if rules.needs_dividing(land)
-        and first_cut(ideas_for(land, even), land, even, edit unused) is :cut(_, further) {
-      waiting.extend(further.parts)
-    } else if rules.is_oversized(land) {
-      return none
-    } else {
-      count += 1
+    match fate_of(land, rules, () => even_cut(land, rules)) {
+      :cut(_, further) => waiting.extend(further.parts)
+      :ordinary => count += 1
+      :oversized(_) => return none
     }
   }
 
   count
+}
+
+// With no variation, random numbers are drawn but move no fence. So any generator will do, and a
+// forecast uses none of the caller's numbers.
+fn even_cut(land: Outline, rules: Rules) -> Outcome {
+  var rng = random.new(0)
+  first_cut(ideas_for(land, rules), land, without_variation(rules), edit rng)
 }
