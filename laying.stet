@@ -160,16 +160,11 @@ fn divide_along(
 // Lays a lane in each piece from this position on that needs one, and then in their parts.
 fn lay_lanes_from(edit pieces: List<Piece>, first: Size, rules: Rules, edit routes: List<Route>) {
   proved require first <= pieces.size, are_made_under(pieces, first, rules), is_sound(pieces)
-  proved require every at in first..pieces.size {
-    pieces[at].status is not :oversized_lot(_) | :courtyard(:spare)
-  }
-
+  proved require are_unjudged(pieces, first)
   claim is_sound(pieces)
   claim pieces.size >= old pieces.size and are_made_under(pieces, first, rules)
   claim every at in 0..first { identical(pieces[at], (old pieces)[at]) }
-  claim every at in first..pieces.size {
-    pieces[at].status is not :oversized_lot(_) | :courtyard(:spare)
-  }
+  claim are_unjudged(pieces, first)
 
   var at = first
   while at < pieces.size {
@@ -188,16 +183,11 @@ fn lay_lanes_from(edit pieces: List<Piece>, first: Size, rules: Rules, edit rout
 // Lays a lane in the piece from this position on that its route runs through, if it's allowed.
 fn lay_selected_from(edit pieces: List<Piece>, first: Size, route: Route, rules: Rules) {
   proved require first <= pieces.size, are_made_under(pieces, first, rules), is_sound(pieces)
-  proved require every at in first..pieces.size {
-    pieces[at].status is not :oversized_lot(_) | :courtyard(:spare)
-  }
-
+  proved require are_unjudged(pieces, first)
   claim is_sound(pieces)
   claim pieces.size >= old pieces.size and are_made_under(pieces, first, rules)
   claim every at in 0..first { identical(pieces[at], (old pieces)[at]) }
-  claim every at in first..pieces.size {
-    pieces[at].status is not :oversized_lot(_) | :courtyard(:spare)
-  }
+  claim are_unjudged(pieces, first)
 
   for at in first..pieces.size {
     if pieces[at].status is not :lot { continue }

@@ -317,10 +317,7 @@ fn divide_without_lanes(
 // Divides the pieces from this position on, and then their parts, which are added at the end.
 fn divide_from(edit pieces: List<Piece>, first: Size, rules: Rules, edit rng: Rng) {
   proved require first <= pieces.size, are_made_under(pieces, first, rules), is_sound(pieces)
-  proved require every at in first..pieces.size {
-    pieces[at].status is not :oversized_lot(_) | :courtyard(:spare)
-  }
-
+  proved require are_unjudged(pieces, first)
   claim is_sound(pieces)
   claim pieces.size >= old pieces.size and are_made_under(pieces, first, rules)
   claim every at in 0..first { identical(pieces[at], (old pieces)[at]) }
@@ -378,9 +375,7 @@ fn record_cut(
   claim has_true_borders(pieces)
   claim are_lanes_reached(pieces)
   claim has_divided(old pieces, pieces, at, rules)
-  claim every i in old pieces.size..pieces.size {
-    pieces[i].status is not :oversized_lot(_) | :courtyard(:spare)
-  }
+  claim are_unjudged(pieces, old pieces.size)
 
   var parts = List<PieceId>()
   for done, land in division.parts {

@@ -143,6 +143,14 @@ spec fn lists_lots(positions: [Int], pieces: [Piece], first: Int) -> Bool {
 
 spec fn is_spare(piece: Piece) -> Bool { piece.status is :courtyard(:spare) }
 
+// Whether no piece from this position on has yet been labeled oversized or spare. Those labels are
+// only given once the lanes are laid, and the piece has had its turn to be cut.
+spec fn are_unjudged(pieces: [Piece], first: Size) -> Bool {
+  every at in first..pieces.size {
+    pieces[at].status is not :oversized_lot(_) | :courtyard(:spare)
+  }
+}
+
 // Whether nothing has changed, except that lots from this position on may have become spare.
 spec fn only_spares(before: [Piece], after: [Piece], first: Int) -> Bool {
   after.size == before.size and every i, piece in before {
