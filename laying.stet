@@ -54,7 +54,7 @@ fn divide_with_lanes(edit pieces: List<Piece>, at: Size, rules: Rules, edit rng:
   is_exceeded = pays_in_full or without.lots > limit
   ordinary_to_pay = if without.lots < limit { 0 } else { without.ordinary + 1 }
   if is_exceeded and full.lots >= limit and min(full.ordinary, limit) >= ordinary_to_pay {
-    ranked = nearest_first(pieces, at, first, rules).sorted_by(lot => is_oversized(pieces[lot]))
+    ranked = ranked_lots(pieces, at, first, rules)
     selections = selections_of(routes, pieces, first, ranked, limit)
     standards = standards_for(pieces[first..], limit, ordinary_to_pay, rules)
   }

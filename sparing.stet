@@ -35,10 +35,10 @@ fn keeping_order(pieces: [Piece], at: Size, first: Size, rules: Rules) -> List<I
   claim lists_lots(result, pieces, first)
   claim is_keeping_order(result, pieces, first)
 
-  var order = nearest_first(pieces, at, first, rules)
+  var order = ranked_lots(pieces, at, first, rules)
   needed = lots_that_lanes_need(pieces, first, order)
   spec ranked = order
-  order.sort_by(lot => (not needed.has(lot), is_oversized(pieces[lot])))
+  order.sort_by(lot => not needed.has(lot))
   proof reordering_lists_lots(ranked, order, pieces, first)
   order
 }
@@ -59,10 +59,11 @@ fn is_oversized(lot: Piece) -> Bool {
   lot.rules.is_oversized(lot.outline)
 }
 
-// Returns the positions of a call's lots.
-fn nearest_first(pieces: [Piece], at: Size, first: Size, rules: Rules) -> List<Int> {
+// Returns the positions of a call's lots. Ordinary ones come first, and then it goes by nearness.
+fn ranked_lots(pieces: [Piece], at: Size, first: Size, rules: Rules) -> List<Int> {
   proved require first <= pieces.size
   claim lists_lots(result, pieces, first)
+  claim has_ordinary_first(result, pieces)
 
   ranking = Ranking.new(pieces[0].outline, pieces[at].outline, rules.target_area)
   var ranks = List<((F64, F64), Int)>()
@@ -82,14 +83,17 @@ fn nearest_first(pieces: [Piece], at: Size, first: Size, rules: Rules) -> List<I
 
   spec unsorted = ranks
   ranks.sort()
-  positions = ranks.map(rank => rank.1)
+  var positions = ranks.map(rank => rank.1)
   proof permutation_map(ranks, unsorted, rank => rank.1)
   proof reordering_lists_lots(unsorted.map(rank => rank.1), positions, pieces, first)
+
+  spec by_nearness = positions
+  positions.sort_by(lot => is_oversized(pieces[lot]))
+  proof reordering_lists_lots(by_nearness, positions, pieces, first)
   positions
 }
 
-// Returns a lot along each new lane that no other lane opens onto. It's the first that isn't
-// oversized, if there is one.
+// Returns a lot along each new lane that no other lane opens onto, going by their rank.
 fn lots_that_lanes_need(pieces: [Piece], first: Size, ranked: [Int]) -> Set<Int> {
   claim every lot in result {
     0 <= lot < pieces.size and is_along_new_lane(pieces[lot], first)
@@ -97,7 +101,7 @@ fn lots_that_lanes_need(pieces: [Piece], first: Size, ranked: [Int]) -> Set<Int>
 
   var users = Map<PieceId, Int>(), needed = Set<Int>()
   for lane in pieces[first..].filter_map(piece => lane_before(piece)) { users.increment(lane) }
-  for lot in ranked.sorted_by(lot => is_oversized(pieces[lot])) {
+  for lot in ranked {
     beside = new_lanes_beside(pieces[lot], first)
     if beside.all(lane => users.has(lane)) { continue }
 

@@ -108,6 +108,14 @@ spec fn keeps_ordinary_lots_first(pieces: [Piece], first: Int) -> Bool {
   }
 }
 
+spec fn has_ordinary_first(order: [Int], pieces: [Piece]) -> Bool {
+  every at in order { 0 <= at < pieces.size } and every later in 0..order.size {
+    every earlier in 0..later {
+      if is_too_large(pieces[order[earlier]]) { is_too_large(pieces[order[later]]) }
+    }
+  }
+}
+
 spec fn is_keeping_order(order: [Int], pieces: [Piece], first: Int) -> Bool {
   every at in order { 0 <= at < pieces.size } and every later in 0..order.size {
     every earlier in 0..later {
