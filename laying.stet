@@ -4,9 +4,6 @@ part of lots
 // How many lots there are, and how many of them are ordinary, which means not oversized.
 data Tally { lots: Size, ordinary: Size }
 
-// What a limit's lots have to be like, for the lanes that give them to be kept.
-data Standard { fewest_ordinary: Int, largest_area: F64 }
-
 // Returns false if no lanes were laid, and then the pieces and the random numbers are as they were.
 fn divide_with_lanes(edit pieces: List<Piece>, at: Size, rules: Rules, edit rng: Rng) -> Bool {
   proved require is_sound(pieces),
@@ -80,83 +77,6 @@ fn tally(pieces: [Piece], rules: Rules) -> Tally {
   }
 }
 
-// Given the pieces that all the lanes made, returns the standards for fewer lanes, highest first. A
-// lot may take in the land of a lane that's left out, but that's only accepted as a last resort.
-fn standards_for(full: [Piece], limit: Int, ordinary_to_pay: Int, rules: Rules) -> List<Standard> {
-  var largest_area = rules.max_area
-  for piece in full {
-    if piece.is_lot() { largest_area = max(largest_area, piece.outline.area()) }
-  }
-
-  var standards: List<Standard> = [
-    Standard { fewest_ordinary: min(tally(full, rules).ordinary, limit), largest_area },
-    Standard { fewest_ordinary: ordinary_to_pay, largest_area },
-    Standard { fewest_ordinary: ordinary_to_pay, largest_area: F64.infinity() },
-  ]
-
-  standards.dedup()
-  standards
-}
-
-fn Standard.is_met_by(self, pieces: [Piece], rules: Rules) -> Bool {
-  tally(pieces, rules).ordinary >= @fewest_ordinary
-    and not pieces.any(
-      lot => lot.status is :oversized_lot(_) and lot.outline.area() > @largest_area
-    )
-}
-
-// Divides with lanes on just these routes, which are kept if they give exactly the limit's lots,
-// and those meet the standard.
-fn divide_along(
-  routes: [Route],
-  standard: Standard,
-  edit pieces: List<Piece>,
-  at: Size,
-  rules: Rules,
-  edit rng: Rng,
-) -> Bool {
-  proved require is_sound(pieces),
-    at < pieces.size,
-    pieces[at].is_lot() or pieces[at].is_courtyard()
-  claim is_sound(pieces)
-  claim if result {
-    has_divided(old pieces, pieces, at, rules)
-  } else {
-    identical(pieces, old pieces) and identical(rng, old rng)
-  }
-
-  claim if result {
-    rules.lot_limit is some(limit) and lots_in(pieces[old pieces.size..]) == limit
-  }
-
-  claim if result { keeps_ordinary_lots_first(pieces, old pieces.size) }
-  claim every i in old pieces.size..pieces.size {
-    not is_unexplained(pieces[i]) and has_own_reason(pieces[i])
-  }
-
-  first = pieces.size
-  laying =
-    lanes.lay_selected(pieces[at].outline, routes[0], PieceId(first), rules) else return false
-
-  chosen = copy pieces[at]
-  record_cut(edit pieces, at, :beside_lane, laying.division, rules, laying.lane)
-  for route in routes[1..] { lay_selected_from(edit pieces, first, route, rules) }
-  var trial = copy rng
-  divide_from(edit pieces, first, rules, edit trial)
-  spare_extra_lots(edit pieces, at, first, rules)
-  if rules.lot_limit == lots_among(pieces[first..])
-      and are_lanes_used(pieces[first..])
-      and standard.is_met_by(pieces[first..], rules) {
-    rng = trial
-    return true
-  }
-
-  pieces.truncate(first)
-  pieces[at] = chosen
-  prove identical(pieces, old pieces)
-  false
-}
-
 // Lays a lane in each piece from this position on that needs one, and then in their parts.
 fn lay_lanes_from(edit pieces: List<Piece>, first: Size, rules: Rules, edit routes: List<Route>) {
   proved require first <= pieces.size, are_made_under(pieces, first, rules), is_sound(pieces)
@@ -177,25 +97,6 @@ fn lay_lanes_from(edit pieces: List<Piece>, first: Size, rules: Rules, edit rout
     }
 
     at += 1
-  }
-}
-
-// Lays a lane in the piece from this position on that its route runs through, if it's allowed.
-fn lay_selected_from(edit pieces: List<Piece>, first: Size, route: Route, rules: Rules) {
-  proved require first <= pieces.size, are_made_under(pieces, first, rules), is_sound(pieces)
-  proved require are_unjudged(pieces, first)
-  claim is_sound(pieces)
-  claim pieces.size >= old pieces.size and are_made_under(pieces, first, rules)
-  claim every at in 0..first { identical(pieces[at], (old pieces)[at]) }
-  claim are_unjudged(pieces, first)
-
-  for at in first..pieces.size {
-    if pieces[at].status is not :lot { continue }
-
-    laying =
-      lanes.lay_selected(pieces[at].outline, route, PieceId(pieces.size), rules) else continue
-    record_cut(edit pieces, at, :beside_lane, laying.division, rules, laying.lane)
-    return
   }
 }
 

@@ -2,7 +2,7 @@
 
 pub module
 
-part laying, sparing, terms, proofs/lots
+part laying, choosing, sparing, terms, proofs/lots
 
 import random { Rng }
 import ./cutting/division { Division }

@@ -124,62 +124,3 @@ fn lots_that_lanes_need(pieces: [Piece], first: Size, ranked: [Int]) -> Set<Int>
 fn new_lanes_beside(lot: Piece, first: Size) -> Set<PieceId> {
   Set.of(lanes_beside(lot).filter(lane => Int(lane) >= first))
 }
-
-// Given all of a call's lanes and their routes, returns some selections to lay instead. The first
-// is what the nearest lots need. Rows change with the lanes, so it may take more lanes, or fewer.
-fn selections_of(
-  routes: [Route],
-  pieces: [Piece],
-  first: Size,
-  ranked: [Int],
-  limit: Int,
-) -> List<List<Route>> {
-  laid = pieces[first..].filter(piece => piece.is_lane()).map(lane => lane.id)
-  var wanted = Set<PieceId>()
-  for lot in ranked[..limit] { add_way_to(pieces[lot], pieces, first, edit wanted) }
-  likeliest = wanted.size
-  for lot in ranked[limit..] { add_way_to(pieces[lot], pieces, first, edit wanted) }
-  wanted.extend(laid)
-
-  // Lanes are laid in their old order, since one may end at an earlier one's side.
-  route_of = Map.of_pairs(List.filled_by(laid.size, i => (laid[i], routes[i])))
-  order = wanted.keys()
-  var selections = counts_around(likeliest, laid.size)
-    .map(count => order[..count].sorted_by(id => Int(id)).map(id => route_of[id]))
-
-  // A lane may not be allowed once an earlier one is gone, but the earliest few always are.
-  for count in counts_around(1, min(Size(limit), laid.size)) {
-    selections.push_unique(copy routes[..count])
-  }
-
-  selections
-}
-
-// Adds the new lanes that lead to a lot, from the road inward, unless it can be reached already.
-fn add_way_to(lot: Piece, pieces: [Piece], first: Size, edit wanted: Set<PieceId>) {
-  beside = lanes_beside(lot)
-  if lot.outline.edges.any(edge => edge.border is :road(_))
-      or beside.any(lane => Int(lane) < first or wanted.has(lane)) {
-    return
-  }
-
-  var way = List<PieceId>(), next: PieceId? = beside.min_by(lane => Int(lane))
-  while next is some(lane) and Int(lane) >= first {
-    way.push(lane)
-    next = lane_before(pieces[Int(lane)])
-  }
-
-  wanted.extend(way.reversed())
-}
-
-// Returns counts from 1 to the most, ever farther from the likeliest. Each costs a whole division,
-// so the steps double.
-fn counts_around(likeliest: Size, most: Size) -> List<Int> {
-  var counts = List<Int>(), step = 0
-  while step < 2 * most {
-    for count in [likeliest + step, likeliest - step] { counts.push_unique(count.clamp(1, most)) }
-    step = max(2 * step, 1)
-  }
-
-  counts
-}
