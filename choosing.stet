@@ -122,21 +122,18 @@ fn divide_along(
   laying =
     lanes.lay_selected(pieces[at].outline, routes[0], PieceId(first), rules) else return false
 
-  chosen = copy pieces[at]
+  start = Checkpoint.new(pieces, at, rng)
   record_cut(edit pieces, at, :beside_lane, laying.division, rules, laying.lane)
   for route in routes[1..] { lay_selected_from(edit pieces, first, route, rules) }
-  var trial = copy rng
-  divide_from(edit pieces, first, rules, edit trial)
+  divide_from(edit pieces, first, rules, edit rng)
   spare_extra_lots(edit pieces, at, first, rules)
   if rules.lot_limit == lots_among(pieces[first..])
       and are_lanes_used(pieces[first..])
       and standard.is_met_by(pieces[first..], rules) {
-    rng = trial
     return true
   }
 
-  pieces.truncate(first)
-  pieces[at] = chosen
+  start.restore(edit pieces, edit rng)
   prove identical(pieces, old pieces)
   false
 }

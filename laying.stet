@@ -4,6 +4,20 @@ part of lots
 // How many lots there are, and how many of them are ordinary, which means not oversized.
 data Tally { lots: Size, ordinary: Size }
 
+// What it takes to undo a trial at dividing one piece. Trials are made in place, since the block
+// may be far larger than that piece.
+data Checkpoint { at: Size, piece: Piece, size: Size, rng: Rng }
+
+fn Checkpoint.new(pieces: [Piece], at: Size, rng: Rng) -> Checkpoint {
+  Checkpoint { at, piece: pieces[at], size: pieces.size, rng }
+}
+
+fn Checkpoint.restore(self, edit pieces: List<Piece>, edit rng: Rng) {
+  pieces.truncate(@size)
+  pieces[@at] = @piece
+  rng = @rng
+}
+
 // Returns false if no lanes were laid, and then the pieces and the random numbers are as they were.
 fn divide_with_lanes(edit pieces: List<Piece>, at: Size, rules: Rules, edit rng: Rng) -> Bool {
   proved require is_sound(pieces),
@@ -26,26 +40,19 @@ fn divide_with_lanes(edit pieces: List<Piece>, at: Size, rules: Rules, edit rng:
   first = pieces.size
   laying = find_lane(pieces[at].outline, PieceId(first), rules) else return false
 
-  // Both ways are tried in place, since the block may be far larger than this piece.
-  chosen = copy pieces[at]
-  var trial = copy rng
-  _ = divide_without_lanes(edit pieces, at, rules, edit trial)
+  start = Checkpoint.new(pieces, at, rng)
+  _ = divide_without_lanes(edit pieces, at, rules, edit rng)
   without = tally(if pieces[at].is_divided() { pieces[first..] } else { pieces[at..at + 1] }, rules)
-  pieces.truncate(first)
-  pieces[at] = chosen
+  start.restore(edit pieces, edit rng)
 
   record_cut(edit pieces, at, :beside_lane, laying.division, rules, laying.lane)
   var routes: List<Route> = [laying.route]
   lay_lanes_from(edit pieces, first, rules, edit routes)
-  trial = copy rng
-  divide_from(edit pieces, first, rules, edit trial)
+  divide_from(edit pieces, first, rules, edit rng)
   full = tally(pieces[first..], rules)
   limit = rules.lot_limit else Int.max_value()
   pays_in_full = full.lots > without.lots and are_lanes_used(pieces[first..])
-  if pays_in_full and full.lots <= limit {
-    rng = trial
-    return true
-  }
+  if pays_in_full and full.lots <= limit { return true }
 
   var selections = List<List<Route>>(), standards = List<Standard>()
   is_exceeded = pays_in_full or without.lots > limit
@@ -56,8 +63,7 @@ fn divide_with_lanes(edit pieces: List<Piece>, at: Size, rules: Rules, edit rng:
     standards = standards_for(pieces[first..], limit, ordinary_to_pay, rules)
   }
 
-  pieces.truncate(first)
-  pieces[at] = chosen
+  start.restore(edit pieces, edit rng)
   prove identical(pieces, old pieces)
 
   for standard in standards {
