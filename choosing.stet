@@ -2,8 +2,63 @@
 // at `at`, and makes those from `first` on.
 part of lots
 
-// What a limit's lots have to be like, for the lanes that give them to be kept.
-data Standard { fewest_ordinary: Int, largest_area: F64 }
+// The selections of lanes to try, and what their lots are compared with.
+data Plan {
+  selections: List<List<Route>>,
+  limit: Size,
+  without_lanes: Tally,
+
+  // With all the lanes, the best lots that the limit could keep, and the largest area of any lot.
+  best: Tally,
+  largest_area: F64,
+}
+
+// The pieces have been divided with lanes on all these routes, and no limit.
+fn Plan.new(
+  routes: [Route],
+  without_lanes: Tally,
+  limit: Size,
+  pieces: [Piece],
+  at: Size,
+  first: Size,
+  rules: Rules,
+) -> Plan {
+  var largest_area = rules.max_area
+  for piece in pieces[first..] {
+    if piece.is_lot() { largest_area = max(largest_area, piece.outline.area()) }
+  }
+
+  // Fewer lanes aren't tried unless the best lots of them all would meet the limit, and pay.
+  best = tally(pieces[first..], rules).held_to(limit)
+  selections: List<List<Route>> = if best.lots == limit and best.beats(without_lanes, limit) {
+    selections_of(routes, pieces, first, ranked_lots(pieces, at, first, rules), limit)
+  } else {
+    []
+  }
+
+  Plan { selections, limit, without_lanes, best, largest_area }
+}
+
+// How a selection's lots compare with those of all the lanes, from best to worst.
+type Grade =
+  | as_good
+  | more_oversized
+  | grown  // A lot has taken in the land of a lane that was left out.
+
+// Returns none unless the pieces meet the limit exactly, and their lanes pay.
+fn Plan.grade(self, made: [Piece], rules: Rules) -> Grade? {
+  claim if result is not none { lots_in(made) == @limit }
+
+  if lots_among(made) != @limit or not lanes_pay(made, @without_lanes, @limit, rules) {
+    return none
+  }
+
+  if made.any(lot => lot.status is :oversized_lot(_) and lot.outline.area() > @largest_area) {
+    return :grown
+  }
+
+  if tally(made, rules).ordinary < @best.ordinary { :more_oversized } else { :as_good }
+}
 
 // Given all of a call's lanes and their routes, returns some selections to lay instead. The first
 // is what the nearest lots need. Rows change with the lanes, so it may take more lanes, or fewer.
@@ -64,36 +119,10 @@ fn counts_around(likeliest: Size, most: Size) -> List<Int> {
   counts
 }
 
-// Given the pieces that all the lanes made, returns the standards for fewer lanes, highest first. A
-// lot may take in the land of a lane that's left out, but that's only accepted as a last resort.
-fn standards_for(full: [Piece], limit: Int, ordinary_to_pay: Int, rules: Rules) -> List<Standard> {
-  var largest_area = rules.max_area
-  for piece in full {
-    if piece.is_lot() { largest_area = max(largest_area, piece.outline.area()) }
-  }
-
-  var standards: List<Standard> = [
-    Standard { fewest_ordinary: min(tally(full, rules).ordinary, limit), largest_area },
-    Standard { fewest_ordinary: ordinary_to_pay, largest_area },
-    Standard { fewest_ordinary: ordinary_to_pay, largest_area: F64.infinity() },
-  ]
-
-  standards.dedup()
-  standards
-}
-
-fn Standard.is_met_by(self, pieces: [Piece], rules: Rules) -> Bool {
-  tally(pieces, rules).ordinary >= @fewest_ordinary
-    and not pieces.any(
-      lot => lot.status is :oversized_lot(_) and lot.outline.area() > @largest_area
-    )
-}
-
-// Divides with lanes on just these routes, which are kept if they give exactly the limit's lots,
-// and those meet the standard.
-fn divide_along(
-  routes: [Route],
-  standard: Standard,
+// Divides with the first of the selections that has the best grade. Returns false if none of them
+// will do, and then the pieces and the random numbers are as they were.
+fn divide_by_plan(
+  plan: Plan,
   edit pieces: List<Piece>,
   at: Size,
   rules: Rules,
@@ -109,8 +138,52 @@ fn divide_along(
     identical(pieces, old pieces) and identical(rng, old rng)
   }
 
+  claim if result { lots_in(pieces[old pieces.size..]) == plan.limit }
+  claim if result { keeps_ordinary_lots_first(pieces, old pieces.size) }
+  claim every i in old pieces.size..pieces.size {
+    not is_unexplained(pieces[i]) and has_own_reason(pieces[i])
+  }
+
+  start = Checkpoint.new(pieces, at, rng)
+
+  // Any selection may have the best grade, until it has been tried. So the first pass tries them
+  // all, and a later one only repeats the one that it keeps.
+  var grades = List.filled(plan.selections.size, some(Grade.as_good))
+  for wanted in Grade.all {
+    invariant identical(pieces, old pieces) and identical(rng, old rng)
+
+    for i, selection in plan.selections {
+      invariant identical(pieces, old pieces) and identical(rng, old rng)
+
+      if grades[i] != wanted { continue }
+
+      is_laid = try_selection(selection, edit pieces, at, rules, edit rng)
+      grades[i] = if is_laid { plan.grade(pieces[start.size..], rules) } else { none }
+      if grades[i] == wanted { return true }
+      start.restore(edit pieces, edit rng)
+    }
+  }
+
+  false
+}
+
+// Divides a piece with lanes on just these routes, and holds it to the limit. Returns false if the
+// first of them isn't allowed.
+fn try_selection(
+  routes: [Route],
+  edit pieces: List<Piece>,
+  at: Size,
+  rules: Rules,
+  edit rng: Rng,
+) -> Bool {
+  proved require is_sound(pieces),
+    at < pieces.size,
+    pieces[at].is_lot() or pieces[at].is_courtyard()
+  claim is_sound(pieces)
   claim if result {
-    rules.lot_limit is some(limit) and lots_in(pieces[old pieces.size..]) == limit
+    has_divided(old pieces, pieces, at, rules)
+  } else {
+    identical(pieces, old pieces)
   }
 
   claim if result { keeps_ordinary_lots_first(pieces, old pieces.size) }
@@ -122,20 +195,11 @@ fn divide_along(
   laying =
     lanes.lay_selected(pieces[at].outline, routes[0], PieceId(first), rules) else return false
 
-  start = Checkpoint.new(pieces, at, rng)
   record_cut(edit pieces, at, :beside_lane, laying.division, rules, laying.lane)
   for route in routes[1..] { lay_selected_from(edit pieces, first, route, rules) }
   divide_from(edit pieces, first, rules, edit rng)
   spare_extra_lots(edit pieces, at, first, rules)
-  if rules.lot_limit == lots_among(pieces[first..])
-      and are_lanes_used(pieces[first..])
-      and standard.is_met_by(pieces[first..], rules) {
-    return true
-  }
-
-  start.restore(edit pieces, edit rng)
-  prove identical(pieces, old pieces)
-  false
+  true
 }
 
 // Lays a lane in the piece from this position on that its route runs through, if it's allowed.

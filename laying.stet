@@ -1,9 +1,6 @@
 // Lays all of a piece's lanes before any of its rows, and keeps them only if they pay.
 part of lots
 
-// How many lots there are, and how many of them are ordinary, which means not oversized.
-data Tally { lots: Size, ordinary: Size }
-
 // What it takes to undo a trial at dividing one piece. Trials are made in place, since the block
 // may be far larger than that piece.
 data Checkpoint { at: Size, piece: Piece, size: Size, rng: Rng }
@@ -41,46 +38,64 @@ fn divide_with_lanes(edit pieces: List<Piece>, at: Size, rules: Rules, edit rng:
   laying = find_lane(pieces[at].outline, PieceId(first), rules) else return false
 
   start = Checkpoint.new(pieces, at, rng)
-  _ = divide_without_lanes(edit pieces, at, rules, edit rng)
-  without = tally(if pieces[at].is_divided() { pieces[first..] } else { pieces[at..at + 1] }, rules)
+  without = try_without_lanes(edit pieces, at, rules, edit rng)
   start.restore(edit pieces, edit rng)
 
+  routes = try_all_lanes(laying, edit pieces, at, rules, edit rng)
+  all_pay = lanes_pay(pieces[first..], without, none, rules)
+  unlimited_lots = if all_pay { lots_among(pieces[first..]) } else { without.lots }
+  if rules.lot_limit is some(limit) and unlimited_lots > limit {
+    plan = Plan.new(routes, without, Size(limit), pieces, at, first, rules)
+    start.restore(edit pieces, edit rng)
+    prove identical(pieces, old pieces)
+    return divide_by_plan(plan, edit pieces, at, rules, edit rng)
+  }
+
+  if not all_pay {
+    start.restore(edit pieces, edit rng)
+    prove identical(pieces, old pieces)
+  }
+
+  all_pay
+}
+
+// Divides a piece with no lanes and no limit, and counts the lots. If it's left whole, it may be
+// one itself.
+fn try_without_lanes(edit pieces: List<Piece>, at: Size, rules: Rules, edit rng: Rng) -> Tally {
+  proved require is_sound(pieces),
+    at < pieces.size,
+    pieces[at].is_lot() or pieces[at].is_courtyard()
+  claim identical(pieces, old pieces) or has_divided(old pieces, pieces, at, rules)
+
+  first = pieces.size
+  _ = divide_without_lanes(edit pieces, at, rules, edit rng)
+  tally(if pieces[at].is_divided() { pieces[first..] } else { pieces[at..at + 1] }, rules)
+}
+
+// Divides a piece with no limit, after laying this lane and any more that its parts need. Returns
+// their routes, in the order that they were laid.
+fn try_all_lanes(
+  laying: Laying,
+  edit pieces: List<Piece>,
+  at: Size,
+  rules: Rules,
+  edit rng: Rng,
+) -> List<Route> {
+  proved require is_sound(pieces),
+    at < pieces.size,
+    pieces[at].is_lot() or pieces[at].is_courtyard()
+  proved require lays(laying.division, laying.lane, PieceId(pieces.size), pieces[at].outline, rules)
+  claim is_sound(pieces) and has_divided(old pieces, pieces, at, rules)
+  claim every i in old pieces.size..pieces.size {
+    not is_unexplained(pieces[i]) and has_own_reason(pieces[i]) and not is_spare(pieces[i])
+  }
+
+  first = pieces.size
   record_cut(edit pieces, at, :beside_lane, laying.division, rules, laying.lane)
   var routes: List<Route> = [laying.route]
   lay_lanes_from(edit pieces, first, rules, edit routes)
   divide_from(edit pieces, first, rules, edit rng)
-  full = tally(pieces[first..], rules)
-  limit = rules.lot_limit else Int.max_value()
-  pays_in_full = full.lots > without.lots and are_lanes_used(pieces[first..])
-  if pays_in_full and full.lots <= limit { return true }
-
-  var selections = List<List<Route>>(), standards = List<Standard>()
-  is_exceeded = pays_in_full or without.lots > limit
-  ordinary_to_pay = if without.lots < limit { 0 } else { without.ordinary + 1 }
-  if is_exceeded and full.lots >= limit and min(full.ordinary, limit) >= ordinary_to_pay {
-    ranked = ranked_lots(pieces, at, first, rules)
-    selections = selections_of(routes, pieces, first, ranked, limit)
-    standards = standards_for(pieces[first..], limit, ordinary_to_pay, rules)
-  }
-
-  start.restore(edit pieces, edit rng)
-  prove identical(pieces, old pieces)
-
-  for standard in standards {
-    for selection in selections {
-      if divide_along(selection, standard, edit pieces, at, rules, edit rng) { return true }
-    }
-  }
-
-  false
-}
-
-// A lot that was made under other rules is judged by these.
-fn tally(pieces: [Piece], rules: Rules) -> Tally {
-  Tally {
-    lots: lots_among(pieces),
-    ordinary: pieces.count(piece => piece.is_lot() and not rules.is_oversized(piece.outline)),
-  }
+  routes
 }
 
 // Lays a lane in each piece from this position on that needs one, and then in their parts.
@@ -104,17 +119,6 @@ fn lay_lanes_from(edit pieces: List<Piece>, first: Size, rules: Rules, edit rout
 
     at += 1
   }
-}
-
-// Whether each lane has a lot along it, or another lane that opens onto it.
-fn are_lanes_used(pieces: [Piece]) -> Bool {
-  var used = Set<PieceId>()
-  for piece in pieces {
-    if lane_before(piece) is some(id) { used.add(id) }
-    if piece.is_lot() { used.extend(lanes_beside(piece)) }
-  }
-
-  pieces.all(piece => not piece.is_lane() or used.has(piece.id))
 }
 
 // If the piece is a lane that opens onto another, returns that one.

@@ -2,14 +2,14 @@
 
 pub module
 
-part laying, choosing, sparing, terms, proofs/lots
+part laying, paying, choosing, sparing, terms, proofs/lots
 
 import random { Rng }
 import ./cutting/division { Division }
 import ./cutting/fate { fate_of }
 import ./cutting/ideas
 import ./cutting/lane_search { find_lane }
-import ./cutting/lanes { Route, has_full_mouth, lays }
+import ./cutting/lanes { Laying, Route, has_full_mouth, lays }
 import ./cutting/search
 import ./geometry/borders {
   comes_from, is_part_of, is_side_of, keeps_borders, lies_beside, part_passes_on,
