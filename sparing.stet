@@ -65,6 +65,17 @@ fn ranked_lots(pieces: [Piece], at: Size, first: Size, rules: Rules) -> List<Int
   claim lists_lots(result, pieces, first)
   claim has_ordinary_first(result, pieces)
 
+  var ranked = nearest_first(pieces, at, first, rules)
+  spec by_nearness = ranked
+  ranked.sort_by(lot => is_oversized(pieces[lot]))
+  proof reordering_lists_lots(by_nearness, ranked, pieces, first)
+  ranked
+}
+
+fn nearest_first(pieces: [Piece], at: Size, first: Size, rules: Rules) -> List<Int> {
+  proved require first <= pieces.size
+  claim lists_lots(result, pieces, first)
+
   ranking = Ranking.new(pieces[0].outline, pieces[at].outline, rules.target_area)
   var ranks = List<((F64, F64), Int)>()
   for i in first..pieces.size {
@@ -83,13 +94,9 @@ fn ranked_lots(pieces: [Piece], at: Size, first: Size, rules: Rules) -> List<Int
 
   spec unsorted = ranks
   ranks.sort()
-  var positions = ranks.map(rank => rank.1)
+  positions = ranks.map(rank => rank.1)
   proof permutation_map(ranks, unsorted, rank => rank.1)
   proof reordering_lists_lots(unsorted.map(rank => rank.1), positions, pieces, first)
-
-  spec by_nearness = positions
-  positions.sort_by(lot => is_oversized(pieces[lot]))
-  proof reordering_lists_lots(by_nearness, positions, pieces, first)
   positions
 }
 
