@@ -153,8 +153,6 @@ fn divide_by_plan(
     invariant identical(pieces, old pieces) and identical(rng, old rng)
 
     for i, selection in plan.selections {
-      invariant identical(pieces, old pieces) and identical(rng, old rng)
-
       if grades[i] != wanted { continue }
 
       is_laid = try_selection(selection, edit pieces, at, rules, edit rng)

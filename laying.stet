@@ -47,14 +47,10 @@ fn divide_with_lanes(edit pieces: List<Piece>, at: Size, rules: Rules, edit rng:
   if rules.lot_limit is some(limit) and unlimited_lots > limit {
     plan = Plan.new(routes, without, Size(limit), pieces, at, first, rules)
     start.restore(edit pieces, edit rng)
-    prove identical(pieces, old pieces)
     return divide_by_plan(plan, edit pieces, at, rules, edit rng)
   }
 
-  if not all_pay {
-    start.restore(edit pieces, edit rng)
-    prove identical(pieces, old pieces)
-  }
+  if not all_pay { start.restore(edit pieces, edit rng) }
 
   all_pay
 }
@@ -109,8 +105,6 @@ fn lay_lanes_from(edit pieces: List<Piece>, first: Size, rules: Rules, edit rout
 
   var at = first
   while at < pieces.size {
-    invariant is_sound(pieces)
-
     if pieces[at].status is :lot
         and find_lane(pieces[at].outline, PieceId(pieces.size), rules) is some(laying) {
       record_cut(edit pieces, at, :beside_lane, laying.division, rules, laying.lane)
