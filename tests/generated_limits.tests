@@ -2,12 +2,13 @@
 import lots { Block, Piece, Rules }
 import random { Rng }
 import ./audit { audit, audit_call }
+import ./blocks { block_of }
 import ./generated_lanes { check_lanes_pay }
 import ./generators {
   Family, each_kind_of_rules, random_estates, random_gated_field, random_lane_rules, random_rules,
   random_shape,
 }
-import ./samples { pitches }
+import ./samples { limited, pitches }
 
 // Returns a limit that's low, near the number of lots with lanes or without, or anywhere up to it.
 fn random_limit(full: Size, without_lanes: Size, edit rng: Rng) -> Int {
@@ -37,7 +38,7 @@ fn check_limit(family: Family, seed: u32) {
   without_lanes = lots.divide(shape, Rules { ..rules, lane_width: 0.0 }, edit plain_rng).lots().size
 
   limit = random_limit(full.lots().size, without_lanes, edit rng)
-  block = lots.divide(shape, Rules { ..rules, lot_limit: limit }, edit limited_rng)
+  block = lots.divide(shape, limited(rules, limit), edit limited_rng)
   audit(shape, block)
   check_limit_met(block, full, 0, limit)
   without = lots.divide(shape, Rules { ..rules, lane_width: 0.0, lot_limit: limit }, edit same_rng)
@@ -60,7 +61,7 @@ test "a small limit is met behind any gates" {
   var rng = random.new(each(0..2000))
   (shape, limit) = (random_gated_field(0.0, edit rng), each(1, 2))
   var full_rng = copy rng
-  block = lots.divide(shape, Rules { ..pitches, lot_limit: limit }, edit rng)
+  block = lots.divide(shape, limited(pitches, limit), edit rng)
   audit_call(block.pieces)
   check_limit_met(block, lots.divide(shape, pitches, edit full_rng), 0, limit)
 }
@@ -74,7 +75,7 @@ test "a small limit keeps no oversized lot if there would be enough others witho
   rules = Rules { ..pitches, min_frontage: 4.0 }
   var full_rng = copy rng
   if lots.divide(shape, rules, edit full_rng).lots().count(lot => lot.status is :lot) >= limit {
-    kept = lots.divide(shape, Rules { ..rules, lot_limit: limit }, edit rng).lots()
+    kept = lots.divide(shape, limited(rules, limit), edit rng).lots()
     expect kept.size == limit and kept.all(lot => lot.status is :lot)
   }
 }
@@ -90,12 +91,12 @@ fn check_limit_again(family: Family, seed: u32) {
     chosen = choices[rng.below(choices.size)]
     rules = if rng.chance(0.7) { random_lane_rules(edit rng) } else { random_rules(edit rng) }
     limit = 1 + rng.below(12)
-    limited = Rules { ..rules, lot_limit: limit }
+    with_limit = limited(rules, limit)
 
     var full = copy block, without = copy block, full_rng = copy rng, plain_rng = copy rng
     _ = full.divide_again(chosen.id, rules, edit full_rng)
-    _ = without.divide_again(chosen.id, Rules { ..limited, lane_width: 0.0 }, edit plain_rng)
-    _ = block.divide_again(chosen.id, limited, edit rng)
+    _ = without.divide_again(chosen.id, Rules { ..with_limit, lane_width: 0.0 }, edit plain_rng)
+    _ = block.divide_again(chosen.id, with_limit, edit rng)
     expect before.pieces.all(piece => piece == chosen or block.get(piece.id) == piece)
     check_lanes_pay(block, without, first, new_lots(full, first).size > limit)
 
@@ -125,8 +126,25 @@ test "no lot grows to take in the land of a lane that the limit left out" {
   var rng = random.new(seed)
   shape = random_shape(:rough, edit rng)
   for _ in 0..8 { _ = rng.next() }  // The cases were found with the generator this far along.
-  block = lots.divide(shape, Rules { ..pitches, lot_limit: limit }, edit rng)
+  block = lots.divide(shape, limited(pitches, limit), edit rng)
   expect block.lots().size == limit and block.lots().all(lot => lot.status is :lot)
+}
+
+test "a limit is still met if fewer lanes give more oversized lots, or a larger one" {
+  (seed, limit) = each((194, 2), (2764, 1))
+  var rng = random.new(seed)
+  shape = random_shape(:rough, edit rng)
+  expect block_of(shape, limited(random_lane_rules(edit rng), limit)).lots().size == limit
+}
+
+test "but a larger one is the last resort" {
+  var rng = random.new(3767)
+  shape = random_shape(:oval, edit rng)
+  rules = random_lane_rules(edit rng)
+  largest =
+    block_of(shape, rules).lots().map(lot => lot.outline.area()).max() else panic("it has lots")
+  kept = block_of(shape, limited(rules, 2)).lots()
+  expect kept.size == 2 and kept.all(lot => lot.outline.area() <= largest)
 }
 
 test "a blind lane that ends within rounding of the outline can be selected under a limit" {
