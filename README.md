@@ -134,8 +134,8 @@ For more lots of the same size, divide the shape afresh with a higher limit. Wit
 numbers and no lanes, the lots that you had keep their ids and outlines.
 
 ## What's proved, and what's tested
-It's proved that no land is lost, that every lot has its frontage, and that dividing one piece again
-leaves the others alone. That the lots are good ones is only tested.
+It's proved that no land is lost and that every lot has its frontage, both up to rounding, and that
+dividing one piece again leaves the others alone. That the lots are good ones is only tested.
 
 ### Proved
 These hold for every call that returns, however often a block's pieces are divided again. Each piece
